@@ -1,0 +1,38 @@
+# Notes
+
+## Open questions
+The brief leaves these open. Each says what the app does today.
+
+- **Which language opens when the totals are level?** They take turns. After an even number of counted meetings, including none, it's the one taught by whoever first invited the other. The opening language also gets a minute that can't be divided.
+- **Should one partner be able to stop confirmed minutes from counting?** The brief says that an edit cancels the confirmation, so they can. To limit the harm, the entry shows the figures that were last agreed, and can never be deleted.
+- **Is fairness kept for each pair, or across the club?** For each pair and their two languages. Time with one partner doesn't change the split with another.
+- **Who may join?** Anyone who confirms an email address. A host can disable an account.
+
+## Rules that always hold
+
+### Who may see and do what
+- A visitor can only join, sign in or reset a password.
+- A member changes only their own profile, and sees only the profiles of people who fit them both ways.
+- Only the two partners can see or change their invitation, their minutes and their plans. Not even a host can.
+- Only a host changes the language list, sees email addresses, and invites or disables members. An admin is a host who can also give out roles.
+
+### Partners
+- Nobody both speaks a language well and is learning it.
+- You can only invite someone who speaks a language that you're learning, and is learning one that you speak.
+- Nobody becomes a partner without agreeing to it: one invites, and the other accepts.
+- Two people have at most one invitation or partnership open at a time.
+- Ending a partnership doesn't wipe its totals. If the two start again in the same languages, they go on from there.
+
+### Minutes
+- Minutes count only after the other partner confirms them. Nobody confirms what they entered themselves.
+- You confirm exactly the figures that you were shown.
+- Editing an entry cancels its confirmation, and the partner who didn't make that edit has to confirm it.
+- An entry that has ever been confirmed is never deleted.
+- A pair has one entry for each day, so a meeting that both of them enter isn't counted twice.
+
+### The next meeting
+- It opens in the language that has had less time.
+- The suggested split adds up to the meeting's length.
+- No other split in whole minutes would leave the two totals closer.
+
+## Other rules that a user would notice
