@@ -1,0 +1,15 @@
+// A partnership has two sides, each a member and the language that they teach. The first is that of
+// whoever first invited the other.
+pub type Side = first | second
+
+pub table Side.other(self) -> Side {
+  :first  => :second
+  :second => :first
+}
+
+// Something that each side has one of, such as a language or its minutes.
+pub data Both<T> { first: T, second: T }
+
+pub fn Both.on<T>(self, side: Side) -> read T {
+  if side is :first { @first } else { @second }
+}
