@@ -36,3 +36,4 @@ The brief leaves these open. Each says what the app does today.
 - No other split in whole minutes would leave the two totals closer.
 
 ## Other rules that a user would notice
+- No two languages have the same name, whatever the capitals. A host can rename or retire one, but never remove it.

@@ -1,5 +1,5 @@
 // The club's language list. Every member may read it, and hosts manage it.
-import calls
+import calls { Edit }
 import fields
 import unicode
 import extra/text_order
@@ -8,17 +8,19 @@ import ./state { Greeting, Language, LanguageName, State }
 
 pub data Wording { name: LanguageName, greeting: Greeting }
 
-pub data ListedLanguage { key id: Text, wording: Wording }
+pub data ListedLanguage { key id: Text, wording: Wording, is_retired: Bool }
 
 pub Wording is fields.Fields
 pub ListedLanguage is fields.Fields
 
 export query list(_: User, db: State) -> List<ListedLanguage> {
-  var listed = db.languages.all()
-    .map(row => ListedLanguage { id: row.key(), wording: wording_of(row.value()) })
-
+  var listed = db.languages.all().map(row => describe(row.key(), row.value()))
   text_order.sort_by(edit listed, language => language.wording.name)
   listed
+}
+
+fn describe(id: Str, language: Language) -> ListedLanguage {
+  ListedLanguage { id, wording: wording_of(language), is_retired: language.is_retired }
 }
 
 export mutation add(_: Staff, edit db: State, edit tx: Tx, wording: Wording) {
@@ -27,6 +29,48 @@ export mutation add(_: Staff, edit db: State, edit tx: Tx, wording: Wording) {
     name: free_name(db, id, wording.name),
     greeting: wording.greeting,
   })
+}
+
+const common_languages: List<Language> = [
+  Language { name: "Arabic", greeting: "مرحبا" },
+  Language { name: "English", greeting: "Hello" },
+  Language { name: "French", greeting: "Bonjour" },
+  Language { name: "German", greeting: "Hallo" },
+  Language { name: "Hindi", greeting: "नमस्ते" },
+  Language { name: "Italian", greeting: "Ciao" },
+  Language { name: "Japanese", greeting: "こんにちは" },
+  Language { name: "Korean", greeting: "안녕하세요" },
+  Language { name: "Mandarin", greeting: "你好" },
+  Language { name: "Persian", greeting: "سلام" },
+  Language { name: "Polish", greeting: "Cześć" },
+  Language { name: "Portuguese", greeting: "Olá" },
+  Language { name: "Russian", greeting: "Привет" },
+  Language { name: "Spanish", greeting: "Hola" },
+  Language { name: "Turkish", greeting: "Merhaba" },
+  Language { name: "Ukrainian", greeting: "Привіт" },
+]
+
+// Gives a new club a list to start from. It skips any that are there already.
+export mutation add_common(_: Staff, edit db: State, edit tx: Tx) {
+  for language in common_languages {
+    if db.languages.find(it => it.name, unicode.name_key(language.name)) is none {
+      db.languages.insert(tx.new_id(), language)
+    }
+  }
+}
+
+export mutation reword(_: Staff, edit db: State, id: Text, change: Edit<Wording>) -> Wording {
+  var language = db.languages.get(id) else fail calls.not_found()
+  typed = change.over(wording_of(language))
+  language.name = free_name(db, id, typed.name)
+  language.greeting = typed.greeting
+  db.languages.put(id, language)
+  wording_of(language)
+}
+
+export mutation set_retired(_: Staff, edit db: State, id: Text, is_retired: Bool) {
+  is_found = db.languages.update(id, language => { language.is_retired = is_retired })
+  if not is_found { fail calls.not_found() }
 }
 
 fn wording_of(language: Language) -> Wording {

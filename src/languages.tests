@@ -1,9 +1,22 @@
 import test_tabs { css }
-import server/scenarios { anonymous }
+import server/scenarios { TestClient, anonymous }
 import ./account { joined, signed_in }
 import ./main { play }
 
 with scenarios
+
+// Plays a scene in a club that has the common languages.
+pub fn play_club(scene: fn()) {
+  play(() => {
+    signed_in("admin").send(Server.languages.add_common())
+    scene()
+  })
+}
+
+pub fn language_id(member: TestClient, name: Str) -> Text {
+  listed = member.send(Server.languages.list())
+  listed.first_where(language => language.wording.name == name)?.id else panic("not listed")
+}
 
 test "a host adds languages, which are listed in order and only once" with test_tabs {
   play(() => {
@@ -18,10 +31,37 @@ test "a host adds languages, which are listed in order and only once" with test_
   })
 }
 
-test "a member can't change the list, and a visitor can't read it" {
+test "a host starts from the common languages, and renames, retires and restores one"
+    with test_tabs {
   play(() => {
-    adding = Server.languages.add(Wording { name: "Klingon", greeting: "" })
-    expect joined("ann").send(adding) fails e and e.kind is :forbidden
+    host = signed_in("admin")
+    tab = host.open_tab("/languages")
+    tab.click("Start with common languages")
+    host.send(Server.languages.add_common())
+    expect host.send(Server.languages.list()).size == 16
+
+    tab.click("Edit Persian")
+    tab.type("Name", "ARABIC")
+    tab.click("Save")
+    expect tab.has_text(css("dialog"), "Arabic is already on the list.")
+    tab.type("Name", "Farsi")
+    tab.click("Save")
+    tab.click("Retire Farsi")
+    expect tab.has_text(css("tr", showing: "Farsi"), "Retired")
+    tab.click("Restore Farsi")
+    expect not tab.has_text(css("tbody"), "Retired")
+  })
+}
+
+test "a member can't change the list, and a visitor can't read it" {
+  play_club(() => {
+    ann = joined("ann")
+    (id, klingon) = (language_id(ann, "Spanish"), Wording { name: "Klingon", greeting: "" })
+    change = Edit.of(Wording { name: "Spanish", greeting: "Hola" }, klingon)
+    expect ann.send(Server.languages.add(klingon)) fails e and e.kind is :forbidden
+    expect ann.send(Server.languages.add_common()) fails e and e.kind is :forbidden
+    expect ann.send(Server.languages.reword(id, change)) fails e and e.kind is :forbidden
+    expect ann.send(Server.languages.set_retired(id, true)) fails e and e.kind is :forbidden
     expect anonymous().send(Server.languages.list()) fails e and e.kind is :signed_out
   })
 }
