@@ -15,7 +15,14 @@ h3 { font-size: 1.25rem }
 .brand { font-family: var(--font-heading); font-size: 1.15rem }
 .own-name { max-width: 10rem; overflow: hidden; text-overflow: ellipsis; white-space: nowrap }
 
+/* On every screen, the language that you teach is amber, and the one that you learn is teal. */
+.teach { --tone: light-dark(#9a4a12, #f0b070); --tint: light-dark(#fcecd7, #3a2a18) }
+.learn { --tone: light-dark(#17646a, #7fd0d2); --tint: light-dark(#dff0ee, #173334) }
+.panel { display: grid; gap: .5rem; align-content: start; padding: 1rem; border-radius: var(--radius); background: var(--tint) }
+.panel > label { color: var(--tone); font-weight: 600 }
+
 /* Forms */
+.choices { display: flex; flex-flow: row wrap; gap: .5rem 1.5rem }
 .short-form { max-width: 28rem }
 .inline-form { display: flex; flex-flow: row wrap; align-items: start; gap: 1rem }
 .inline-form > div { flex: 1 1 11rem }

@@ -8,19 +8,31 @@ import ./state { Greeting, Language, LanguageName, State }
 
 pub data Wording { name: LanguageName, greeting: Greeting }
 
-pub data ListedLanguage { key id: Text, wording: Wording, is_retired: Bool }
+pub data ListedLanguage {
+  key id: Text,
+  wording: Wording,
+  is_retired: Bool,
+  speakers: Int,
+  learners: Int,
+}
 
 pub Wording is fields.Fields
 pub ListedLanguage is fields.Fields
 
 export query list(_: User, db: State) -> List<ListedLanguage> {
-  var listed = db.languages.all().map(row => describe(row.key(), row.value()))
+  var listed = db.languages.all().map(row => describe(db, row.key(), row.value()))
   text_order.sort_by(edit listed, language => language.wording.name)
   listed
 }
 
-fn describe(id: Str, language: Language) -> ListedLanguage {
-  ListedLanguage { id, wording: wording_of(language), is_retired: language.is_retired }
+fn describe(db: State, id: Str, language: Language) -> ListedLanguage {
+  ListedLanguage {
+    id,
+    wording: wording_of(language),
+    is_retired: language.is_retired,
+    speakers: db.profiles.count_by(it => it.speaks, id),
+    learners: db.profiles.count_by(it => it.learning, id),
+  }
 }
 
 export mutation add(_: Staff, edit db: State, edit tx: Tx, wording: Wording) {

@@ -12,3 +12,7 @@ pub fn hosts_manage_languages(before: State, after: State, tx: Tx) -> Bool {
     roles.is_host(tx.role) and language is not none
   })
 }
+
+pub fn profiles_are_own(before: State, after: State, tx: Tx) -> Bool {
+  after.profiles.all_changes(before.profiles, (id, _, _) => id == tx.user_id)
+}

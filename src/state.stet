@@ -4,6 +4,7 @@ import unicode
 import server/members
 import server/saved_state
 import server/store
+import ../share/free_times { FreeTime }
 import ./roles { Role }
 import ./rules
 
@@ -27,10 +28,33 @@ pub LanguageIndexes is store.Indexes<Text, Language> {
   }
 }
 
+pub type Note = Text where it.char_count() <= 300, "Keep it to 300 characters."
+
+// The languages are given by their ids.
+pub data Profile {
+  speaks: List<Text> = [],
+  learning: List<Text> = [],
+  free_times: List<FreeTime> = [],
+  about: Note = "",
+  is_looking: Bool = true,
+} where not speaks.any(id => learning.has(id))
+
+pub data ProfileIndexes { speaks: store.Index<Text>, learning: store.Index<Text> }
+
+pub ProfileIndexes is store.Indexes<Text, Profile> {
+  fn add_keys(edit self, _id: Text, profile: Profile) {
+    for id in profile.speaks { @speaks.add(id) }
+    for id in profile.learning { @learning.add(id) }
+  }
+}
+
 pub type State {
   // By user id. Show these to others, and not email addresses.
   pub names: store.Table<Text, UserName> = store.Table(),
   pub languages: store.Table<Text, Language, store.InMemory, LanguageIndexes> = store.Table(),
+
+  // By user id.
+  pub profiles: store.Table<Text, Profile, store.InMemory, ProfileIndexes> = store.Table(),
 }
 
 pub State is store.Tables
@@ -57,7 +81,7 @@ pub State is saved_state.Stored {
   // also has the prover show that no mutation can break its rule. The rules are in rules.stet.
   fn rules(before: State, after: State, edit tx: saved_state.Tx) {
     // A new table won't compile until it's listed here, as a reminder to give it a rule.
-    State { names: _, languages: _ } = after
+    State { names: _, languages: _, profiles: _ } = after
 
     kept_names = tx.keeps_rule(
       "only a host can set someone else's name",
@@ -70,5 +94,11 @@ pub State is saved_state.Stored {
       rules.hosts_manage_languages(before, after, tx),
     )
     proved require kept_languages
+
+    kept_profiles = tx.keeps_rule(
+      "a member changes only their own profile",
+      rules.profiles_are_own(before, after, tx),
+    )
+    proved require kept_profiles
   }
 }

@@ -28,3 +28,8 @@ test "only a host changes the language list, and no language is removed" {
   expect not allows(new_club(), "ann", db => db.languages.put(id, french))
   expect not allows(new_club(), "ann", :host, db => db.languages.remove("es"))
 }
+
+test "a member changes only their own profile" {
+  expect allows(new_club(), "ann", db => db.profiles.put("ann", Profile {}))
+  expect not allows(new_club(), "bo", :admin, db => db.profiles.put("ann", Profile {}))
+}

@@ -39,6 +39,8 @@ view LanguageTable(listed: List<ListedLanguage>) {
   live columns = [
     data_table.column("wording.name", "Language"),
     data_table.column("wording.greeting", "Hello", sortable: false),
+    data_table.column("speakers", "Speakers"),
+    data_table.column("learners", "Learners"),
     data_table.actions_column("Actions", width: 190),
   ]
   live table = data_table.table(listed, language => language.id, @columns)

@@ -40,6 +40,9 @@ pub view Shell(children: view()) in Layout {
         <a href="/" aria-current={if is_in("") or is_in("partners") { "page" }}>
           <Icon name={icons.messages_square}/>"Partners"
         </a>
+        <a href="/profile" aria-current={if is_in("profile") { "page" }}>
+          <Icon name={icons.user_round}/>"Profile"
+        </a>
         if @is_host {
           <a href="/languages" aria-current={if is_in("languages") { "page" }}>
             <Icon name={icons.languages}/>"Languages"

@@ -1,0 +1,79 @@
+import test_tabs { BrowserTab, css, role }
+import server/scenarios { TestClient }
+import ./account { joined, signed_in }
+import ./languages { language_id, play_club }
+
+with scenarios
+
+// Returns a new member who has listed these languages.
+pub fn member(name: Str, speaks: [Str] = [], learning: [Str] = []) -> TestClient {
+  client = joined(name)
+  change_profile(client, profile => {
+    profile.speaks = speaks.map(language => language_id(client, language))
+    profile.learning = learning.map(language => language_id(client, language))
+  })
+
+  client
+}
+
+pub fn change_profile(client: TestClient, change: fn(edit OwnProfile)) {
+  saved = client.send(Server.profiles.mine())
+  var changed = copy saved
+  change(edit changed)
+  _ = client.send(Server.profiles.save(Edit.of(saved, changed)))
+}
+
+fn pick(tab: BrowserTab, list: Str, language: Str) {
+  tab.type(list, language)
+  tab.click(role(:option, language))
+}
+
+test "a member fills in their profile, and is told of a language that's in both lists"
+    with test_tabs {
+  play_club(() => {
+    tab = joined("ann").open_tab("/profile")
+    pick(tab, "Languages you speak well", "English")
+    pick(tab, "Languages you speak well", "French")
+    pick(tab, "Languages you're learning", "French")
+    tab.click("Saturdays")
+    tab.type("Your name", "Ann Lee")
+    tab.click("Save profile")
+    expect tab.has_text(css("form"), "A language can't be in both lists.")
+
+    tab.press_in("Languages you speak well", "backspace")
+    tab.click("Save profile")
+    tab.visit("/profile")
+    expect tab.count(css(".chip")) == 2
+    expect tab.has_text(css(".teach .chip"), "English")
+      and tab.has_text(css(".learn .chip"), "French")
+    expect tab.is_checked("Saturdays") and not tab.is_checked("Sundays")
+    expect tab.value("Your name") == "Ann Lee"
+  })
+}
+
+test "a language that's unknown, repeated or retired can't be added, but a retired one can be kept" {
+  play_club(() => {
+    (ann, bo) = (member("ann", speaks: ["Polish"]), member("bo"))
+    (polish, french) = (language_id(ann, "Polish"), language_id(ann, "French"))
+    signed_in("admin").send(Server.languages.set_retired(polish, true))
+    change_profile(ann, it => { it.learning = [french] })
+
+    expect change_profile(bo, it => { it.learning = [polish] }) fails e
+      and e.message == "The club no longer offers Polish."
+    expect change_profile(bo, it => { it.speaks = [french, french] }) fails e
+      and e.message == "French is listed twice."
+    expect change_profile(bo, it => { it.speaks = ["elvish"] }) fails e
+      and e.message == "Choose languages from the club's list."
+  })
+}
+
+test "a host sees how many members speak and are learning each language" with test_tabs {
+  play_club(() => {
+    _ = member("ann", speaks: ["English"], learning: ["Spanish"])
+    _ = member("bo", speaks: ["Spanish"], learning: ["English"])
+    _ = member("cy", speaks: ["English"], learning: ["Spanish"])
+    tab = signed_in("admin").open_tab("/languages")
+    expect tab.texts(css("tr", showing: "English"))[0].starts_with("English Hello 2 1 ")
+    expect tab.texts(css("tr", showing: "Spanish"))[0].starts_with("Spanish Hola 1 2 ")
+  })
+}
