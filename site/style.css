@@ -21,6 +21,20 @@ h3 { font-size: 1.25rem }
 .panel { display: grid; gap: .5rem; align-content: start; padding: 1rem; border-radius: var(--radius); background: var(--tint) }
 .panel > label { color: var(--tone); font-weight: 600 }
 
+/* People */
+.cards { display: grid; grid-template-columns: repeat(auto-fill, minmax(min(20rem, 100%), 1fr)); gap: 1.25rem }
+.cards > .card { display: flex; flex-direction: column; min-width: 0 }
+.cards > .card > footer { margin-top: auto }
+.person { display: flex; align-items: center; gap: .75rem; overflow-wrap: anywhere }
+.person .avatar { width: 2.6rem; height: 2.6rem; font-size: 1rem; flex: none }
+.exchange { display: grid; grid-template-columns: 1fr 1fr; gap: .5rem; margin: 0 }
+.exchange > div { display: block; padding: .5rem .75rem; border-radius: var(--radius); background: var(--tint); color: var(--tone) }
+.exchange dt { font-size: .8rem; color: inherit }
+.exchange dd { margin: 0; font-weight: 600; overflow-wrap: anywhere }
+.written { white-space: pre-line; overflow-wrap: anywhere }
+.detail { display: flex; gap: .5rem; color: var(--muted-foreground); font-size: .9rem; overflow-wrap: anywhere }
+.detail svg { flex: none; margin-top: .15em }
+
 /* Forms */
 .choices { display: flex; flex-flow: row wrap; gap: .5rem 1.5rem }
 .short-form { max-width: 28rem }

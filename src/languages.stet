@@ -19,6 +19,10 @@ pub data ListedLanguage {
 pub Wording is fields.Fields
 pub ListedLanguage is fields.Fields
 
+pub fn with_id(db: State, id: Str) -> Language {
+  db.languages.get(id) else panic("a language is never removed")
+}
+
 export query list(_: User, db: State) -> List<ListedLanguage> {
   var listed = db.languages.all().map(row => describe(db, row.key(), row.value()))
   text_order.sort_by(edit listed, language => language.wording.name)
@@ -30,9 +34,13 @@ fn describe(db: State, id: Str, language: Language) -> ListedLanguage {
     id,
     wording: wording_of(language),
     is_retired: language.is_retired,
-    speakers: db.profiles.count_by(it => it.speaks, id),
-    learners: db.profiles.count_by(it => it.learning, id),
+    speakers: count_present(db, db.profiles.all_with_key(it => it.speaks, id).keys()),
+    learners: count_present(db, db.profiles.all_with_key(it => it.learning, id).keys()),
   }
+}
+
+fn count_present(db: State, member_ids: [Text]) -> Int {
+  member_ids.count(id => not db.departures.has(id))
 }
 
 export mutation add(_: Staff, edit db: State, edit tx: Tx, wording: Wording) {

@@ -16,3 +16,7 @@ pub fn hosts_manage_languages(before: State, after: State, tx: Tx) -> Bool {
 pub fn profiles_are_own(before: State, after: State, tx: Tx) -> Bool {
   after.profiles.all_changes(before.profiles, (id, _, _) => id == tx.user_id)
 }
+
+pub fn hosts_record_departures(before: State, after: State, tx: Tx) -> Bool {
+  after.departures.all_changes(before.departures, (_, _, _) => roles.is_host(tx.role))
+}

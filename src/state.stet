@@ -55,6 +55,10 @@ pub type State {
 
   // By user id.
   pub profiles: store.Table<Text, Profile, store.InMemory, ProfileIndexes> = store.Table(),
+
+  // When each disabled account was disabled, by user id. A query can't read the accounts
+  // themselves.
+  pub departures: store.Table<Text, Moment> = store.Table(),
 }
 
 pub State is store.Tables
@@ -81,7 +85,7 @@ pub State is saved_state.Stored {
   // also has the prover show that no mutation can break its rule. The rules are in rules.stet.
   fn rules(before: State, after: State, edit tx: saved_state.Tx) {
     // A new table won't compile until it's listed here, as a reminder to give it a rule.
-    State { names: _, languages: _, profiles: _ } = after
+    State { names: _, languages: _, profiles: _, departures: _ } = after
 
     kept_names = tx.keeps_rule(
       "only a host can set someone else's name",
@@ -100,5 +104,11 @@ pub State is saved_state.Stored {
       rules.profiles_are_own(before, after, tx),
     )
     proved require kept_profiles
+
+    kept_departures = tx.keeps_rule(
+      "only a host says who has left",
+      rules.hosts_record_departures(before, after, tx),
+    )
+    proved require kept_departures
   }
 }

@@ -33,3 +33,8 @@ test "a member changes only their own profile" {
   expect allows(new_club(), "ann", db => db.profiles.put("ann", Profile {}))
   expect not allows(new_club(), "bo", :admin, db => db.profiles.put("ann", Profile {}))
 }
+
+test "only a host says who has left" {
+  expect allows(new_club(), "bo", :host, db => db.departures.put("ann", Moment.epoch()))
+  expect not allows(new_club(), "bo", db => db.departures.put("ann", Moment.epoch()))
+}

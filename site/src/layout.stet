@@ -40,6 +40,9 @@ pub view Shell(children: view()) in Layout {
         <a href="/" aria-current={if is_in("") or is_in("partners") { "page" }}>
           <Icon name={icons.messages_square}/>"Partners"
         </a>
+        <a href="/find" aria-current={if is_in("find") { "page" }}>
+          <Icon name={icons.search}/>"Find"
+        </a>
         <a href="/profile" aria-current={if is_in("profile") { "page" }}>
           <Icon name={icons.user_round}/>"Profile"
         </a>

@@ -1,0 +1,48 @@
+// The people whom a member could invite.
+import extra/text_order
+import server/backend { User }
+import ../share/free_times { FreeTime }
+import ./access
+import ./account
+import ./languages
+import ./matching
+import ./state { Profile, State }
+
+pub data LanguageChoice { key id: Text, name: Text }
+
+pub data Match {
+  key id: Text,
+  name: Text,
+  about: Text,
+  you_teach: List<LanguageChoice>,
+  you_learn: List<LanguageChoice>,
+  shared_times: List<FreeTime>,
+}
+
+// Those who are free at the most of the same times come first.
+export query list(user: User, db: State) -> List<Match> {
+  mine = access.own_profile(db, user)
+  var found = List<Match>()
+  for id in speakers_of(db, mine.learning) {
+    theirs = access.matching_profile(db, user, id) else continue
+    found.push(Match {
+      id,
+      name: account.name_of(db, id),
+      about: theirs.about,
+      you_teach: choices(db, mine, theirs),
+      you_learn: choices(db, theirs, mine),
+      shared_times: mine.free_times.filter(time => theirs.free_times.has(time)),
+    })
+  }
+
+  found.sorted_by(it => (-it.shared_times.size, text_order.sort_key(it.name)))
+}
+
+fn speakers_of(db: State, language_ids: [Text]) -> Set<Text> {
+  Set.of(language_ids.flat_map(id => db.profiles.all_with_key(it => it.speaks, id).keys()))
+}
+
+fn choices(db: State, teacher: Profile, learner: Profile) -> List<LanguageChoice> {
+  ids = matching.teachable(db, teacher, learner)
+  ids.map(id => LanguageChoice { id, name: languages.with_id(db, id).name })
+}

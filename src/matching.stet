@@ -1,0 +1,27 @@
+// Who can teach whom.
+import ./state { Profile, State }
+
+// Whether one member speaks a language that the other is learning, and the club still offers it.
+pub fn can_teach(db: State, teacher: Profile, learner: Profile, language_id: Str) -> Bool {
+  teacher.speaks.has(language_id)
+    and learner.learning.has(language_id)
+    and db.languages.get(language_id)?.is_retired == false
+}
+
+pub fn teachable(db: State, teacher: Profile, learner: Profile) -> List<Text> {
+  teacher.speaks.filter(id => can_teach(db, teacher, learner, id))
+}
+
+pub fn fit_both_ways(db: State, one: Profile, other: Profile) -> Bool {
+  // Nobody is offered a partner who has nothing to teach them, or nothing to learn from them.
+  claim if result {
+    any id in one.speaks { other.learning.has(id) }
+  }
+
+  claim if result {
+    any id in other.speaks { one.learning.has(id) }
+  }
+
+  one.speaks.any(id => can_teach(db, one, other, id))
+    and other.speaks.any(id => can_teach(db, other, one, id))
+}
