@@ -2,7 +2,8 @@
 // test the user themselves.
 import server/backend { User }
 import ./matching
-import ./state { Profile, State }
+import ./rows/profile { Profile }
+import ./state { State }
 
 // ## Profiles
 

@@ -4,7 +4,8 @@ import fields
 import unicode
 import extra/text_order
 import server/backend { Staff, Tx, User }
-import ./state { Greeting, Language, LanguageName, State }
+import ./rows/language { Greeting, Language, LanguageName }
+import ./state { State }
 
 pub data Wording { name: LanguageName, greeting: Greeting }
 

@@ -6,7 +6,8 @@ import ./access
 import ./account
 import ./languages
 import ./matching
-import ./state { Profile, State }
+import ./rows/profile { Profile }
+import ./state { State }
 
 pub data LanguageChoice { key id: Text, name: Text }
 

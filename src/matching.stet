@@ -1,5 +1,6 @@
 // Who can teach whom.
-import ./state { Profile, State }
+import ./rows/profile { Profile }
+import ./state { State }
 
 // Whether one member speaks a language that the other is learning, and the club still offers it.
 pub fn can_teach(db: State, teacher: Profile, learner: Profile, language_id: Str) -> Bool {

@@ -3,7 +3,8 @@ import calls { Edit }
 import server/backend { Tx, User }
 import ../share/free_times { FreeTime }
 import ./access
-import ./state { Note, Profile, State, UserName }
+import ./rows/profile { Profile }
+import ./state { Note, State, UserName }
 
 const most_languages = 8
 

@@ -1,52 +1,18 @@
 // What the server saves, and the rules that it follows. Rows are held in memory, and each change is
 // synced to a log on disk before the reply is sent.
-import unicode
 import server/members
 import server/saved_state
 import server/store
-import ../share/free_times { FreeTime }
 import ./roles { Role }
+import ./rows/language { Language, LanguageIndexes }
+import ./rows/profile { Profile, ProfileIndexes }
 import ./rules
 
 // A form shows the message that follows each `where`.
 pub type UserName = Text
   where not it.is_blank() and it.char_count() <= 100, "Enter a name of up to 100 characters."
 
-pub type LanguageName = Text
-  where not it.is_blank() and it.char_count() <= 40, "Enter a name of up to 40 characters."
-
-pub type Greeting = Text where it.char_count() <= 30, "Keep the greeting to 30 characters."
-
-// A language is retired and never removed, since people's past meetings were held in it.
-pub data Language { name: LanguageName, greeting: Greeting, is_retired: Bool = false }
-
-pub data LanguageIndexes { name: store.Index<Text> }
-
-pub LanguageIndexes is store.Indexes<Text, Language> {
-  fn add_keys(edit self, _id: Text, language: Language) {
-    @name.add_unique(unicode.name_key(language.name))
-  }
-}
-
 pub type Note = Text where it.char_count() <= 300, "Keep it to 300 characters."
-
-// The languages are given by their ids.
-pub data Profile {
-  speaks: List<Text> = [],
-  learning: List<Text> = [],
-  free_times: List<FreeTime> = [],
-  about: Note = "",
-  is_looking: Bool = true,
-} where not speaks.any(id => learning.has(id))
-
-pub data ProfileIndexes { speaks: store.Index<Text>, learning: store.Index<Text> }
-
-pub ProfileIndexes is store.Indexes<Text, Profile> {
-  fn add_keys(edit self, _id: Text, profile: Profile) {
-    for id in profile.speaks { @speaks.add(id) }
-    for id in profile.learning { @learning.add(id) }
-  }
-}
 
 pub type State {
   // By user id. Show these to others, and not email addresses.
