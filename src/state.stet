@@ -5,6 +5,7 @@ import server/saved_state
 import server/store
 import ./roles { Role }
 import ./rows/language { Language, LanguageIndexes }
+import ./rows/partnership { Partnership, PartnershipIndexes }
 import ./rows/profile { Profile, ProfileIndexes }
 import ./rules
 
@@ -25,6 +26,9 @@ pub type State {
   // When each disabled account was disabled, by user id. A query can't read the accounts
   // themselves.
   pub departures: store.Table<Text, Moment> = store.Table(),
+
+  pub partnerships: store.Table<Text, Partnership, store.InMemory, PartnershipIndexes> =
+    store.Table(),
 }
 
 pub State is store.Tables
@@ -51,7 +55,7 @@ pub State is saved_state.Stored {
   // also has the prover show that no mutation can break its rule. The rules are in rules.stet.
   fn rules(before: State, after: State, edit tx: saved_state.Tx) {
     // A new table won't compile until it's listed here, as a reminder to give it a rule.
-    State { names: _, languages: _, profiles: _, departures: _ } = after
+    State { names: _, languages: _, profiles: _, departures: _, partnerships: _ } = after
 
     kept_names = tx.keeps_rule(
       "only a host can set someone else's name",
@@ -76,5 +80,23 @@ pub State is saved_state.Stored {
       rules.hosts_record_departures(before, after, tx),
     )
     proved require kept_departures
+
+    kept_partnerships = tx.keeps_rule(
+      "only its partners change a partnership, which keeps its people and languages for good",
+      rules.partnerships_are_own(before, after, tx),
+    )
+    proved require kept_partnerships
+
+    kept_fit = tx.keeps_rule(
+      "an invitation comes from its sender, and fits both ways",
+      rules.invitations_fit(before, after, tx),
+    )
+    proved require kept_fit
+
+    kept_consent = tx.keeps_rule(
+      "a partnership begins only when the person who was invited accepts",
+      rules.partners_have_agreed(before, after, tx),
+    )
+    proved require kept_consent
   }
 }

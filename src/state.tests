@@ -1,5 +1,7 @@
 // These tests break each rule in `State.rules` on purpose. The mutations never do, so nothing else
 // would notice if a rule were weakened or removed.
+import ../share/sides { Both }
+import ./rows/partnership { Status }
 
 // Returns whether the rules let `user_id` make this edit to `before`.
 fn allows(before: State, user_id: Str, role: Role = :member, make_edit: fn(edit State)) -> Bool {
@@ -13,6 +15,8 @@ fn new_club() -> State {
   var club = State {}
   club.languages.insert("en", Language { name: "English", greeting: "Hello" })
   club.languages.insert("es", Language { name: "Spanish", greeting: "Hola" })
+  club.profiles.insert("ann", Profile { speaks: ["en"], learning: ["es"] })
+  club.profiles.insert("bo", Profile { speaks: ["es"], learning: ["en"] })
   club
 }
 
@@ -37,4 +41,52 @@ test "a member changes only their own profile" {
 test "only a host says who has left" {
   expect allows(new_club(), "bo", :host, db => db.departures.put("ann", Moment.epoch()))
   expect not allows(new_club(), "bo", db => db.departures.put("ann", Moment.epoch()))
+}
+
+// ## Partnerships
+
+// Ann has invited Bo.
+fn pair(status: Status) -> Partnership {
+  Partnership {
+    members: Both { first: "ann", second: "bo" },
+    languages: Both { first: "en", second: "es" },
+    status,
+    since: Moment.epoch(),
+  }
+}
+
+fn club_with_pair(status: Status) -> State {
+  var club = new_club()
+  club.partnerships.insert("p", pair(status))
+  club
+}
+
+test "only its partners change a partnership, which keeps its people and languages for good" {
+  club = club_with_pair(:active)
+  expect allows(club, each("ann", "bo"), db => db.partnerships.put("p", pair(:ended)))
+  expect not allows(club, "cy", :admin, db => db.partnerships.put("p", pair(:ended)))
+  expect not allows(club, "ann", db => db.partnerships.remove("p"))
+
+  with_cy = Partnership { ..pair(:active), members: Both { first: "ann", second: "cy" } }
+  swapped = Partnership { ..pair(:active), languages: Both { first: "es", second: "en" } }
+  expect not allows(club, "ann", db => db.partnerships.put("p", with_cy))
+  expect not allows(club, "ann", db => db.partnerships.put("p", swapped))
+}
+
+test "an invitation comes from its sender, and fits both ways" {
+  var club = new_club()
+  expect allows(club, "ann", db => db.partnerships.put("p", pair(:invited)))
+  expect not allows(club, "bo", db => db.partnerships.put("p", pair(:invited)))
+
+  club.profiles.put("bo", each(Profile { speaks: ["es"] }, Profile { learning: ["en"] }))
+  expect not allows(club, "ann", db => db.partnerships.put("p", pair(:invited)))
+}
+
+test "a partnership begins only when the person who was invited accepts" {
+  expect allows(club_with_pair(:invited), "bo", db => db.partnerships.put("p", pair(:active)))
+  expect not allows(club_with_pair(:invited), "ann", db => db.partnerships.put("p", pair(:active)))
+  expect not allows(new_club(), "bo", db => db.partnerships.put("p", pair(:active)))
+
+  closed = club_with_pair(each(:withdrawn, :declined, :ended))
+  expect not allows(closed, "bo", db => db.partnerships.put("p", pair(:active)))
 }
