@@ -39,3 +39,5 @@ The brief leaves these open. Each says what the app does today.
 - No two languages have the same name, whatever the capitals. A host can rename or retire one, but never remove it.
 - A member lists up to eight languages that they speak and eight that they're learning. They may keep a retired one, but not add it.
 - Matches are listed by how many free times they share, and then by name. Someone who isn't looking neither sees matches nor is one, and nor is a disabled member. A retired language makes no matches.
+- Someone whose invitation was declined is told so, and can't invite that person again for 30 days. An invitation from a disabled member can't be accepted.
+- Changing a profile or retiring a language doesn't affect invitations or partnerships that exist already.

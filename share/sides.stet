@@ -13,3 +13,8 @@ pub data Both<T> { first: T, second: T }
 pub fn Both.on<T>(self, side: Side) -> read T {
   if side is :first { @first } else { @second }
 }
+
+// The same two values, with this side's first.
+pub fn Both.starting_with<T: Copy>(self, side: Side) -> Both<T> {
+  Both { first: @on(side), second: @on(side.other()) }
+}

@@ -1,7 +1,10 @@
 // Who may see and do what. Queries and mutations get their rows from these functions, and don't
 // test the user themselves.
+import calls
 import server/backend { User }
+import ../share/sides { Side }
 import ./matching
+import ./rows/partnership { Partnership, Status }
 import ./rows/profile { Profile }
 import ./state { State }
 
@@ -15,4 +18,84 @@ pub fn matching_profile(db: State, user: User, member_id: Str) -> Profile? {
   (mine, theirs) = (own_profile(db, user), try db.profiles.get(member_id))
   are_looking = mine.is_looking and theirs.is_looking and not db.departures.has(member_id)
   if are_looking and matching.fit_both_ways(db, mine, theirs) { theirs } else { none }
+}
+
+// ## Partnerships
+
+// A partnership that the caller is in. Only this module can make one.
+pub check OwnPartnership {
+  pub readonly id: Text,
+  pub readonly row: Partnership,
+  pub readonly side: Side,
+}
+
+// A mutation passes `tx.user_id`, which is who the rules are about.
+pub fn partnership(db: State, caller_id: Str, id: Str) -> OwnPartnership {
+  claim if succeeds {
+    result.id == id
+      and db.partnerships.row(id) == result.row
+      and result.row.members.on(result.side) == caller_id
+  }
+
+  if db.partnerships.get(id) is some(row) and row.side_of(caller_id) is some(side) {
+    return OwnPartnership { id, row, side }
+  }
+
+  fail calls.not_found("That isn't one of your partnerships.")
+}
+
+pub fn partnerships(db: State, caller_id: Str) -> List<OwnPartnership> {
+  ids = db.partnerships.all_with_key(it => it.member, caller_id).keys()
+  ids.map(id => partnership(db, caller_id, id))
+}
+
+pub fn OwnPartnership.partner_id(self) -> Str { @row.members.on(@side.other()) }
+
+pub fn OwnPartnership.is_inviter(self) -> Bool { @row.inviter == @side }
+
+// Nobody should have to turn the same person down day after day.
+const wait_after_decline = 24h * 30
+
+pub fn OwnPartnership.was_just_declined(self, now: Moment) -> Bool {
+  @row.status is :declined and @is_inviter() and now < @row.since + wait_after_decline
+}
+
+// Returns what in their history keeps the user from inviting this member, if anything does.
+pub fn invitation_refusal(db: State, user: User, member_id: Str, now: Moment) -> Literal? {
+  for mine in partnerships(db, user.id) {
+    if mine.partner_id() != member_id { continue }
+    match mine.row.status {
+      :active => return "You're already partners."
+      :invited if mine.is_inviter() => return "You've already invited them."
+      :invited => return "They've already invited you. You can accept under Partners."
+      :declined if mine.was_just_declined(now) =>
+        return "They declined. You can ask again after 30 days."
+      else => {}
+    }
+  }
+
+  none
+}
+
+pub table Step | outcome: Status {
+  accept       | :active
+  decline      | :declined
+  withdraw     | :withdrawn
+  end          | :ended
+}
+
+pub fn OwnPartnership.permit(self, step: Step) {
+  if step_refusal(step, @row.status, @is_inviter()) is some(reason) { fail calls.forbidden(reason) }
+}
+
+// The first row that matches wins.
+table step_refusal(step: Step, status: Status, is_inviter: Bool) -> Str? {
+  :end      | :active    | _     => none
+  :end      | _          | _     => "You aren't partners at the moment."
+  :withdraw | :invited   | true  => none
+  :withdraw | :invited   | false => "Only its sender can withdraw an invitation."
+  _         | :invited   | false => none
+  _         | :invited   | true  => "You can't answer your own invitation."
+  _         | :withdrawn | _     => "That invitation was withdrawn."
+  _         | _          | _     => "That invitation has already been answered."
 }

@@ -74,6 +74,10 @@ const common_languages: List<Language> = [
 // Gives a new club a list to start from. It skips any that are there already.
 export mutation add_common(_: Staff, edit db: State, edit tx: Tx) {
   for language in common_languages {
+    invariant every id: Text {
+      if (old db).languages.row(id) is not none { db.languages.row(id) is not none }
+    }
+
     if db.languages.find(it => it.name, unicode.name_key(language.name)) is none {
       db.languages.insert(tx.new_id(), language)
     }
@@ -94,7 +98,7 @@ export mutation set_retired(_: Staff, edit db: State, id: Text, is_retired: Bool
   if not is_found { fail calls.not_found() }
 }
 
-fn wording_of(language: Language) -> Wording {
+pub fn wording_of(language: Language) -> Wording {
   Wording { name: language.name, greeting: language.greeting }
 }
 

@@ -1,6 +1,6 @@
 // The people whom a member could invite.
 import extra/text_order
-import server/backend { User }
+import server/backend { Now, User }
 import ../share/free_times { FreeTime }
 import ./access
 import ./account
@@ -21,11 +21,12 @@ pub data Match {
 }
 
 // Those who are free at the most of the same times come first.
-export query list(user: User, db: State) -> List<Match> {
+export query list(user: User, now: Now, db: State) -> List<Match> {
   mine = access.own_profile(db, user)
   var found = List<Match>()
   for id in speakers_of(db, mine.learning) {
     theirs = access.matching_profile(db, user, id) else continue
+    if access.invitation_refusal(db, user, id, now) is not none { continue }
     found.push(Match {
       id,
       name: account.name_of(db, id),

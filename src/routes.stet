@@ -6,6 +6,8 @@ import ./account_mail
 import ./languages
 import ./profiles
 import ./matches
+import ./invitations
+import ./partners
 import ./people
 import ./reset
 import ./state { database }
@@ -23,6 +25,8 @@ pub fn add(edit router: backend.Router) {
   languages.add_routes(edit router)
   profiles.add_routes(edit router)
   matches.add_routes(edit router)
+  invitations.add_routes(edit router)
+  partners.add_routes(edit router)
   people.add_routes(edit router)
   reset.add_routes(edit router)
   backend.add_sign_out(edit router, database)

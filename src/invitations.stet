@@ -1,0 +1,63 @@
+// Sending an invitation, and answering it.
+import calls { Seen }
+import server/backend { Tx, User }
+import ../share/sides { Both }
+import ./access
+import ./matching
+import ./partners { Standing }
+import ./rows/partnership { Partnership }
+import ./state { Note, State }
+
+// `you_teach` and `you_learn` are ids of languages.
+pub data Offer { you_teach: Text, you_learn: Text, message: Note }
+
+export mutation send(user: User, edit db: State, edit tx: Tx, member_id: Text, offer: Offer) {
+  // This comes first, so that of two people who invite each other at once, the second is told so.
+  if access.invitation_refusal(db, user, member_id, tx.now) is some(reason) {
+    fail calls.invalid(reason)
+  }
+
+  if access.matching_profile(db, user, member_id) is none {
+    fail calls.not_found("That person isn't among your matches any more.")
+  }
+
+  members = Both { first: Text(tx.user_id), second: member_id }
+  languages = Both { first: offer.you_teach, second: offer.you_learn }
+  if not matching.can_exchange(db, members, languages) {
+    fail calls.invalid("Those two languages don't fit you both any more.")
+  }
+
+  for mine in access.partnerships(db, tx.user_id) {
+    if mine.row.members.starting_with(mine.side) == members
+        and mine.row.languages.starting_with(mine.side) == languages {
+      renewed = Partnership {
+        ..mine.row,
+        status: :invited,
+        since: tx.now,
+        inviter: mine.side,
+        message: offer.message,
+      }
+
+      return db.partnerships.put(mine.id, renewed)
+    }
+  }
+
+  db.partnerships.insert(tx.new_id(), Partnership {
+    members,
+    languages,
+    since: tx.now,
+    message: offer.message,
+  })
+}
+
+export mutation accept(edit db: State, edit tx: Tx, seen: Seen<Standing>) {
+  partners.take_step(edit db, tx, seen, :accept)
+}
+
+export mutation decline(edit db: State, edit tx: Tx, seen: Seen<Standing>) {
+  partners.take_step(edit db, tx, seen, :decline)
+}
+
+export mutation withdraw(edit db: State, edit tx: Tx, seen: Seen<Standing>) {
+  partners.take_step(edit db, tx, seen, :withdraw)
+}

@@ -1,0 +1,137 @@
+import calls { ExportCall }
+import tasks
+import server/scenarios { TestClient, wait }
+import ./account { signed_in }
+import ./languages { language_id, play_club }
+import ./matches { ann_and_bo, names_found }
+import ./partners { Overview }
+import ./people { id_of }
+import ./profiles { change_profile, member }
+
+with scenarios
+
+pub fn overview(client: TestClient) -> Overview { client.send(Server.partners.overview()) }
+
+// The call that invites the match who has this name, in the first languages that fit.
+pub fn invitation(sender: TestClient, name: Str, message: Note = "") -> ExportCall<()> {
+  found = sender.send(Server.matches.list())
+  person = found.first_where(it => it.name == name) else panic("not a match")
+  offer = Offer { you_teach: person.you_teach[0].id, you_learn: person.you_learn[0].id, message }
+  Server.invitations.send(person.id, offer)
+}
+
+fn received(client: TestClient) -> Seen<Standing> { Seen.of(overview(client).received[0].standing) }
+
+// Makes two members partners, and returns their partnership's id.
+pub fn pair_up(inviter: TestClient, invitee: TestClient) -> Text {
+  inviter.send(invitation(inviter, invitee.send(Server.account.my_name())))
+  seen = received(invitee)
+  invitee.send(Server.invitations.accept(seen))
+  seen.value.id
+}
+
+pub fn end_partnership(client: TestClient) {
+  client.send(Server.partners.end(Seen.of(overview(client).current[0].standing)))
+}
+
+test "only the person who was invited answers, and only the sender withdraws" {
+  play_club(() => {
+    (ann, bo) = ann_and_bo()
+    ann.send(invitation(ann, "bo"))
+    seen = received(bo)
+    expect ann.send(Server.invitations.accept(seen)) fails e and e.kind is :forbidden
+    expect ann.send(Server.invitations.decline(seen)) fails e and e.kind is :forbidden
+    expect bo.send(Server.invitations.withdraw(seen)) fails e and e.kind is :forbidden
+    expect bo.send(Server.partners.end(seen)) fails e and e.kind is :forbidden
+    expect signed_in("admin").send(Server.invitations.accept(seen)) fails e and e.kind is :not_found
+
+    bo.send(Server.invitations.accept(seen))
+    expect overview(ann).current.map(it => it.name) == ["bo"] and names_found(ann).is_empty()
+  })
+}
+
+test "an invitation has to fit both ways at the time that it's sent" {
+  play_club(() => {
+    (ann, bo) = ann_and_bo()
+    bo_id = id_of(signed_in("admin"), "bo")
+    (english, spanish) = (language_id(ann, "English"), language_id(ann, "Spanish"))
+    for you_teach in [copy spanish, copy english] {
+      offer = Offer { you_teach, you_learn: english, message: "" }
+      expect ann.send(Server.invitations.send(bo_id, offer)) fails e
+        and e.message.contains("don't fit")
+    }
+
+    to_self =
+      Server.invitations.send(bo_id, Offer { you_teach: spanish, you_learn: english, message: "" })
+    expect bo.send(to_self) fails e and e.kind is :not_found
+
+    out_of_date = invitation(ann, "bo")
+    change_profile(bo, it => { it.learning = [] })
+    expect ann.send(out_of_date) fails e and e.message.contains("isn't among your matches")
+  })
+}
+
+test "two people who invite each other at once get one invitation" {
+  play_club(() => {
+    simulate(only: [], () => {
+      (ann, bo) = ann_and_bo()
+      sending = [(copy ann, invitation(ann, "bo")), (copy bo, invitation(bo, "ann"))]
+      replies = tasks.map_index(2, i => sending[i].0.post_call(sending[i].1))
+      expect replies.count(reply => reply.contains("already invited you")) == 1
+      expect overview(ann).sent.size + overview(ann).received.size == 1
+    })
+  })
+}
+
+test "a withdrawn invitation can't be accepted, even after another is sent" {
+  play_club(() => {
+    (ann, bo) = ann_and_bo()
+    ann.send(invitation(ann, "bo"))
+    seen = received(bo)
+    ann.send(Server.invitations.withdraw(seen))
+    expect bo.send(Server.invitations.accept(seen)) fails e
+      and e.message == "That invitation was withdrawn."
+    expect overview(bo) == Overview {}
+
+    wait(1s)
+    ann.send(invitation(ann, "bo"))
+    expect bo.send(Server.invitations.accept(seen)) fails e and e.code == "changed_elsewhere"
+  })
+}
+
+test "someone who was declined has to wait 30 days, but the other doesn't" {
+  play_club(() => {
+    (ann, bo) = ann_and_bo()
+    asking = invitation(ann, "bo")
+    ann.send(asking)
+    bo.send(Server.invitations.decline(received(bo)))
+    expect names_found(ann).is_empty() and names_found(bo) == ["ann"]
+    expect overview(ann).declined.size == 1 and overview(bo) == Overview {}
+
+    wait(719h)
+    expect signed_in("ann").send(asking) fails e and e.message.contains("30 days")
+    wait(1h)
+    expect overview(signed_in("ann")) == Overview {}
+    signed_in("ann").send(asking)
+  })
+}
+
+test "an invitation from someone who has left can't be accepted" {
+  play_club(() => {
+    ((ann, bo), host) = (ann_and_bo(), signed_in("admin"))
+    ann.send(invitation(ann, "bo"))
+    host.send(Server.people.set_disabled(id_of(host, "ann"), true))
+    expect bo.send(Server.invitations.accept(received(bo))) fails e
+      and e.message.contains("left the club")
+  })
+}
+
+test "partners who start again get the same partnership, whoever invites" {
+  play_club(() => {
+    (ann, bo) = ann_and_bo()
+    id = pair_up(ann, bo)
+    end_partnership(bo)
+    expect overview(ann).past.size == 1 and overview(ann).current.is_empty()
+    expect pair_up(bo, ann) == id
+  })
+}

@@ -1,0 +1,87 @@
+// A member's partners and invitations.
+import calls { Seen }
+import server/backend { Now, Tx, User }
+import ../share/sides { Both, Side }
+import ./access { OwnPartnership, Step }
+import ./account
+import ./languages { Wording }
+import ./rows/partnership { Partnership }
+import ./state { State }
+
+pub type Status = partnership.Status
+
+// What a decision about a partnership depends on. `since` tells one invitation from the next.
+pub data Standing { id: Text, status: Status, since: Moment }
+
+// A partnership as one of its members sees it. `name` is the other's.
+pub data Partner {
+  standing: Standing,
+  name: Text,
+  has_left: Bool,
+  my_side: Side,
+  languages: Both<Wording>,
+  message: Text,
+}
+
+pub data Overview {
+  received: List<Partner> = [],
+  sent: List<Partner> = [],
+  declined: List<Partner> = [],
+  current: List<Partner> = [],
+  past: List<Partner> = [],
+}
+
+export query overview(user: User, now: Now, db: State) -> Overview {
+  var lists = Overview {}
+  for mine in access.partnerships(db, user.id) {
+    partner = describe(db, mine)
+    if mine.was_just_declined(now) { lists.declined.push(partner) }
+    match mine.row.status {
+      :invited if mine.is_inviter() => lists.sent.push(partner)
+      :invited => lists.received.push(partner)
+      :active => lists.current.push(partner)
+      :withdrawn | :declined | :ended => if mine.row.has_begun { lists.past.push(partner) }
+    }
+  }
+
+  lists
+}
+
+fn describe(db: State, mine: OwnPartnership) -> Partner {
+  Partner {
+    standing: standing_of(mine),
+    name: account.name_of(db, mine.partner_id()),
+    has_left: db.departures.has(mine.partner_id()),
+    my_side: mine.side,
+    languages: Both {
+      first: languages.wording_of(languages.with_id(db, mine.row.languages.first)),
+      second: languages.wording_of(languages.with_id(db, mine.row.languages.second)),
+    },
+    message: mine.row.message,
+  }
+}
+
+fn standing_of(mine: OwnPartnership) -> Standing {
+  Standing { id: mine.id, status: mine.row.status, since: mine.row.since }
+}
+
+export mutation end(edit db: State, edit tx: Tx, seen: Seen<Standing>) {
+  take_step(edit db, tx, seen, :end)
+}
+
+pub fn take_step(edit db: State, tx: Tx, seen: Seen<Standing>, step: Step) {
+  mine = access.partnership(db, tx.user_id, seen.value.id)
+  mine.permit(step)
+  seen.check_unchanged(standing_of(mine))
+  if step is :accept and db.departures.has(mine.partner_id()) {
+    fail calls.invalid("They've left the club since they invited you.")
+  }
+
+  has_begun = mine.row.has_begun or step is :accept
+  db.partnerships.put(mine.id, Partnership {
+    ..mine.row,
+    status: step.outcome,
+    since: tx.now,
+    has_begun,
+  })
+}
