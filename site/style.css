@@ -25,6 +25,7 @@ h3 { font-size: 1.25rem }
 .cards { display: grid; grid-template-columns: repeat(auto-fill, minmax(min(20rem, 100%), 1fr)); gap: 1.25rem }
 .cards > .card { display: flex; flex-direction: column; min-width: 0 }
 .cards > .card > footer { margin-top: auto }
+.attention { border-color: var(--primary); box-shadow: 0 0 0 1px var(--primary) }
 .person { display: flex; align-items: center; gap: .75rem; overflow-wrap: anywhere }
 .person .avatar { width: 2.6rem; height: 2.6rem; font-size: 1rem; flex: none }
 .exchange { display: grid; grid-template-columns: 1fr 1fr; gap: .5rem; margin: 0 }
@@ -37,6 +38,7 @@ h3 { font-size: 1.25rem }
 
 /* Forms */
 .choices { display: flex; flex-flow: row wrap; gap: .5rem 1.5rem }
+.pair { display: grid; grid-template-columns: repeat(2, minmax(0, 1fr)); gap: .75rem }
 .short-form { max-width: 28rem }
 .inline-form { display: flex; flex-flow: row wrap; align-items: start; gap: 1rem }
 .inline-form > div { flex: 1 1 11rem }

@@ -1,6 +1,7 @@
 import calls { ExportCall }
 import tasks
-import server/scenarios { TestClient, wait }
+import test_tabs { css }
+import server/scenarios { TestClient, becomes_true, wait }
 import ./account { signed_in }
 import ./languages { language_id, play_club }
 import ./matches { ann_and_bo, names_found }
@@ -133,5 +134,42 @@ test "partners who start again get the same partnership, whoever invites" {
     end_partnership(bo)
     expect overview(ann).past.size == 1 and overview(ann).current.is_empty()
     expect pair_up(bo, ann) == id
+  })
+}
+
+// ## Through the page
+
+test "a member chooses the languages and invites a match, who accepts" with test_tabs {
+  play_club(() => {
+    ann = member("ann", speaks: ["English"], learning: ["French", "Spanish"]).open_tab("/")
+    bo = member("bo", speaks: ["French", "Spanish"], learning: ["English"]).open_tab("/")
+    ann.click("Find a partner")
+    ann.click("Invite bo")
+    ann.type("You'll learn", "Spanish")
+    ann.type("Message (optional)", "Tuesdays?")
+    ann.click("Send invitation")
+    ann.click("Partners")
+    expect ann.texts(css("#sent h3, #sent p")) == ["bo", "hasn't answered yet"]
+
+    expect becomes_true(10s, () => bo.is_visible("Tuesdays?"))
+    expect bo.texts(css(".exchange div")) == ["You teach Spanish", "You learn English"]
+    bo.click("Accept ann")
+    expect becomes_true(10s, () => ann.count(css("#sent")) == 0)
+    expect ann.texts(css("article h3")) == ["bo"]
+  })
+}
+
+test "an invitation can be withdrawn or declined" with test_tabs {
+  play_club(() => {
+    (ann, bo) = ann_and_bo()
+    ann.send(invitation(ann, "bo"))
+    ann.open_tab("/").click("Withdraw your invitation to bo")
+    expect overview(bo).received.is_empty()
+
+    ann.send(invitation(ann, "bo"))
+    tab = bo.open_tab("/")
+    tab.click("Decline ann")
+    tab.click("Decline")
+    expect tab.is_visible("No partners yet") and ann.open_tab("/").is_visible("declined this time")
   })
 }

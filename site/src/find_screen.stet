@@ -4,12 +4,16 @@ import icons { Icon }
 import locale
 import ../../src/matches { LanguageChoice, Match }
 import ../../src/profiles { OwnProfile }
-import ./exchange { Exchange }
+import ./invite_dialog { InviteDialog }
 import ./layout { Shell }
+import ./partner_parts { Exchange }
 
 view FindScreen() at "/find" in Shell {
   live found = await Server.matches.list()
   live profile = await Server.profiles.mine()
+
+  // This is a copy, so that the dialog stays to show the refusal if they stop being a match.
+  var invited: Match? = none
 
   <title>"Find a partner"</title>
   <header>
@@ -25,8 +29,13 @@ view FindScreen() at "/find" in Shell {
     </div>
   }
   <div class="cards">
-    for person in @found { <MatchCard person={person}/> }
+    for person in @found {
+      <MatchCard person={person} on.invite={@invited = person}/>
+    }
   </div>
+  if @invited is some(person) {
+    <InviteDialog person={person} on.close={@invited = none}/>
+  }
 }
 
 fn why_nobody(profile: OwnProfile) -> Text {
@@ -39,7 +48,7 @@ fn why_nobody(profile: OwnProfile) -> Text {
   }
 }
 
-view MatchCard(person: Match) {
+view MatchCard(person: Match, on.invite) {
   <article class="card stack">
     <div class="person"><Avatar name={person.name}/><h3>{person.name}</h3></div>
     <Exchange you_teach={either(person.you_teach)} you_learn={either(person.you_learn)}/>
@@ -50,6 +59,11 @@ view MatchCard(person: Match) {
         "Both free: {person.shared_times.map(time => time.label).join(", ")}"
       </p>
     }
+    <footer>
+      <button aria-label="Invite {person.name}" on.click={on.invite()}>
+        <Icon name={icons.send}/>"Invite"
+      </button>
+    </footer>
   </article>
 }
 

@@ -1,7 +1,58 @@
-// A member's first screen.
+// A member's first screen, which has their partners and invitations.
+import icons { Icon }
+import ../../src/partners { Partner }
+import ../../src/profiles
+import ./invitation_cards { ReceivedInvitation, SentInvitation }
 import ./layout { Shell }
+import ./partner_parts { PartnerExchange, PartnerName }
 
 view HomeScreen() at "/" in Shell {
+  live lists = await Server.partners.overview()
+  live profile = await Server.profiles.mine()
+  live sent = @lists.sent + @lists.declined
+
   <title>"Your partners"</title>
   <h1>"Your partners"</h1>
+  if @lists.current.is_empty() and @lists.received.is_empty() {
+    <FirstSteps
+      has_languages={not @profile.speaks.is_empty() and not @profile.learning.is_empty()}
+    />
+  } else {
+    <div class="cards">
+      for partner in @lists.received key partner.standing.id {
+        <ReceivedInvitation partner={partner}/>
+      }
+      for partner in @lists.current key partner.standing.id { <PartnerCard partner={partner}/> }
+    </div>
+  }
+  if not @sent.is_empty() {
+    <section id="sent">
+      <h2>"Invitations you've sent"</h2>
+      <ul class="list">
+        for partner in @sent key partner.standing.id { <SentInvitation partner={partner}/> }
+      </ul>
+    </section>
+  }
+}
+
+view FirstSteps(has_languages: Bool) {
+  <div class="empty">
+    <Icon name={icons.messages_square}/>
+    if has_languages {
+      <h2>"No partners yet"</h2>
+      <p>"See who can teach you and learn from you, and invite one of them."</p>
+      <a class="button primary" href="/find">"Find a partner"</a>
+    } else {
+      <h2>"Welcome to the club"</h2>
+      <p>"Start with the languages you speak well, and the ones you're learning."</p>
+      <a class="button primary" href="/profile">"List your languages"</a>
+    }
+  </div>
+}
+
+view PartnerCard(partner: Partner) {
+  <article class="card stack">
+    <PartnerName partner={partner} detail="is your partner"/>
+    <PartnerExchange partner={partner}/>
+  </article>
 }
