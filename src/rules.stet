@@ -1,7 +1,10 @@
 // The rules that `State.rules` applies to every change. Each compares the State before and after.
+import server/private_rows { Private }
 import server/saved_state { Tx }
+import ../share/sides { Side }
 import ./matching
 import ./roles
+import ./rows/meeting { Meeting }
 import ./state { State }
 
 pub fn names_are_own(before: State, after: State, tx: Tx) -> Bool {
@@ -48,5 +51,50 @@ pub fn partners_have_agreed(before: State, after: State, tx: Tx) -> Bool {
     was = old_row else return false
     was.status == :active
       or (was.status == :invited and was.side_of(tx.user_id) == was.inviter.other())
+  })
+}
+
+// ## Meetings
+
+fn callers_side(db: State, tx: Tx, partnership_id: Str) -> Side? {
+  (try db.partnerships.get(partnership_id)).side_of(tx.user_id)
+}
+
+fn opened(row: Private<Meeting>?) -> Meeting? {
+  stored = try row
+  stored.read(private_rows.read_as(stored.owner))
+}
+
+pub fn meetings_are_own(before: State, after: State, tx: Tx) -> Bool {
+  after.meetings.all_changes(before.meetings, (_, old_row, new_row) => match (old_row, new_row) {
+    (some(was), some(now)) if was.owner != now.owner => false
+    (some(row), _) | (none, some(row)) => callers_side(after, tx, row.owner) is not none
+    (none, none) => true
+  })
+}
+
+// The only change that leaves an entry confirmed is the other partner's confirming it as it stands.
+pub fn confirmations_are_mutual(before: State, after: State, tx: Tx) -> Bool {
+  after.meetings.all_changes(before.meetings, (_, old_row, new_row) => {
+    (some(stored), some(now)) = (new_row, opened(new_row)) else return true
+    if not now.is_confirmed { return true }
+    was = opened(old_row) else return false
+    now.entry == was.entry
+      and now.entered_by == was.entered_by
+      and callers_side(after, tx, stored.owner) == was.entered_by.other()
+  })
+}
+
+pub fn entries_name_their_author(before: State, after: State, tx: Tx) -> Bool {
+  after.meetings.all_changes(before.meetings, (_, _, new_row) => {
+    (some(stored), some(now)) = (new_row, opened(new_row)) else return true
+    now.is_confirmed or callers_side(after, tx, stored.owner) == now.entered_by
+  })
+}
+
+pub fn agreements_are_kept(before: State, after: State) -> Bool {
+  after.meetings.all_changes(before.meetings, (_, old_row, new_row) => {
+    (was, now) = (opened(old_row), opened(new_row))
+    now?.is_confirmed == true or now?.last_agreed == was?.last_agreed
   })
 }

@@ -1,10 +1,12 @@
 // What the server saves, and the rules that it follows. Rows are held in memory, and each change is
 // synced to a log on disk before the reply is sent.
 import server/members
+import server/private_rows { Private }
 import server/saved_state
 import server/store
 import ./roles { Role }
 import ./rows/language { Language, LanguageIndexes }
+import ./rows/meeting { Meeting, MeetingIndexes }
 import ./rows/partnership { Partnership, PartnershipIndexes }
 import ./rows/profile { Profile, ProfileIndexes }
 import ./rules
@@ -29,6 +31,9 @@ pub type State {
 
   pub partnerships: store.Table<Text, Partnership, store.InMemory, PartnershipIndexes> =
     store.Table(),
+
+  // Each row belongs to a partnership, and only its two members can look inside.
+  pub meetings: store.Table<Text, Private<Meeting>, store.InMemory, MeetingIndexes> = store.Table(),
 }
 
 pub State is store.Tables
@@ -55,7 +60,8 @@ pub State is saved_state.Stored {
   // also has the prover show that no mutation can break its rule. The rules are in rules.stet.
   fn rules(before: State, after: State, edit tx: saved_state.Tx) {
     // A new table won't compile until it's listed here, as a reminder to give it a rule.
-    State { names: _, languages: _, profiles: _, departures: _, partnerships: _ } = after
+    State { names: _, languages: _, profiles: _, departures: _, partnerships: _, meetings: _ } =
+      after
 
     kept_names = tx.keeps_rule(
       "only a host can set someone else's name",
@@ -98,5 +104,29 @@ pub State is saved_state.Stored {
       rules.partners_have_agreed(before, after, tx),
     )
     proved require kept_consent
+
+    kept_meetings = tx.keeps_rule(
+      "only the two partners change their minutes",
+      rules.meetings_are_own(before, after, tx),
+    )
+    proved require kept_meetings
+
+    kept_confirmations = tx.keeps_rule(
+      "only the other partner confirms an entry, and an edit cancels that",
+      rules.confirmations_are_mutual(before, after, tx),
+    )
+    proved require kept_confirmations
+
+    kept_authors = tx.keeps_rule(
+      "an entry is in the name of whoever last changed it",
+      rules.entries_name_their_author(before, after, tx),
+    )
+    proved require kept_authors
+
+    kept_history = tx.keeps_rule(
+      "what was last agreed is never erased",
+      rules.agreements_are_kept(before, after),
+    )
+    proved require kept_history
   }
 }

@@ -1,6 +1,7 @@
 // These tests break each rule in `State.rules` on purpose. The mutations never do, so nothing else
 // would notice if a rule were weakened or removed.
 import ../share/sides { Both }
+import ./rows/meeting { entered, entry }
 import ./rows/partnership { Status }
 
 // Returns whether the rules let `user_id` make this edit to `before`.
@@ -89,4 +90,48 @@ test "a partnership begins only when the person who was invited accepts" {
 
   closed = club_with_pair(each(:withdrawn, :declined, :ended))
   expect not allows(closed, "bo", db => db.partnerships.put("p", pair(:active)))
+}
+
+// ## Meetings
+
+// Whether the rules let the user change one of Ann and Bo's meetings. Ann's side is the first.
+fn may_change(user_id: Str, was: Meeting?, now: Meeting?) -> Bool {
+  var club = club_with_pair(:active)
+  if was is some(row) { club.meetings.insert("m", Private("p", row)) }
+  allows(club, user_id, :admin, db => {
+    if now is some(row) { db.meetings.put("m", Private("p", row)) } else { db.meetings.remove("m") }
+  })
+}
+
+test "only the two partners change their minutes" {
+  expect may_change("ann", none, entered(40, 20))
+  expect may_change("bo", entered(40, 20), none)
+  expect not may_change("cy", none, entered(40, 20))
+  expect not may_change("cy", entered(40, 20), none)
+}
+
+test "only the other partner confirms an entry, and an edit cancels that" {
+  waiting = entered(40, 20)
+  expect may_change("bo", waiting, waiting.confirmed())
+  expect not may_change(each("ann", "cy"), waiting, waiting.confirmed())
+
+  for user_id in ["ann", "bo"] {
+    expect not may_change(user_id, none, waiting.confirmed())
+    expect not may_change(user_id, waiting, entered(20, 40).confirmed())
+    expect not may_change(user_id, waiting.confirmed(), entered(20, 40).confirmed())
+  }
+}
+
+test "an entry is in the name of whoever last changed it" {
+  expect not may_change("bo", none, entered(40, 20))
+  expect not may_change("bo", entered(40, 20), entered(20, 40))
+  expect not may_change("ann", entered(40, 20), Meeting { ..entered(40, 20), entered_by: :second })
+}
+
+test "what was last agreed is never erased" {
+  agreed = entered(40, 20).confirmed()
+  changed = agreed.edited(entry(50, 10), :first)
+  expect may_change("ann", agreed, changed)
+  expect not may_change("ann", agreed, none) and not may_change("ann", changed, none)
+  expect not may_change("ann", agreed, entered(50, 10))
 }
