@@ -2,8 +2,10 @@
 // test the user themselves.
 import calls
 import server/backend { User }
+import server/private_rows { Private }
 import ../share/sides { Side }
 import ./matching
+import ./rows/meeting { Meeting }
 import ./rows/partnership { Partnership, Status }
 import ./rows/profile { Profile }
 import ./state { State }
@@ -42,6 +44,14 @@ pub fn partnership(db: State, caller_id: Str, id: Str) -> OwnPartnership {
   }
 
   fail calls.not_found("That isn't one of your partnerships.")
+}
+
+const not_partners = "You aren't partners at the moment."
+
+pub fn active_partnership(db: State, caller_id: Str, id: Str) -> OwnPartnership {
+  mine = partnership(db, caller_id, id)
+  if mine.row.status != :active { fail calls.forbidden(not_partners) }
+  mine
 }
 
 pub fn partnerships(db: State, caller_id: Str) -> List<OwnPartnership> {
@@ -91,11 +101,63 @@ pub fn OwnPartnership.permit(self, step: Step) {
 // The first row that matches wins.
 table step_refusal(step: Step, status: Status, is_inviter: Bool) -> Str? {
   :end      | :active    | _     => none
-  :end      | _          | _     => "You aren't partners at the moment."
+  :end      | _          | _     => not_partners
   :withdraw | :invited   | true  => none
   :withdraw | :invited   | false => "Only its sender can withdraw an invitation."
   _         | :invited   | false => none
   _         | :invited   | true  => "You can't answer your own invitation."
   _         | :withdrawn | _     => "That invitation was withdrawn."
   _         | _          | _     => "That invitation has already been answered."
+}
+
+// ## Meetings
+
+// Returns none if the row is another partnership's.
+pub fn OwnPartnership.open<T>(self, stored: Private<T>) -> read T? {
+  from stored
+
+  claim (result is not none) == (stored.owner == @id)
+
+  stored.read(private_rows.read_as(@id))
+}
+
+// All of the pair's meetings, by id.
+pub fn OwnPartnership.meetings(self, db: State) -> Map<Text, Meeting> {
+  var found = Map<Text, Meeting>()
+  for row in db.meetings.all_with_key(it => it.partnership, @id) {
+    found[row.key()] = @open(row.value()) else panic("the index is by owner")
+  }
+
+  found
+}
+
+pub type MeetingAction = confirm | correct | delete
+
+// Returns the meeting and its partnership, if the caller may do `action` to it.
+pub fn meeting(
+  db: State,
+  caller_id: Str,
+  id: Str,
+  action: MeetingAction,
+) -> (OwnPartnership, Meeting) {
+  // A stranger gets the same answer whether or not the entry exists.
+  missing = calls.not_found("That entry has been deleted.")
+  stored = db.meetings.get(id) else fail missing
+  mine = partnership(db, caller_id, stored.owner) catch _ { fail missing }
+  saved = mine.open(stored) else fail missing
+  if mine.meeting_refusal(saved, action) is some(reason) { fail calls.forbidden(reason) }
+  (mine, saved)
+}
+
+// The list asks this too, so the page offers only what the server would allow.
+pub fn OwnPartnership.meeting_refusal(self, saved: Meeting, action: MeetingAction) -> Literal? {
+  match action {
+    :confirm if saved.entered_by == @side =>
+      "Your partner has to confirm the minutes that you entered."
+    :confirm if saved.is_confirmed => "You've already confirmed those minutes."
+    :correct if @row.status != :active => not_partners
+    :delete if saved.last_agreed is not none =>
+      "An entry that has been confirmed can be edited, but not deleted."
+    else => none
+  }
 }

@@ -1,10 +1,12 @@
 // A member's partners and invitations.
 import calls { Seen }
 import server/backend { Now, Tx, User }
+import ../share/fairness { MeetingLength, Split }
 import ../share/sides { Both, Side }
 import ./access { OwnPartnership, Step }
 import ./account
 import ./languages { Wording }
+import ./rows/meeting
 import ./rows/partnership { Partnership }
 import ./state { State }
 
@@ -12,6 +14,14 @@ pub type Status = partnership.Status
 
 // What a decision about a partnership depends on. `since` tells one invitation from the next.
 pub data Standing { id: Text, status: Status, since: Moment }
+
+// Where a pair stands by their confirmed minutes, and how to divide their next meeting.
+pub data Balance {
+  totals: Both<Int>,
+  meetings_held: Int,
+  next_length: MeetingLength,
+  next_split: Split,
+}
 
 // A partnership as one of its members sees it. `name` is the other's.
 pub data Partner {
@@ -21,6 +31,7 @@ pub data Partner {
   my_side: Side,
   languages: Both<Wording>,
   message: Text,
+  balance: Balance,
 }
 
 pub data Overview {
@@ -47,6 +58,10 @@ export query overview(user: User, now: Now, db: State) -> Overview {
   lists
 }
 
+export query one(user: User, db: State, id: Text) -> Partner {
+  describe(db, access.partnership(db, user.id, id))
+}
+
 fn describe(db: State, mine: OwnPartnership) -> Partner {
   Partner {
     standing: standing_of(mine),
@@ -58,6 +73,18 @@ fn describe(db: State, mine: OwnPartnership) -> Partner {
       second: languages.wording_of(languages.with_id(db, mine.row.languages.second)),
     },
     message: mine.row.message,
+    balance: balance_of(db, mine),
+  }
+}
+
+fn balance_of(db: State, mine: OwnPartnership) -> Balance {
+  saved = mine.meetings(db).values()
+  (totals, length) = (meeting.totals(saved), mine.row.meeting_length)
+  Balance {
+    totals,
+    meetings_held: meeting.count_held(saved),
+    next_length: length,
+    next_split: fairness.suggest(totals, length, meeting.opener_on_a_tie(saved)),
   }
 }
 

@@ -8,6 +8,7 @@ import ./profiles
 import ./matches
 import ./invitations
 import ./partners
+import ./meetings
 import ./people
 import ./reset
 import ./state { database }
@@ -27,6 +28,7 @@ pub fn add(edit router: backend.Router) {
   matches.add_routes(edit router)
   invitations.add_routes(edit router)
   partners.add_routes(edit router)
+  meetings.add_routes(edit router)
   people.add_routes(edit router)
   reset.add_routes(edit router)
   backend.add_sign_out(edit router, database)

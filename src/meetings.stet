@@ -1,0 +1,95 @@
+// Entering a meeting's minutes, and confirming or correcting them.
+import calls { Edit, Seen }
+import time
+import server/backend { Tx, User }
+import server/private_rows { Private }
+import ../share/sides { Side }
+import ./access { OwnPartnership }
+import ./rows/meeting { Meeting }
+import ./state { State }
+
+pub type Entry = meeting.Entry
+
+// What a decision to confirm or delete an entry depends on.
+pub data Record { id: Text, entry: Entry, entered_by: Side, is_confirmed: Bool }
+
+pub data ListedMeeting {
+  record: Record,
+  last_agreed: Entry?,
+  may_confirm: Bool,
+  may_correct: Bool,
+  may_delete: Bool,
+}
+
+export query list(user: User, db: State, partnership_id: Text) -> List<ListedMeeting> {
+  newest_first(db, access.partnership(db, user.id, partnership_id))
+}
+
+pub fn newest_first(db: State, mine: OwnPartnership) -> List<ListedMeeting> {
+  listed = mine.meetings(db).map((id, saved) => ListedMeeting {
+    record: record_of(id, saved),
+    last_agreed: saved.last_agreed,
+    may_confirm: mine.meeting_refusal(saved, :confirm) is none,
+    may_correct: mine.meeting_refusal(saved, :correct) is none,
+    may_delete: mine.meeting_refusal(saved, :delete) is none,
+  })
+
+  listed.sorted_by(it => it.record.entry.day).reversed()
+}
+
+fn record_of(id: Str, saved: Meeting) -> Record {
+  Record { id, entry: saved.entry, entered_by: saved.entered_by, is_confirmed: saved.is_confirmed }
+}
+
+export mutation enter(edit db: State, edit tx: Tx, partnership_id: Text, entry: Entry) {
+  mine = access.active_partnership(db, tx.user_id, partnership_id)
+  if entry.length() == 0 { fail calls.invalid("Enter at least one minute.") }
+  check_day(db, mine, entry.day, tx.now)
+  db.meetings.insert(tx.new_id(), Private(mine.id, Meeting { entry, entered_by: mine.side }))
+}
+
+// A correction may have no minutes at all, which is how a pair strikes out a confirmed mistake.
+export mutation correct(edit db: State, edit tx: Tx, id: Text, change: Edit<Entry>) -> Entry {
+  (mine, saved) = access.meeting(db, tx.user_id, id, :correct)
+  entry = change.over(saved.entry)
+  if entry.day != saved.entry.day { check_day(db, mine, entry.day, tx.now) }
+  db.meetings.put(id, Private(mine.id, saved.edited(entry, mine.side)))
+  entry
+}
+
+export mutation confirm(edit db: State, edit tx: Tx, seen: Seen<Record>) {
+  id = seen.value.id
+  (mine, saved) = access.meeting(db, tx.user_id, id, :confirm)
+  seen.check_unchanged(record_of(id, saved))
+  db.meetings.put(id, Private(mine.id, saved.confirmed()))
+}
+
+export mutation delete(edit db: State, edit tx: Tx, seen: Seen<Record>) {
+  id = seen.value.id
+  (_, saved) = access.meeting(db, tx.user_id, id, :delete)
+  seen.check_unchanged(record_of(id, saved))
+  db.meetings.remove(id)
+}
+
+// The server doesn't know the club's time zone, and none is further ahead of UTC than this.
+const greatest_utc_offset = 14h
+
+fn check_day(db: State, mine: OwnPartnership, day: time.Date, now: Moment) {
+  if day > time.date(now + greatest_utc_offset) {
+    fail calls.invalid(
+      "That day hasn't come yet. Enter the minutes after you've met.",
+      field: "day",
+    )
+  }
+
+  if day < time.date(now - 24h * 366) {
+    fail calls.invalid("That's over a year ago. Check the date.", field: "day")
+  }
+
+  if db.meetings.find(it => it.day, (mine.id, day)) is not none {
+    fail calls.invalid(
+      "One of you has already entered that day. Check that entry instead.",
+      field: "day",
+    )
+  }
+}

@@ -1,0 +1,163 @@
+import tasks
+import server/scenarios { TestClient, anonymous, kill, start, wait }
+import ../share/sides { Both }
+import ./account { joined, signed_in }
+import ./invitations { end_partnership, invitation, overview, pair_up }
+import ./languages { play_club }
+import ./matches { ann_and_bo }
+import ./partners
+import ./rows/meeting { entry }
+
+with scenarios
+
+// Plays a scene with Ann, Bo and the id of their partnership. English, which Ann teaches, is its
+// first language, and Spanish is its second.
+pub fn play_pair(scene: fn(TestClient, TestClient, Str)) {
+  play_club(() => {
+    (ann, bo) = ann_and_bo()
+    scene(ann, bo, pair_up(ann, bo))
+  })
+}
+
+pub fn newest(client: TestClient, id: Str) -> Record {
+  copy client.send(Server.meetings.list(id))[0].record
+}
+
+pub fn confirm_newest(client: TestClient, id: Str) {
+  client.send(Server.meetings.confirm(Seen.of(newest(client, id))))
+}
+
+pub fn correct_newest(client: TestClient, id: Str, corrected: Entry) {
+  record = newest(client, id)
+  _ = client.send(Server.meetings.correct(record.id, Edit.of(record.entry, corrected)))
+}
+
+fn delete_newest(client: TestClient, id: Str) {
+  client.send(Server.meetings.delete(Seen.of(newest(client, id))))
+}
+
+pub fn counted(client: TestClient, id: Str) -> (Int, Int) {
+  Both { first, second } = client.send(Server.partners.one(id)).balance.totals
+  (first, second)
+}
+
+test "minutes count once the other partner confirms them, and stop when either edits them" {
+  play_pair((ann, bo, id) => {
+    ann.send(Server.meetings.enter(id, entry(40, 20)))
+    expect confirm_newest(ann, id) fails e and e.message.contains("Your partner has to confirm")
+    expect counted(ann, id) == (0, 0)
+    confirm_newest(bo, id)
+
+    (editor, other) = if each(true, false) { (ann, bo) } else { (bo, ann) }
+    correct_newest(editor, id, entry(40, 20))
+    expect counted(ann, id) == (40, 20)
+    correct_newest(editor, id, entry(35, 25))
+    expect counted(ann, id) == (0, 0)
+    expect confirm_newest(editor, id) fails e and e.kind is :forbidden
+    expect delete_newest(editor, id) fails e and e.kind is :forbidden
+    confirm_newest(other, id)
+    expect counted(bo, id) == (35, 25)
+  })
+}
+
+test "a decision on figures that have since changed is refused" {
+  play_pair((ann, bo, id) => {
+    ann.send(Server.meetings.enter(id, entry(30, 30)))
+    seen = Seen.of(newest(bo, id))
+    correct_newest(ann, id, entry(300, 30))
+    expect bo.send(Server.meetings.confirm(seen)) fails e and e.code == "changed_elsewhere"
+    expect bo.send(Server.meetings.delete(seen)) fails e and e.code == "changed_elsewhere"
+  })
+}
+
+test "when an edit races a confirmation, the new figures never count" {
+  play_pair((ann, bo, id) => {
+    ann.send(Server.meetings.enter(id, entry(30, 30)))
+    record = newest(bo, id)
+    correcting = Server.meetings.correct(record.id, Edit.of(record.entry, entry(300, 30)))
+    confirming = Server.meetings.confirm(Seen.of(record))
+    simulate(only: [], () => {
+      _ = tasks.map_index(2, i => if i == 0 {
+        ann.post_call(correcting)
+      } else {
+        bo.post_call(confirming)
+      })
+
+      expect counted(bo, id) == (0, 0) and newest(bo, id).entry == entry(300, 30)
+    })
+  })
+}
+
+test "a meeting that both partners enter at once is saved once" {
+  play_pair((ann, bo, id) => {
+    simulate(only: [], () => {
+      both = [copy ann, copy bo]
+      replies = tasks.map_index(2, i => both[i].post_call(Server.meetings.enter(id, entry(30, 30))))
+      expect replies.count(reply => reply.contains("already entered that day")) == 1
+      expect ann.send(Server.meetings.list(id)).size == 1
+    })
+  })
+}
+
+test "an entry needs some minutes, and a free day in the past year" {
+  play_pair((ann, _, id) => {
+    expect ann.send(Server.meetings.enter(id, entry(0, 0))) fails e
+      and e.message == "Enter at least one minute."
+    ann.send(Server.meetings.enter(id, entry(0, 1, "2026-03-01")))
+    ann.send(Server.meetings.enter(id, entry(480, 0, "2027-03-01")))
+    for day in ["2027-03-02", "9999-12-31", "2026-02-01", "2026-03-01"] {
+      expect ann.send(Server.meetings.enter(id, entry(5, 5, day))) fails e and e.field == "day"
+      expect correct_newest(ann, id, entry(5, 5, day)) fails e and e.field == "day"
+    }
+
+    wait(1h)  // It's now March 2 on Kiritimati.
+    ann.send(Server.meetings.enter(id, entry(5, 5, "2027-03-02")))
+  })
+}
+
+test "nobody else can read or change a pair's minutes, not even an admin" {
+  play_pair((ann, _, id) => {
+    ann.send(Server.meetings.enter(id, entry(40, 20)))
+    record = newest(ann, id)
+    change = Edit.of(record.entry, entry(1, 1))
+    for stranger in [joined("cy"), signed_in("admin")] {
+      expect stranger.send(Server.partners.one(id)) fails e and e.kind is :not_found
+      expect stranger.send(Server.meetings.list(id)) fails e and e.kind is :not_found
+      expect stranger.send(Server.meetings.enter(id, entry(1, 1))) fails e and e.kind is :not_found
+      expect stranger.send(Server.meetings.correct(record.id, change)) fails e
+        and e.kind is :not_found
+      expect stranger.send(Server.meetings.confirm(Seen.of(record))) fails e
+        and e.kind is :not_found
+      expect stranger.send(Server.meetings.delete(Seen.of(record))) fails e and e.kind is :not_found
+    }
+
+    expect anonymous().send(Server.meetings.list(id)) fails e and e.kind is :signed_out
+  })
+}
+
+test "after a partnership ends, waiting minutes can be confirmed, and the totals are kept" {
+  play_pair((ann, bo, id) => {
+    ann.send(Server.meetings.enter(id, entry(50, 10)))
+    end_partnership(bo)
+    expect correct_newest(bo, id, entry(30, 30)) fails e and e.kind is :forbidden
+    confirm_newest(bo, id)
+
+    bo.send(invitation(bo, "ann"))
+    expect bo.send(Server.meetings.enter(id, entry(5, 5, "2027-03-01"))) fails e
+      and e.kind is :forbidden
+    expect overview(ann).received[0].balance.totals == Both { first: 50, second: 10 }
+  })
+}
+
+test "a confirmation outlasts a crash, and can be sent again" {
+  play_pair((ann, bo, id) => {
+    ann.send(Server.meetings.enter(id, entry(40, 20)))
+    (same_call, seen) = (bo.with_header("idempotency-key", "k1"), Seen.of(newest(bo, id)))
+    same_call.send(Server.meetings.confirm(seen))
+    kill()
+    start([])
+    expect counted(ann, id) == (40, 20)
+    same_call.send(Server.meetings.confirm(seen))
+    expect counted(ann, id) == (40, 20)
+  })
+}
