@@ -36,6 +36,28 @@ h3 { font-size: 1.25rem }
 .detail { display: flex; gap: .5rem; color: var(--muted-foreground); font-size: .9rem; overflow-wrap: anywhere }
 .detail svg { flex: none; margin-top: .15em }
 
+/* A partnership */
+.standing { display: flex; flex-wrap: wrap; gap: 1.25rem }
+.standing > .card { min-width: 0; margin: 0; align-content: space-between; justify-content: stretch }
+.next-meeting { flex: 3 1 26rem }
+.balance { flex: 2 1 18rem }
+.balance .exchange { text-align: center }
+.balance dd { font-size: 1.3rem }
+.eyebrow { color: var(--muted-foreground); font-size: .85rem; font-weight: 600 }
+.opening { display: flex; flex-wrap: wrap; align-items: center; justify-content: space-between; gap: .75rem }
+.opening h2 { font-size: clamp(1.6rem, 4vw, 2.3rem); color: var(--tone) }
+.bubble { padding: .4rem 1.1rem; border-radius: 1.2rem 1.2rem 1.2rem .2rem; background: var(--tint); color: var(--tone); font: 1.4rem var(--font-heading) }
+.bar { display: flex; gap: 3px; height: .7rem }
+.bar > span { flex-basis: 0; min-width: 3px; border-radius: 4px; background: var(--tone) }
+.next-meeting .bar { height: 1.75rem }
+.turns ol { display: flex; justify-content: space-between; gap: 1rem; margin: .5rem 0 0; padding: 0; list-style: none }
+.turns li { margin: 0; color: var(--tone) }
+.next-meeting .turns li { font-size: 1.15rem }
+.scales { width: 100%; height: 9rem; fill: none; stroke: var(--muted-foreground); stroke-width: 3.5; stroke-linecap: round }
+.scales circle { fill: var(--card) }
+.scales .strings { stroke: var(--tone); stroke-width: 1.25 }
+.scales .pan { fill: var(--tone); stroke: none }
+
 /* Forms */
 .choices { display: flex; flex-flow: row wrap; gap: .5rem 1.5rem }
 .pair { display: grid; grid-template-columns: repeat(2, minmax(0, 1fr)); gap: .75rem }

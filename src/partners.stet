@@ -92,6 +92,11 @@ fn standing_of(mine: OwnPartnership) -> Standing {
   Standing { id: mine.id, status: mine.row.status, since: mine.row.since }
 }
 
+export mutation set_length(edit db: State, edit tx: Tx, id: Text, length: MeetingLength) {
+  mine = access.active_partnership(db, tx.user_id, id)
+  db.partnerships.put(id, Partnership { ..mine.row, meeting_length: length })
+}
+
 export mutation end(edit db: State, edit tx: Tx, seen: Seen<Standing>) {
   take_step(edit db, tx, seen, :end)
 }

@@ -8,6 +8,7 @@ import ./home_screen
 import ./languages_screen
 import ./profile_screen
 import ./find_screen
+import ./partner_screen
 import ./people_screen
 import ./reset_screens
 import ./sign_in { SignInForm }

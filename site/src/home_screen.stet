@@ -2,8 +2,10 @@
 import icons { Icon }
 import ../../src/partners { Partner }
 import ../../src/profiles
+import ./balance { balance_in_words }
 import ./invitation_cards { ReceivedInvitation, SentInvitation }
 import ./layout { Shell }
+import ./next_meeting { SplitBar }
 import ./partner_parts { PartnerExchange, PartnerName }
 
 view HomeScreen() at "/" in Shell {
@@ -33,6 +35,19 @@ view HomeScreen() at "/" in Shell {
       </ul>
     </section>
   }
+  if not @lists.past.is_empty() {
+    <section id="past">
+      <h2>"Past partners"</h2>
+      <ul class="list">
+        for partner in @lists.past key partner.standing.id {
+          <li>
+            <PartnerName partner={partner} detail={balance_in_words(partner)}/>
+            <MeetingsLink partner={partner}/>
+          </li>
+        }
+      </ul>
+    </section>
+  }
 }
 
 view FirstSteps(has_languages: Bool) {
@@ -52,7 +67,20 @@ view FirstSteps(has_languages: Bool) {
 
 view PartnerCard(partner: Partner) {
   <article class="card stack">
-    <PartnerName partner={partner} detail="is your partner"/>
+    <PartnerName partner={partner} detail={balance_in_words(partner)}/>
     <PartnerExchange partner={partner}/>
+    <p class="eyebrow">"Next meeting"</p>
+    <SplitBar partner={partner}/>
+    <footer><MeetingsLink partner={partner}/></footer>
   </article>
+}
+
+view MeetingsLink(partner: Partner) {
+  <a
+    class="button"
+    href="/partners/{partner.standing.id}"
+    aria-label="Your meetings with {partner.name}"
+  >
+    "Your meetings"<Icon name={icons.arrow_right}/>
+  </a>
 }

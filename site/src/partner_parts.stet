@@ -5,6 +5,18 @@ import ../../src/partners { Partner }
 
 pub fn language_name(partner: Partner, side: Side) -> Str { partner.languages.on(side).name }
 
+// The class that gives a side's language its color.
+pub fn tone(partner: Partner, side: Side) -> Literal {
+  if side == partner.my_side { "teach" } else { "learn" }
+}
+
+pub fn minutes_in_words(minutes: Int) -> Text { minutes.with_noun("minute", "minutes") }
+
+pub fn exchange_in_words(partner: Partner) -> Text {
+  languages = partner.languages.starting_with(partner.my_side)
+  "You teach {languages.first.name} and learn {languages.second.name}"
+}
+
 pub view PartnerName(partner: Partner, detail: Str) {
   <div class="person">
     <Avatar name={partner.name}/>

@@ -1,0 +1,87 @@
+// The suggested split for a pair's next meeting.
+import widgets/menus
+import ../../share/fairness { MeetingLength }
+import ../../share/sides { Both }
+import ../../src/partners { Partner }
+import ./layout { Field }
+import ./partner_parts { language_name, minutes_in_words, tone }
+
+pub view NextMeeting(partner: Partner) {
+  live opens = partner.balance.next_split.opens
+  live greeting = partner.languages.on(@opens).greeting
+
+  <section class="card stack next-meeting">
+    <p class="eyebrow">"Next meeting"</p>
+    <div class="opening {tone(partner, @opens)}">
+      <h2>"Open in {language_name(partner, @opens)}"</h2>
+      if not @greeting.is_blank() { <p class="bubble" dir="auto">{@greeting}</p> }
+    </div>
+    <SplitBar partner={partner}/>
+    <p class="muted outcome">{outcome_in_words(partner)}</p>
+    <LengthPicker id={partner.standing.id} length={partner.balance.next_length}/>
+  </section>
+}
+
+// The meeting from its start to its end.
+pub view SplitBar(partner: Partner) {
+  live split = partner.balance.next_split
+  live turns = [@split.opens, @split.opens.other()].filter(side => @split.minutes.on(side) > 0)
+
+  <div class="turns">
+    <div class="bar" aria-hidden="true">
+      for side in @turns {
+        <span class={tone(partner, side)} style.flex-grow="{@split.minutes.on(side)}"></span>
+      }
+    </div>
+    <ol>
+      for side in @turns {
+        <li class={tone(partner, side)}>
+          <strong>"{@split.minutes.on(side)} min"</strong>" {language_name(partner, side)}"
+        </li>
+      }
+    </ol>
+  </div>
+}
+
+fn outcome_in_words(partner: Partner) -> Text {
+  (totals, added) = (partner.balance.totals, partner.balance.next_split.minutes)
+  after = Both { first: totals.first + added.first, second: totals.second + added.second }
+  behind = fairness.side_behind(after)
+    else return "That leaves you level, at {minutes_in_words(after.first)} each."
+  gap = minutes_in_words(fairness.gap(after))
+  "That leaves {language_name(partner, behind)} {gap} behind, which is as close as this meeting can get."
+}
+
+const usual_lengths: List<MeetingLength> = [30, 45, 60, 90]
+
+// The length is saved, so that both partners see the same split.
+view LengthPicker(id: Str, length: MeetingLength) {
+  <div class="row">
+    <span class="muted">"Minutes"</span>
+    <div class="segmented" role="group" aria-label="The meeting's length">
+      for choice in usual_lengths {
+        <button
+          aria-label="{choice} minutes"
+          aria-pressed={choice == length}
+          on.click={await Server.partners.set_length(id, choice)}
+        >
+          "{choice}"
+        </button>
+      }
+    </div>
+    <menus.Popover popup_label="Another length" class="ghost">
+      view label() {
+        if usual_lengths.has(length) { "Other" } else { "Other: {length}" }
+      }
+      <form
+        on.submit={
+          await Server.partners.set_length(id, form)
+          menus.close_popover()
+        }
+      >
+        <Field label="Length in minutes" name="length" type="number" required autofocus/>
+        <button>"Set length"</button>
+      </form>
+    </menus.Popover>
+  </div>
+}

@@ -1,0 +1,99 @@
+import test_tabs { BrowserTab, css }
+import server/scenarios { becomes_true }
+import ./account { joined }
+import ./invitations { end_partnership }
+import ./meetings { confirm_newest, play_pair }
+import ./rows/meeting { entry }
+
+with scenarios
+
+pub fn turns(tab: BrowserTab) -> List<Text> { tab.texts(css(".turns li")) }
+
+pub fn totals_shown(tab: BrowserTab) -> List<Text> { tab.texts(css(".balance dl div")) }
+
+test "both partners see the same totals and split, from confirmed minutes alone" with test_tabs {
+  play_pair((ann, bo, id) => {
+    ann.send(Server.meetings.enter(id, entry(45, 15, "2027-02-08")))
+    confirm_newest(bo, id)
+    bo.send(Server.meetings.enter(id, entry(25, 35, "2027-02-15")))
+    confirm_newest(ann, id)
+    bo.send(Server.meetings.enter(id, entry(0, 90, "2027-02-22")))
+
+    for (client, opening_tone) in [(ann, "learn"), (bo, "teach")] {
+      tab = client.open_tab("/")
+      expect turns(tab) == ["40 min Spanish", "20 min English"]
+      tab.click(css("article a"))
+      expect totals_shown(tab) == ["English 70 min", "Spanish 50 min"]
+      expect tab.is_visible("Spanish is 20 minutes behind")
+      expect tab.is_visible("So far · 2 confirmed meetings")
+      expect tab.is_visible("Open in Spanish") and tab.is_visible("Hola")
+      expect turns(tab) == ["40 min Spanish", "20 min English"]
+      expect tab.texts(css(".turns li.{opening_tone}")) == ["40 min Spanish"]
+      expect tab.is_visible("That leaves you level, at 90 minutes each.")
+    }
+  })
+}
+
+test "the scales and the bar are drawn to the figures" with test_tabs {
+  play_pair((ann, bo, id) => {
+    ann.send(Server.meetings.enter(id, entry(45, 15)))
+    confirm_newest(bo, id)
+    tab = ann.open_tab("/partners/{id}")
+    expect tab.bounding_box(css(".teach .pan")).y > tab.bounding_box(css(".learn .pan")).y + 10.0
+
+    (spanish, english) =
+      (tab.bounding_box(css(".bar .learn")), tab.bounding_box(css(".bar .teach")))
+    expect spanish.x < english.x and (spanish.width - 3.0 * english.width).abs() < 1.0
+  })
+}
+
+test "a new length changes the split for both partners" with test_tabs {
+  play_pair((ann, bo, id) => {
+    ann.send(Server.meetings.enter(id, entry(10, 50)))
+    confirm_newest(bo, id)
+    (hers, his) = (ann.open_tab("/partners/{id}"), bo.open_tab("/partners/{id}"))
+    hers.click("30 minutes")
+    expect becomes_true(10s, () => turns(his) == ["30 min English"])
+    expect his.has_text(css(".outcome"), "That leaves English 10 minutes behind")
+
+    his.click("Other")
+    his.type("Length in minutes", "0")
+    his.click("Set length")
+    expect his.is_visible("Choose from 1 to 480 minutes.")
+    his.type("Length in minutes", "75")
+    his.click("Set length")
+    expect turns(his) == ["58 min English", "17 min Spanish"] and his.is_visible("Other: 75")
+    expect his.has_text(css(".outcome"), "That leaves Spanish 1 minute behind")
+  })
+}
+
+test "when they're level, the languages take turns to open" with test_tabs {
+  play_pair((ann, bo, id) => {
+    tab = bo.open_tab("/partners/{id}")
+    expect tab.is_visible("You teach Spanish and learn English") and tab.is_visible("You're level")
+    expect turns(tab) == ["30 min English", "30 min Spanish"]
+    ann.send(Server.meetings.enter(id, entry(30, 30)))
+    confirm_newest(bo, id)
+    expect becomes_true(10s, () => turns(tab) == ["30 min Spanish", "30 min English"])
+  })
+}
+
+test "a partnership that's ended moves to the past ones" with test_tabs {
+  play_pair((ann, _, id) => {
+    tab = ann.open_tab("/partners/{id}")
+    tab.click("More")
+    tab.click("End partnership")
+    tab.click("End it")
+    expect turns(tab).is_empty() and tab.has_text(css("main"), "You aren't partners at the moment.")
+    tab.click("Partners")
+    expect tab.texts(css("#past h3")) == ["bo"]
+  })
+}
+
+test "only a current partner sets the length" {
+  play_pair((ann, bo, id) => {
+    expect joined("cy").send(Server.partners.set_length(id, 30)) fails e and e.kind is :not_found
+    end_partnership(bo)
+    expect ann.send(Server.partners.set_length(id, 30)) fails e and e.kind is :forbidden
+  })
+}
