@@ -43,6 +43,10 @@ h3 { font-size: 1.25rem }
 .balance { flex: 2 1 18rem }
 .balance .exchange { text-align: center }
 .balance dd { font-size: 1.3rem }
+.to-confirm { display: flex; flex-flow: row wrap; align-items: center; gap: .75rem 1.5rem }
+.to-confirm > .person { flex: 1 1 18rem }
+.to-confirm > .exchange { flex: 1 1 14rem }
+.to-confirm > p { flex-basis: 100% }
 .eyebrow { color: var(--muted-foreground); font-size: .85rem; font-weight: 600 }
 .opening { display: flex; flex-wrap: wrap; align-items: center; justify-content: space-between; gap: .75rem }
 .opening h2 { font-size: clamp(1.6rem, 4vw, 2.3rem); color: var(--tone) }

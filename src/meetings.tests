@@ -1,11 +1,12 @@
 import tasks
-import server/scenarios { TestClient, anonymous, kill, start, wait }
+import test_tabs { BrowserTab, css }
+import server/scenarios { TestClient, anonymous, becomes_true, kill, start, wait }
 import ../share/sides { Both }
 import ./account { joined, signed_in }
 import ./invitations { end_partnership, invitation, overview, pair_up }
 import ./languages { play_club }
 import ./matches { ann_and_bo }
-import ./partners
+import ./partners { totals_shown, turns }
 import ./rows/meeting { entry }
 
 with scenarios
@@ -159,5 +160,100 @@ test "a confirmation outlasts a crash, and can be sent again" {
     expect counted(ann, id) == (40, 20)
     same_call.send(Server.meetings.confirm(seen))
     expect counted(ann, id) == (40, 20)
+  })
+}
+
+// ## Through the page
+
+fn type_minutes(tab: BrowserTab, english: Str, spanish: Str) {
+  tab.type("Minutes in English", english)
+  tab.type("Minutes in Spanish", spanish)
+}
+
+fn rows(tab: BrowserTab) -> List<Text> {
+  tab.texts(css("tbody td:nth-child(-n+4)")).chunks(4).map(cells => cells.join(" | "))
+}
+
+test "one partner enters the minutes, the other corrects them, and the first confirms"
+    with test_tabs {
+  play_pair((ann, bo, id) => {
+    (hers, his) = (ann.open_tab("/"), bo.open_tab("/partners/{id}"))
+    his.click("Enter minutes")
+    type_minutes(his, "10", "50")
+    his.click("Send minutes")
+    expect rows(his) == ["Mar 1, 2027 | 10 | 50 | Waiting for ann"]
+    expect totals_shown(his) == ["English 0 min", "Spanish 0 min"]
+      and his.count(css(".to-confirm")) == 0
+
+    expect becomes_true(10s, () => hers.is_visible("entered the minutes for Mar 1, 2027"))
+    expect hers.texts(css(".to-confirm dl div")) == ["English 10 min", "Spanish 50 min"]
+    hers.click("Not quite")
+    type_minutes(hers, "25", "35")
+    hers.click("Save changes")
+    expect hers.count(css(".to-confirm")) == 0
+
+    expect becomes_true(10s, () => rows(his) == ["Mar 1, 2027 | 25 | 35 | Waiting for you"])
+    his.click("Confirm")
+    expect rows(his) == ["Mar 1, 2027 | 25 | 35 | Counted"]
+    expect turns(his) == ["35 min English", "25 min Spanish"]
+  })
+}
+
+test "editing confirmed minutes warns first, and both partners see what had been agreed"
+    with test_tabs {
+  play_pair((ann, bo, id) => {
+    ann.send(Server.meetings.enter(id, entry(40, 20)))
+    confirm_newest(bo, id)
+    ann.send(Server.meetings.enter(id, entry(1, 2, "2027-01-04")))
+    tab = ann.open_tab("/partners/{id}")
+    tab.click("Edit Feb 22, 2027")
+    expect tab.has_text(css("dialog"), "Editing cancels the confirmation.")
+    type_minutes(tab, "45", "15")
+    tab.click("Save changes")
+    expect rows(tab) == [
+      "Feb 22, 2027 | 45 | 15 | Waiting for bo (was 40 and 20)",
+      "Jan 4, 2027 | 1 | 2 | Waiting for bo",
+    ]
+    expect totals_shown(tab) == ["English 0 min", "Spanish 0 min"]
+    expect bo.open_tab("/").has_text(css(".to-confirm"), "40 min of English and 20 min of Spanish")
+
+    tab.click("Delete Jan 4, 2027")
+    tab.click(css("dialog button", text: "Delete"))
+    expect rows(tab).size == 1 and not tab.is_visible("Delete Feb 22, 2027")
+  })
+}
+
+test "Confirm is stopped once if the figures changed while the page was open" with test_tabs {
+  play_pair((ann, bo, id) => {
+    ann.send(Server.meetings.enter(id, entry(30, 30)))
+    tab = bo.open_tab("/")
+    correct_newest(ann, id, entry(300, 30))
+    expect becomes_true(10s, () => tab.is_visible("300 min"))
+    tab.click("Confirm")
+    expect tab.has_text(css("body"), "has changed since") and counted(bo, id) == (0, 0)
+    tab.click("Confirm")
+    expect counted(bo, id) == (300, 30)
+  })
+}
+
+test "mistakes are explained, and the entry is saved once whatever the network does"
+    with test_tabs {
+  play_pair((ann, _, id) => {
+    tab = ann.open_tab("/partners/{id}")
+    tab.click("Enter minutes")
+    type_minutes(tab, "-5", "20")
+    tab.click("Send minutes")
+    expect tab.is_visible("Enter from 0 to 480 minutes.")
+    type_minutes(tab, "5", "20")
+    tab.type("Day you met", "2027-04-01")
+    tab.click("Send minutes")
+    expect tab.has_text(css("dialog"), "That day hasn't come yet.")
+
+    tab.type("Day you met", "2027-02-28")
+    tab.set_network(each(:lost_request(1), :lost_reply(1), :repeat(5s)))
+    tab.click("Send minutes")
+    wait(45s)
+    expect rows(tab) == ["Feb 28, 2027 | 5 | 20 | Waiting for bo"]
+      and not tab.is_visible(css("dialog"))
   })
 }

@@ -6,6 +6,7 @@ import ../share/sides { Both, Side }
 import ./access { OwnPartnership, Step }
 import ./account
 import ./languages { Wording }
+import ./meetings { ListedMeeting }
 import ./rows/meeting
 import ./rows/partnership { Partnership }
 import ./state { State }
@@ -32,9 +33,12 @@ pub data Partner {
   languages: Both<Wording>,
   message: Text,
   balance: Balance,
+  to_confirm: List<ListedMeeting>,
 }
 
+// A partner may be in more than one of these lists.
 pub data Overview {
+  with_minutes_to_confirm: List<Partner> = [],
   received: List<Partner> = [],
   sent: List<Partner> = [],
   declined: List<Partner> = [],
@@ -46,6 +50,7 @@ export query overview(user: User, now: Now, db: State) -> Overview {
   var lists = Overview {}
   for mine in access.partnerships(db, user.id) {
     partner = describe(db, mine)
+    if not partner.to_confirm.is_empty() { lists.with_minutes_to_confirm.push(partner) }
     if mine.was_just_declined(now) { lists.declined.push(partner) }
     match mine.row.status {
       :invited if mine.is_inviter() => lists.sent.push(partner)
@@ -74,6 +79,7 @@ fn describe(db: State, mine: OwnPartnership) -> Partner {
     },
     message: mine.row.message,
     balance: balance_of(db, mine),
+    to_confirm: meetings.newest_first(db, mine).filter(it => it.may_confirm),
   }
 }
 

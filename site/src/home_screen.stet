@@ -3,6 +3,7 @@ import icons { Icon }
 import ../../src/partners { Partner }
 import ../../src/profiles
 import ./balance { balance_in_words }
+import ./confirm_card { ConfirmCard }
 import ./invitation_cards { ReceivedInvitation, SentInvitation }
 import ./layout { Shell }
 import ./next_meeting { SplitBar }
@@ -15,6 +16,11 @@ view HomeScreen() at "/" in Shell {
 
   <title>"Your partners"</title>
   <h1>"Your partners"</h1>
+  for partner in @lists.with_minutes_to_confirm key partner.standing.id {
+    for listed in partner.to_confirm key listed.record.id {
+      <ConfirmCard partner={partner} listed={listed}/>
+    }
+  }
   if @lists.current.is_empty() and @lists.received.is_empty() {
     <FirstSteps
       has_languages={not @profile.speaks.is_empty() and not @profile.learning.is_empty()}

@@ -22,9 +22,8 @@ pub view PartnerName(partner: Partner, detail: Str) {
     <Avatar name={partner.name}/>
     <div>
       <h3>{partner.name}</h3>
-      <p class="detail">
-        if partner.has_left { "has left the club" } else { {detail} }
-      </p>
+      <p class="detail">{detail}</p>
+      if partner.has_left { <span class="badge warning">"Has left the club"</span> }
     </div>
   </div>
 }

@@ -3,21 +3,30 @@ import calls
 import icons { Icon }
 import widgets/dialog
 import widgets/menus
+import ../../src/meetings
 import ../../src/partners { Partner }
 import ./balance { BalanceCard }
+import ./confirm_card { ConfirmCard }
+import ./entry_forms { NewEntryDialog }
 import ./layout { Shell }
+import ./meeting_table { MeetingTable }
 import ./next_meeting { NextMeeting }
 import ./partner_parts { exchange_in_words }
 
 view PartnerScreen(id: Text) at "/partners/{id}" in Shell {
   live partner = await Server.partners.one(id)
+  live entries = await Server.meetings.list(id)
   live is_active = @partner.standing.status is :active
+  var is_entering = false
 
   <title>"You and {@partner.name}"</title>
   <header>
     <hgroup><h1>"You and {@partner.name}"</h1><p>{exchange_in_words(@partner)}</p></hgroup>
     if @is_active {
       <div class="row">
+        <button class.primary={@partner.to_confirm.is_empty()} on.click={@is_entering = true}>
+          <Icon name={icons.plus}/>"Enter minutes"
+        </button>
         <PartnerMenu partner={@partner}/>
       </div>
     }
@@ -30,10 +39,26 @@ view PartnerScreen(id: Text) at "/partners/{id}" in Shell {
       "You aren't partners at the moment. If you start again, you'll go on from these totals."
     </p>
   }
+  for listed in @partner.to_confirm key listed.record.id {
+    <ConfirmCard partner={@partner} listed={listed}/>
+  }
   <div class="standing">
     if @is_active { <NextMeeting partner={@partner}/> }
     <BalanceCard partner={@partner}/>
   </div>
+  <section>
+    <h2>"Your meetings"</h2>
+    if @entries.is_empty() {
+      <p class="empty">
+        "After you meet, one of you enters the minutes, and the other confirms them."
+      </p>
+    } else {
+      <MeetingTable partner={@partner} listed={@entries}/>
+    }
+  </section>
+  if @is_entering {
+    <NewEntryDialog partner={@partner} on.close={@is_entering = false}/>
+  }
 }
 
 view PartnerMenu(partner: Partner) {
