@@ -10,14 +10,16 @@
 }
 
 h1 { font-size: 2.1rem }
-h2 { font-size: 1.4rem }
-h3 { font-size: 1.25rem }
+h2 { font-family: var(--font-heading); font-size: 1.55rem }
+h3 { font-family: var(--font-heading); font-size: 1.35rem }
+:is(.card, .person, dialog form) :is(h2, h3, p) { margin-block: 0 }
+.flow > section { border-top: 0 }
 .brand { font-family: var(--font-heading); font-size: 1.15rem }
 .own-name { max-width: 10rem; overflow: hidden; text-overflow: ellipsis; white-space: nowrap }
 
 /* On every screen, the language that you teach is amber, and the one that you learn is teal. */
-.teach { --tone: light-dark(#9a4a12, #f0b070); --tint: light-dark(#fcecd7, #3a2a18) }
-.learn { --tone: light-dark(#17646a, #7fd0d2); --tint: light-dark(#dff0ee, #173334) }
+.teach { --fill: #e39a3b; --tone: light-dark(#9a4a12, #f0b070); --tint: light-dark(#fcecd7, #3a2a18) }
+.learn { --fill: #27878d; --tone: light-dark(#17646a, #7fd0d2); --tint: light-dark(#dff0ee, #173334) }
 .panel { display: grid; gap: .5rem; align-content: start; padding: 1rem; border-radius: var(--radius); background: var(--tint) }
 .panel > label { color: var(--tone); font-weight: 600 }
 
@@ -38,7 +40,7 @@ h3 { font-size: 1.25rem }
 
 /* A partnership */
 .standing { display: flex; flex-wrap: wrap; gap: 1.25rem }
-.standing > .card { min-width: 0; margin: 0; align-content: space-between; justify-content: stretch }
+.standing > .card { min-width: 0; margin: 0; display: flex; flex-direction: column; justify-content: space-between }
 .next-meeting { flex: 3 1 26rem }
 .balance { flex: 2 1 18rem }
 .balance .exchange { text-align: center }
@@ -46,13 +48,13 @@ h3 { font-size: 1.25rem }
 .to-confirm { display: flex; flex-flow: row wrap; align-items: center; gap: .75rem 1.5rem }
 .to-confirm > .person { flex: 1 1 18rem }
 .to-confirm > .exchange { flex: 1 1 14rem }
-.to-confirm > p { flex-basis: 100% }
+.to-confirm > p { flex-basis: 100%; max-width: none }
 .eyebrow { color: var(--muted-foreground); font-size: .85rem; font-weight: 600 }
 .opening { display: flex; flex-wrap: wrap; align-items: center; justify-content: space-between; gap: .75rem }
 .opening h2 { font-size: clamp(1.6rem, 4vw, 2.3rem); color: var(--tone) }
 .bubble { padding: .4rem 1.1rem; border-radius: 1.2rem 1.2rem 1.2rem .2rem; background: var(--tint); color: var(--tone); font: 1.4rem var(--font-heading) }
 .bar { display: flex; gap: 3px; height: .7rem }
-.bar > span { flex-basis: 0; min-width: 3px; border-radius: 4px; background: var(--tone) }
+.bar > span { flex-basis: 0; min-width: 3px; border-radius: 4px; background: var(--fill) }
 .next-meeting .bar { height: 1.75rem }
 .turns ol { display: flex; justify-content: space-between; gap: 1rem; margin: .5rem 0 0; padding: 0; list-style: none }
 .turns li { margin: 0; color: var(--tone) }
@@ -60,11 +62,12 @@ h3 { font-size: 1.25rem }
 .scales { width: 100%; height: 9rem; fill: none; stroke: var(--muted-foreground); stroke-width: 3.5; stroke-linecap: round }
 .scales circle { fill: var(--card) }
 .scales .strings { stroke: var(--tone); stroke-width: 1.25 }
-.scales .pan { fill: var(--tone); stroke: none }
+.scales .pan { fill: var(--fill); stroke: none }
 
 /* Forms */
 .choices { display: flex; flex-flow: row wrap; gap: .5rem 1.5rem }
 .pair { display: grid; grid-template-columns: repeat(2, minmax(0, 1fr)); gap: .75rem }
+.wide-form, .inline-form { max-width: 56rem }
 .short-form { max-width: 28rem }
 .inline-form { display: flex; flex-flow: row wrap; align-items: start; gap: 1rem }
 .inline-form > div { flex: 1 1 11rem }

@@ -25,7 +25,7 @@ view ProfileScreen() at "/profile" in Shell {
     <p class="alert warning">"The club has no languages yet. A host needs to add some first."</p>
   }
   <form
-    class="card"
+    class="card wide-form"
     edits={edit @draft}
     key={1}
     on.submit={
