@@ -7,6 +7,7 @@ import ../share/sides { Side }
 import ./matching
 import ./rows/meeting { Meeting }
 import ./rows/partnership { Partnership, Status }
+import ./rows/plan { Plan }
 import ./rows/profile { Profile }
 import ./state { State }
 
@@ -110,7 +111,7 @@ table step_refusal(step: Step, status: Status, is_inviter: Bool) -> Str? {
   _         | _          | _     => "That invitation has already been answered."
 }
 
-// ## Meetings
+// ## Meetings and plans
 
 // Returns none if the row is another partnership's.
 pub fn OwnPartnership.open<T>(self, stored: Private<T>) -> read T? {
@@ -120,6 +121,8 @@ pub fn OwnPartnership.open<T>(self, stored: Private<T>) -> read T? {
 
   stored.read(private_rows.read_as(@id))
 }
+
+pub fn OwnPartnership.plan(self, db: State) -> Plan? { @open(try db.plans.get(@id)) }
 
 // All of the pair's meetings, by id.
 pub fn OwnPartnership.meetings(self, db: State) -> Map<Text, Meeting> {

@@ -7,6 +7,7 @@ import ./access { OwnPartnership, Step }
 import ./account
 import ./languages { Wording }
 import ./meetings { ListedMeeting }
+import ./plans { Plan }
 import ./rows/meeting
 import ./rows/partnership { Partnership }
 import ./state { State }
@@ -34,6 +35,8 @@ pub data Partner {
   message: Text,
   balance: Balance,
   to_confirm: List<ListedMeeting>,
+  plan: Plan?,
+  is_plan_over: Bool,
 }
 
 // A partner may be in more than one of these lists.
@@ -49,7 +52,7 @@ pub data Overview {
 export query overview(user: User, now: Now, db: State) -> Overview {
   var lists = Overview {}
   for mine in access.partnerships(db, user.id) {
-    partner = describe(db, mine)
+    partner = describe(db, mine, now)
     if not partner.to_confirm.is_empty() { lists.with_minutes_to_confirm.push(partner) }
     if mine.was_just_declined(now) { lists.declined.push(partner) }
     match mine.row.status {
@@ -63,11 +66,12 @@ export query overview(user: User, now: Now, db: State) -> Overview {
   lists
 }
 
-export query one(user: User, db: State, id: Text) -> Partner {
-  describe(db, access.partnership(db, user.id, id))
+export query one(user: User, now: Now, db: State, id: Text) -> Partner {
+  describe(db, access.partnership(db, user.id, id), now)
 }
 
-fn describe(db: State, mine: OwnPartnership) -> Partner {
+fn describe(db: State, mine: OwnPartnership, now: Moment) -> Partner {
+  plan = plans.latest(db, mine)
   Partner {
     standing: standing_of(mine),
     name: account.name_of(db, mine.partner_id()),
@@ -80,6 +84,8 @@ fn describe(db: State, mine: OwnPartnership) -> Partner {
     message: mine.row.message,
     balance: balance_of(db, mine),
     to_confirm: meetings.newest_first(db, mine).filter(it => it.may_confirm),
+    plan,
+    is_plan_over: plan is some(made) and made.starts + 1m * mine.row.meeting_length < now,
   }
 }
 

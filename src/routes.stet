@@ -9,6 +9,7 @@ import ./matches
 import ./invitations
 import ./partners
 import ./meetings
+import ./plans
 import ./people
 import ./reset
 import ./state { database }
@@ -29,6 +30,7 @@ pub fn add(edit router: backend.Router) {
   invitations.add_routes(edit router)
   partners.add_routes(edit router)
   meetings.add_routes(edit router)
+  plans.add_routes(edit router)
   people.add_routes(edit router)
   reset.add_routes(edit router)
   backend.add_sign_out(edit router, database)

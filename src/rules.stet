@@ -98,3 +98,11 @@ pub fn agreements_are_kept(before: State, after: State) -> Bool {
     now?.is_confirmed == true or now?.last_agreed == was?.last_agreed
   })
 }
+
+// ## Plans
+
+pub fn plans_are_own(before: State, after: State, tx: Tx) -> Bool {
+  after.plans.all_changes(before.plans, (id, _, row) => {
+    callers_side(after, tx, id) is not none and (row is none or row?.owner == id)
+  })
+}

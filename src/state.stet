@@ -8,6 +8,7 @@ import ./roles { Role }
 import ./rows/language { Language, LanguageIndexes }
 import ./rows/meeting { Meeting, MeetingIndexes }
 import ./rows/partnership { Partnership, PartnershipIndexes }
+import ./rows/plan { Plan }
 import ./rows/profile { Profile, ProfileIndexes }
 import ./rules
 
@@ -32,8 +33,9 @@ pub type State {
   pub partnerships: store.Table<Text, Partnership, store.InMemory, PartnershipIndexes> =
     store.Table(),
 
-  // Each row belongs to a partnership, and only its two members can look inside.
+  // In these two, each row belongs to a partnership, and only its two members can look inside.
   pub meetings: store.Table<Text, Private<Meeting>, store.InMemory, MeetingIndexes> = store.Table(),
+  pub plans: store.Table<Text, Private<Plan>> = store.Table(),  // by partnership id
 }
 
 pub State is store.Tables
@@ -60,8 +62,15 @@ pub State is saved_state.Stored {
   // also has the prover show that no mutation can break its rule. The rules are in rules.stet.
   fn rules(before: State, after: State, edit tx: saved_state.Tx) {
     // A new table won't compile until it's listed here, as a reminder to give it a rule.
-    State { names: _, languages: _, profiles: _, departures: _, partnerships: _, meetings: _ } =
-      after
+    State {
+      names: _,
+      languages: _,
+      profiles: _,
+      departures: _,
+      partnerships: _,
+      meetings: _,
+      plans: _,
+    } = after
 
     kept_names = tx.keeps_rule(
       "only a host can set someone else's name",
@@ -128,5 +137,11 @@ pub State is saved_state.Stored {
       rules.agreements_are_kept(before, after),
     )
     proved require kept_history
+
+    kept_plans = tx.keeps_rule(
+      "only the two partners change their plan",
+      rules.plans_are_own(before, after, tx),
+    )
+    proved require kept_plans
   }
 }

@@ -135,3 +135,12 @@ test "what was last agreed is never erased" {
   expect not may_change("ann", agreed, none) and not may_change("ann", changed, none)
   expect not may_change("ann", agreed, entered(50, 10))
 }
+
+// ## Plans
+
+test "only the two partners change their plan" {
+  (club, plan) = (club_with_pair(:active), Plan { starts: Moment.epoch(), place: "Room 2" })
+  expect allows(club, each("ann", "bo"), db => db.plans.put("p", Private("p", plan)))
+  expect not allows(club, "cy", :admin, db => db.plans.put("p", Private("p", plan)))
+  expect not allows(club, "ann", db => db.plans.put("p", Private("another", plan)))
+}

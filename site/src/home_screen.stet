@@ -8,6 +8,7 @@ import ./invitation_cards { ReceivedInvitation, SentInvitation }
 import ./layout { Shell }
 import ./next_meeting { SplitBar }
 import ./partner_parts { PartnerExchange, PartnerName }
+import ./plan { time_in_words }
 
 view HomeScreen() at "/" in Shell {
   live lists = await Server.partners.overview()
@@ -75,7 +76,10 @@ view PartnerCard(partner: Partner) {
   <article class="card stack">
     <PartnerName partner={partner} detail={balance_in_words(partner)}/>
     <PartnerExchange partner={partner}/>
-    <p class="eyebrow">"Next meeting"</p>
+    <p class="eyebrow">
+      "Next meeting"
+      if partner.plan is some(next) and not partner.is_plan_over { " · {time_in_words(next)}" }
+    </p>
     <SplitBar partner={partner}/>
     <footer><MeetingsLink partner={partner}/></footer>
   </article>

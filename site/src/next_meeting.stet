@@ -5,6 +5,7 @@ import ../../share/sides { Both }
 import ../../src/partners { Partner }
 import ./layout { Field }
 import ./partner_parts { language_name, minutes_in_words, tone }
+import ./plan { PlanLine }
 
 pub view NextMeeting(partner: Partner) {
   live opens = partner.balance.next_split.opens
@@ -19,6 +20,7 @@ pub view NextMeeting(partner: Partner) {
     <SplitBar partner={partner}/>
     <p class="muted outcome">{outcome_in_words(partner)}</p>
     <LengthPicker id={partner.standing.id} length={partner.balance.next_length}/>
+    <PlanLine partner={partner}/>
   </section>
 }
 

@@ -1,0 +1,5 @@
+// When and where a pair will next meet.
+pub type Place = Text
+  where not it.is_blank() and it.char_count() <= 100, "Say where, in up to 100 characters."
+
+pub data Plan { starts: Moment, place: Place }
