@@ -47,3 +47,4 @@ The brief leaves these open. Each says what the app does today.
 - Either partner can edit an entry, or delete one that was never confirmed. Changing its day or its note is an edit too, but saving it unchanged isn't.
 - A pair's next meeting is 60 minutes long until either of them chooses another length, from 1 to 480. A language that's behind by that much or more gets the whole meeting.
 - Either partner can set, change or call off the next meeting's time and place, up to a year ahead. It shows until that meeting's time is up.
+- The timer is kept on one device, and erased by signing out. It rounds each language to the nearest minute, and its minutes need confirming like any others.

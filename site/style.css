@@ -66,6 +66,17 @@ h3 { font-family: var(--font-heading); font-size: 1.35rem }
 .scales .strings { stroke: var(--tone); stroke-width: 1.25 }
 .scales .pan { fill: var(--fill); stroke: none }
 
+/* The timer */
+.advice { max-width: none; text-align: center; font: 700 clamp(1.5rem, 4vw, 2.4rem) var(--font-heading) }
+.clock { display: flex; flex-direction: column; align-items: center; gap: .75rem; height: auto; padding: clamp(1.5rem, 5vw, 3.5rem) .75rem; border-radius: 1.5rem; background: var(--tint); color: var(--tone); text-align: center }
+.clock[aria-pressed=true] { background: var(--tone); color: var(--background) }
+.clock strong { font-size: clamp(1.1rem, 3vw, 1.7rem); overflow-wrap: anywhere }
+.clock .time { font-size: clamp(2.6rem, 10vw, 7rem); line-height: 1; font-variant-numeric: tabular-nums }
+.track { width: 80%; border-radius: 1rem; overflow: hidden; background: color-mix(in srgb, currentColor 22%, transparent) }
+.track > span { display: block; height: .6rem; background: currentColor }
+.timer-foot { max-width: none; justify-content: center; text-align: center }
+.timer-foot button { min-height: 2.75rem; padding-inline: 1.25rem }
+
 /* Forms */
 .choices { display: flex; flex-flow: row wrap; gap: .5rem 1.5rem }
 .pair { display: grid; grid-template-columns: repeat(2, minmax(0, 1fr)); gap: .75rem }

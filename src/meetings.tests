@@ -257,3 +257,32 @@ test "mistakes are explained, and the entry is saved once whatever the network d
       and not tab.is_visible(css("dialog"))
   })
 }
+
+test "the timer says when to switch, lasts through a reload, and fills in the entry"
+    with test_tabs {
+  play_pair((ann, bo, id) => {
+    ann.send(Server.meetings.enter(id, entry(31, 29)))
+    confirm_newest(bo, id)
+    ann.send(Server.partners.set_length(id, 4))
+    tab = ann.open_tab("/partners/{id}/timer")
+    expect tab.texts(css(".clock")) == ["Spanish 0:00 of 3 min", "English 0:00 of 1 min"]
+    tab.click(css(".clock", showing: "Spanish"))
+    wait(65.5s)
+    expect tab.texts(css(".time")) == ["1:05", "0:00"]
+      and tab.is_visible("2 minutes left in Spanish")
+    tab.reload()
+    wait(2m)
+    expect tab.is_visible("Time to switch to English")
+    tab.click(css(".clock", showing: "English"))
+    wait(2m)
+    expect tab.is_visible("Both languages have had their time")
+    tab.click("Pause")
+    wait(2m)
+
+    tab.click("Finish")
+    tab.click("Send minutes")
+    expect rows(tab)[0] == "Mar 1, 2027 | 2 | 3 | Waiting for bo"
+    tab.click("Timer")
+    expect tab.texts(css(".time")) == ["0:00", "0:00"]
+  })
+}

@@ -9,6 +9,7 @@ import ./languages_screen
 import ./profile_screen
 import ./find_screen
 import ./partner_screen
+import ./timer_screen
 import ./people_screen
 import ./reset_screens
 import ./sign_in { SignInForm }

@@ -4,14 +4,22 @@ import locale
 import time
 import widgets/dialog
 import widgets/toasts
+import ../../share/sides { Both }
 import ../../src/meetings { Entry, Record }
 import ../../src/partners { Partner }
 import ./layout { Field }
 import ./partner_parts { language_name, tone }
 
-pub view NewEntryDialog(partner: Partner, on.close) {
+// `timed` has the minutes from the timer, if it was used.
+pub view NewEntryDialog(partner: Partner, timed: Both<Int>? = none, on.close, on.sent) {
   var today = locale.local_date(Clock.now()) else time.date(Clock.now())
-  var draft = Draft<Entry>.blank().preset((edit new) => new.day.set(@today))
+  var draft = Draft<Entry>.blank().preset((edit new) => {
+    new.day.set(@today)
+    if timed is some(minutes) {
+      new.minutes.first.set(minutes.first)
+      new.minutes.second.set(minutes.second)
+    }
+  })
 
   <dialog.Dialog aria-label="New entry" on.close={on.close()}>
     <form
@@ -20,7 +28,7 @@ pub view NewEntryDialog(partner: Partner, on.close) {
       on.submit={
         await Server.meetings.enter(partner.standing.id, form)
         toasts.show("Sent to {partner.name} to confirm.", kind: :success)
-        on.close()
+        await on.sent()
       }
     >
       <h2>"How did you spend the time?"</h2>

@@ -24,6 +24,7 @@ view PartnerScreen(id: Text) at "/partners/{id}" in Shell {
     <hgroup><h1>"You and {@partner.name}"</h1><p>{exchange_in_words(@partner)}</p></hgroup>
     if @is_active {
       <div class="row">
+        <a class="button" href="/partners/{id}/timer"><Icon name={icons.timer}/>"Timer"</a>
         <button class.primary={@partner.to_confirm.is_empty()} on.click={@is_entering = true}>
           <Icon name={icons.plus}/>"Enter minutes"
         </button>
@@ -57,7 +58,11 @@ view PartnerScreen(id: Text) at "/partners/{id}" in Shell {
     }
   </section>
   if @is_entering {
-    <NewEntryDialog partner={@partner} on.close={@is_entering = false}/>
+    <NewEntryDialog
+      partner={@partner}
+      on.close={@is_entering = false}
+      on.sent={@is_entering = false}
+    />
   }
 }
 

@@ -1,0 +1,33 @@
+// Times a meeting's two languages, as a chess clock would. It goes by the time of day and doesn't
+// count ticks, so it stays right while a phone sleeps.
+import json { Json }
+import ../../share/fairness { longest_meeting }
+import ../../share/sides { Both, Side }
+
+pub type Stopwatch {
+  earlier_ms: Both<Int> = Both { first: 0, second: 0 },
+  pub readonly speaking: Side? = none,
+  since: Moment = Moment.epoch(),
+}
+
+pub Stopwatch is Json
+
+pub fn Stopwatch.new() -> Stopwatch { Stopwatch {} }
+
+pub fn Stopwatch.ms_in(self, side: Side, now: Moment) -> Int {
+  // The device's clock may have been set back.
+  this_turn = if @speaking == side { max(0, (now - @since).ms()) } else { 0 }
+  @earlier_ms.on(side) + this_turn
+}
+
+// This is to the nearest minute, and no more than an entry can hold.
+pub fn Stopwatch.minutes_in(self, side: Side, now: Moment) -> Int {
+  min((@ms_in(side, now) + 30_000) / 60_000, longest_meeting)
+}
+
+// Switching to none pauses it.
+pub fn Stopwatch.switch_to(edit self, side: Side?, now: Moment) {
+  @earlier_ms = Both { first: @ms_in(:first, now), second: @ms_in(:second, now) }
+  @speaking = side
+  @since = now
+}

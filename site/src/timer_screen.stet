@@ -1,0 +1,135 @@
+// A timer to put on the table during a meeting. It's kept on this device until it's sent.
+import icons { Icon }
+import router
+import storage
+import widgets/dialog
+import ../../share/sides { Both, Side }
+import ../../src/partners { Partner }
+import ./entry_forms { NewEntryDialog }
+import ./layout { Shell }
+import ./partner_parts { language_name, minutes_in_words, tone }
+import ./stopwatch { Stopwatch }
+
+view TimerScreen(id: Text) at "/partners/{id}/timer" in Shell {
+  live partner = await Server.partners.one(id)
+
+  <title>"Meeting {@partner.name}"</title>
+  <header>
+    <h1>"Meeting {@partner.name}"</h1>
+    <a class="button ghost" href="/partners/{id}"><Icon name={icons.arrow_left}/>"Back"</a>
+  </header>
+  if @partner.standing.status is :active {
+    <Timer partner={@partner}/>
+  } else {
+    <p class="alert">"You aren't partners at the moment."</p>
+  }
+}
+
+view Timer(partner: Partner) {
+  live stored = storage.slot("timer {partner.standing.id}", Stopwatch())
+  live watch = @stored.value
+  var now = Clock.now()
+  var is_finishing = false
+
+  task tick {
+    run while @watch.speaking is not none
+
+    loop {
+      @now = Clock.now()
+      await sleep(250ms)
+    }
+  }
+
+  fn switch_to(side: Side?) {
+    pressed_at = Clock.now()
+    @now = pressed_at
+    @stored.change(it => it.switch_to(side, pressed_at))
+  }
+
+  <p class="advice" role="status">{advice(partner, @watch, @now)}</p>
+  <div class="pair">
+    opens = partner.balance.next_split.opens
+    for side in [opens, opens.other()] {
+      <ClockFace
+        partner={partner}
+        side={side}
+        seconds={@watch.ms_in(side, @now) / 1_000}
+        aria-pressed={@watch.speaking == side}
+        on.click={switch_to(side)}
+      />
+    }
+  </div>
+  if @watch == Stopwatch() {
+    <p class="muted timer-foot">
+      "Tap a language whenever you begin speaking it. One device is enough."
+    </p>
+  } else {
+    <div class="row timer-foot">
+      <button
+        class="ghost"
+        on.click={
+          if await dialog.confirm("Set both times back to zero?", accept: "Reset") {
+            @stored.set(Stopwatch())
+          }
+        }
+      >
+        "Start over"
+      </button>
+      <button disabled={@watch.speaking is none} on.click={switch_to(none)}>
+        <Icon name={icons.pause}/>"Pause"
+      </button>
+      <button
+        class="primary"
+        on.click={
+          switch_to(none)
+          @is_finishing = true
+        }
+      >
+        "Finish"
+      </button>
+    </div>
+  }
+  if @is_finishing {
+    <NewEntryDialog
+      partner={partner}
+      timed={Both {
+        first: @watch.minutes_in(:first, @now),
+        second: @watch.minutes_in(:second, @now),
+      }}
+      on.close={@is_finishing = false}
+      on.sent={
+        @stored.set(Stopwatch())
+        router.push("/partners/{partner.standing.id}")
+      }
+    />
+  }
+}
+
+view ClockFace(partner: Partner, side: Side, seconds: Int, ...button) {
+  live share = partner.balance.next_split.minutes.on(side)
+  live percent = if @share == 0 { 100 } else { min(100, seconds * 100 / (@share * 60)) }
+
+  <button class="plain clock {tone(partner, side)}" ...>
+    <strong>{language_name(partner, side)}</strong>
+    <span class="time">"{seconds / 60}:{(seconds % 60).zero_pad(2)}"</span>
+    <span class="track"><span style.width="{@percent}%"></span></span>
+    <span>"of {@share} min"</span>
+  </button>
+}
+
+fn advice(partner: Partner, watch: Stopwatch, now: Moment) -> Text {
+  split = partner.balance.next_split
+  if watch == Stopwatch() { return "Open in {language_name(partner, split.opens)}" }
+  side = watch.speaking else return "Paused"
+  left = split.minutes.on(side) - watch.ms_in(side, now) / 60_000
+  if left > 0 {
+    return "{minutes_in_words(left)} left in {language_name(partner, side)}"
+  }
+
+  other = side.other()
+  if watch.ms_in(other, now) < split.minutes.on(other) * 60_000 {
+    "Time to switch to {language_name(partner, other)}"
+  } else {
+    "Both languages have had their time"
+  }
+}
