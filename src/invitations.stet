@@ -4,6 +4,7 @@ import server/backend { Tx, User }
 import ../share/sides { Both }
 import ./access
 import ./matching
+import ./news_mail
 import ./partners { Standing }
 import ./rows/partnership { Partnership }
 import ./state { Note, State }
@@ -27,31 +28,36 @@ export mutation send(user: User, edit db: State, edit tx: Tx, member_id: Text, o
     fail calls.invalid("Those two languages don't fit you both any more.")
   }
 
-  for mine in access.partnerships(db, tx.user_id) {
-    if mine.row.members.starting_with(mine.side) == members
-        and mine.row.languages.starting_with(mine.side) == languages {
-      renewed = Partnership {
-        ..mine.row,
-        status: :invited,
-        since: tx.now,
-        inviter: mine.side,
-        message: offer.message,
-      }
+  save(edit db, edit tx, Partnership { members, languages, since: tx.now, message: offer.message })
+  news_mail.tell(edit db, edit tx, member_id, :invited)
+}
 
-      return db.partnerships.put(mine.id, renewed)
-    }
-  }
-
-  db.partnerships.insert(tx.new_id(), Partnership {
-    members,
-    languages,
+// If the two have had a partnership in these languages, the invitation reopens that one.
+fn save(edit db: State, edit tx: Tx, invitation: Partnership) {
+  id = earlier_partnership(db, invitation)
+    else return db.partnerships.insert(tx.new_id(), invitation)
+  mine = access.partnership(db, tx.user_id, id)
+  db.partnerships.put(id, Partnership {
+    ..mine.row,
+    status: :invited,
     since: tx.now,
-    message: offer.message,
+    inviter: mine.side,
+    message: invitation.message,
   })
+}
+
+fn earlier_partnership(db: State, invitation: Partnership) -> Text? {
+  access.partnerships(db, invitation.members.first)
+    .first_where(mine => {
+      mine.row.members.starting_with(mine.side) == invitation.members
+        and mine.row.languages.starting_with(mine.side) == invitation.languages
+    })?.id
 }
 
 export mutation accept(edit db: State, edit tx: Tx, seen: Seen<Standing>) {
   partners.take_step(edit db, tx, seen, :accept)
+  mine = access.partnership(db, tx.user_id, seen.value.id)
+  news_mail.tell(edit db, edit tx, mine.partner_id(), :accepted)
 }
 
 export mutation decline(edit db: State, edit tx: Tx, seen: Seen<Standing>) {

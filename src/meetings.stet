@@ -5,6 +5,7 @@ import server/backend { Tx, User }
 import server/private_rows { Private }
 import ../share/sides { Side }
 import ./access { OwnPartnership }
+import ./news_mail
 import ./rows/meeting { Meeting }
 import ./state { State }
 
@@ -46,6 +47,7 @@ export mutation enter(edit db: State, edit tx: Tx, partnership_id: Text, entry: 
   if entry.length() == 0 { fail calls.invalid("Enter at least one minute.") }
   check_day(db, mine, entry.day, tx.now)
   db.meetings.insert(tx.new_id(), Private(mine.id, Meeting { entry, entered_by: mine.side }))
+  news_mail.tell(edit db, edit tx, mine.partner_id(), :minutes)
 }
 
 // A correction may have no minutes at all, which is how a pair strikes out a confirmed mistake.
@@ -54,6 +56,10 @@ export mutation correct(edit db: State, edit tx: Tx, id: Text, change: Edit<Entr
   entry = change.over(saved.entry)
   if entry.day != saved.entry.day { check_day(db, mine, entry.day, tx.now) }
   db.meetings.put(id, Private(mine.id, saved.edited(entry, mine.side)))
+  if entry != saved.entry {
+    news_mail.tell(edit db, edit tx, mine.partner_id(), :minutes)
+  }
+
   entry
 }
 

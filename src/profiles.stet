@@ -15,14 +15,16 @@ pub data OwnProfile {
   free_times: List<FreeTime>,
   about: Note,
   is_looking: Bool,
+  wants_mail: Bool,
 }
 
 export query mine(user: User, db: State) -> OwnProfile { describe(db, user) }
 
 fn describe(db: State, user: User) -> OwnProfile {
-  Profile { speaks, learning, free_times, about, is_looking } = access.own_profile(db, user)
+  Profile { speaks, learning, free_times, about, is_looking, wants_mail } =
+    access.own_profile(db, user)
   name = db.names.get(user.id) else panic("every account is saved with a name")
-  OwnProfile { name, speaks, learning, free_times, about, is_looking }
+  OwnProfile { name, speaks, learning, free_times, about, is_looking, wants_mail }
 }
 
 export mutation save(
@@ -49,6 +51,7 @@ export mutation save(
     free_times: FreeTime.all.filter(time => typed.free_times.has(time)),
     about: typed.about,
     is_looking: typed.is_looking,
+    wants_mail: typed.wants_mail,
   })
 
   describe(db, user)

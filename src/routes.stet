@@ -10,6 +10,7 @@ import ./invitations
 import ./partners
 import ./meetings
 import ./plans
+import ./news_mail
 import ./people
 import ./reset
 import ./state { database }
@@ -36,6 +37,7 @@ pub fn add(edit router: backend.Router) {
   backend.add_sign_out(edit router, database)
   router.background(() => account_mail.send_codes(database))
   router.background(() => account_mail.send_links(database))
+  router.background(() => news_mail.send_queued())
 }
 
 // Says who sent each request.

@@ -36,6 +36,9 @@ pub type State {
   // In these two, each row belongs to a partnership, and only its two members can look inside.
   pub meetings: store.Table<Text, Private<Meeting>, store.InMemory, MeetingIndexes> = store.Table(),
   pub plans: store.Table<Text, Private<Plan>> = store.Table(),  // by partnership id
+
+  // By who caused the mail, who it was for, and its kind.
+  pub last_mailed: store.Table<(Text, Text, Text), Moment> = store.Table(),
 }
 
 pub State is store.Tables
@@ -70,6 +73,7 @@ pub State is saved_state.Stored {
       partnerships: _,
       meetings: _,
       plans: _,
+      last_mailed: _,
     } = after
 
     kept_names = tx.keeps_rule(

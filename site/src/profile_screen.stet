@@ -76,6 +76,10 @@ view ProfileScreen() at "/profile" in Shell {
       <input type="checkbox" role="switch" checked={edit @draft.is_looking}/>
       "I'm looking for new partners"
     </label>
+    <label>
+      <input type="checkbox" role="switch" checked={edit @draft.wants_mail}/>
+      "Email me about invitations, and minutes to confirm"
+    </label>
     <footer><button class="primary">"Save profile"</button></footer>
   </form>
 }

@@ -10,6 +10,7 @@ pub data Profile {
   free_times: List<FreeTime> = [],
   about: Note = "",
   is_looking: Bool = true,
+  wants_mail: Bool = true,
 } where not speaks.any(id => learning.has(id))
 
 pub data ProfileIndexes { speaks: store.Index<Text>, learning: store.Index<Text> }

@@ -1,0 +1,70 @@
+// Emails a member when something is waiting for them, since few will open the app every day.
+import error
+import json { Json }
+import smtp
+import server/backend { Tx }
+import server/jobs
+import server/mail
+import ./account
+import ./mail_settings { Mailer }
+import ./state { database, State }
+
+// A mail has no minutes or messages in it, only the name of whoever caused it.
+pub table News | subject: Str                  | deed: Str {
+  invited      | "You have an invitation"      | "would like to be your language partner."
+  accepted     | "You have a new partner"      | "has accepted your invitation."
+  minutes      | "You have minutes to confirm" | "has entered or changed a meeting's minutes."
+}
+
+pub News is Json { is_saved = true }
+
+data Letter { from_id: Text, to_id: Text, news: News }
+
+Letter is Json { is_saved = true }
+
+data Letters {}
+
+Letters is jobs.Queue {
+  name = "news"
+  Value = Letter
+}
+
+// Without this, someone could fill an inbox by inviting and withdrawing over and over.
+const least_interval = 12h
+
+// Queues a mail about what the caller has just done.
+pub fn tell(edit db: State, edit tx: Tx, to_id: Str, news: News) {
+  key = (tx.user_id, Text(to_id), Text(news.name))
+  if db.last_mailed.get(key) is some(last) and tx.now < last + least_interval { return }
+  db.last_mailed.put(key, tx.now)
+  Letters {}.add(edit tx, to_id, Letter { from_id: tx.user_id, to_id, news })
+}
+
+// Runs until the server stops. account_mail.stet logs what's wrong with the settings.
+pub fn send_queued() {
+  (mailer, site_url) = (mail_settings.mailer(), mail_settings.site_url()) catch _ { return }
+  Letters {}.run_calls(database, :one_peer, job => send(mailer, site_url, job.value))
+}
+
+fn send(mailer: Mailer, site_url: Href, letter: Letter) {
+  db = database.state()
+  member = database.members().get(letter.to_id) else return
+  if member.disabled or db.profiles.get(letter.to_id)?.wants_mail != true { return }
+
+  address =
+    smtp.Address.parse_international(member.name) else fail jobs.give_up(error.other("bad address"))
+  message = smtp.Mail {
+    sender: smtp.Mailbox { name: "Fair Language Partners", address: mailer.sender },
+    to: [smtp.Mailbox { name: "", address }],
+    subject: letter.news.subject,
+    text: """
+      {account.name_of(db, letter.from_id)} {letter.news.deed}
+
+      {site_url}
+
+      You can turn these emails off in your profile.
+      """,
+  }
+
+  with mail.Transport = mailer.relay { jobs.require_sent(mail.try_send("", message)) }
+}

@@ -1,0 +1,50 @@
+import server/scenarios { Checkpoint, checkpoint, wait }
+import ./invitations { pair_up }
+import ./languages { play_club }
+import ./matches { ann_and_bo }
+import ./meetings { correct_newest, play_pair }
+import ./profiles { change_profile }
+import ./rows/meeting { entry }
+
+with scenarios
+
+fn first_lines(name: Str, since: Checkpoint) -> List<Text> {
+  wait(1m)
+  mails = since.outgoing_calls("MAIL {name}@example.com")
+  mails.map(sent => copy scenarios.last_as_reply([sent]).body.lines()[0])
+}
+
+test "an invitation and its acceptance are each mailed to the other person" {
+  play_club(() => {
+    ((ann, bo), since) = (ann_and_bo(), checkpoint())
+    _ = pair_up(ann, bo)
+    expect first_lines("bo", since) == ["ann would like to be your language partner."]
+    expect first_lines("ann", since) == ["bo has accepted your invitation."]
+  })
+}
+
+test "new or changed minutes are mailed, but at most once in twelve hours" {
+  play_pair((ann, _, id) => {
+    wait(1m)  // This lets the invitation's mail go first.
+    since = checkpoint()
+    ann.send(Server.meetings.enter(id, entry(30, 30)))
+    correct_newest(ann, id, entry(31, 30))
+    expect first_lines("bo", since) == ["ann has entered or changed a meeting's minutes."]
+
+    wait(12h)
+    correct_newest(ann, id, entry(31, 30))
+    expect first_lines("bo", since).size == 1
+    correct_newest(ann, id, entry(32, 30))
+    expect first_lines("bo", since).size == 2
+  })
+}
+
+test "a member can turn the mail off" {
+  play_pair((ann, bo, id) => {
+    change_profile(bo, it => { it.wants_mail = false })
+    wait(1m)
+    since = checkpoint()
+    ann.send(Server.meetings.enter(id, entry(30, 30)))
+    expect first_lines("bo", since).is_empty()
+  })
+}
