@@ -87,6 +87,12 @@ h3 { font-family: var(--font-heading); font-size: 1.35rem }
 .inline-form > button { margin-top: 1.8rem }
 
 /* Signing in */
+.welcome { display: flex; flex-wrap: wrap; align-items: center; align-content: center; gap: 2rem 4rem; max-width: 68rem; min-height: 100dvh; margin-inline: auto; padding: 1.5rem }
+.welcome > :first-child { flex: 1 1 22rem }
+.welcome h1 { font-size: clamp(2rem, 5vw, 3.2rem) }
+.welcome .lead { font-size: 1.25rem }
+.welcome .bubble { font-size: clamp(1rem, 2vw, 1.3rem) }
+.welcome li { margin-bottom: .4rem; color: var(--muted-foreground) }
 .sign-in { width: 100%; max-width: 24rem; margin-inline: auto }
 .signed-out { visibility: hidden }
 .sign-in-again { width: 26rem; border: 0; background: none; box-shadow: none }
