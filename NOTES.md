@@ -41,7 +41,7 @@ The brief leaves these open. Each says what the app does today.
 - Matches are listed by how many free times they share, and then by name. Someone who isn't looking neither sees matches nor is one, and nor is a disabled member. A retired language makes no matches.
 - Someone whose invitation was declined is told so, and can't invite that person again for 30 days. An invitation from a disabled member can't be accepted.
 - Changing a profile or retiring a language doesn't affect invitations or partnerships that exist already.
-- Either partner can end a partnership. Nothing can then be entered or edited, but what's waiting can still be confirmed.
+- Either partner can end a partnership, which calls off its next meeting. Nothing can then be entered or edited, but what's waiting can still be confirmed.
 - An entry has 0 to 480 minutes for each language, and a day in the past year. A day has come once it has begun anywhere in the world.
 - A new entry needs at least one minute. To strike out a confirmed one, edit both figures to 0.
 - Either partner can edit an entry, or delete one that was never confirmed. Changing its day or its note is an edit too, but saving it unchanged isn't.

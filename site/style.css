@@ -85,6 +85,7 @@ h3 { font-family: var(--font-heading); font-size: 1.35rem }
 .inline-form { display: flex; flex-flow: row wrap; align-items: start; gap: 1rem }
 .inline-form > div { flex: 1 1 11rem }
 .inline-form > button { margin-top: 1.8rem }
+@media (width < 40rem) { .inline-form { display: grid } .inline-form > button { margin-top: 0 } }
 
 /* Signing in */
 .welcome { display: flex; flex-wrap: wrap; align-items: center; align-content: center; gap: 2rem 4rem; max-width: 68rem; min-height: 100dvh; margin-inline: auto; padding: 1.5rem }

@@ -156,6 +156,8 @@ test "a member chooses the languages and invites a match, who accepts" with test
     bo.click("Accept ann")
     expect becomes_true(10s, () => ann.count(css("#sent")) == 0)
     expect ann.texts(css("article h3")) == ["bo"]
+    bo.click("Your meetings with ann")
+    expect bo.is_visible("Tuesdays?")
   })
 }
 

@@ -35,7 +35,8 @@ test "a host starts from the common languages, and renames, retires and restores
     with test_tabs {
   play(() => {
     host = signed_in("admin")
-    tab = host.open_tab("/languages")
+    tab = host.open_tab("/")
+    tab.click("Add languages")
     tab.click("Start with common languages")
     host.send(Server.languages.add_common())
     expect host.send(Server.languages.list()).size == 16

@@ -111,6 +111,7 @@ export mutation set_length(edit db: State, edit tx: Tx, id: Text, length: Meetin
 
 export mutation end(edit db: State, edit tx: Tx, seen: Seen<Standing>) {
   take_step(edit db, tx, seen, :end)
+  db.plans.remove(seen.value.id)
 }
 
 pub fn take_step(edit db: State, tx: Tx, seen: Seen<Standing>, step: Step) {

@@ -2,7 +2,7 @@ import test_tabs { css }
 import time
 import server/scenarios { wait }
 import ./account { joined }
-import ./invitations { end_partnership }
+import ./invitations { end_partnership, overview }
 import ./meetings { play_pair }
 import ./rows/plan { Place }
 
@@ -56,6 +56,7 @@ test "a plan isn't changed from a screen that's behind, by a stranger, or by a p
     expect cy.send(saving) fails e and e.kind is :not_found
     expect cy.send(canceling) fails e and e.kind is :not_found
     end_partnership(ann)
+    expect overview(bo).past[0].plan is none
     expect bo.send(saving) fails e and e.kind is :forbidden
   })
 }

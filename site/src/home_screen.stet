@@ -1,5 +1,7 @@
 // A member's first screen, which has their partners and invitations.
 import icons { Icon }
+import ../../src/account
+import ../../src/languages
 import ../../src/partners { Partner }
 import ../../src/profiles
 import ./balance { balance_in_words }
@@ -58,9 +60,16 @@ view HomeScreen() at "/" in Shell {
 }
 
 view FirstSteps(has_languages: Bool) {
+  live is_host = Server.account.is_host()
+  live listed = Server.languages.list()
+
   <div class="empty">
     <Icon name={icons.messages_square}/>
-    if has_languages {
+    if @is_host == true and @listed?.size == 0 {
+      <h2>"Set up the club"</h2>
+      <p>"Members need a list of languages to choose from."</p>
+      <a class="button primary" href="/languages">"Add languages"</a>
+    } else if has_languages {
       <h2>"No partners yet"</h2>
       <p>"See who can teach you and learn from you, and invite one of them."</p>
       <a class="button primary" href="/find">"Find a partner"</a>

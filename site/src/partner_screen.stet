@@ -57,6 +57,9 @@ view PartnerScreen(id: Text) at "/partners/{id}" in Shell {
       <MeetingTable partner={@partner} listed={@entries}/>
     }
   </section>
+  if not @partner.message.is_blank() {
+    <p class="muted written">"From the invitation: " <bdi>{@partner.message}</bdi></p>
+  }
   if @is_entering {
     <NewEntryDialog
       partner={@partner}
