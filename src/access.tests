@@ -1,16 +1,24 @@
+import calls { Edit, Seen }
 import server/access_test { Customer }
-import server/scenarios { anonymous }
+import server/scenarios { Reply, TestClient, anonymous }
 import server/two_worlds
 import ./account { joined, signed_in }
+import ./invitations { end_partnership, invitation, pair_up, received }
+import ./languages { play_club }
 import ./main { play }
+import ./matches { ann_and_bo }
+import ./meetings { Entry, confirm_newest, correct_newest }
 import ./people { invited }
+import ./plans { plan_at }
+import ./profiles { member }
+import ./rows/meeting { Minutes, entry }
 
 // This fails if a user can see or change what's another's, or use what's only for staff. It finds
 // each export by itself, so keep it when you replace the example. If the app is meant to share
 // something, list that here.
 test "each route keeps users apart" with scenarios {
   set_time_limit(5m)
-  access_test.run(play, set_up_users, [
+  access_test.run(play_club, set_up_users, [
     :shared("/_calls/account/join"),
     :shared("/_calls/reset/*"),
     :shared("/_calls/languages/list"),
@@ -20,7 +28,7 @@ test "each route keeps users apart" with scenarios {
 // The test above lets a `:shared` route send anything. This one plays a scene twice, changing only
 // a secret, and fails if any route then sends an outsider something different. Copy it for each
 // thing that your app hides, such as a private title or a bid.
-test "only staff can tell what a member's email address is" with scenarios {
+test "only hosts can tell what a member's email address is" with scenarios {
   set_time_limit(5m)
   two_worlds.run(play, worlds => {
     (admin, (bo, _)) = (signed_in("admin"), invited("bo"))
@@ -33,6 +41,32 @@ test "only staff can tell what a member's email address is" with scenarios {
   })
 }
 
+type PairsSecret = minutes | place | message
+
+test "nobody else, not even an admin, can tell a pair's minutes, plan or message" with scenarios {
+  set_time_limit(5m)
+  secret = each(PairsSecret.minutes, PairsSecret.place, PairsSecret.message)
+  two_worlds.run(play_club, worlds => {
+    (ann, bo) = ann_and_bo()
+    outsiders = [member("cy", speaks: ["Spanish"], learning: ["English"]), signed_in("admin")]
+    id = if secret is :message { "" } else { pair_up(ann, bo) }
+    _ = worlds.secretly_either(
+      owner: bo,
+      outsiders: outsiders,
+      () => share(ann, id, secret, 10),
+      () => share(ann, id, secret, 20),
+    )
+  })
+}
+
+fn share(ann: TestClient, id: Str, secret: PairsSecret, number: Minutes) -> Reply {
+  match secret {
+    :minutes => ann.post_call(Server.meetings.enter(id, entry(number, 30)))
+    :place => ann.post_call(Server.plans.save(id, Edit.of(none, some(plan_at("Room {number}")))))
+    :message => ann.post_call(invitation(ann, "bo", "Call me after {number}:00"))
+  }
+}
+
 // List what a lower role may use after `except`, so that a route that's added later is refused too.
 const only_for_admins = """
   /_calls/people/* except /_calls/people/list /_calls/people/invite /_calls/people/withdraw
@@ -42,15 +76,43 @@ const only_for_admins = """
 // This is called for each of two users, on one server. If the test can't make an export work, it
 // prints a line to add here, and a release waits for that.
 fn set_up_users(name: Str) -> Customer {
-  (user, signed_out, admin) = (joined(name), joined("old-{name}"), signed_in("admin"))
+  (signed_out, admin) = (joined("old-{name}"), signed_in("admin"))
   expect signed_out.post("/_calls/sign_out", "").status() == 204
   ((clerk, _), (leaver, leaver_id)) =
     (invited("clerk-{name}", :host), invited("left-{name}", :host))
   Customer {
-    people: [user],
-    staff: [copy admin, copy clerk],  // They may see every user's data.
+    people: set_up_pair(name),
+    staff: [copy admin, copy clerk],
     staff_only: ["/_calls/people/*", "/_calls/languages/* except /_calls/languages/list"],
     refused: [(signed_out, "/_calls/account/my_name"), (clerk, only_for_admins)],
     leavers: [(leaver, admin.new_call(Server.people.set_disabled(leaver_id, true)))],
   }
+}
+
+// Takes two members through each step of a partnership. Each pair has languages of its own, so
+// neither fits the other.
+fn set_up_pair(name: Str) -> List<TestClient> {
+  (hers, his) = if name == access_test.names[0] {
+    ("English", "Spanish")
+  } else {
+    ("French", "German")
+  }
+
+  ann = member(name, speaks: [hers], learning: [his])
+  bo = member("partner-{name}", speaks: [his], learning: [hers])
+  cy = member("match-{name}", speaks: [his], learning: [hers])
+  _ = pair_up(ann, cy)
+  end_partnership(ann)
+  ann.send(invitation(ann, "match-{name}", "From {name}"))
+  ann.send(Server.invitations.withdraw(received(cy)))
+  cy.send(invitation(cy, name))
+  ann.send(Server.invitations.decline(received(ann)))
+
+  id = pair_up(bo, ann)
+  _ = ann.send(Server.plans.save(id, Edit.of(none, some(plan_at("At {name}'s")))))
+  bo.send(Server.meetings.enter(id, entry(30, 30)))
+  correct_newest(bo, id, Entry { ..entry(40, 20), note: "About {name}" })
+  confirm_newest(ann, id)
+  bo.send(Server.meetings.enter(id, entry(30, 30, "2027-03-01")))
+  [ann, bo, cy]
 }

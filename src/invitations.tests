@@ -21,7 +21,7 @@ pub fn invitation(sender: TestClient, name: Str, message: Note = "") -> ExportCa
   Server.invitations.send(person.id, offer)
 }
 
-fn received(client: TestClient) -> Seen<Standing> { Seen.of(overview(client).received[0].standing) }
+pub fn received(client: TestClient) -> Seen<Standing> { Seen.of(overview(client).received[0].standing) }
 
 // Makes two members partners, and returns their partnership's id.
 pub fn pair_up(inviter: TestClient, invitee: TestClient) -> Text {
