@@ -14,6 +14,8 @@ h2 { font-family: var(--font-heading); font-size: 1.55rem }
 h3 { font-family: var(--font-heading); font-size: 1.35rem }
 :is(.card, .person, dialog form) :is(h2, h3, p) { margin-block: 0 }
 .flow > section { border-top: 0 }
+h1, h2, .alert { overflow-wrap: anywhere }
+@media (width < 40rem) { .status { white-space: normal; overflow-wrap: anywhere } }
 .brand { font-family: var(--font-heading); font-size: 1.15rem }
 .own-name { max-width: 10rem; overflow: hidden; text-overflow: ellipsis; white-space: nowrap }
 

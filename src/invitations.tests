@@ -21,7 +21,9 @@ pub fn invitation(sender: TestClient, name: Str, message: Note = "") -> ExportCa
   Server.invitations.send(person.id, offer)
 }
 
-pub fn received(client: TestClient) -> Seen<Standing> { Seen.of(overview(client).received[0].standing) }
+pub fn received(client: TestClient) -> Seen<Standing> {
+  Seen.of(overview(client).received[0].standing)
+}
 
 // Makes two members partners, and returns their partnership's id.
 pub fn pair_up(inviter: TestClient, invitee: TestClient) -> Text {
@@ -134,6 +136,18 @@ test "partners who start again get the same partnership, whoever invites" {
     end_partnership(bo)
     expect overview(ann).past.size == 1 and overview(ann).current.is_empty()
     expect pair_up(bo, ann) == id
+  })
+}
+
+test "the same two people in other languages get a new partnership" {
+  play_club(() => {
+    (ann, bo) = ann_and_bo()
+    (id, french) = (pair_up(ann, bo), language_id(ann, "French"))
+    end_partnership(bo)
+    change_profile(ann, it => { it.learning = [french] })
+    change_profile(bo, it => { it.speaks = [french] })
+    expect pair_up(ann, bo) != id
+    expect overview(ann).current[0].languages.second.name == "French"
   })
 }
 

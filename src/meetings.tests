@@ -182,6 +182,7 @@ test "one partner enters the minutes, the other corrects them, and the first con
     type_minutes(his, "10", "50")
     his.click("Send minutes")
     expect rows(his) == ["Mar 1, 2027 | 10 | 50 | Waiting for ann"]
+    expect his.texts(css("thead th"))[1..3] == ["English", "Spanish"]
     expect totals_shown(his) == ["English 0 min", "Spanish 0 min"]
       and his.count(css(".to-confirm")) == 0
 
@@ -270,6 +271,7 @@ test "the timer says when to switch, lasts through a reload, and fills in the en
     wait(65.5s)
     expect tab.texts(css(".time")) == ["1:05", "0:00"]
       and tab.is_visible("2 minutes left in Spanish")
+    expect tab.attribute(css(".learn .track span"), "style")?.contains("width: 36%") == true
     tab.reload()
     wait(2m)
     expect tab.is_visible("Time to switch to English")

@@ -3,6 +3,7 @@ import server/scenarios { becomes_true }
 import ./account { joined }
 import ./invitations { end_partnership }
 import ./meetings { confirm_newest, play_pair }
+import ./profiles { change_profile }
 import ./rows/meeting { entry }
 
 with scenarios
@@ -95,5 +96,19 @@ test "only a current partner sets the length" {
     expect joined("cy").send(Server.partners.set_length(id, 30)) fails e and e.kind is :not_found
     end_partnership(bo)
     expect ann.send(Server.partners.set_length(id, 30)) fails e and e.kind is :forbidden
+  })
+}
+
+test "a partner with the longest name fits on a phone" with test_tabs {
+  play_pair((ann, bo, id) => {
+    change_profile(bo, it => { it.name = "W".repeat(100) })
+    bo.send(Server.meetings.enter(id, entry(480, 480)))
+    ann.send(Server.meetings.enter(id, entry(1, 1, "2027-03-01")))
+    tab = ann.open_tab("/")
+    tab.resize(360, 800)
+    for address in [Text("/"), "/partners/{id}", "/partners/{id}/timer"] {
+      tab.visit(address)
+      expect not tab.overflows_horizontally(css("html"))
+    }
   })
 }
