@@ -12,7 +12,7 @@ The brief leaves these open. Each says what the app does today.
 
 ### Who may see and do what
 - A visitor can only join, sign in or reset a password.
-- A member changes only their own profile, and sees only the profiles of people who fit them both ways.
+- A member changes only their own profile, and sees only the profiles of people who fit them both ways. How many members speak or are learning each language isn't secret.
 - Only the two partners can see or change their invitation, their minutes and their plans. Not even a host can.
 - Only a host changes the language list, sees email addresses, and invites or disables members. An admin is a host who can also give out roles.
 
