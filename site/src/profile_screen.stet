@@ -96,7 +96,7 @@ view LanguagePicker(
 
   <MultiSelect
     id={id}
-    placeholder="Add a language"
+    placeholder="Add…"
     no_options="That isn't on the club's list. A host can add it."
     chosen={listed.filter(it => chosen.has(it.id)).map(as_option)}
     options={@offered.map(as_option)}
