@@ -21,6 +21,7 @@ The brief leaves these open. Each says what the app does today.
 - You can only invite someone who speaks a language that you're learning, and is learning one that you speak.
 - Nobody becomes a partner without agreeing to it: one invites, and the other accepts.
 - Two people have at most one invitation or partnership open at a time.
+- Minutes are entered or edited, and plans are made, only while the two are partners. Ending a partnership calls off its plan.
 - Ending a partnership doesn't wipe its totals. If the two start again in the same languages, they go on from there.
 
 ### Minutes
@@ -41,7 +42,7 @@ The brief leaves these open. Each says what the app does today.
 - Matches are listed by how many free times they share, and then by name. Someone who isn't looking neither sees matches nor is one, and nor is a disabled member. A retired language makes no matches.
 - Someone whose invitation was declined is told so, and can't invite that person again for 30 days. An invitation from a disabled member can't be accepted.
 - Changing a profile or retiring a language doesn't affect invitations or partnerships that exist already.
-- Either partner can end a partnership, which calls off its next meeting. Nothing can then be entered or edited, but what's waiting can still be confirmed.
+- Either partner can end a partnership. An entry that's waiting can still be confirmed, or deleted if it has never been confirmed.
 - An entry has 0 to 480 minutes for each language, and a day in the past year. A day has come once it has begun anywhere in the world.
 - A new entry needs at least one minute. To strike out a confirmed one, edit both figures to 0.
 - Either partner can edit an entry, or delete one that was never confirmed. Changing its day or its note is an edit too, but saving it unchanged isn't.

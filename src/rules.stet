@@ -60,6 +60,10 @@ fn callers_side(db: State, tx: Tx, partnership_id: Str) -> Side? {
   (try db.partnerships.get(partnership_id)).side_of(tx.user_id)
 }
 
+fn is_active(db: State, partnership_id: Str) -> Bool {
+  db.partnerships.get(partnership_id)?.status == :active
+}
+
 fn opened(row: Private<Meeting>?) -> Meeting? {
   stored = try row
   stored.read(private_rows.read_as(stored.owner))
@@ -99,10 +103,30 @@ pub fn agreements_are_kept(before: State, after: State) -> Bool {
   })
 }
 
+// At any other time, an entry that's waiting can still be confirmed or deleted.
+pub fn minutes_need_a_partnership(before: State, after: State) -> Bool {
+  after.meetings.all_changes(before.meetings, (_, old_row, new_row) => {
+    (some(stored), some(now)) = (new_row, opened(new_row)) else return true
+    is_confirmation = now.is_confirmed and opened(old_row)?.entry == now.entry
+    is_confirmation or is_active(after, stored.owner)
+  })
+}
+
 // ## Plans
 
 pub fn plans_are_own(before: State, after: State, tx: Tx) -> Bool {
   after.plans.all_changes(before.plans, (id, _, row) => {
     callers_side(after, tx, id) is not none and (row is none or row?.owner == id)
+  })
+}
+
+pub fn plans_need_a_partnership(before: State, after: State) -> Bool {
+  after.plans.all_changes(before.plans, (id, _, row) => row is none or is_active(after, id))
+}
+
+pub fn endings_leave_no_plan(before: State, after: State) -> Bool {
+  after.partnerships.all_changes(before.partnerships, (id, old_row, new_row) => {
+    is_ending = old_row?.status == :active and new_row?.status != :active
+    not (is_ending and after.plans.has(id))
   })
 }

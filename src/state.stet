@@ -142,10 +142,28 @@ pub State is saved_state.Stored {
     )
     proved require kept_history
 
+    kept_active_minutes = tx.keeps_rule(
+      "minutes are entered or edited only while the two are partners",
+      rules.minutes_need_a_partnership(before, after),
+    )
+    proved require kept_active_minutes
+
     kept_plans = tx.keeps_rule(
       "only the two partners change their plan",
       rules.plans_are_own(before, after, tx),
     )
     proved require kept_plans
+
+    kept_active_plans = tx.keeps_rule(
+      "a plan is made or changed only while the two are partners",
+      rules.plans_need_a_partnership(before, after),
+    )
+    proved require kept_active_plans
+
+    kept_endings = tx.keeps_rule(
+      "ending a partnership calls off its plan",
+      rules.endings_leave_no_plan(before, after),
+    )
+    proved require kept_endings
   }
 }

@@ -3,6 +3,7 @@
 import ../share/sides { Both }
 import ./rows/meeting { entered, entry }
 import ./rows/partnership { Status }
+import ./rows/plan { Place }
 
 // Returns whether the rules let `user_id` make this edit to `before`.
 fn allows(before: State, user_id: Str, role: Role = :member, make_edit: fn(edit State)) -> Bool {
@@ -95,8 +96,8 @@ test "a partnership begins only when the person who was invited accepts" {
 // ## Meetings
 
 // Whether the rules let the user change one of Ann and Bo's meetings. Ann's side is the first.
-fn may_change(user_id: Str, was: Meeting?, now: Meeting?) -> Bool {
-  var club = club_with_pair(:active)
+fn may_change(user_id: Str, was: Meeting?, now: Meeting?, status: Status = :active) -> Bool {
+  var club = club_with_pair(status)
   if was is some(row) { club.meetings.insert("m", Private("p", row)) }
   allows(club, user_id, :admin, db => {
     if now is some(row) { db.meetings.put("m", Private("p", row)) } else { db.meetings.remove("m") }
@@ -136,6 +137,29 @@ test "what was last agreed is never erased" {
   expect not may_change("ann", agreed, entered(50, 10))
 }
 
+test "minutes are entered or edited only while the two are partners" {
+  (waiting, agreed) = (entered(40, 20), entered(40, 20).confirmed())
+  for status in Status.all {
+    is_active = status is :active
+    expect may_change("ann", none, waiting, status: status) == is_active
+    for was in [copy waiting, copy agreed] {
+      expect may_change("bo", was, was.edited(entry(5, 5), :second), status: status) == is_active
+    }
+
+    // This keeps the figures, but would take them out of the totals.
+    unconfirmed = Meeting { ..agreed, is_confirmed: false }
+    expect may_change("ann", agreed, unconfirmed, status: status) == is_active
+  }
+}
+
+test "an entry that was left waiting can be confirmed or deleted, whatever has happened since" {
+  waiting = entered(40, 20)
+  for status in Status.all {
+    expect may_change("bo", waiting, waiting.confirmed(), status: status)
+    expect may_change("bo", waiting, none, status: status)
+  }
+}
+
 // ## Plans
 
 test "only the two partners change their plan" {
@@ -143,4 +167,25 @@ test "only the two partners change their plan" {
   expect allows(club, each("ann", "bo"), db => db.plans.put("p", Private("p", plan)))
   expect not allows(club, "cy", :admin, db => db.plans.put("p", Private("p", plan)))
   expect not allows(club, "ann", db => db.plans.put("p", Private("another", plan)))
+}
+
+fn plan_in(place: Place) -> Private<Plan> { Private("p", Plan { starts: Moment.epoch(), place }) }
+
+test "a plan is made or changed only while the two are partners" {
+  has_plan = each(false, true)
+  for status in Status.all {
+    var club = club_with_pair(status)
+    if has_plan { club.plans.put("p", plan_in("Room 1")) }
+    expect allows(club, "ann", db => db.plans.put("p", plan_in("Room 2"))) == (status is :active)
+  }
+}
+
+test "ending a partnership calls off its plan" {
+  var club = club_with_pair(:active)
+  club.plans.put("p", plan_in("Room 2"))
+  expect not allows(club, "ann", db => db.partnerships.put("p", pair(:ended)))
+  expect allows(club, "ann", db => {
+    db.partnerships.put("p", pair(:ended))
+    db.plans.remove("p")
+  })
 }
