@@ -54,6 +54,31 @@ pub fn partners_have_agreed(before: State, after: State, tx: Tx) -> Bool {
   })
 }
 
+// Otherwise a sender could mark a declined invitation as withdrawn, and skip the wait.
+pub fn closings_are_in_turn(before: State, after: State, tx: Tx) -> Bool {
+  after.partnerships.all_changes(before.partnerships, (_, old_row, new_row) => {
+    now = new_row else return true
+    if now.is_open() { return true }
+    was = old_row else return false
+    is_sender = was.side_of(tx.user_id) == was.inviter
+    match (was.status, now.status) {
+      (:invited, :withdrawn) => is_sender
+      (:invited, :declined) => not is_sender
+      (:active, :ended) => true
+      else => was.status == now.status
+    }
+  })
+}
+
+// A pair's past minutes are only listed if their partnership has begun.
+pub fn beginnings_are_remembered(before: State, after: State) -> Bool {
+  after.partnerships.all_changes(before.partnerships, (_, old_row, new_row) => {
+    now = new_row else return true
+    is_beginning = now.status == :active and old_row?.status != :active
+    now.has_begun == (is_beginning or old_row?.has_begun == true)
+  })
+}
+
 // ## Meetings
 
 fn callers_side(db: State, tx: Tx, partnership_id: Str) -> Side? {

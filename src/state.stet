@@ -118,6 +118,18 @@ pub State is saved_state.Stored {
     )
     proved require kept_consent
 
+    kept_closings = tx.keeps_rule(
+      "only its sender withdraws an invitation, only the other declines it, and only partners end",
+      rules.closings_are_in_turn(before, after, tx),
+    )
+    proved require kept_closings
+
+    kept_beginnings = tx.keeps_rule(
+      "a partnership is marked as begun when it's accepted, and stays so",
+      rules.beginnings_are_remembered(before, after),
+    )
+    proved require kept_beginnings
+
     kept_meetings = tx.keeps_rule(
       "only the two partners change their minutes",
       rules.meetings_are_own(before, after, tx),

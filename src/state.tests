@@ -54,6 +54,7 @@ fn pair(status: Status) -> Partnership {
     languages: Both { first: "en", second: "es" },
     status,
     since: Moment.epoch(),
+    has_begun: status is :active | :ended,
   }
 }
 
@@ -91,6 +92,33 @@ test "a partnership begins only when the person who was invited accepts" {
 
   closed = club_with_pair(each(:withdrawn, :declined, :ended))
   expect not allows(closed, "bo", db => db.partnerships.put("p", pair(:active)))
+}
+
+fn may_move(user_id: Str, was: Status, now: Partnership) -> Bool {
+  allows(club_with_pair(was), user_id, db => db.partnerships.put("p", now))
+}
+
+test "only its sender withdraws an invitation, only the other declines it, and only partners end" {
+  proper: [(Str, Status, Status)] = [
+    ("ann", :invited, :withdrawn),
+    ("bo", :invited, :declined),
+    ("ann", :active, :ended),
+    ("bo", :active, :ended),
+  ]
+
+  (user_id, now) = (each("ann", "bo"), each(Status.withdrawn, Status.declined, Status.ended))
+  expect not allows(new_club(), user_id, db => db.partnerships.put("p", pair(now)))
+  for was in Status.all.filter(it => it != now) {
+    expect may_move(user_id, was, pair(now)) == proper.has((user_id, was, now))
+  }
+}
+
+test "a partnership is marked as begun when it's accepted, and stays so" {
+  expect not may_move("bo", :invited, Partnership { ..pair(:active), has_begun: false })
+  expect not may_move("bo", :invited, Partnership { ..pair(:declined), has_begun: true })
+  expect not may_move("ann", :active, Partnership { ..pair(:ended), has_begun: false })
+  expect not may_move("ann", :ended, pair(:invited))
+  expect may_move("ann", :ended, Partnership { ..pair(:invited), has_begun: true })
 }
 
 // ## Meetings
