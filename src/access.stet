@@ -4,6 +4,7 @@ import calls
 import server/backend { User }
 import server/private_rows { Private }
 import ../share/sides { Side }
+import ./balances
 import ./matching
 import ./rows/meeting { Meeting }
 import ./rows/partnership { Partnership, Status }
@@ -126,11 +127,23 @@ pub fn OwnPartnership.plan(self, db: State) -> Plan? { @open(try db.plans.get(@i
 
 // All of the pair's meetings, by id.
 pub fn OwnPartnership.meetings(self, db: State) -> Map<Text, Meeting> {
+  claim is_permutation(result.values(), balances.meetings_of(db, @id))
+
   var found = Map<Text, Meeting>()
   for row in db.meetings.all_with_key(it => it.partnership, @id) {
+    invariant every key: Text {
+      found.get(key)
+        == if _rest.rows_left().has(key) {
+          none
+        } else {
+          balances.if_owned_by(db.meetings.row(key), @id)
+        }
+    }
+
     found[row.key()] = @open(row.value()) else panic("the index is by owner")
   }
 
+  proof balances.same_meetings(SpecMap.of(found), db, @id, db.meetings.entries().size)
   found
 }
 

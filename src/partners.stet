@@ -5,6 +5,7 @@ import ../share/fairness { MeetingLength, Split }
 import ../share/sides { Both, Side }
 import ./access { OwnPartnership, Step }
 import ./account
+import ./balances
 import ./languages { Wording }
 import ./meetings { ListedMeeting }
 import ./plans { Plan }
@@ -39,6 +40,15 @@ pub data Partner {
   is_plan_over: Bool,
 }
 
+// Whether it's one of this member's own partnerships, and has that pair's balance.
+spec fn Partner.is_right_for(self, db: State, member_id: Str) -> Bool {
+  db.partnerships.row(@standing.id) is some(row)
+    and row.members.on(@my_side) == member_id
+    and db.languages.row(row.languages.first)?.name == @languages.first.name
+    and db.languages.row(row.languages.second)?.name == @languages.second.name
+    and balances.is_right(@balance, db, @standing.id)
+}
+
 // A partner may be in more than one of these lists.
 pub data Overview {
   with_minutes_to_confirm: List<Partner> = [],
@@ -49,7 +59,17 @@ pub data Overview {
   past: List<Partner> = [],
 }
 
+spec fn Overview.everyone(self) -> [Partner] {
+  // A new list won't compile until it's named here.
+  Overview { with_minutes_to_confirm, received, sent, declined, current, past } = self
+  with_minutes_to_confirm + received + sent + declined + current + past
+}
+
 export query overview(user: User, now: Now, db: State) -> Overview {
+  claim if succeeds {
+    every partner in result.everyone() { partner.is_right_for(db, user.id) }
+  }
+
   var lists = Overview {}
   for mine in access.partnerships(db, user.id) {
     partner = describe(db, mine, now)
@@ -67,10 +87,20 @@ export query overview(user: User, now: Now, db: State) -> Overview {
 }
 
 export query one(user: User, now: Now, db: State, id: Text) -> Partner {
+  claim if succeeds {
+    result.standing.id == id and result.is_right_for(db, user.id)
+  }
+
+  claim succeeds == (db.partnerships.row(id) is some(row) and row.side_of(user.id) is not none)
+
   describe(db, access.partnership(db, user.id, id), now)
 }
 
 fn describe(db: State, mine: OwnPartnership, now: Moment) -> Partner {
+  proved require db.partnerships.row(mine.id) == mine.row
+  claim result.standing.id == mine.id and result.my_side == mine.side
+  claim balances.is_right(result.balance, db, mine.id)
+
   plan = plans.latest(db, mine)
   Partner {
     standing: standing_of(mine),
@@ -90,6 +120,12 @@ fn describe(db: State, mine: OwnPartnership, now: Moment) -> Partner {
 }
 
 fn balance_of(db: State, mine: OwnPartnership) -> Balance {
+  proved require db.partnerships.row(mine.id) == mine.row
+  claim balances.has_right_totals(result, balances.meetings_of(db, mine.id))
+  claim result.next_length == mine.row.meeting_length
+  claim balances.has_fairest_split(result)
+  claim balances.has_right_opener(result)
+
   saved = mine.meetings(db).values()
   (totals, length) = (meeting.totals(saved), mine.row.meeting_length)
   Balance {

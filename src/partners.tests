@@ -1,9 +1,9 @@
 import test_tabs { BrowserTab, css }
 import server/scenarios { becomes_true }
 import ./account { joined }
-import ./invitations { end_partnership }
+import ./invitations { end_partnership, pair_up }
 import ./meetings { confirm_newest, play_pair }
-import ./profiles { change_profile }
+import ./profiles { change_profile, member }
 import ./rows/meeting { entry }
 
 with scenarios
@@ -32,6 +32,33 @@ test "both partners see the same totals and split, from confirmed minutes alone"
       expect tab.texts(css(".turns li.{opening_tone}")) == ["40 min Spanish"]
       expect tab.is_visible("That leaves you level, at 90 minutes each.")
     }
+  })
+}
+
+test "a member with two partners has separate totals, lengths and splits" {
+  play_pair((ann, bo, with_bo) => {
+    cy = member("cy", speaks: ["Spanish"], learning: ["English"])
+    with_cy = pair_up(cy, ann)
+    ann.send(Server.meetings.enter(with_bo, entry(40, 20)))
+    confirm_newest(bo, with_bo)
+    ann.send(Server.meetings.enter(with_cy, entry(5, 12)))
+    confirm_newest(cy, with_cy)
+    cy.send(Server.partners.set_length(with_cy, 31))
+
+    expect ann.send(Server.partners.overview()).current.map(it => it.balance) == [
+      Balance {
+        totals: Both { first: 40, second: 20 },
+        meetings_held: 1,
+        next_length: 60,
+        next_split: Split { opens: :second, minutes: Both { first: 20, second: 40 } },
+      },
+      Balance {
+        totals: Both { first: 5, second: 12 },
+        meetings_held: 1,
+        next_length: 31,
+        next_split: Split { opens: :first, minutes: Both { first: 19, second: 12 } },
+      },
+    ]
   })
 }
 

@@ -1,0 +1,77 @@
+// What a pair's balance has to be, in terms of the saved rows. The queries in partners.stet claim
+// that each balance which they send is this one. So that a slip can't change both, nothing here
+// uses an index, or the code that finds, adds up or divides the minutes.
+import server/private_rows { Private }
+import ../share/sides { Both }
+import ./partners { Balance }
+import ./rows/meeting { Meeting }
+import ./state { State }
+
+// What's in the row, if it's this partnership's.
+pub spec fn if_owned_by(row: Private<Meeting>?, id: Str) -> Meeting? {
+  (try row).read(private_rows.read_as(id))
+}
+
+// This goes through every entry that the club has saved.
+pub spec fn meetings_of(db: State, id: Str) -> [Meeting] {
+  db.meetings.entries().filter_map(row => if_owned_by(row.1, id))
+}
+
+pub spec fn has_right_totals(balance: Balance, meetings: [Meeting]) -> Bool {
+  Both { first, second } = balance.totals
+  first == meetings.sum(it => if it.is_confirmed { it.entry.minutes.first } else { 0 })
+    and second == meetings.sum(it => if it.is_confirmed { it.entry.minutes.second } else { 0 })
+    and balance.meetings_held == meetings.count(
+      it => it.is_confirmed and (it.entry.minutes.first > 0 or it.entry.minutes.second > 0)
+    )
+}
+
+// How far apart the totals would be if the first language got this many of the next minutes.
+spec fn gap_after(balance: Balance, first: Int) -> Int {
+  lead = (balance.totals.first + first) - (balance.totals.second + balance.next_length - first)
+  max(lead, -lead)
+}
+
+pub spec fn has_fairest_split(balance: Balance) -> Bool {
+  Both { first, second } = balance.next_split.minutes
+  first >= 0
+    and second >= 0
+    and first + second == balance.next_length
+    and every other in 0..=balance.next_length {
+      gap_after(balance, first) <= gap_after(balance, other)
+    }
+}
+
+pub spec fn has_right_opener(balance: Balance) -> Bool {
+  Both { first, second } = balance.totals
+  is_firsts_turn = if first == second { balance.meetings_held % 2 == 0 } else { first < second }
+  (balance.next_split.opens is :first) == is_firsts_turn
+}
+
+pub spec fn is_right(balance: Balance, db: State, id: Str) -> Bool {
+  has_right_totals(balance, meetings_of(db, id))
+    and db.partnerships.row(id)?.meeting_length == balance.next_length
+    and has_fairest_split(balance)
+    and has_right_opener(balance)
+}
+
+// ## Proof
+
+// If a map has just the partnership's rows, of the table's first `count`, it has each of them once.
+pub proof fn same_meetings(found: SpecMap<Text, Meeting>, db: State, id: Str, count: Int) {
+  require 0 <= count <= db.meetings.entries().size
+
+  spec rows = db.meetings.entries()[..count]
+
+  require every row in rows { found.get(row.0) == if_owned_by(row.1, id) }
+  require every key in found.keys() { rows.any(row => row.0 == key) }
+
+  claim is_permutation(
+    found.entry_list().map(it => it.value),
+    rows.filter_map(row => if_owned_by(row.1, id)),
+  )
+
+  if count > 0 {
+    same_meetings(found.without(rows[count - 1].0), db, id, count - 1)
+  }
+}
