@@ -2,16 +2,19 @@ import calls { Edit, Seen }
 import server/access_test { Customer }
 import server/scenarios { Reply, TestClient, anonymous }
 import server/two_worlds
+import ../share/free_times { FreeTime }
 import ./account { joined, signed_in }
 import ./invitations { end_partnership, invitation, pair_up, received }
-import ./languages { play_club }
+import ./languages { language_id, play_club }
 import ./main { play }
 import ./matches { ann_and_bo }
 import ./meetings { Entry, confirm_newest, correct_newest }
 import ./people { invited }
 import ./plans { plan_at }
-import ./profiles { member }
+import ./profiles { OwnProfile, change_profile, member }
 import ./rows/meeting { Minutes, entry }
+import ./state { Note }
+import ./partners
 
 // This fails if a user can see or change what's another's, or use what's only for staff. It finds
 // each export by itself, so only list here what the app is meant to share.
@@ -64,6 +67,116 @@ fn share(ann: TestClient, id: Str, secret: PairsSecret, number: Minutes) -> Repl
     :place => ann.post_call(Server.plans.save(id, Edit.of(none, some(plan_at("Room {number}")))))
     :message => ann.post_call(invitation(ann, "bo", "Call me after {number}:00"))
   }
+}
+
+// Why Bo may not see Ann's profile. She speaks English and is learning Spanish.
+type Misfit =
+  | he_can_only_teach
+  | he_can_only_learn
+  | he_is_not_looking
+  | she_is_not_looking
+  | spanish_is_retired
+  | he_is_only_a_host
+
+test "nobody can tell what's in a profile unless they fit it both ways" with scenarios {
+  set_time_limit(10m)
+  misfit = Misfit.all[each(0..Misfit.all.size)]
+
+  // Left to change his profile at will, Bo makes it fit, and then rightly sees hers. So he saves it
+  // in the scene instead.
+  two_worlds.run(
+    play_club,
+    worlds => {
+      (ann, amy) = (member("ann", speaks: ["English"], learning: ["Spanish"]), member("amy"))
+      bo = outsider_to(ann, misfit)
+
+      // How many are learning Polish isn't secret, but who they are is.
+      polish = language_id(ann, "Polish")
+      _ = worlds.secretly_either(
+        owner: ann,
+        outsiders: [copy bo],
+        () => {
+          change_profile(ann, it => it.learning.push(polish))
+          post_details(ann, "I'm a nurse", :mornings)
+        },
+        () => {
+          change_profile(amy, it => it.learning.push(polish))
+          post_details(ann, "I'm a baker", :sundays)
+        },
+      )
+
+      expect post_details(bo, "I'm a driver", :mornings).status() == 200
+    },
+    except: ["POST /_calls/profiles/save"],
+  )
+}
+
+fn outsider_to(ann: TestClient, misfit: Misfit) -> TestClient {
+  if misfit is :he_is_only_a_host { return invited("bo", :host).0 }
+  bo = member("bo", speaks: ["Spanish"], learning: ["English"])
+  (french, spanish) = (language_id(bo, "French"), language_id(bo, "Spanish"))
+  match misfit {
+    :he_can_only_teach => change_profile(bo, it => { it.learning = [french] })
+    :he_can_only_learn => change_profile(bo, it => { it.speaks = [french] })
+    :he_is_not_looking => change_profile(bo, it => { it.is_looking = false })
+    :she_is_not_looking => change_profile(ann, it => { it.is_looking = false })
+    :spanish_is_retired => signed_in("admin").send(Server.languages.set_retired(spanish, true))
+    :he_is_only_a_host => {}
+  }
+
+  bo
+}
+
+fn post_details(client: TestClient, about: Note, free_time: FreeTime) -> Reply {
+  saved = client.send(Server.profiles.mine())
+  changed = OwnProfile { ..saved, about, free_times: [free_time] }
+  client.post_call(Server.profiles.save(Edit.of(saved, changed)))
+}
+
+// How far Ann and Bo have got.
+type Stage = strangers | invited | declined | accepted | met
+
+test "nobody else can tell whether an invitation was sent, declined, accepted or led to a meeting"
+    with scenarios {
+  set_time_limit(10m)
+  (one, other) = each(
+    (Stage.invited, Stage.strangers),
+    (Stage.declined, Stage.invited),
+    (Stage.accepted, Stage.declined),
+    (Stage.met, Stage.accepted),
+  )
+
+  two_worlds.run(play_club, worlds => {
+    // Each of the three fits the other two.
+    ann = member("ann", speaks: ["English"], learning: ["French", "Spanish"])
+    bo = member("bo", speaks: ["Spanish"], learning: ["English", "French"])
+    cy = member("cy", speaks: ["French"], learning: ["English", "Spanish"])
+    _ = worlds.secretly_either(
+      owner: ann,
+      outsiders: [copy cy, invited("di", :admin).0],
+      () => go_as_far_as(one, ann, bo),
+      () => go_as_far_as(other, ann, bo),
+    )
+
+    // Cy learns nothing by becoming Ann's partner too, and meeting her on the same day.
+    cy.send(Server.meetings.enter(pair_up(cy, ann), entry(10, 20)))
+  })
+}
+
+// The reply has the ids of what was saved, for the outsiders to try.
+fn go_as_far_as(stage: Stage, ann: TestClient, bo: TestClient) -> Reply {
+  match stage {
+    :strangers => {}
+    :invited => ann.send(invitation(ann, "bo"))
+    :declined => {
+      ann.send(invitation(ann, "bo"))
+      bo.send(Server.invitations.decline(received(bo)))
+    }
+    :accepted => _ = pair_up(ann, bo)
+    :met => bo.send(Server.meetings.enter(pair_up(ann, bo), entry(40, 20)))
+  }
+
+  ann.post_call(Server.partners.overview())
 }
 
 // List what a lower role may use after `except`, so that a route that's added later is refused too.
