@@ -3,6 +3,7 @@ import calls { Seen }
 import server/backend { Tx, User }
 import ../share/sides { Both }
 import ./access
+import ./matches
 import ./matching
 import ./news_mail
 import ./partners { Standing }
@@ -13,6 +14,8 @@ import ./state { Note, State }
 pub data Offer { you_teach: Text, you_learn: Text, message: Note }
 
 export mutation send(user: User, edit db: State, edit tx: Tx, member_id: Text, offer: Offer) {
+  claim if succeeds { matches.are_a_match(old db, user.id, member_id) }
+
   // This comes first, so that of two people who invite each other at once, the second is told so.
   if access.invitation_refusal(db, user, member_id, tx.now) is some(reason) {
     fail calls.invalid(reason)

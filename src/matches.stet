@@ -20,8 +20,31 @@ pub data Match {
   shared_times: List<FreeTime>,
 }
 
+// These two say who may see a profile, without using the code that decides it.
+spec fn could_teach(db: State, teacher: Profile, learner: Profile) -> Bool {
+  any id in teacher.speaks {
+    learner.learning.has(id) and db.languages.row(id)?.is_retired == false
+  }
+}
+
+pub spec fn are_a_match(db: State, one_id: Str, other_id: Str) -> Bool {
+  db.profiles.row(one_id) is some(one)
+    and db.profiles.row(other_id) is some(other)
+    and one.is_looking
+    and other.is_looking
+    and db.departures.row(other_id) is none
+    and could_teach(db, one, other)
+    and could_teach(db, other, one)
+}
+
 // Those who are free at the most of the same times come first.
 export query list(user: User, now: Now, db: State) -> List<Match> {
+  claim if succeeds {
+    every shown in result {
+      are_a_match(db, user.id, shown.id) and db.profiles.row(shown.id)?.about == shown.about
+    }
+  }
+
   mine = access.own_profile(db, user)
   var found = List<Match>()
   for id in speakers_of(db, mine.learning) {

@@ -1,6 +1,7 @@
 import test_tabs { css }
 import server/scenarios { TestClient }
 import ./account { joined, signed_in }
+import ./invitations { invitation }
 import ./languages { language_id, play_club }
 import ./people
 import ./profiles { change_profile, member }
@@ -45,8 +46,11 @@ test "a newcomer is told why nobody is shown" with test_tabs {
 test "someone who isn't looking neither sees nor is seen" {
   play_club(() => {
     (ann, bo) = ann_and_bo()
+    (to_bo, to_ann) = (invitation(ann, "bo"), invitation(bo, "ann"))
     change_profile(bo, it => { it.is_looking = false })
     expect names_found(ann).is_empty() and names_found(bo).is_empty()
+    expect ann.send(to_bo) fails e and e.kind is :not_found
+    expect bo.send(to_ann) fails e and e.kind is :not_found
   })
 }
 
