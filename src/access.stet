@@ -20,7 +20,8 @@ pub fn own_profile(db: State, user: User) -> Profile { db.profiles.get(user.id) 
 
 // Another member's profile, if both are looking for a partner and they fit both ways.
 pub fn matching_profile(db: State, user: User, member_id: Str) -> Profile? {
-  claim result == if matches.are_a_match(db, user.id, member_id) { db.profiles.row(member_id) } else { none }
+  claim result
+    == if matches.are_a_match(db, user.id, member_id) { db.profiles.row(member_id) } else { none }
 
   (mine, theirs) = (own_profile(db, user), try db.profiles.get(member_id))
   are_looking = mine.is_looking and theirs.is_looking and not db.departures.has(member_id)

@@ -5,6 +5,7 @@ import server/backend { Tx, User }
 import server/private_rows { Private }
 import ../share/sides { Side }
 import ./access { OwnPartnership }
+import ./balances
 import ./news_mail
 import ./rows/meeting { Meeting }
 import ./state { State }
@@ -22,7 +23,30 @@ pub data ListedMeeting {
   may_delete: Bool,
 }
 
+// What's saved under this id, whoever it belongs to.
+spec fn saved_at(db: State, id: Str) -> Meeting? {
+  stored = try db.meetings.row(id)
+  balances.if_owned_by(stored, stored.owner)
+}
+
+spec fn Record.is_as_saved(self, db: State) -> Bool {
+  saved_at(db, @id) is some(saved)
+    and saved.entry == @entry
+    and saved.entered_by == @entered_by
+    and saved.is_confirmed == @is_confirmed
+}
+
+spec fn Record.is_waiting_for(self, db: State, member_id: Str) -> Bool {
+  not @is_confirmed
+    and db.meetings.row(@id) is some(stored)
+    and db.partnerships.row(stored.owner) is some(pair)
+    and member_id == if @entered_by is :first { pair.members.second } else { pair.members.first }
+}
+
 export query list(user: User, db: State, partnership_id: Text) -> List<ListedMeeting> {
+  claim succeeds
+    == (db.partnerships.row(partnership_id) is some(row) and row.side_of(user.id) is not none)
+
   newest_first(db, access.partnership(db, user.id, partnership_id))
 }
 
@@ -43,6 +67,17 @@ fn record_of(id: Str, saved: Meeting) -> Record {
 }
 
 export mutation enter(edit db: State, edit tx: Tx, partnership_id: Text, entry: Entry) {
+  // It adds just what was entered, to that pair's entries, and it doesn't count yet.
+  claim if succeeds {
+    any id: Text {
+      (old db).meetings.row(id) is none
+        and db.meetings.differs_only_at((old db).meetings, id)
+        and balances.if_owned_by(db.meetings.row(id), partnership_id) is some(added)
+        and added.entry == entry
+        and not added.is_confirmed
+    }
+  }
+
   mine = access.active_partnership(db, tx.user_id, partnership_id)
   if entry.length() == 0 { fail calls.invalid("Enter at least one minute.") }
   check_day(db, mine, entry.day, tx.now)
@@ -52,6 +87,9 @@ export mutation enter(edit db: State, edit tx: Tx, partnership_id: Text, entry: 
 
 // A correction may have no minutes at all, which is how a pair strikes out a confirmed mistake.
 export mutation correct(edit db: State, edit tx: Tx, id: Text, change: Edit<Entry>) -> Entry {
+  claim if succeeds { saved_at(db, id)?.entry == result }
+  claim db.meetings.differs_only_at((old db).meetings, id)
+
   (mine, saved) = access.meeting(db, tx.user_id, id, :correct)
   entry = change.over(saved.entry)
   if entry.day != saved.entry.day { check_day(db, mine, entry.day, tx.now) }
@@ -64,6 +102,12 @@ export mutation correct(edit db: State, edit tx: Tx, id: Text, change: Edit<Entr
 }
 
 export mutation confirm(edit db: State, edit tx: Tx, seen: Seen<Record>) {
+  // A member confirms just the figures that they were shown, and always can if it's their turn.
+  spec shown = seen.value
+  claim succeeds == (shown.is_as_saved(old db) and shown.is_waiting_for(old db, tx.user_id))
+  claim if succeeds { Record { ..shown, is_confirmed: true }.is_as_saved(db) }
+  claim db.meetings.differs_only_at((old db).meetings, shown.id)
+
   id = seen.value.id
   (mine, saved) = access.meeting(db, tx.user_id, id, :confirm)
   seen.check_unchanged(record_of(id, saved))

@@ -141,6 +141,8 @@ fn standing_of(mine: OwnPartnership) -> Standing {
 }
 
 export mutation set_length(edit db: State, edit tx: Tx, id: Text, length: MeetingLength) {
+  claim if succeeds { db.partnerships.row(id)?.meeting_length == length }
+
   mine = access.active_partnership(db, tx.user_id, id)
   db.partnerships.put(id, Partnership { ..mine.row, meeting_length: length })
 }
