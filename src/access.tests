@@ -8,13 +8,14 @@ import ./invitations { end_partnership, invitation, pair_up, received }
 import ./languages { language_id, play_club }
 import ./main { play }
 import ./matches { ann_and_bo }
-import ./meetings { Entry, confirm_newest, correct_newest }
-import ./people { invited }
+import ./meetings { Entry, confirm_newest, correct_newest, counted, newest }
+import ./partners { Partner }
+import ./people { id_of, invited }
 import ./plans { plan_at }
 import ./profiles { OwnProfile, change_profile, member }
 import ./rows/meeting { Minutes, entry }
+import ./rows/plan { Place }
 import ./state { Note }
-import ./partners
 
 // This fails if a user can see or change what's another's, or use what's only for staff. It finds
 // each export by itself, so only list here what the app is meant to share.
@@ -179,6 +180,44 @@ fn go_as_far_as(stage: Stage, ann: TestClient, bo: TestClient) -> Reply {
   ann.post_call(Server.partners.overview())
 }
 
+test "a disabled member is shut out of their partnership, which is kept for their return"
+    with scenarios {
+  play_club(() => {
+    ((ann, bo), host) = (ann_and_bo(), signed_in("admin"))
+    id = pair_up_with_records(ann, bo, "Room 2")
+    (hers, his) = (ann.send(Server.partners.one(id)), bo.send(Server.partners.one(id)))
+    (waiting, plan) = (newest(bo, id), plan_at("Room 2"))
+    host.send(Server.people.set_disabled(id_of(host, "bo"), true))
+
+    replies = [
+      bo.post_call(Server.partners.overview()),
+      bo.post_call(Server.partners.one(id)),
+      bo.post_call(Server.partners.set_length(id, 30)),
+      bo.post_call(Server.meetings.list(id)),
+      bo.post_call(Server.meetings.enter(id, entry(1, 1, "2027-02-01"))),
+      bo.post_call(Server.meetings.correct(waiting.id, Edit.of(waiting.entry, entry(1, 1)))),
+      bo.post_call(Server.meetings.confirm(Seen.of(waiting))),
+      bo.post_call(Server.meetings.delete(Seen.of(waiting))),
+      bo.post_call(Server.plans.save(id, Edit.of(some(plan), some(plan_at("Room 3"))))),
+      bo.post_call(Server.plans.cancel(id, Seen.of(plan))),
+      bo.post_call(Server.partners.end(Seen.of(his.standing))),
+    ]
+
+    for reply in replies { expect reply.status() == 401 }
+    expect anonymous().send(Server.account.sign_in("bo@example.com", "a-password")) fails _
+
+    // Ann keeps the totals and the plan, and can't confirm in his place.
+    expect ann.send(Server.partners.one(id)) == Partner { ..hers, has_left: true }
+    expect confirm_newest(ann, id) fails e and e.kind is :forbidden
+
+    host.send(Server.people.set_disabled(id_of(host, "bo"), false))
+    expect bo.send(Server.partners.one(id)) fails e and e.kind is :signed_out
+    expect signed_in("bo").send(Server.partners.one(id)) == his
+    confirm_newest(signed_in("bo"), id)
+    expect counted(ann, id) == (45, 30)
+  })
+}
+
 // List what a lower role may use after `except`, so that a route that's added later is refused too.
 const only_for_admins = """
   /_calls/people/* except /_calls/people/list /_calls/people/invite /_calls/people/withdraw
@@ -193,8 +232,8 @@ fn set_up_users(name: Str) -> Customer {
   ((clerk, _), (leaver, leaver_id)) =
     (invited("clerk-{name}", :host), invited("left-{name}", :host))
   Customer {
-    people: set_up_pair(name),
-    staff: [copy admin, copy clerk],
+    people: set_up_pair(name, leaver),
+    staff: [copy admin, copy clerk, copy leaver],
     staff_only: ["/_calls/people/*", "/_calls/languages/* except /_calls/languages/list"],
     refused: [(signed_out, "/_calls/account/my_name"), (clerk, only_for_admins)],
     leavers: [(leaver, admin.new_call(Server.people.set_disabled(leaver_id, true)))],
@@ -203,7 +242,7 @@ fn set_up_users(name: Str) -> Customer {
 
 // Takes two members through each step of a partnership. Each pair has languages of its own, so
 // neither fits the other.
-fn set_up_pair(name: Str) -> List<TestClient> {
+fn set_up_pair(name: Str, leaver: TestClient) -> List<TestClient> {
   (hers, his) = if name == access_test.names[0] {
     ("English", "Spanish")
   } else {
@@ -213,8 +252,15 @@ fn set_up_pair(name: Str) -> List<TestClient> {
   ann = member(name, speaks: [hers], learning: [his])
   bo = member("partner-{name}", speaks: [his], learning: [hers])
   cy = member("match-{name}", speaks: [his], learning: [hers])
+  change_profile(leaver, it => {
+    it.speaks = [language_id(ann, his)]
+    it.learning = [language_id(ann, hers)]
+  })
+
+  _ = pair_up_with_records(ann, leaver, "Near {name}'s")
+
   _ = pair_up(ann, cy)
-  end_partnership(ann)
+  end_partnership(cy)
   ann.send(invitation(ann, "match-{name}", "From {name}"))
   ann.send(Server.invitations.withdraw(received(cy)))
   cy.send(invitation(cy, name))
@@ -227,4 +273,14 @@ fn set_up_pair(name: Str) -> List<TestClient> {
   confirm_newest(ann, id)
   bo.send(Server.meetings.enter(id, entry(30, 30, "2027-03-01")))
   [ann, bo, cy]
+}
+
+// Makes them partners who have a plan, a confirmed entry, and a newer one that waits for `invitee`.
+fn pair_up_with_records(inviter: TestClient, invitee: TestClient, place: Place) -> Text {
+  id = pair_up(inviter, invitee)
+  _ = inviter.send(Server.plans.save(id, Edit.of(none, some(plan_at(place)))))
+  inviter.send(Server.meetings.enter(id, Entry { ..entry(40, 20), note: place }))
+  confirm_newest(invitee, id)
+  inviter.send(Server.meetings.enter(id, entry(5, 10, "2027-03-01")))
+  id
 }

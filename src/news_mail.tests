@@ -1,8 +1,10 @@
 import server/scenarios { Checkpoint, checkpoint, wait }
+import ./account { signed_in }
 import ./invitations { pair_up }
 import ./languages { play_club }
 import ./matches { ann_and_bo }
 import ./meetings { correct_newest, play_pair }
+import ./people { id_of }
 import ./profiles { change_profile }
 import ./rows/meeting { entry }
 
@@ -44,6 +46,16 @@ test "a member can turn the mail off" {
     change_profile(bo, it => { it.wants_mail = false })
     wait(1m)
     since = checkpoint()
+    ann.send(Server.meetings.enter(id, entry(30, 30)))
+    expect first_lines("bo", since).is_empty()
+  })
+}
+
+test "a disabled member isn't mailed about what their partner does" {
+  play_pair((ann, _, id) => {
+    wait(1m)
+    (host, since) = (signed_in("admin"), checkpoint())
+    host.send(Server.people.set_disabled(id_of(host, "bo"), true))
     ann.send(Server.meetings.enter(id, entry(30, 30)))
     expect first_lines("bo", since).is_empty()
   })
