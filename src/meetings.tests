@@ -2,11 +2,12 @@ import tasks
 import test_tabs { BrowserTab, css }
 import server/scenarios { TestClient, anonymous, becomes_true, kill, start, wait }
 import ../share/sides { Both }
-import ./account { joined, signed_in }
+import ./account { joined, sign_in_by_form, signed_in }
 import ./invitations { end_partnership, invitation, overview, pair_up }
 import ./languages { play_club }
 import ./matches { ann_and_bo }
 import ./partners { totals_shown, turns }
+import ./profiles { member }
 import ./rows/meeting { entry }
 
 with scenarios
@@ -286,5 +287,37 @@ test "the timer says when to switch, lasts through a reload, and fills in the en
     expect rows(tab)[0] == "Mar 1, 2027 | 2 | 3 | Waiting for bo"
     tab.click("Timer")
     expect tab.texts(css(".time")) == ["0:00", "0:00"]
+  })
+}
+
+test "signing out erases the timer, for its owner and for whoever signs in next" with test_tabs {
+  play_pair((ann, _, id) => {
+    tab = ann.open_tab("/partners/{id}/timer")
+    tab.click(css(".clock", showing: "English"))
+    wait(65.5s)
+    if each(false, true) { tab.click("Pause") }
+    expect tab.texts(css(".time")) == ["1:05", "0:00"]
+
+    tab.click("Account menu")
+    tab.click("Sign out")
+    expect tab.is_visible("Sign in")
+
+    sign_in_by_form(tab, each("ann", "bo"), "a-password")
+    tab.visit("/partners/{id}/timer")
+    expect tab.texts(css(".time")) == ["0:00", "0:00"] and tab.is_visible("Open in English")
+  })
+}
+
+test "each partnership has a timer of its own" with test_tabs {
+  play_pair((ann, _, with_bo) => {
+    with_cy = pair_up(ann, member("cy", speaks: ["Spanish"], learning: ["English"]))
+    tab = ann.open_tab("/partners/{with_bo}/timer")
+    tab.click(css(".clock", showing: "English"))
+    wait(65.5s)
+    tab.click("Pause")
+    tab.visit("/partners/{with_cy}/timer")
+    expect tab.texts(css(".time")) == ["0:00", "0:00"]
+    tab.visit("/partners/{with_bo}/timer")
+    expect tab.texts(css(".time")) == ["1:05", "0:00"]
   })
 }

@@ -1,7 +1,7 @@
 import test_tabs { BrowserTab, css, role }
 import server/scenarios { TestClient }
 import ./account { joined, signed_in }
-import ./languages { language_id, play_club }
+import ./languages { Wording, language_id, play_club }
 
 with scenarios
 
@@ -64,6 +64,25 @@ test "a language that's unknown, repeated or retired can't be added, but a retir
       and e.message == "French is listed twice."
     expect change_profile(bo, it => { it.speaks = ["elvish"] }) fails e
       and e.message == "Choose languages from the club's list."
+  })
+}
+
+test "each list holds eight languages, and no more" {
+  play_club(() => {
+    signed_in("admin").send(Server.languages.add(Wording { name: "Welsh", greeting: "Helo" }))
+    ann = joined("ann")
+    ids = ann.send(Server.languages.list()).map(it => it.id)
+    change_profile(ann, it => {
+      it.speaks = ids[..8]
+      it.learning = ids[8..16]
+    })
+
+    too_many = "Choose up to 8 languages for each list."
+    expect change_profile(ann, it => it.speaks.push(ids[16])) fails e and e.message == too_many
+    expect change_profile(ann, it => it.learning.push(ids[16])) fails e and e.message == too_many
+
+    saved = ann.send(Server.profiles.mine())
+    expect saved.speaks == ids[..8] and saved.learning == ids[8..16]
   })
 }
 
