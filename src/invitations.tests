@@ -1,13 +1,16 @@
 import calls { ExportCall }
+import random
 import tasks
 import test_tabs { css }
 import server/scenarios { TestClient, becomes_true, wait }
 import ./account { signed_in }
 import ./languages { language_id, play_club }
 import ./matches { ann_and_bo, names_found }
+import ./meetings { confirm_newest }
 import ./partners { Overview }
 import ./people { id_of }
 import ./profiles { change_profile, member }
+import ./rows/meeting { entry }
 
 with scenarios
 
@@ -148,6 +151,142 @@ test "the same two people in other languages get a new partnership" {
     change_profile(bo, it => { it.speaks = [french] })
     expect pair_up(ann, bo) != id
     expect overview(ann).current[0].languages.second.name == "French"
+  })
+}
+
+// ## Against a model
+
+// Ann always teaches English, and Bo teaches one of these.
+table Taught | title: Str {
+  spanish    | "Spanish"
+  french     | "French"
+}
+
+type Who = ann | bo
+type Move = invite(Taught) | accept | decline | withdraw | end | meet
+data Invitation { sender: Who, taught: Taught }
+
+// Two members' history, as NOTES.md describes it.
+data Model {
+  day: Int = 0,
+  open: Invitation? = none,
+  are_partners: Bool = false,
+  refusals: List<(Invitation, Int)> = [],  // each with its day
+  meetings: List<Taught> = [],
+}
+
+fn Model.allows(self, who: Who, move: Move) -> Bool {
+  match move {
+    :invite(_) => @open is none
+      and not @refusals.any(((refused, day)) => refused.sender == who and @day < day + 30)
+    :accept | :decline => not @are_partners and @open is some(open) and open.sender != who
+    :withdraw => not @are_partners and @open?.sender == who
+    :end | :meet => @are_partners
+  }
+}
+
+fn Model.make(edit self, who: Who, move: Move) {
+  if move is :invite(taught) {
+    @open = Invitation { sender: who, taught }
+    @refusals.retain(((refused, _)) => refused.taught != taught)
+    return
+  }
+
+  open = @open else panic("the other moves need an invitation")
+  if move is :decline { @refusals.push((open, @day)) }
+  if move is :meet { @meetings.push(open.taught) }
+  @are_partners = move is :accept | :meet
+  if not @are_partners { @open = none }
+}
+
+// The same two on the server.
+data Couple { ids: List<Text>, clients: List<TestClient>, latest_id: Text = "", meetings: Int = 0 }
+
+fn Couple.make(edit self, who: Who, move: Move) {
+  (me, other) = (copy @clients[Int(who)], copy @clients[1 - Int(who)])
+  match move {
+    :invite(taught) => {
+      ids = [language_id(me, "English"), language_id(me, taught.title)]
+      offer = Offer { you_teach: ids[Int(who)], you_learn: ids[1 - Int(who)], message: "" }
+      me.send(Server.invitations.send(@ids[1 - Int(who)], offer))
+      @latest_id = received(other).value.id
+    }
+    :accept => me.send(Server.invitations.accept(@standing()))
+    :decline => me.send(Server.invitations.decline(@standing()))
+    :withdraw => me.send(Server.invitations.withdraw(@standing()))
+    :end => me.send(Server.partners.end(@standing()))
+    :meet => {
+      // Each meeting has 40 minutes of English, and 20 of the other language.
+      is_english_first = me.send(Server.partners.one(@latest_id)).languages.first.name == "English"
+      day: Text = "2027-01-{(@meetings + 1).zero_pad(2)}"
+      me.send(
+        Server.meetings.enter(
+          @latest_id,
+          if is_english_first { entry(40, 20, day) } else { entry(20, 40, day) },
+        )
+      )
+      confirm_newest(other, @latest_id)
+      @meetings += 1
+    }
+  }
+}
+
+fn Couple.standing(self) -> Seen<Standing> {
+  Seen.of(@clients[0].send(Server.partners.one(@latest_id)).standing)
+}
+
+fn expect_as_modeled(shown: Overview, model: Model, who: Who) {
+  expect shown.sent.size == Int(model.allows(who, :withdraw))
+  expect shown.received.size == Int(model.allows(who, :accept))
+  expect shown.current.size == Int(model.are_partners)
+  open = model.open else return
+
+  partner = copy (shown.sent + shown.received + shown.current)[0]
+  anns_side = if who is :ann { partner.my_side } else { partner.my_side.other() }
+  held = model.meetings.count(taught => taught == open.taught)
+  expect partner.languages.on(anns_side.other()).name == open.taught.title
+  expect partner.balance.totals.on(anns_side) == 40 * held
+  expect partner.balance.totals.on(anns_side.other()) == 20 * held
+}
+
+const moves: List<Move> = [
+  :invite(:spanish), :invite(:french), :accept, :decline, :withdraw, :meet, :end,
+]
+
+// Each turn tries every move that should be refused, and then makes one of the others or waits.
+test "the server allows just what a model does, and a pair's totals outlast it all" (seed: u32) {
+  set_time_limit(10m)
+  play_club(() => {
+    ann = member("ann", speaks: ["English"], learning: ["French", "Spanish"])
+    bo = member("bo", speaks: ["French", "Spanish"], learning: ["English"])
+    ids = ["ann", "bo"].map(name => id_of(signed_in("admin"), name))
+    var couple = Couple { ids, clients: [ann, bo] }, model = Model {}, rng = random.new(seed)
+    for _ in 0..16 {
+      var allowed = List<(Who, Move)>()
+      for who in Who.all {
+        for move in moves {
+          if model.allows(who, move) {
+            allowed.push((who, move))
+          } else {
+            expect couple.make(who, move) fails e and e.kind is :invalid | :forbidden | :not_found
+          }
+        }
+      }
+
+      if not allowed.is_empty() and rng.below(8) > 0 {
+        (who, move) = allowed[rng.below(allowed.size)]
+        couple.make(who, move)
+        model.make(who, move)
+      } else {
+        wait(24h * 15)
+        model.day += 15
+        couple.clients = [signed_in("ann"), signed_in("bo")]
+      }
+
+      for who in Who.all {
+        expect_as_modeled(overview(couple.clients[Int(who)]), model, who)
+      }
+    }
   })
 }
 
