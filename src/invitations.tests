@@ -132,6 +132,21 @@ test "an invitation from someone who has left can't be accepted" {
   })
 }
 
+test "an invitation outlasts a change of profile, and the retiring of its language" {
+  play_club(() => {
+    (ann, bo) = ann_and_bo()
+    ann.send(invitation(ann, "bo"))
+    change_profile(ann, it => { it.speaks = [] })
+    signed_in("admin").send(Server.languages.set_retired(language_id(ann, "Spanish"), true))
+
+    seen = received(bo)
+    bo.send(Server.invitations.accept(seen))
+    ann.send(Server.meetings.enter(seen.value.id, entry(40, 20)))
+    confirm_newest(bo, seen.value.id)
+    expect overview(ann).current[0].balance.totals == Both { first: 40, second: 20 }
+  })
+}
+
 test "partners who start again get the same partnership, whoever invites" {
   play_club(() => {
     (ann, bo) = ann_and_bo()

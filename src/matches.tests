@@ -37,6 +37,14 @@ test "only those who fit both ways are shown, with the best times first" with te
   })
 }
 
+test "matches who share as many free times are listed by name" {
+  play_club(() => {
+    (ann, _) = ann_and_bo()
+    for name in ["Cy", "al"] { _ = member(name, speaks: ["Spanish"], learning: ["English"]) }
+    expect names_found(ann) == ["al", "bo", "Cy"]
+  })
+}
+
 test "a newcomer is told why nobody is shown" with test_tabs {
   play_club(() => {
     expect joined("ann").open_tab("/find").has_text(css(".empty"), "List a language that you speak")

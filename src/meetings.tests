@@ -1,3 +1,4 @@
+import json
 import tasks
 import test_tabs { BrowserTab, css }
 import server/scenarios { TestClient, anonymous, becomes_true, kill, start, wait }
@@ -62,6 +63,22 @@ test "minutes count once the other partner confirms them, and stop when either e
   })
 }
 
+test "a new day or note cancels a confirmation too, and two zeros strike an entry out" {
+  play_pair((ann, bo, id) => {
+    ann.send(Server.meetings.enter(id, entry(40, 20)))
+    moved = entry(40, 20, "2027-02-23")
+    for corrected in [copy moved, Entry { ..moved, note: "Verbs" }, entry(0, 0)] {
+      confirm_newest(bo, id)
+      expect counted(ann, id) == (40, 20)
+      correct_newest(ann, id, corrected)
+      expect counted(ann, id) == (0, 0)
+    }
+
+    confirm_newest(bo, id)
+    expect ann.send(Server.partners.one(id)).balance.meetings_held == 0
+  })
+}
+
 test "a decision on figures that have since changed is refused" {
   play_pair((ann, bo, id) => {
     ann.send(Server.meetings.enter(id, entry(30, 30)))
@@ -114,6 +131,25 @@ test "an entry needs some minutes, and a free day in the past year" {
 
     wait(1h)  // It's now March 2 on Kiritimati.
     ann.send(Server.meetings.enter(id, entry(5, 5, "2027-03-02")))
+  })
+}
+
+// A typed call can't hold these figures, but anyone can send them.
+test "the server refuses minutes or a length that's out of range" {
+  play_pair((ann, _, id) => {
+    for i, number in [-1, 0, 1, 480, 481] {
+      typed = json.object()
+        .text("day", "2027-02-0{i + 1}")
+        .text("note", "")
+        .raw("minutes", json.encode(Both { first: number, second: 30 }))
+      entering = json.object().text("partnership_id", id).raw("entry", typed.finish()).finish()
+      expect ann.post("/_calls/meetings/enter", entering).status()
+        == if number is 0..=480 { 200 } else { 400 }
+
+      setting = json.object().text("id", id).int("length", number).finish()
+      expect ann.post("/_calls/partners/set_length", setting).status()
+        == if number is 1..=480 { 200 } else { 400 }
+    }
   })
 }
 

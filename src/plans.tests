@@ -43,6 +43,19 @@ test "a plan shows until the meeting's time is up" with test_tabs {
   })
 }
 
+test "a plan can be up to a year ahead" {
+  play_pair((ann, _, id) => {
+    today = plan_at("Room 2")
+    (too_far, in_range) = (
+      Plan { ..today, starts: today.starts + 24h * 366 },
+      Plan { ..today, starts: today.starts + 24h * 365 },
+    )
+    expect ann.send(Server.plans.save(id, Edit.of(none, some(too_far)))) fails e
+      and e.message.contains("over a year away")
+    expect ann.send(Server.plans.save(id, Edit.of(none, some(in_range)))) == in_range
+  })
+}
+
 test "a plan isn't changed from a screen that's behind, by a stranger, or by a past partner" {
   play_pair((ann, bo, id) => {
     cafe = plan_at("The café")

@@ -121,6 +121,15 @@ test "a partnership is marked as begun when it's accepted, and stays so" {
   expect may_move("ann", :ended, Partnership { ..pair(:invited), has_begun: true })
 }
 
+// The store's unique indexes keep this rule, and the one on days below.
+test "two people have one invitation or partnership open at a time, whoever is named first" {
+  from_bo = Partnership { ..pair(:invited), members: Both { first: "bo", second: "ann" } }
+  for status in Status.all {
+    expect club_with_pair(status).partnerships.has_conflict("q", from_bo)
+      == (status is :invited | :active)
+  }
+}
+
 // ## Meetings
 
 // Whether the rules let the user change one of Ann and Bo's meetings. Ann's side is the first.
@@ -186,6 +195,13 @@ test "an entry that was left waiting can be confirmed or deleted, whatever has h
     expect may_change("bo", waiting, waiting.confirmed(), status: status)
     expect may_change("bo", waiting, none, status: status)
   }
+}
+
+test "a pair has one entry for each day" {
+  var club = club_with_pair(:active)
+  club.meetings.insert("m", Private("p", entered(40, 20)))
+  expect club.meetings.has_conflict("n", Private("p", entered(5, 5)))
+  expect not club.meetings.has_conflict("n", Private("another", entered(5, 5)))
 }
 
 // ## Plans
