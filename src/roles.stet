@@ -18,7 +18,13 @@ pub fn with_rank(rank: Int) -> Role {
   Role.all.filter(role => role.rank() <= rank).max_by(role => role.rank()) else :member
 }
 
-pub fn is_host(rank: Int) -> Bool { rank >= Role.host.rank() }
+pub fn is_host(rank: Int) -> Bool {
+  // The rules and `Staff` both go by the host's rank, so only this would notice if that fell to 0,
+  // which is the rank of anyone who joins.
+  claim result == (rank > 0)
+
+  rank >= Role.host.rank()
+}
 
 pub fn check_at_least(rank: Int, least: Role) {
   if rank < least.rank() { fail calls.forbidden("You aren't allowed to do that.") }

@@ -27,7 +27,11 @@ pub fn Partnership.side_of(self, member_id: Str) -> Side? {
   if member_id == @members.second { Side.second } else { none }
 }
 
-pub fn Partnership.is_open(self) -> Bool { @status is :invited | :active }
+pub fn Partnership.is_open(self) -> Bool {
+  claim result != (@status is :withdrawn | :declined | :ended)
+
+  @status is :invited | :active
+}
 
 // The same key for two members, whichever is named first.
 pub fn pair_key(one: Str, other: Str) -> (Text, Text) {
