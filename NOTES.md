@@ -4,7 +4,7 @@
 The brief leaves these open. Each says what the app does today.
 
 - **Which language opens when the totals are level?** They take turns. After an even number of counted meetings, including none, it's the one taught by whoever first invited the other. The opening language also gets a minute that can't be divided.
-- **Should one partner be able to stop confirmed minutes from counting?** The brief says that an edit cancels the confirmation, so they can. To limit the harm, the entry shows the figures that were last agreed, and can never be deleted.
+- **Should one partner be able to stop confirmed minutes from counting?** The brief says that an edit cancels the confirmation, so they can. To limit the harm, the entry shows the figures that were last agreed, and can never be deleted. If the editor then ends the partnership, the other can't change the figures back unless the two start again.
 - **Is fairness kept for each pair, or across the club?** For each pair and their two languages. Time with one partner doesn't change the split with another.
 - **Does the 30-day wait after a refusal last if the person who declined then invites the other?** Not if they invite in the same two languages, even if they then withdraw. After an invitation in other languages, it lasts.
 - **Who may join?** Anyone who confirms an email address. A host can disable an account.
@@ -42,6 +42,8 @@ The brief leaves these open. Each says what the app does today.
 - A member lists up to eight languages that they speak and eight that they're learning. They may keep a retired one, but not add it.
 - Matches are listed by how many free times they share, and then by name. Someone who isn't looking neither sees matches nor is one, and nor is a disabled member. A retired language makes no matches.
 - Someone whose invitation was declined is told so, and can't invite that person again for 30 days, in any languages, unless that person has since invited them in the same ones. An invitation from a disabled member can't be accepted.
+- Two people who have had an invitation between them can go on seeing each other's name, and whether the other has left, even if they no longer fit.
+- A disabled member's partnerships, minutes and plans are kept for their return, and they get no mail about them. Their partner can still enter minutes, which wait unconfirmed.
 - Changing a profile or retiring a language doesn't affect invitations or partnerships that exist already.
 - Either partner can end a partnership. An entry that's waiting can still be confirmed, or deleted if it has never been confirmed.
 - An entry has 0 to 480 minutes for each language, and a day in the past year. A day has come once it has begun anywhere in the world.

@@ -14,22 +14,38 @@ Open http://127.0.0.1:8081, sign in as that admin, and add some languages. Anyon
     stet accept    # after a change to the saved types
 
 ## What's proved
-- **The split.** For any totals and length, it adds up to the length, and no other split in whole minutes leaves the totals closer. The language that has had less time opens, and gets the larger part.
-- **The totals.** Adding up a list of entries gives the minutes of just the confirmed ones. Finding a pair's entries, and passing their totals on to the split, are only tested.
-- **Confirming.** No request can leave an entry confirmed, except by the partner who didn't last write it confirming it unchanged. So an edit cancels a confirmation. No request can delete an entry that has been confirmed, and only a new confirmation replaces the figures that were last agreed.
-- **Partners.** An invitation fits both ways when it's sent, and only the person who was invited can begin the partnership. A partnership is never removed, and its people and languages never change.
-- **Who changes what.** Only the two partners change their partnership, minutes and plan. Only its owner changes a profile, and only a host changes the language list.
+These are about what a member is sent, and what their request saves:
+- **The totals.** Each balance that a member is sent is for a partnership of their own, and has the minutes of all of that pair's confirmed entries, once each, and no others. A partner who asks for it is never refused.
+- **The split** in that balance adds up to the length that's saved for the pair, and no other split in whole minutes leaves those totals closer. The language that has had less time opens, and gets the larger part. When they're level, they take turns to open.
+- **Entering.** A new entry is saved as it was sent, for that pair, and unconfirmed. Entering, editing or confirming one entry changes no other.
+- **What you confirm.** A confirmation succeeds just when the entry is waiting for that member, and still has the figures that the request says they saw. It confirms those figures.
+- **Matches.** The list of matches has only people who fit the member both ways, in languages that aren't retired. Both are looking, and the match isn't recorded as having left. Nobody else can be invited.
 
-The last three are also checked on every write. They say what can't happen, so that a proper request succeeds is only tested.
+These hold for every route, including any that's added later:
+- **Confirming.** No request can leave an entry confirmed, except by the partner who didn't last write it confirming it unchanged. So an edit cancels a confirmation. No request can delete an entry that has been confirmed, and only a new confirmation replaces the figures that were last agreed.
+- **Partners.** An invitation fits both ways when it's sent. Only the person who was invited can accept or decline it, and only its sender can withdraw it. A partnership is never removed, its people and languages never change, and once it has begun it stays marked so.
+- **Only while they're partners** can minutes be entered or edited, or a plan be made or changed. Ending a partnership leaves no plan.
+- **Who changes what.** Only the two partners change their partnership, minutes and plan. Only its owner changes a profile, though a host may set a name, and only a host changes the language list.
+
+### Where the proofs stop
+- They trust Stet's store and its sign-in, and say nothing of a call that panics.
+- They end at the server's reply. That the page draws it, and sends back the figures that it drew, is only tested.
+- The second list is about changes, so it doesn't cover rows that another release saved.
+- Apart from reading a pair's balance or entries, and confirming, that a proper request succeeds is only tested. So is that no match or partner is left off a list.
+
+## What's checked as it runs
+Every write is also checked against the second list. The store's unique indexes refuse a pair's second entry for a day, two people's second open partnership, and a second language with the same name. Those three are tested, and not proved.
 
 ## What's only tested
-- Who sees what. Minutes and plans are private rows, and the compiler checks that only one access function and the rules can open them. Tests compare what outsiders are sent when a secret differs.
+- That no other reply gives away a secret. Tests compare all that outsiders are sent when a profile, an email address, a message, minutes or a plan differs, or whether an invitation was sent, declined or accepted. They don't compare timing or mail. Minutes and plans are also private rows, and the compiler checks that only one access function and the rules can open them.
+- That a disabled member is shut out, and their partnership is kept.
+- The 30-day wait, and going on from the old totals after starting again. These are compared with a plain model, in src/invitations.tests.
 - Out-of-date screens, two people acting at once, lost replies and a crash.
-- The list of matches, the limits on dates, one entry a day, one open partnership for two people, and going on from the old totals after starting again.
-- Accounts, mail, and everything on the page, including the timer.
+- What's in the list of entries, that an edit saves what was typed, the order of matches and the languages offered with each, and the limits on dates and on a profile's languages.
+- Accounts, mail, and everything on the page, including the timer and that signing out erases it.
 
 ## Finding your way
-NOTES.md has the rules and the open questions. share/fairness.stet works out the split. The server is in src/, where rows/ has the saved types, rules.stet has what every change has to obey, and access.stet says who may do what. The page starts in site/src/app.stet.
+NOTES.md has the rules and the open questions. share/fairness.stet works out the split. The server is in src/, where rows/ has the saved types, rules.stet has what every change has to obey, access.stet says who may do what, and balances.stet says what a pair's balance has to be. The page starts in site/src/app.stet.
 
 The page uses Stet's look, data tables, MultiSelect, dialogs, menus, toasts and icons. It leaves out tabs and tooltips, since each screen is short, and many members will be on phones. The scales and the split's bar are drawn by hand, as there's no part for charts.
 
