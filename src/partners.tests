@@ -2,7 +2,7 @@ import test_tabs { BrowserTab, css }
 import server/scenarios { becomes_true }
 import ./account { joined }
 import ./invitations { end_partnership, pair_up }
-import ./meetings { confirm_newest, play_pair }
+import ./meetings { Entry, confirm_newest, correct_newest, counted, play_pair }
 import ./profiles { change_profile, member }
 import ./rows/meeting { entry }
 
@@ -115,6 +115,25 @@ test "a partnership that's ended moves to the past ones" with test_tabs {
     expect turns(tab).is_empty() and tab.has_text(css("main"), "You aren't partners at the moment.")
     tab.click("Partners")
     expect tab.texts(css("#past h3")) == ["bo"]
+  })
+}
+
+test "a past partner's edit waits on that partnership's screen, and not on the first one"
+    with test_tabs {
+  play_pair((ann, bo, id) => {
+    ann.send(Server.meetings.enter(id, entry(60, 0)))
+    confirm_newest(bo, id)
+    correct_newest(bo, id, Entry { ..entry(0, 480), note: "You owe me" })
+    end_partnership(if each(true, false) { ann } else { bo })
+
+    tab = ann.open_tab("/")
+    expect not tab.is_visible("You owe me") and not tab.is_visible("Confirm")
+    expect tab.has_text(css("#past"), "1 entry is waiting for you")
+    tab.click("Your meetings with bo")
+    tab.click("Confirm")
+    expect counted(ann, id) == (0, 480)
+    tab.click("Partners")
+    expect not tab.has_text(css("#past"), "waiting")
   })
 }
 
