@@ -70,6 +70,13 @@ export query overview(user: User, now: Now, db: State) -> Overview {
     every partner in result.everyone() { partner.is_right_for(db, user.id) }
   }
 
+  // Only a current partner can dispute an entry, so nobody else is pressed to confirm one.
+  claim if succeeds {
+    every partner in result.with_minutes_to_confirm {
+      db.partnerships.row(partner.standing.id)?.status == :active
+    }
+  }
+
   var lists = Overview {}
   for mine in access.partnerships(db, user.id) {
     partner = describe(db, mine, now)
