@@ -45,7 +45,7 @@ The brief leaves these open. Each says what the app does today.
 - Two people who have had an invitation between them can go on seeing each other's name, and whether the other has left, even if they no longer fit.
 - A disabled member's partnerships, minutes and plans are kept for their return, and they get no mail about them. Their partner can still enter minutes, which wait unconfirmed.
 - Changing a profile or retiring a language doesn't affect invitations or partnerships that exist already.
-- Either partner can end a partnership. An entry that's waiting can still be confirmed, or deleted if it has never been confirmed.
+- Either partner can end a partnership. An entry that's waiting can still be confirmed, or deleted if it has never been confirmed. That's done on the partnership's own screen, and the first screen only says how many are waiting.
 - An entry has 0 to 480 minutes for each language, and a day in the past year. A day has come once it has begun anywhere in the world.
 - A new entry needs at least one minute. To strike out a confirmed one, edit both figures to 0.
 - Either partner can edit an entry, or delete one that was never confirmed. Changing its day or its note is an edit too, but saving it unchanged isn't.

@@ -80,12 +80,14 @@ export query overview(user: User, now: Now, db: State) -> Overview {
   var lists = Overview {}
   for mine in access.partnerships(db, user.id) {
     partner = describe(db, mine, now)
-    if not partner.to_confirm.is_empty() { lists.with_minutes_to_confirm.push(partner) }
     if mine.was_just_declined(now) { lists.declined.push(partner) }
     match mine.row.status {
       :invited if mine.is_inviter() => lists.sent.push(partner)
       :invited => lists.received.push(partner)
-      :active => lists.current.push(partner)
+      :active => {
+        lists.current.push(partner)
+        if not partner.to_confirm.is_empty() { lists.with_minutes_to_confirm.push(partner) }
+      }
       :withdrawn | :declined | :ended => if mine.row.has_begun { lists.past.push(partner) }
     }
   }

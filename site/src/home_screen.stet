@@ -48,12 +48,7 @@ view HomeScreen() at "/" in Shell {
     <section id="past">
       <h2>"Past partners"</h2>
       <ul class="list">
-        for partner in @lists.past key partner.standing.id {
-          <li>
-            <PartnerName partner={partner} detail={balance_in_words(partner)}/>
-            <MeetingsLink partner={partner}/>
-          </li>
-        }
+        for partner in @lists.past key partner.standing.id { <PastPartner partner={partner}/> }
       </ul>
     </section>
   }
@@ -92,6 +87,18 @@ view PartnerCard(partner: Partner) {
     <SplitBar partner={partner}/>
     <footer><MeetingsLink partner={partner}/></footer>
   </article>
+}
+
+view PastPartner(partner: Partner) {
+  live waiting = partner.to_confirm.size
+
+  <li>
+    <PartnerName partner={partner} detail={balance_in_words(partner)}/>
+    if @waiting > 0 {
+      <span class="status warning">"{@waiting.with_noun("entry is", "entries are")} waiting for you"</span>
+    }
+    <MeetingsLink partner={partner}/>
+  </li>
 }
 
 view MeetingsLink(partner: Partner) {
