@@ -122,6 +122,29 @@ test "someone who was declined has to wait 30 days, but the other doesn't" {
   })
 }
 
+test "an invitation that came to nothing doesn't let its sender keep watch on the other" {
+  play_club(() => {
+    (ann, bo) = ann_and_bo()
+    ann.send(invitation(ann, "bo"))
+    seen = received(bo)
+    if each(true, false) {
+      ann.send(Server.invitations.withdraw(seen))
+    } else {
+      bo.send(Server.invitations.decline(seen))
+      wait(720h)
+    }
+
+    change_profile(signed_in("bo"), it => {
+      it.name = "A new name"
+      it.is_looking = false
+    })
+
+    expect signed_in("ann").send(Server.partners.one(seen.value.id)) fails e
+      and e.kind is :not_found
+    expect overview(signed_in("ann")) == Overview {}
+  })
+}
+
 test "an invitation from someone who has left can't be accepted" {
   play_club(() => {
     ((ann, bo), host) = (ann_and_bo(), signed_in("admin"))
