@@ -49,6 +49,15 @@ spec fn Partner.is_right_for(self, db: State, member_id: Str) -> Bool {
     and balances.is_right(@balance, db, @standing.id)
 }
 
+// Anyone who fits can send an invitation, so one that came to nothing mustn't go on showing the
+// other's name. It only does while it tells its sender that they were declined.
+spec fn Partner.may_be_shown(self, db: State, now: Moment) -> Bool {
+  row = db.partnerships.row(@standing.id) else return false
+  row.has_begun
+    or row.status is :invited | :active
+    or (row.status is :declined and row.inviter == @my_side and now < row.since + 24h * 30)
+}
+
 // A partner may be in more than one of these lists.
 pub data Overview {
   with_minutes_to_confirm: List<Partner> = [],
@@ -67,7 +76,9 @@ spec fn Overview.everyone(self) -> [Partner] {
 
 export query overview(user: User, now: Now, db: State) -> Overview {
   claim if succeeds {
-    every partner in result.everyone() { partner.is_right_for(db, user.id) }
+    every partner in result.everyone() {
+      partner.is_right_for(db, user.id) and partner.may_be_shown(db, now)
+    }
   }
 
   // Only a current partner can dispute an entry, so nobody else is pressed to confirm one.
@@ -97,7 +108,7 @@ export query overview(user: User, now: Now, db: State) -> Overview {
 
 export query one(user: User, now: Now, db: State, id: Text) -> Partner {
   claim if succeeds {
-    result.standing.id == id and result.is_right_for(db, user.id)
+    result.standing.id == id and result.is_right_for(db, user.id) and result.may_be_shown(db, now)
   }
 
   claim succeeds == (db.partnerships.row(id) is some(row) and row.side_of(user.id) is not none)

@@ -95,7 +95,9 @@ view PastPartner(partner: Partner) {
   <li>
     <PartnerName partner={partner} detail={balance_in_words(partner)}/>
     if @waiting > 0 {
-      <span class="status warning">"{@waiting.with_noun("entry is", "entries are")} waiting for you"</span>
+      <span class="status warning">
+        "{@waiting.with_noun("entry is", "entries are")} waiting for you"
+      </span>
     }
     <MeetingsLink partner={partner}/>
   </li>
