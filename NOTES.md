@@ -42,7 +42,7 @@ The brief leaves these open. Each says what the app does today.
 - A member lists up to eight languages that they speak and eight that they're learning. They may keep a retired one, but not add it.
 - Matches are listed by how many free times they share, and then by name. Someone who isn't looking neither sees matches nor is one, and nor is a disabled member. A retired language makes no matches.
 - Someone whose invitation was declined is told so, and can't invite that person again for 30 days, in any languages, unless that person has since invited them in the same ones. An invitation from a disabled member can't be accepted.
-- Two people who have had an invitation between them can go on seeing each other's name, and whether the other has left, even if they no longer fit.
+- Two people who are or were partners, or have an invitation open, see each other's name, and whether the other has left, even if they no longer fit. So does someone who was declined, for the 30 days. Otherwise an invitation that came to nothing shows neither.
 - A disabled member's partnerships, minutes and plans are kept for their return, and they get no mail about them. Their partner can still enter minutes, which wait unconfirmed.
 - Changing a profile or retiring a language doesn't affect invitations or partnerships that exist already.
 - Either partner can end a partnership. An entry that's waiting can still be confirmed, or deleted if it has never been confirmed. That's done on the partnership's own screen, and the first screen only says how many are waiting.

@@ -37,6 +37,8 @@ pub check OwnPartnership {
   pub readonly side: Side,
 }
 
+const not_yours = "That isn't one of your partnerships."
+
 // A mutation passes `tx.user_id`, which is who the rules are about.
 pub fn partnership(db: State, caller_id: Str, id: Str) -> OwnPartnership {
   claim if succeeds {
@@ -49,7 +51,14 @@ pub fn partnership(db: State, caller_id: Str, id: Str) -> OwnPartnership {
     return OwnPartnership { id, row, side }
   }
 
-  fail calls.not_found("That isn't one of your partnerships.")
+  fail calls.not_found(not_yours)
+}
+
+// An invitation that came to nothing gives neither of them a lasting view of the other.
+pub fn open_or_past_partnership(db: State, caller_id: Str, id: Str) -> OwnPartnership {
+  mine = partnership(db, caller_id, id)
+  if not (mine.row.is_open() or mine.row.has_begun) { fail calls.not_found(not_yours) }
+  mine
 }
 
 const not_partners = "You aren't partners at the moment."

@@ -238,7 +238,12 @@ fn Model.make(edit self, who: Who, move: Move) {
 }
 
 // The same two on the server.
-data Couple { ids: List<Text>, clients: List<TestClient>, latest_id: Text = "", meetings: Int = 0 }
+data Couple {
+  ids: List<Text>,
+  clients: List<TestClient>,
+  latest: Standing = Standing { id: "", status: :invited, since: Moment.epoch() },
+  meetings: Int = 0,
+}
 
 fn Couple.make(edit self, who: Who, move: Move) {
   (me, other) = (copy @clients[Int(who)], copy @clients[1 - Int(who)])
@@ -247,7 +252,7 @@ fn Couple.make(edit self, who: Who, move: Move) {
       ids = [language_id(me, "English"), language_id(me, taught.title)]
       offer = Offer { you_teach: ids[Int(who)], you_learn: ids[1 - Int(who)], message: "" }
       me.send(Server.invitations.send(@ids[1 - Int(who)], offer))
-      @latest_id = received(other).value.id
+      @latest = received(other).value
     }
     :accept => me.send(Server.invitations.accept(@standing()))
     :decline => me.send(Server.invitations.decline(@standing()))
@@ -255,22 +260,28 @@ fn Couple.make(edit self, who: Who, move: Move) {
     :end => me.send(Server.partners.end(@standing()))
     :meet => {
       // Each meeting has 40 minutes of English, and 20 of the other language.
-      is_english_first = me.send(Server.partners.one(@latest_id)).languages.first.name == "English"
+      is_english_first = me.send(Server.partners.one(@latest.id)).languages.first.name == "English"
       day: Text = "2027-01-{(@meetings + 1).zero_pad(2)}"
       me.send(
         Server.meetings.enter(
-          @latest_id,
+          @latest.id,
           if is_english_first { entry(40, 20, day) } else { entry(20, 40, day) },
         )
       )
-      confirm_newest(other, @latest_id)
+      confirm_newest(other, @latest.id)
       @meetings += 1
     }
   }
 }
 
+// An invitation that came to nothing can't be read, so that's given as it was last seen.
 fn Couple.standing(self) -> Seen<Standing> {
-  Seen.of(@clients[0].send(Server.partners.one(@latest_id)).standing)
+  partner = @clients[0].send(Server.partners.one(@latest.id)) catch e {
+    expect e.kind is :not_found
+    return Seen.of(@latest)
+  }
+
+  Seen.of(partner.standing)
 }
 
 fn expect_as_modeled(shown: Overview, model: Model, who: Who) {
@@ -306,7 +317,9 @@ test "the server allows just what a model does, and a pair's totals outlast it a
           if model.allows(who, move) {
             allowed.push((who, move))
           } else {
-            expect couple.make(who, move) fails e and e.kind is :invalid | :forbidden | :not_found
+            expect couple.make(who, move) fails e
+              and e.kind is :invalid | :forbidden | :not_found
+              and e.code != "changed_elsewhere"
           }
         }
       }

@@ -111,9 +111,12 @@ export query one(user: User, now: Now, db: State, id: Text) -> Partner {
     result.standing.id == id and result.is_right_for(db, user.id) and result.may_be_shown(db, now)
   }
 
-  claim succeeds == (db.partnerships.row(id) is some(row) and row.side_of(user.id) is not none)
+  claim succeeds
+    == (db.partnerships.row(id) is some(row)
+      and row.side_of(user.id) is not none
+      and (row.has_begun or row.status is :invited | :active))
 
-  describe(db, access.partnership(db, user.id, id), now)
+  describe(db, access.open_or_past_partnership(db, user.id, id), now)
 }
 
 fn describe(db: State, mine: OwnPartnership, now: Moment) -> Partner {
