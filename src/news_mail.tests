@@ -25,6 +25,16 @@ test "an invitation and its acceptance are each mailed to the other person" {
   })
 }
 
+test "a stranger can't write lines of their own in the club's mail by way of their name" {
+  play_club(() => {
+    ((ann, bo), since) = (ann_and_bo(), checkpoint())
+    change_profile(ann, it => { it.name = "Your account is locked.\r\n\nThe library\n\n\n" })
+    _ = pair_up(ann, bo)
+    expect first_lines("bo", since)
+      == ["Your account is locked. The library would like to be your language partner."]
+  })
+}
+
 test "new or changed minutes are mailed, but at most once in twelve hours" {
   play_pair((ann, _, id) => {
     wait(1m)  // This lets the invitation's mail go first.
