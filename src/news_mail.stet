@@ -57,14 +57,18 @@ fn send(mailer: Mailer, site_url: Href, letter: Letter) {
     sender: smtp.Mailbox { name: "Fair Language Partners", address: mailer.sender },
     to: [smtp.Mailbox { name: "", address }],
     subject: letter.news.subject,
-    text: """
-      {account.name_of(db, letter.from_id)} {letter.news.deed}
-
-      {site_url}
-
-      You can turn these emails off in your profile.
-      """,
+    text: text_of(letter.news, account.name_of(db, letter.from_id), site_url),
   }
 
   with mail.Transport = mailer.relay { jobs.require_sent(mail.try_send("", message)) }
+}
+
+fn text_of(news: News, name: Str, site_url: Href) -> Text {
+  """
+    {name} {news.deed}
+
+    {site_url}
+
+    You can turn these emails off in your profile.
+    """
 }

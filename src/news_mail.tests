@@ -1,3 +1,4 @@
+import unicode
 import server/scenarios { Checkpoint, checkpoint, wait }
 import ./account { signed_in }
 import ./invitations { pair_up }
@@ -33,6 +34,24 @@ test "a stranger can't write lines of their own in the club's mail by way of the
     expect first_lines("bo", since)
       == ["Your account is locked. The library would like to be your language partner."]
   })
+}
+
+fn letters_of(text: Str) -> Text {
+  unicode.split_where(text, c => not unicode.is_letter(c)).join("")
+}
+
+test "any name is kept within the first sentence, with all of its letters" (
+  news: News,
+  first: Text,
+  last: Text,
+) {
+  // The last of these turns the text that follows it back to front.
+  between = each(" ", "\n", "\r", "\u{0}", "\u{b}", "\u{85}", "\u{2028}", "\u{2029}", "\u{202e}")
+  lines = text_of(news, "{first}{between}{last}", "https://app.example").lines()
+  expect lines[1..]
+    == ["", "https://app.example", "", "You can turn these emails off in your profile."]
+  expect letters_of(lines[0]) == letters_of("{first}{last}{news.deed}")
+  for c in lines[0].chars { expect not c.is_unsafe_to_print() }
 }
 
 test "new or changed minutes are mailed, but at most once in twelve hours" {
