@@ -2,6 +2,7 @@
 import error
 import json { Json }
 import smtp
+import unicode
 import server/backend { Tx }
 import server/jobs
 import server/mail
@@ -63,9 +64,11 @@ fn send(mailer: Mailer, site_url: Href, letter: Letter) {
   with mail.Transport = mailer.relay { jobs.require_sent(mail.try_send("", message)) }
 }
 
+// The name is kept to one line, so that nobody can pass off words of their own as the club's.
 fn text_of(news: News, name: Str, site_url: Href) -> Text {
+  parts = unicode.split_where(name, c => c.is_unsafe_to_print()).filter(it => not it.is_empty())
   """
-    {name} {news.deed}
+    {parts.join(" ")} {news.deed}
 
     {site_url}
 
