@@ -5,6 +5,7 @@ import ./account { joined }
 import ./invitations { end_partnership, overview }
 import ./meetings { play_pair }
 import ./rows/plan { Place }
+import ./partners
 
 with scenarios
 
@@ -40,6 +41,18 @@ test "a plan shows until the meeting's time is up" with test_tabs {
     expect ann.open_tab("/partners/{id}").has_text(css(".plan"), "Room 2")
     wait(20m)
     expect ann.open_tab("/partners/{id}").is_visible("Choose a time and place")
+  })
+}
+
+test "a meeting that has begun can be moved to another place" with test_tabs {
+  play_pair((ann, bo, id) => {
+    _ = ann.send(Server.plans.save(id, Edit.of(none, some(plan_at("Room 2")))))
+    wait(6h + 2m)
+    tab = ann.open_tab("/partners/{id}")
+    tab.click("Change")
+    tab.type("Where", "The café")
+    tab.click("Save plan")
+    expect bo.send(Server.partners.one(id)).plan == plan_at("The café")
   })
 }
 
