@@ -56,6 +56,25 @@ test "a meeting that has begun can be moved to another place" with test_tabs {
   })
 }
 
+test "a plan can keep its time for as long as it's shown, but can't be given one that has passed" {
+  play_pair((ann, bo, id) => {
+    saved = plan_at("Room 2")
+    _ = ann.send(Server.plans.save(id, Edit.of(none, some(saved))))
+    ann.send(Server.partners.set_length(id, each(30, 90)))
+    (minutes_in, minutes_moved) = (each(-10, 1, 29, 31, 89, 91), each(-5, 0, 5, 120))
+    wait(6h + 1m * minutes_in)
+
+    is_shown = not bo.send(Server.partners.one(id)).is_plan_over
+    typed = Plan { starts: saved.starts + 1m * minutes_moved, place: "The café" }
+    saving = Server.plans.save(id, Edit.of(some(saved), some(typed)))
+    if minutes_moved > minutes_in or (minutes_moved == 0 and is_shown) {
+      expect bo.send(saving) == typed
+    } else {
+      expect bo.send(saving) fails e and e.message == "That time has already passed."
+    }
+  })
+}
+
 test "a plan can be up to a year ahead" {
   play_pair((ann, _, id) => {
     today = plan_at("Room 2")
