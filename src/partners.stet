@@ -138,7 +138,7 @@ fn describe(db: State, mine: OwnPartnership, now: Moment) -> Partner {
     balance: balance_of(db, mine),
     to_confirm: meetings.newest_first(db, mine).filter(it => it.may_confirm),
     plan,
-    is_plan_over: plan is some(made) and made.starts + 1m * mine.row.meeting_length < now,
+    is_plan_over: plan is some(made) and made.is_over(mine.row.meeting_length, now),
   }
 }
 
