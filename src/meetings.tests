@@ -326,6 +326,25 @@ test "the timer says when to switch, lasts through a reload, and fills in the en
   })
 }
 
+test "a timer that's finished days later enters the day of the meeting, and so not twice"
+    with test_tabs {
+  play_pair((ann, bo, id) => {
+    at_the_meeting = ann.open_tab("/partners/{id}/timer")
+    at_the_meeting.click(css(".clock", showing: "English"))
+    wait(65.5s)
+    if each(true, false) { at_the_meeting.click("Pause") }
+    at_the_meeting.close()
+    bo.send(Server.meetings.enter(id, entry(1, 0, "2027-03-01")))
+    wait(48h)
+
+    tab = ann.open_tab("/partners/{id}/timer")
+    tab.click("Finish")
+    expect tab.value("Day you met") == "2027-03-01"
+    tab.click("Send minutes")
+    expect tab.has_text(css("dialog"), "One of you has already entered that day.")
+  })
+}
+
 test "signing out erases the timer, for its owner and for whoever signs in next" with test_tabs {
   play_pair((ann, _, id) => {
     tab = ann.open_tab("/partners/{id}/timer")
