@@ -4,18 +4,20 @@ import locale
 import time
 import widgets/dialog
 import widgets/toasts
-import ../../share/sides { Both }
 import ../../src/meetings { Entry, Record }
 import ../../src/partners { Partner }
 import ./layout { Field }
 import ./partner_parts { language_name, tone }
+import ./stopwatch { Reading }
 
-// `timed` has the minutes from the timer, if it was used.
-pub view NewEntryDialog(partner: Partner, timed: Both<Int>? = none, on.close, on.sent) {
-  var today = locale.local_date(Clock.now()) else time.date(Clock.now())
+// `timed` is what the timer has, if it was used.
+pub view NewEntryDialog(partner: Partner, timed: Reading? = none, on.close, on.sent) {
+  var opened_at = Clock.now()
+  live met_at = timed?.spoken_at else @opened_at
+  live day = locale.local_date(@met_at) else time.date(@met_at)
   var draft = Draft<Entry>.blank().preset((edit new) => {
-    new.day.set(@today)
-    if timed is some(minutes) {
+    new.day.set(@day)
+    if timed?.minutes is some(minutes) {
       new.minutes.first.set(minutes.first)
       new.minutes.second.set(minutes.second)
     }

@@ -25,6 +25,14 @@ pub fn Stopwatch.minutes_in(self, side: Side, now: Moment) -> Int {
   min((@ms_in(side, now) + 30_000) / 60_000, longest_meeting)
 }
 
+// Minutes go with when they were spoken, since they may be entered days later.
+pub data Reading { minutes: Both<Int>, spoken_at: Moment }
+
+pub fn Stopwatch.reading(self, now: Moment) -> Reading {
+  minutes = Both { first: @minutes_in(:first, now), second: @minutes_in(:second, now) }
+  Reading { minutes, spoken_at: now }
+}
+
 // Switching to none pauses it.
 pub fn Stopwatch.switch_to(edit self, side: Side?, now: Moment) {
   @earlier_ms = Both { first: @ms_in(:first, now), second: @ms_in(:second, now) }

@@ -16,3 +16,19 @@ test "a clock that's set back, or a timer that's forgotten, still gives minutes 
   expect watch.minutes_in(:first, start - 1h) == 0
   expect watch.minutes_in(:first, start + 100h) == 480
 }
+
+type Delay = Int where 0 <= it <= 10_000  // in minutes
+
+test "a reading is dated by the last tap on a language, whatever pauses and waits follow" (
+  presses: List<(Side?, Delay)>,
+) {
+  var watch = Stopwatch(), now = Moment.epoch() + 1h
+  var last_tap = now
+  watch.switch_to(:first, now)
+  for (side, delay) in presses {
+    watch.switch_to(side, now)
+    if side is not none { last_tap = now }
+    now += 1m * delay
+    expect watch.reading(now).spoken_at == last_tap
+  }
+}

@@ -3,7 +3,7 @@ import icons { Icon }
 import router
 import storage
 import widgets/dialog
-import ../../share/sides { Both, Side }
+import ../../share/sides { Side }
 import ../../src/partners { Partner }
 import ./entry_forms { NewEntryDialog }
 import ./layout { Shell }
@@ -92,10 +92,7 @@ view Timer(partner: Partner) {
   if @is_finishing {
     <NewEntryDialog
       partner={partner}
-      timed={Both {
-        first: @watch.minutes_in(:first, @now),
-        second: @watch.minutes_in(:second, @now),
-      }}
+      timed={@watch.reading(@now)}
       on.close={@is_finishing = false}
       on.sent={
         @stored.set(Stopwatch())
