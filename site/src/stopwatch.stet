@@ -7,7 +7,7 @@ import ../../share/sides { Both, Side }
 pub type Stopwatch {
   earlier_ms: Both<Int> = Both { first: 0, second: 0 },
   pub readonly speaking: Side? = none,
-  since: Moment = Moment.epoch(),
+  since: Moment = Moment.epoch(),  // when a language was last tapped
 }
 
 pub Stopwatch is Json
@@ -30,12 +30,12 @@ pub data Reading { minutes: Both<Int>, spoken_at: Moment }
 
 pub fn Stopwatch.reading(self, now: Moment) -> Reading {
   minutes = Both { first: @minutes_in(:first, now), second: @minutes_in(:second, now) }
-  Reading { minutes, spoken_at: now }
+  Reading { minutes, spoken_at: @since }
 }
 
 // Switching to none pauses it.
 pub fn Stopwatch.switch_to(edit self, side: Side?, now: Moment) {
   @earlier_ms = Both { first: @ms_in(:first, now), second: @ms_in(:second, now) }
   @speaking = side
-  @since = now
+  if side is not none { @since = now }
 }
