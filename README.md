@@ -17,7 +17,7 @@ Open http://127.0.0.1:8081, sign in as that admin, and add some languages. Anyon
 These are about what a member is sent, and what their request saves:
 - **The totals.** Each balance that a member is sent is for a partnership of their own, and has the minutes of all of that pair's confirmed entries, once each, and no others. Either partner can always read it while they're signed in, even after an ending.
 - **The split** in that balance adds up to the length that's saved for the pair, and no other split in whole minutes leaves those totals closer. The language that has had less time opens, and gets the larger part. When they're level, they take turns to open.
-- **Entering.** A new entry is saved as it was sent, for that pair, and unconfirmed. Entering, editing or confirming one entry changes no other.
+- **Entering.** A new entry is saved as it was sent, for that pair, and unconfirmed. Entering, editing, confirming or deleting one entry changes no other, and an entry is deleted only as it was shown.
 - **What you confirm.** A confirmation succeeds just when the entry is waiting for that member, and still has the figures that the request says they saw. It confirms those figures.
 - **Matches.** The list of matches has only people who fit the member both ways, in languages that aren't retired. Both are looking, and the match isn't recorded as having left. Nobody else can be invited.
 

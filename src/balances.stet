@@ -48,11 +48,19 @@ pub spec fn has_right_opener(balance: Balance) -> Bool {
   (balance.next_split.opens is :first) == is_firsts_turn
 }
 
+// Two splits can be equally close, and then the opening language gets the odd minute.
+pub spec fn favors_the_opener(balance: Balance) -> Bool {
+  Both { first, second } = balance.next_split.minutes
+  lead = if balance.next_split.opens is :first { first - second } else { second - first }
+  if balance.totals.first == balance.totals.second { lead >= 0 } else { lead > 0 }
+}
+
 pub spec fn is_right(balance: Balance, db: State, id: Str) -> Bool {
   has_right_totals(balance, meetings_of(db, id))
     and db.partnerships.row(id)?.meeting_length == balance.next_length
     and has_fairest_split(balance)
     and has_right_opener(balance)
+    and favors_the_opener(balance)
 }
 
 // ## Proof

@@ -115,6 +115,13 @@ export mutation confirm(edit db: State, edit tx: Tx, seen: Seen<Record>) {
 }
 
 export mutation delete(edit db: State, edit tx: Tx, seen: Seen<Record>) {
+  // It removes just the entry that was shown, and only if that hasn't changed since.
+  claim if succeeds {
+    seen.value.is_as_saved(old db) and db.meetings.row(seen.value.id) is none
+  }
+
+  claim db.meetings.differs_only_at((old db).meetings, seen.value.id)
+
   id = seen.value.id
   (_, saved) = access.meeting(db, tx.user_id, id, :delete)
   seen.check_unchanged(record_of(id, saved))

@@ -148,6 +148,7 @@ fn balance_of(db: State, mine: OwnPartnership) -> Balance {
   claim result.next_length == mine.row.meeting_length
   claim balances.has_fairest_split(result)
   claim balances.has_right_opener(result)
+  claim balances.favors_the_opener(result)
 
   saved = mine.meetings(db).values()
   (totals, length) = (meeting.totals(saved), mine.row.meeting_length)
