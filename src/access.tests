@@ -44,14 +44,23 @@ test "only hosts can tell what a member's email address is" with scenarios {
   })
 }
 
+// The search only tries a route that the scene has used, so this uses a reset link and a
+// withdrawal.
+fn prying_admin() -> TestClient {
+  (di, _) = invited("di", :admin)
+  di.send(Server.people.invite("ed", "ed@example.com", :member))
+  di.send(Server.people.withdraw(id_of(di, "ed")))
+  di
+}
+
 type PairsSecret = minutes | place | message
 
 test "nobody else, not even an admin, can tell a pair's minutes, plan or message" with scenarios {
-  set_time_limit(5m)
+  set_time_limit(10m)
   secret = each(PairsSecret.minutes, PairsSecret.place, PairsSecret.message)
   two_worlds.run(play_club, worlds => {
     (ann, bo) = ann_and_bo()
-    outsiders = [member("cy", speaks: ["Spanish"], learning: ["English"]), signed_in("admin")]
+    outsiders = [member("cy", speaks: ["Spanish"], learning: ["English"]), prying_admin()]
     id = if secret is :message { "" } else { pair_up(ann, bo) }
     _ = worlds.secretly_either(
       owner: bo,
@@ -88,7 +97,7 @@ test "nobody can tell what's in a profile unless they fit it both ways" with sce
   two_worlds.run(
     play_club,
     worlds => {
-      (ann, amy) = (member("ann", speaks: ["English"], learning: ["Spanish"]), member("amy"))
+      (ann, amy) = (member("ann", speaks: ["English"], learning: ["Spanish"]), invited("amy").0)
       bo = outsider_to(ann, misfit)
 
       // How many are learning Polish isn't secret, but who they are is.
@@ -154,7 +163,7 @@ test "nobody else can tell whether an invitation was sent, declined, accepted or
     cy = member("cy", speaks: ["French"], learning: ["English", "Spanish"])
     _ = worlds.secretly_either(
       owner: ann,
-      outsiders: [copy cy, invited("di", :admin).0],
+      outsiders: [copy cy, prying_admin()],
       () => go_as_far_as(one, ann, bo),
       () => go_as_far_as(other, ann, bo),
     )
