@@ -90,17 +90,16 @@ view PartnerCard(partner: Partner) {
 }
 
 view PastPartner(partner: Partner) {
-  live waiting = partner.to_confirm.size
-
   <li>
-    <PartnerName partner={partner} detail={balance_in_words(partner)}/>
-    if @waiting > 0 {
-      <span class="status warning">
-        "{@waiting.with_noun("entry is", "entries are")} waiting for you"
-      </span>
-    }
+    <PartnerName partner={partner} detail={past_in_words(partner)}/>
     <MeetingsLink partner={partner}/>
   </li>
+}
+
+fn past_in_words(partner: Partner) -> Text {
+  if partner.to_confirm.is_empty() { return balance_in_words(partner) }
+  entries = partner.to_confirm.size.with_noun("entry is", "entries are")
+  "{balance_in_words(partner)} · {entries} waiting for you"
 }
 
 view MeetingsLink(partner: Partner) {
