@@ -37,7 +37,7 @@ view PartnerScreen(id: Text) at "/partners/{id}" in Shell {
   }
   if not @is_active {
     <p class="alert">
-      "You aren't partners at the moment. If you start again, you'll go on from these totals."
+      "You aren't partners at the moment. If you start again in these languages, you'll go on from these totals."
     </p>
   }
   for listed in @partner.to_confirm key listed.record.id {
