@@ -4,10 +4,12 @@
 The brief leaves these open. Each says what the app does today.
 
 - **Which language opens when the totals are level?** They take turns. After an even number of counted meetings, including none, it's the one taught by whoever first invited the other. The opening language also gets a minute that can't be divided.
-- **Should one partner be able to stop confirmed minutes from counting?** The brief says that an edit cancels the confirmation, so they can. To limit the harm, the entry shows the figures that were last agreed, and can never be deleted. If the editor then ends the partnership, the other can't change the figures back unless the two start again.
+- **Should one partner be able to stop confirmed minutes from counting?** The brief says that an edit cancels the confirmation, so they can. To limit the harm, the entry shows the figures that were last agreed, and can never be deleted. Even so, someone who owes time can edit every entry, if only its note, and the two are shown as level until those are confirmed again. If the editor then ends the partnership, the other can't change the figures back unless the two start again. The alternative is to count the last agreed figures while an edit waits.
 - **Is fairness kept for each pair, or across the club?** For each pair and their two languages. Time with one partner doesn't change the split with another.
-- **Does the 30-day wait after a refusal last if the person who declined then invites the other?** Not if they invite in the same two languages, even if they then withdraw. After an invitation in other languages, it lasts.
-- **Who may join?** Anyone who confirms an email address. A host can disable an account.
+- **Does the 30-day wait after a refusal last if the person who declined then invites the other?** Not if they invite in the same two languages, even if they then withdraw. After an invitation in other languages, it lasts. The Decline dialog promises the 30 days without that exception. The alternative is to save each refusal apart, so that it always lasts.
+- **Should a member be able to block another?** They can't. Only declining starts the 30-day wait, so someone who invites and withdraws can cause two mails a day, and a past partner can invite again at once. The other can stop looking, turn off their mail or ask a host to disable the sender.
+- **Who may join?** Anyone who confirms an email address. A host can disable an account. So a stranger can change their languages until they've fitted everyone who is looking, read those names and profiles, and invite them all. The mail has the name that they chose, which may be a link or someone else's. The alternative is for hosts to invite everyone, which is one line in share/joining.stet.
+- **Should there be a limit on what one account saves or asks for?** There's none of the app's own. Two accounts that work together can save tens of thousands of entries, and have the waiting ones all sent in one reply.
 
 ## Rules that always hold
 

@@ -16,10 +16,12 @@ Open http://127.0.0.1:8081, sign in as that admin, and add some languages. Anyon
 ## What's proved
 These are about what a member is sent, and what their request saves:
 - **The totals.** Each balance that a member is sent is for a partnership of their own, and has the minutes of all of that pair's confirmed entries, once each, and no others. Either partner can always read it while they're signed in, even after an ending.
-- **The split** in that balance adds up to the length that's saved for the pair, and no other split in whole minutes leaves those totals closer. The language that has had less time opens, and gets the larger part. When they're level, they take turns to open.
+- **The split** in that balance adds up to the length that's saved for the pair, and no other split in whole minutes leaves those totals closer. The language that has had less time opens, and gets the larger part. When they're level, they take turns to open, and the opener gets any odd minute.
 - **Entering.** A new entry is saved as it was sent, for that pair, and unconfirmed. Entering, editing, confirming or deleting one entry changes no other, and an entry is deleted only as it was shown.
 - **What you confirm.** A confirmation succeeds just when the entry is waiting for that member, and still has the figures that the request says they saw. It confirms those figures.
 - **Matches.** The list of matches has only people who fit the member both ways, in languages that aren't retired. Both are looking, and the match isn't recorded as having left. Nobody else can be invited.
+- **Whom you see among your partners.** The two queries for partners send only a current or past partnership, an open invitation, or one of yours that was declined in the last 30 days.
+- **The first screen** is sent only current partners in its list of minutes to confirm.
 
 These hold for every route, including any that's added later:
 - **Confirming.** No request can leave an entry confirmed, except by the partner who didn't last write it confirming it unchanged. So an edit cancels a confirmation. No request can delete an entry that has been confirmed, and only a new confirmation replaces the figures that were last agreed.
@@ -31,6 +33,7 @@ These hold for every route, including any that's added later:
 - They trust Stet's store and its sign-in, and say nothing of a call that panics.
 - They end at the server's reply. That the page draws it, and sends back the figures that it drew, is only tested.
 - The second list is about changes, so it doesn't cover rows that another release saved.
+- It says who may make a change, and not by which route. So it would let a new route take back a partner's confirmation with no edit, or cut the 30-day wait short. None does today.
 - Apart from reading a pair's balance or entries, and confirming, that a proper request succeeds is only tested. So is that no match or partner is left off a list.
 
 ## What's checked as it runs
