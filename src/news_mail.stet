@@ -64,7 +64,7 @@ fn send(mailer: Mailer, site_url: Href, letter: Letter) {
   with mail.Transport = mailer.relay { jobs.require_sent(mail.try_send("", message)) }
 }
 
-// The name is kept to one line, so that nobody can pass off words of their own as the club's.
+// The name is kept to one line, so that it can't be laid out as a notice from the club.
 fn text_of(news: News, name: Str, site_url: Href) -> Text {
   parts = unicode.split_where(name, c => c.is_unsafe_to_print()).filter(it => not it.is_empty())
   """
