@@ -1,15 +1,7 @@
 # Notes
 
 ## Open questions
-The brief leaves these open. Each says what the app does today.
-
-- **Which language opens when the totals are level?** They take turns. After an even number of counted meetings, including none, it's the one taught by whoever first invited the other. The opening language also gets a minute that can't be divided.
-- **Should one partner be able to stop confirmed minutes from counting?** The brief says that an edit cancels the confirmation, so they can. To limit the harm, the entry shows the figures that were last agreed, and can never be deleted. Even so, someone who owes time can edit every entry, if only its note, and the two are shown as level until those are confirmed again. If the editor then ends the partnership, the other can't change the figures back unless the two start again. The alternative is to count the last agreed figures while an edit waits.
-- **Is fairness kept for each pair, or across the club?** For each pair and their two languages. Time with one partner doesn't change the split with another.
-- **Does the 30-day wait after a refusal last if the person who declined then invites the other?** Not if they invite in the same two languages, even if they then withdraw. After an invitation in other languages, it lasts. The Decline dialog promises the 30 days without that exception. The alternative is to save each refusal apart, so that it always lasts.
-- **Should a member be able to block another?** They can't. Only declining starts the 30-day wait, so someone who invites and withdraws can cause two mails a day, and a past partner can invite again at once. The other can stop looking, turn off their mail or ask a host to disable the sender.
-- **Who may join?** Anyone who confirms an email address. A host can disable an account. So a stranger can change their languages until they've fitted everyone who is looking, read those names and profiles, and invite them all. The mail has the name that they chose, which may be a link or someone else's. The alternative is for hosts to invite everyone, which is one line in share/joining.stet.
-- **Should there be a limit on what one account saves or asks for?** There's none of the app's own. Two accounts that work together can save tens of thousands of entries, and have the waiting ones all sent in one reply.
+None.
 
 ## Rules that always hold
 
@@ -32,6 +24,7 @@ The brief leaves these open. Each says what the app does today.
 - You confirm exactly the figures that you were shown.
 - Editing an entry cancels its confirmation, and the partner who didn't make that edit has to confirm it.
 - An entry that has ever been confirmed is never deleted.
+- For each language, a pair's total plus the minutes shown as left out equals the sum of all their entries' last agreed minutes.
 - A pair has one entry for each day, so a meeting that both of them enter isn't counted twice.
 
 ### The next meeting
@@ -40,6 +33,7 @@ The brief leaves these open. Each says what the app does today.
 - No other split in whole minutes would leave the two totals closer.
 
 ## Other rules that a user would notice
+- Anyone who confirms an email address may join. A member can't block another, and there's no quota on what an account saves or asks for.
 - No two languages have the same name, whatever the capitals. A host can rename or retire one, but never remove it.
 - A member lists up to eight languages that they speak and eight that they're learning. They may keep a retired one, but not add it.
 - Matches are listed by how many free times they share, and then by name. Someone who isn't looking neither sees matches nor is one, and nor is a disabled member. A retired language makes no matches.
@@ -50,8 +44,11 @@ The brief leaves these open. Each says what the app does today.
 - Either partner can end a partnership. An entry that's waiting can still be confirmed, or deleted if it has never been confirmed. That's done on the partnership's own screen, and the first screen only says how many are waiting.
 - An entry has 0 to 480 minutes for each language, and a day in the past year. A day has come once it has begun anywhere in the world.
 - A new entry needs at least one minute. To strike out a confirmed one, edit both figures to 0.
-- Either partner can edit an entry, or delete one that was never confirmed. Changing its day or its note is an edit too, but saving it unchanged isn't.
+- Either partner can edit an entry, or delete one that was never confirmed. Changing its day or its note is an edit too, but saving it unchanged isn't. Nobody can edit one after an ending.
+- While any entries that were once confirmed are unconfirmed, both partners are told how many, and the sum of their last agreed minutes in each language. That's shown with the balance on the first screen, for current and past partners, and on the partnership's screen, and with the split on the timer. An entry that was last agreed as 0 and 0 is among them.
+- Fairness is kept for each pair and their two languages. Time with one partner doesn't change the split with another.
+- When the totals are level, the languages take turns to open. After an even number of counted meetings, including none, it's the one taught by whoever first invited the other. The opening language also gets a minute that can't be divided.
 - A pair's next meeting is 60 minutes long until either of them chooses another length, from 1 to 480. A language that's behind by that much or more gets the whole meeting.
-- Either partner can set, change or call off the next meeting's time and place, up to a year ahead. It shows, and its place can be changed, until that meeting's time is up, by whatever length the pair has chosen now.
+- Either partner can set, change or call off the next meeting's time and place, up to a year ahead. It shows, and its place can be changed, until that meeting's time is up, by whatever length the pair has chosen now. So a longer meeting keeps its plan showing longer.
 - The timer is kept on one device, and erased by signing out. It rounds each language to the nearest minute, and its minutes need confirming like any others. It fills in the day on which a language was last tapped, and keeps its minutes until they're sent or it's started over.
 - A member is emailed when they're invited, when their invitation is accepted, and when they have minutes to confirm, unless they turn that off. One person can cause each kind of mail to another at most once in 12 hours. Plans aren't emailed. A name in a mail is kept to one line.

@@ -9,6 +9,8 @@ It's written in Stet. Its tests and `stet run --watch` need Node 22.15 or later.
 
 Open http://127.0.0.1:8081, sign in as that admin, and add some languages. Anyone else can then join. Until mail is set up, their codes are printed in the terminal. Admins make other people hosts, and can demote or disable each other.
 
+Anyone who confirms an email address may join. To require invitations instead, set `anyone_may_join` to `false` in share/joining.stet, and build and deploy again. A host then invites each new member from the People screen, and those who have already joined keep their accounts.
+
     stet prove --thorough
     stet test --thorough --scripts
     stet accept    # after a change to the saved types
