@@ -26,6 +26,15 @@ pub spec fn has_right_totals(balance: Balance, meetings: [Meeting]) -> Bool {
     )
 }
 
+// No edit can make agreed minutes vanish. They're either in the totals, or shown as left out.
+pub spec fn tells_what_is_left_out(balance: Balance, meetings: [Meeting]) -> Bool {
+  (totals, missing) = (balance.totals, balance.left_out.minutes)
+  totals.first + missing.first == meetings.sum(it => it.last_agreed?.minutes.first else 0)
+    and totals.second + missing.second == meetings.sum(it => it.last_agreed?.minutes.second else 0)
+    and balance.left_out.meetings
+      == meetings.count(it => not it.is_confirmed and it.last_agreed is not none)
+}
+
 // How far apart the totals would be if the first language got this many of the next minutes.
 spec fn gap_after(balance: Balance, first: Int) -> Int {
   lead = (balance.totals.first + first) - (balance.totals.second + balance.next_length - first)
@@ -57,6 +66,7 @@ pub spec fn favors_the_opener(balance: Balance) -> Bool {
 
 pub spec fn is_right(balance: Balance, db: State, id: Str) -> Bool {
   has_right_totals(balance, meetings_of(db, id))
+    and tells_what_is_left_out(balance, meetings_of(db, id))
     and db.partnerships.row(id)?.meeting_length == balance.next_length
     and has_fairest_split(balance)
     and has_right_opener(balance)

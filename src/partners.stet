@@ -9,7 +9,7 @@ import ./balances
 import ./languages { Wording }
 import ./meetings { ListedMeeting }
 import ./plans { Plan }
-import ./rows/meeting
+import ./rows/meeting { LeftOut }
 import ./rows/partnership { Partnership }
 import ./state { State }
 
@@ -22,6 +22,7 @@ pub data Standing { id: Text, status: Status, since: Moment }
 pub data Balance {
   totals: Both<Int>,
   meetings_held: Int,
+  left_out: LeftOut,
   next_length: MeetingLength,
   next_split: Split,
 }
@@ -145,6 +146,7 @@ fn describe(db: State, mine: OwnPartnership, now: Moment) -> Partner {
 fn balance_of(db: State, mine: OwnPartnership) -> Balance {
   proved require db.partnerships.row(mine.id) == mine.row
   claim balances.has_right_totals(result, balances.meetings_of(db, mine.id))
+  claim balances.tells_what_is_left_out(result, balances.meetings_of(db, mine.id))
   claim result.next_length == mine.row.meeting_length
   claim balances.has_fairest_split(result)
   claim balances.has_right_opener(result)
@@ -155,6 +157,7 @@ fn balance_of(db: State, mine: OwnPartnership) -> Balance {
   Balance {
     totals,
     meetings_held: meeting.count_held(saved),
+    left_out: meeting.left_out(saved),
     next_length: length,
     next_split: fairness.suggest(totals, length, meeting.opener_on_a_tie(saved)),
   }

@@ -45,16 +45,19 @@ test "a member with two partners has separate totals, lengths and splits" {
     confirm_newest(cy, with_cy)
     cy.send(Server.partners.set_length(with_cy, 31))
 
+    nothing = LeftOut { meetings: 0, minutes: Both { first: 0, second: 0 } }
     expect ann.send(Server.partners.overview()).current.map(it => it.balance) == [
       Balance {
         totals: Both { first: 40, second: 20 },
         meetings_held: 1,
+        left_out: nothing,
         next_length: 60,
         next_split: Split { opens: :second, minutes: Both { first: 20, second: 40 } },
       },
       Balance {
         totals: Both { first: 5, second: 12 },
         meetings_held: 1,
+        left_out: nothing,
         next_length: 31,
         next_split: Split { opens: :first, minutes: Both { first: 19, second: 12 } },
       },

@@ -56,6 +56,29 @@ pub fn totals(meetings: [Meeting]) -> Both<Int> {
   Both { first, second }
 }
 
+// The entries that an edit has taken out of the totals, and their minutes as they were last agreed.
+pub data LeftOut { meetings: Int, minutes: Both<Int> }
+
+pub fn left_out(meetings: [Meeting]) -> LeftOut {
+  spec counted = totals(meetings)
+  claim counted.first + result.minutes.first
+    == meetings.sum(it => it.last_agreed?.minutes.first else 0)
+  claim counted.second + result.minutes.second
+    == meetings.sum(it => it.last_agreed?.minutes.second else 0)
+  claim result.meetings == meetings.count(it => not it.is_confirmed and it.last_agreed is not none)
+
+  var count = 0, first = 0, second = 0
+  for meeting in meetings {
+    if meeting.is_confirmed { continue }
+    agreed = meeting.last_agreed else continue
+    count += 1
+    first += agreed.minutes.first
+    second += agreed.minutes.second
+  }
+
+  LeftOut { meetings: count, minutes: Both { first, second } }
+}
+
 // An entry that both have corrected to no minutes at all wasn't a meeting.
 pub fn count_held(meetings: [Meeting]) -> Int {
   meetings.count(it => it.is_confirmed and it.entry.length() > 0)
