@@ -18,6 +18,7 @@ Anyone who confirms an email address may join. To require invitations instead, s
 ## What's proved
 These are about what a member is sent, and what their request saves:
 - **The totals.** Each balance that a member is sent is for a partnership of their own, and has the minutes of all of that pair's confirmed entries, once each, and no others. Either partner can always read it while they're signed in, even after an ending.
+- **What edits leave out.** In that balance, each language's total plus its minutes left out is the sum of the last agreed minutes of all of the pair's entries. The number of meetings left out is that of their entries that were once confirmed and now aren't.
 - **The split** in that balance adds up to the length that's saved for the pair, and no other split in whole minutes leaves those totals closer. The language that has had less time opens, and gets the larger part. When they're level, they take turns to open, and the opener gets any odd minute.
 - **Entering.** A new entry is saved as it was sent, for that pair, and unconfirmed. Entering, editing, confirming or deleting one entry changes no other, and an entry is deleted only as it was shown.
 - **What you confirm.** A confirmation succeeds just when the entry is waiting for that member, and still has the figures that the request says they saw. It confirms those figures.

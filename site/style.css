@@ -14,7 +14,7 @@ h2 { font-family: var(--font-heading); font-size: 1.55rem }
 h3 { font-family: var(--font-heading); font-size: 1.35rem }
 :is(.card, .person, dialog form) :is(h2, h3, p) { margin-block: 0 }
 .flow > section { border-top: 0 }
-h1, h2, .alert { overflow-wrap: anywhere }
+h1, h2, hgroup, .alert, .advice, .exchange dt, .outcome, .turns { overflow-wrap: anywhere }
 @media (width < 40rem) { .status { white-space: normal; overflow-wrap: anywhere } }
 .brand { font-family: var(--font-heading); font-size: 1.15rem }
 .own-name { max-width: 10rem; overflow: hidden; text-overflow: ellipsis; white-space: nowrap }
@@ -47,6 +47,9 @@ h1, h2, .alert { overflow-wrap: anywhere }
 .balance { flex: 2 1 18rem }
 .balance .exchange { text-align: center }
 .balance dd { font-size: 1.3rem }
+.left-out { max-width: none; font-size: .9rem }
+#past li { display: grid; grid-template-columns: minmax(0, 1fr) auto }
+#past .left-out { grid-column: 1 / -1; margin: 0 }
 .to-confirm { display: flex; flex-flow: row wrap; align-items: center; gap: .75rem 1.5rem }
 .to-confirm > .person { flex: 1 1 18rem }
 .to-confirm > .exchange { flex: 1 1 14rem }
@@ -76,6 +79,7 @@ h1, h2, .alert { overflow-wrap: anywhere }
 .clock .time { font-size: clamp(2.6rem, 10vw, 7rem); line-height: 1; font-variant-numeric: tabular-nums }
 .track { width: 80%; border-radius: 1rem; overflow: hidden; background: color-mix(in srgb, currentColor 22%, transparent) }
 .track > span { display: block; height: .6rem; background: currentColor }
+.pair + .left-out { justify-content: center; text-align: center }
 .timer-foot { max-width: none; justify-content: center; text-align: center }
 .timer-foot button { min-height: 2.75rem; padding-inline: 1.25rem }
 

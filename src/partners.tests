@@ -1,8 +1,10 @@
+import calls { Edit }
 import test_tabs { BrowserTab, css }
-import server/scenarios { becomes_true }
-import ./account { joined }
+import server/scenarios { TestClient, becomes_true }
+import ./account { joined, signed_in }
 import ./invitations { end_partnership, pair_up }
-import ./meetings { Entry, confirm_newest, correct_newest, counted, play_pair }
+import ./languages { language_id }
+import ./meetings { Entry, Record, confirm_newest, correct_newest, counted, newest, play_pair }
 import ./profiles { change_profile, member }
 import ./rows/meeting { entry }
 
@@ -158,6 +160,103 @@ test "a partner with the longest name fits on a phone" with test_tabs {
     for address in [Text("/"), "/partners/{id}", "/partners/{id}/timer"] {
       tab.visit(address)
       expect not tab.overflows_horizontally(css("html"))
+    }
+  })
+}
+
+// ## What an edit leaves out
+
+fn left_out_shown(tab: BrowserTab) -> List<Text> { tab.texts(css(".left-out")) }
+
+fn oldest(client: TestClient, id: Str) -> Record {
+  client.send(Server.meetings.list(id)).last()?.record else panic("no entries")
+}
+
+// Reads all three screens as each partner. The split is given with its opening language first.
+fn expect_screens(
+  tabs: [BrowserTab],
+  id: Str,
+  totals: (Int, Int),
+  split: [(Int, Str)],
+  notes: [Text],
+) {
+  for tab in tabs {
+    tab.visit("/")
+    expect turns(tab) == split.map(((minutes, name)) => Text("{minutes} min {name}"))
+    expect left_out_shown(tab) == notes
+    tab.visit("/partners/{id}")
+    expect totals_shown(tab) == ["English {totals.0} min", "Spanish {totals.1} min"]
+    expect left_out_shown(tab) == notes
+    tab.click("Timer")
+    expect tab.texts(css(".clock"))
+      == split.map(((minutes, name)) => Text("{name} 0:00 of {minutes} min"))
+    expect left_out_shown(tab) == notes
+  }
+}
+
+test "both partners are told what edits have left out, until it's confirmed again" with test_tabs {
+  set_time_limit(120s)
+  play_pair((ann, bo, id) => {
+    tabs = [ann.open_tab("/"), bo.open_tab("/")]
+    for agreed in [entry(55, 5, "2027-02-08"), entry(20, 30, "2027-02-15")] {
+      ann.send(Server.meetings.enter(id, agreed))
+      confirm_newest(bo, id)
+    }
+
+    expect_screens(tabs, id, (75, 35), [(50, "Spanish"), (10, "English")], [])
+
+    first = oldest(bo, id)
+    noted = Entry { ..first.entry, note: "Verbs" }
+    _ = bo.send(Server.meetings.correct(first.id, Edit.of(first.entry, noted)))
+    just_one = "Leaves out 1 edited meeting, last agreed as 55 min of English and 5 min of Spanish."
+    expect_screens(tabs, id, (20, 30), [(35, "English"), (25, "Spanish")], [just_one])
+
+    correct_newest(ann, id, entry(25, 25, "2027-02-15"))
+    correct_newest(bo, id, entry(10, 40, "2027-02-15"))
+    second = newest(ann, id)
+    ann.send(Server.meetings.enter(id, entry(30, 30, "2027-02-22")))
+    both = "Leaves out 2 edited meetings, last agreed as 75 min of English and 35 min of Spanish."
+    expect_screens(tabs, id, (0, 0), [(30, "English"), (30, "Spanish")], [both])
+
+    ann.send(Server.meetings.confirm(Seen.of(second)))
+    expect_screens(tabs, id, (10, 40), [(45, "English"), (15, "Spanish")], [just_one])
+
+    end_partnership(bo)
+    for tab in tabs {
+      tab.visit("/")
+      expect tab.texts(css("#past .left-out")) == [just_one]
+      tab.visit("/partners/{id}")
+      expect tab.texts(css(".balance .left-out")) == [just_one]
+    }
+
+    ann.send(Server.meetings.confirm(Seen.of(oldest(ann, id))))
+    for tab in tabs {
+      tab.visit("/")
+      expect left_out_shown(tab).is_empty()
+      tab.visit("/partners/{id}")
+      expect totals_shown(tab) == ["English 65 min", "Spanish 45 min"]
+      expect left_out_shown(tab).is_empty() and tab.has_text(css("tbody"), "Waiting for")
+    }
+  })
+}
+
+test "what's left out fits on a phone, with the longest name for a language" with test_tabs {
+  play_pair((ann, bo, id) => {
+    spanish = Wording { name: "Spanish", greeting: "Hola" }
+    longest = Wording { ..spanish, name: "W".repeat(40) }
+    renaming = Server.languages.reword(language_id(ann, "Spanish"), Edit.of(spanish, longest))
+    _ = signed_in("admin").send(renaming)
+    ann.send(Server.meetings.enter(id, entry(480, 480)))
+    confirm_newest(bo, id)
+    correct_newest(bo, id, entry(1, 1))
+    if each(false, true) { end_partnership(bo) }
+
+    tab = ann.open_tab("/")
+    tab.resize(360, 800)
+    expect tab.bounding_box(css(".left-out")).width > 250.0
+    for address in [Text("/"), "/partners/{id}", "/partners/{id}/timer"] {
+      tab.visit(address)
+      expect not tab.overflows_horizontally(css("html, .left-out"))
     }
   })
 }

@@ -2,7 +2,7 @@
 import ../../share/fairness
 import ../../share/sides { Side }
 import ../../src/partners { Partner }
-import ./partner_parts { language_name, minutes_in_words, tone }
+import ./partner_parts { figures_in_words, language_name, minutes_in_words, tone }
 
 pub view BalanceCard(partner: Partner) {
   live held = partner.balance.meetings_held
@@ -10,6 +10,7 @@ pub view BalanceCard(partner: Partner) {
   <section class="card stack balance">
     <p class="eyebrow">"So far · {@held.with_noun("confirmed meeting", "confirmed meetings")}"</p>
     <h2>{balance_in_words(partner)}</h2>
+    <LeftOutNote partner={partner}/>
     <Scales partner={partner}/>
     <dl class="exchange">
       for side in Side.all {
@@ -26,6 +27,18 @@ pub fn balance_in_words(partner: Partner) -> Text {
   totals = partner.balance.totals
   behind = fairness.side_behind(totals) else return "You're level"
   "{language_name(partner, behind)} is {minutes_in_words(fairness.gap(totals))} behind"
+}
+
+// Draw this wherever a balance or its split is shown, or an edit could hide what's owed.
+pub view LeftOutNote(partner: Partner) {
+  live left_out = partner.balance.left_out
+
+  if @left_out.meetings > 0 {
+    edited = @left_out.meetings.with_noun("edited meeting", "edited meetings")
+    <p class="alert warning left-out">
+      "Leaves out {edited}, last agreed as {figures_in_words(partner, @left_out.minutes)}."
+    </p>
+  }
 }
 
 // The language that has had more time hangs lower. An hour's lead tips the scales all the way.

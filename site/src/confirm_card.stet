@@ -1,11 +1,11 @@
 // Minutes that a member's partner has entered, and that wait for their answer.
 import calls
 import locale
-import ../../share/sides { Side }
+import ../../share/sides { Both, Side }
 import ../../src/meetings { Entry, ListedMeeting }
 import ../../src/partners { Partner }
 import ./entry_forms { EditEntryDialog }
-import ./partner_parts { PartnerName, language_name, tone }
+import ./partner_parts { PartnerName, figures_in_words, language_name, tone }
 
 pub view ConfirmCard(partner: Partner, listed: ListedMeeting) {
   live entry = listed.record.entry
@@ -42,6 +42,6 @@ pub view ConfirmCard(partner: Partner, listed: ListedMeeting) {
 }
 
 fn agreed_in_words(partner: Partner, agreed: Entry) -> Text {
-  figures = Side.all.map(side => "{agreed.minutes.on(side)} min of {language_name(partner, side)}")
-  "You had both agreed on {figures.join(" and ")} for {locale.date(agreed.day)}."
+  minutes = Both<Int> { first: agreed.minutes.first, second: agreed.minutes.second }
+  "You had both agreed on {figures_in_words(partner, minutes)} for {locale.date(agreed.day)}."
 }

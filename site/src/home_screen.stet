@@ -4,7 +4,7 @@ import ../../src/account
 import ../../src/languages
 import ../../src/partners { Partner }
 import ../../src/profiles
-import ./balance { balance_in_words }
+import ./balance { LeftOutNote, balance_in_words }
 import ./confirm_card { ConfirmCard }
 import ./invitation_cards { ReceivedInvitation, SentInvitation }
 import ./layout { Shell }
@@ -79,6 +79,7 @@ view FirstSteps(has_languages: Bool) {
 view PartnerCard(partner: Partner) {
   <article class="card stack">
     <PartnerName partner={partner} detail={balance_in_words(partner)}/>
+    <LeftOutNote partner={partner}/>
     <PartnerExchange partner={partner}/>
     <p class="eyebrow">
       "Next meeting"
@@ -93,6 +94,7 @@ view PastPartner(partner: Partner) {
   <li>
     <PartnerName partner={partner} detail={past_in_words(partner)}/>
     <MeetingsLink partner={partner}/>
+    <LeftOutNote partner={partner}/>
   </li>
 }
 

@@ -1,6 +1,6 @@
 // Small views and words that describe a partner.
 import avatar { Avatar }
-import ../../share/sides { Side }
+import ../../share/sides { Both, Side }
 import ../../src/partners { Partner }
 
 pub fn language_name(partner: Partner, side: Side) -> Str { partner.languages.on(side).name }
@@ -11,6 +11,12 @@ pub fn tone(partner: Partner, side: Side) -> Literal {
 }
 
 pub fn minutes_in_words(minutes: Int) -> Text { minutes.with_noun("minute", "minutes") }
+
+pub fn figures_in_words(partner: Partner, minutes: Both<Int>) -> Text {
+  Side.all
+    .map(side => "{minutes.on(side).with_commas()} min of {language_name(partner, side)}")
+    .join(" and ")
+}
 
 pub fn exchange_in_words(partner: Partner) -> Text {
   languages = partner.languages.starting_with(partner.my_side)

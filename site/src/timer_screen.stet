@@ -5,6 +5,7 @@ import storage
 import widgets/dialog
 import ../../share/sides { Side }
 import ../../src/partners { Partner }
+import ./balance { LeftOutNote }
 import ./entry_forms { NewEntryDialog }
 import ./layout { Shell }
 import ./partner_parts { language_name, minutes_in_words, tone }
@@ -59,6 +60,7 @@ view Timer(partner: Partner) {
       />
     }
   </div>
+  <LeftOutNote partner={partner}/>
   if @watch == Stopwatch() {
     <p class="muted timer-foot">
       "Tap a language whenever you begin speaking it. One device is enough."
