@@ -24,6 +24,19 @@ pub fn invitation(sender: TestClient, name: Str, message: Note = "") -> ExportCa
   Server.invitations.send(person.id, offer)
 }
 
+// Invites the member who has this name, whether or not they're a match.
+pub fn invite_in(sender: TestClient, name: Str, taught: Str, learned: Str) {
+  (you_teach, you_learn) = (language_id(sender, taught), language_id(sender, learned))
+  offer = Offer { you_teach, you_learn, message: "" }
+  sender.send(Server.invitations.send(id_of(signed_in("admin"), name), offer))
+}
+
+// Two members who fit in more than one pair of languages.
+pub fn ann_and_cy() -> (TestClient, TestClient) {
+  ann = member("ann", speaks: ["English"], learning: ["Spanish", "French"])
+  (ann, member("cy", speaks: ["Spanish", "French"], learning: ["English"]))
+}
+
 pub fn received(client: TestClient) -> Seen<Standing> {
   Seen.of(overview(client).received[0].standing)
 }

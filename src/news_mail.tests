@@ -1,12 +1,13 @@
+import calls { Seen }
 import unicode
 import server/scenarios { Checkpoint, checkpoint, wait }
 import ./account { signed_in }
-import ./invitations { pair_up }
+import ./invitations { ann_and_cy, invite_in, overview, pair_up, received }
 import ./languages { play_club }
 import ./matches { ann_and_bo }
 import ./meetings { correct_newest, play_pair }
 import ./people { id_of }
-import ./profiles { change_profile }
+import ./profiles { change_profile, member }
 import ./rows/meeting { entry }
 
 with scenarios
@@ -24,6 +25,40 @@ test "an invitation and its acceptance are each mailed to the other person" {
     expect first_lines("bo", since) == ["ann would like to be your language partner."]
     expect first_lines("ann", since) == ["bo has accepted your invitation."]
   })
+}
+
+const invited_line = "A member of the club would like to be your language partner."
+
+test "an invitation's mail doesn't name its sender, who can cause one in 30 days" {
+  set_time_limit(120s)
+  play_club(() => {
+    ((_, cy), since) = (ann_and_cy(), checkpoint())
+    change_profile(cy, it => { it.name = "Renew your card at https://library.example" })
+    invite_in(cy, "ann", "Spanish", "English")
+    expect first_lines("ann", since) == [invited_line]
+
+    // The second of these is 29 days after the first invitation.
+    for (pause, language) in [(13h, "Spanish"), (24h * 29 - 13h, "French")] {
+      cy_invites_again(pause, language)
+      expect first_lines("ann", since).size == 1
+    }
+
+    invite_in(member("bo", speaks: ["Spanish"], learning: ["English"]), "ann", "Spanish", "English")
+    expect first_lines("ann", since).size == 2
+    cy_invites_again(25h, "Spanish")
+    expect first_lines("ann", since) == [invited_line, invited_line, invited_line]
+    for sent in since.outgoing_calls("MAIL ann@example.com") {
+      expect not sent.contains("Renew") and not sent.contains("library.example")
+    }
+  })
+}
+
+fn cy_invites_again(pause: Duration, language: Str) {
+  wait(pause)
+  (ann, cy) = (signed_in("ann"), signed_in("cy"))
+  cy.send(Server.invitations.withdraw(Seen.of(overview(cy).sent[0].standing)))
+  invite_in(cy, "ann", language, "English")
+  expect overview(ann).received.map(it => it.standing).has(overview(cy).sent[0].standing)
 }
 
 test "a stranger can't write lines of their own in the club's mail by way of their name" {
