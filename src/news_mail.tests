@@ -2,13 +2,14 @@ import calls { Seen }
 import unicode
 import server/scenarios { Checkpoint, checkpoint, wait }
 import ./account { signed_in }
-import ./invitations { ann_and_cy, invite_in, overview, pair_up, received }
+import ./invitations { ann_and_cy, invitation, invite_in, overview, pair_up, received }
 import ./languages { play_club }
 import ./matches { ann_and_bo }
 import ./meetings { correct_newest, play_pair }
 import ./people { id_of }
 import ./profiles { change_profile, member }
 import ./rows/meeting { entry }
+import ./state { Note, UserName }
 
 with scenarios
 
@@ -59,6 +60,55 @@ fn cy_invites_again(pause: Duration, language: Str) {
   cy.send(Server.invitations.withdraw(Seen.of(overview(cy).sent[0].standing)))
   invite_in(cy, "ann", language, "English")
   expect overview(ann).received.map(it => it.standing).has(overview(cy).sent[0].standing)
+}
+
+// Ann invites one of two others, under a new name, and then withdraws.
+data Approach { pause: Pause, is_to_bo: Bool, name: UserName, message: Note }
+
+table Pause     | hours: Int {
+  no_time       | 0
+  half_a_day    | 13
+  half_the_wait | 360
+  almost_all    | 719
+}
+
+type Approaches = List<Approach> where 1 <= it.size <= 6
+
+test "whatever a stranger types or does, a member gets the club's own words, once in 30 days" (
+  approaches: Approaches,
+) {
+  set_time_limit(5m)
+  play_club(() => {
+    _ = ann_and_bo()
+    _ = member("cy", speaks: ["Spanish"], learning: ["English"])
+    var hour = 0, last_mailed = Map<Text, Int>()
+    for approach in approaches {
+      wait(1h * approach.pause.hours, jumps: 2)
+      hour += approach.pause.hours
+      (ann, since, to) =
+        (signed_in("ann"), checkpoint(), if approach.is_to_bo { "bo" } else { "cy" })
+      change_profile(ann, it => { it.name = approach.name })
+      ann.send(invitation(ann, to, approach.message))
+      ann.send(Server.invitations.withdraw(received(signed_in(to))))
+
+      wait(1m)
+      mails = since.outgoing_calls("MAIL {to}@example.com")
+      if last_mailed.get(to) is some(last) and hour < last + 24 * 30 {
+        expect mails.is_empty()
+        continue
+      }
+
+      last_mailed[to] = hour
+      expect mails.map(sent => sent.header("subject")) == ["You have an invitation"]
+      expect scenarios.last_as_reply(mails).body.lines() == [
+        invited_line,
+        "",
+        "https://app.example",
+        "",
+        "You can turn these emails off in your profile.",
+      ]
+    }
+  })
 }
 
 test "a stranger can't write lines of their own in the club's mail by way of their name" {
