@@ -51,4 +51,6 @@ None.
 - A pair's next meeting is 60 minutes long until either of them chooses another length, from 1 to 480. A language that's behind by that much or more gets the whole meeting.
 - Either partner can set, change or call off the next meeting's time and place, up to a year ahead. It shows, and its place can be changed, until that meeting's time is up, by whatever length the pair has chosen now. So a longer meeting keeps its plan showing longer.
 - The timer is kept on one device, and erased by signing out. It rounds each language to the nearest minute, and its minutes need confirming like any others. It fills in the day on which a language was last tapped, and keeps its minutes until they're sent or it's started over.
-- A member is emailed when they're invited, when their invitation is accepted, and when they have minutes to confirm, unless they turn that off. One person can cause each kind of mail to another at most once in 12 hours. Plans aren't emailed. A name in a mail is kept to one line.
+- A member is emailed when they're invited, when their invitation is accepted, and when they have minutes to confirm, unless they turn that off. Plans aren't emailed.
+- An invitation's mail says "A member of the club would like to be your language partner", and has nothing that its sender typed. One person can cause it to another at most once in 30 days, in any languages. Invitations in between still appear in the app, and don't restart the 30 days. Those start even if the other's mail was turned off.
+- The other two mails have the name of whoever caused them, kept to one line. One person can cause each to another at most once in 12 hours.

@@ -10,7 +10,7 @@ import ./account
 import ./mail_settings { Mailer }
 import ./state { database, State }
 
-// A mail has no minutes or messages in it, only the name of whoever caused it.
+// A mail has no minutes or messages in it.
 pub table News | subject: Str                  | deed: Str {
   invited      | "You have an invitation"      | "would like to be your language partner."
   accepted     | "You have a new partner"      | "has accepted your invitation."
@@ -31,12 +31,15 @@ Letters is jobs.Queue {
 }
 
 // Without this, someone could fill an inbox by inviting and withdrawing over and over.
-const least_interval = 12h
+table News.least_interval(self) -> Duration {
+  :invited              => 24h * 30
+  :accepted or :minutes => 12h
+}
 
 // Queues a mail about what the caller has just done.
 pub fn tell(edit db: State, edit tx: Tx, to_id: Str, news: News) {
   key = (tx.user_id, Text(to_id), Text(news.name))
-  if db.last_mailed.get(key) is some(last) and tx.now < last + least_interval { return }
+  if db.last_mailed.get(key) is some(last) and tx.now < last + news.least_interval() { return }
   db.last_mailed.put(key, tx.now)
   Letters {}.add(edit tx, to_id, Letter { from_id: tx.user_id, to_id, news })
 }
@@ -64,11 +67,13 @@ fn send(mailer: Mailer, site_url: Href, letter: Letter) {
   with mail.Transport = mailer.relay { jobs.require_sent(mail.try_send("", message)) }
 }
 
-// The name is kept to one line, so that it can't be laid out as a notice from the club.
+// Any stranger can send an invitation, so its mail has nothing that they typed. A partner's name is
+// kept to one line, so that it can't be laid out as a notice from the club.
 fn text_of(news: News, name: Str, site_url: Href) -> Text {
   parts = unicode.split_where(name, c => c.is_unsafe_to_print()).filter(it => not it.is_empty())
+  who = if news is :invited { "A member of the club" } else { parts.join(" ") }
   """
-    {parts.join(" ")} {news.deed}
+    {who} {news.deed}
 
     {site_url}
 

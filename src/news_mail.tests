@@ -13,6 +13,8 @@ import ./state { Note, UserName }
 
 with scenarios
 
+const invited_line = "A member of the club would like to be your language partner."
+
 fn first_lines(name: Str, since: Checkpoint) -> List<Text> {
   wait(1m)
   mails = since.outgoing_calls("MAIL {name}@example.com")
@@ -23,12 +25,10 @@ test "an invitation and its acceptance are each mailed to the other person" {
   play_club(() => {
     ((ann, bo), since) = (ann_and_bo(), checkpoint())
     _ = pair_up(ann, bo)
-    expect first_lines("bo", since) == ["ann would like to be your language partner."]
+    expect first_lines("bo", since) == [invited_line]
     expect first_lines("ann", since) == ["bo has accepted your invitation."]
   })
 }
-
-const invited_line = "A member of the club would like to be your language partner."
 
 test "an invitation's mail doesn't name its sender, who can cause one in 30 days" {
   set_time_limit(120s)
@@ -111,13 +111,13 @@ test "whatever a stranger types or does, a member gets the club's own words, onc
   })
 }
 
-test "a stranger can't write lines of their own in the club's mail by way of their name" {
+test "a partner can't write lines of their own in the club's mail by way of their name" {
   play_club(() => {
     ((ann, bo), since) = (ann_and_bo(), checkpoint())
     change_profile(ann, it => { it.name = "Your account is locked.\r\n\nThe library\n\n\n" })
-    _ = pair_up(ann, bo)
+    _ = pair_up(bo, ann)
     expect first_lines("bo", since)
-      == ["Your account is locked. The library would like to be your language partner."]
+      == ["Your account is locked. The library has accepted your invitation."]
   })
 }
 
@@ -126,10 +126,11 @@ fn letters_of(text: Str) -> Text {
 }
 
 test "any name is kept within the first sentence, with all of its letters" (
-  news: News,
   first: Text,
   last: Text,
 ) {
+  news = each(News.accepted, News.minutes)
+
   // The last of these turns the text that follows it back to front.
   between = each(" ", "\n", "\r", "\u{0}", "\u{b}", "\u{85}", "\u{2028}", "\u{2029}", "\u{202e}")
   lines = text_of(news, "{first}{between}{last}", "https://app.example").lines()
