@@ -135,6 +135,51 @@ test "someone who was declined has to wait 30 days, but the other doesn't" {
   })
 }
 
+fn after_cy_declines() -> (TestClient, TestClient) {
+  (ann, cy) = ann_and_cy()
+  invite_in(ann, "cy", "English", "Spanish")
+  cy.send(Server.invitations.decline(received(cy)))
+  (ann, cy)
+}
+
+test "someone who declined, and then became a partner in other languages, is listed once"
+    with test_tabs {
+  play_club(() => {
+    (ann, cy) = after_cy_declines()
+    invite_in(cy, "ann", "French", "English")
+    ann.send(Server.invitations.accept(received(ann)))
+    expect ann.open_tab("/").texts(css(".person h3, .person p")) == ["cy", "You're level"]
+
+    end_partnership(cy)
+    invite_in(ann, "cy", "English", each("Spanish", "French"))
+    expect overview(cy).received.size == 1
+  })
+}
+
+test "the decliner's own invitation ends the wait for good, and a later decline starts another" {
+  play_club(() => {
+    (ann, cy) = after_cy_declines()
+    expect invite_in(ann, "cy", "English", "French") fails e and e.message.contains("30 days")
+    invite_in(cy, "ann", "French", "English")
+    cy.send(Server.invitations.withdraw(received(ann)))
+    expect overview(ann) == Overview {} and names_found(ann) == ["cy"]
+
+    invite_in(ann, "cy", "English", "French")
+    ann.send(Server.invitations.withdraw(received(cy)))
+    expect overview(ann) == Overview {} and names_found(ann) == ["cy"]
+
+    wait(48h)
+    invite_in(ann, "cy", "English", "French")
+    cy.send(Server.invitations.decline(received(cy)))
+    expect overview(ann).declined.size == 1
+    wait(719h)
+    expect invite_in(signed_in("ann"), "cy", "English", "Spanish") fails e
+      and e.message.contains("30 days")
+    wait(1h)
+    invite_in(signed_in("ann"), "cy", "English", "Spanish")
+  })
+}
+
 test "an invitation that came to nothing doesn't let its sender keep watch on the other" {
   play_club(() => {
     (ann, bo) = ann_and_bo()
