@@ -267,14 +267,17 @@ data Model {
   day: Int = 0,
   open: Invitation? = none,
   are_partners: Bool = false,
-  refusals: List<(Invitation, Int)> = [],  // each with its day
+  refusals: List<(Who, Int)> = [],  // who was declined, and on which day
   meetings: List<Taught> = [],
+}
+
+fn Model.has_to_wait(self, who: Who) -> Bool {
+  @refusals.any(((refused, day)) => refused == who and @day < day + 30)
 }
 
 fn Model.allows(self, who: Who, move: Move) -> Bool {
   match move {
-    :invite(_) => @open is none
-      and not @refusals.any(((refused, day)) => refused.sender == who and @day < day + 30)
+    :invite(_) => @open is none and not @has_to_wait(who)
     :accept | :decline => not @are_partners and @open is some(open) and open.sender != who
     :withdraw => not @are_partners and @open?.sender == who
     :end | :meet => @are_partners
@@ -284,12 +287,12 @@ fn Model.allows(self, who: Who, move: Move) -> Bool {
 fn Model.make(edit self, who: Who, move: Move) {
   if move is :invite(taught) {
     @open = Invitation { sender: who, taught }
-    @refusals.retain(((refused, _)) => refused.taught != taught)
+    @refusals.retain(((refused, _)) => refused == who)
     return
   }
 
   open = @open else panic("the other moves need an invitation")
-  if move is :decline { @refusals.push((open, @day)) }
+  if move is :decline { @refusals.push((open.sender, @day)) }
   if move is :meet { @meetings.push(open.taught) }
   @are_partners = move is :accept | :meet
   if not @are_partners { @open = none }
@@ -342,7 +345,11 @@ fn Couple.standing(self) -> Seen<Standing> {
   Seen.of(partner.standing)
 }
 
-fn expect_as_modeled(shown: Overview, model: Model, who: Who) {
+fn expect_as_modeled(client: TestClient, model: Model, who: Who) {
+  expect names_found(client).size == Int(model.allows(who, :invite(:spanish)))
+
+  shown = overview(client)
+  expect shown.declined.size == Int(model.has_to_wait(who))
   expect shown.sent.size == Int(model.allows(who, :withdraw))
   expect shown.received.size == Int(model.allows(who, :accept))
   expect shown.current.size == Int(model.are_partners)
@@ -392,9 +399,7 @@ test "the server allows just what a model does, and a pair's totals outlast it a
         couple.clients = [signed_in("ann"), signed_in("bo")]
       }
 
-      for who in Who.all {
-        expect_as_modeled(overview(couple.clients[Int(who)]), model, who)
-      }
+      for who in Who.all { expect_as_modeled(couple.clients[Int(who)], model, who) }
     }
   })
 }

@@ -59,6 +59,16 @@ spec fn Partner.may_be_shown(self, db: State, now: Moment) -> Bool {
     or (row.status is :declined and row.inviter == @my_side and now < row.since + 24h * 30)
 }
 
+// Whether these two people have an invitation or a partnership open, in any languages.
+spec fn Partner.has_anything_open(self, db: State) -> Bool {
+  row = db.partnerships.row(@standing.id) else return false
+  any id: Text {
+    db.partnerships.row(id) is some(other)
+      and other.status is :invited | :active
+      and (other.members == row.members or other.members == row.members.starting_with(:second))
+  }
+}
+
 // A partner may be in more than one of these lists.
 pub data Overview {
   with_minutes_to_confirm: List<Partner> = [],
@@ -87,6 +97,10 @@ export query overview(user: User, now: Now, db: State) -> Overview {
     every partner in result.with_minutes_to_confirm {
       db.partnerships.row(partner.standing.id)?.status == :active
     }
+  }
+
+  claim if succeeds {
+    every partner in result.declined { not partner.has_anything_open(db) }
   }
 
   var lists = Overview {}
