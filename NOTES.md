@@ -16,6 +16,7 @@ None.
 - You can only invite someone who speaks a language that you're learning, and is learning one that you speak.
 - Nobody becomes a partner without agreeing to it: one invites, and the other accepts.
 - Two people have at most one invitation or partnership open at a time.
+- A decline's wait ends only after 30 days, or by the decliner's own invitation.
 - Minutes are entered or edited, and plans are made, only while the two are partners. Ending a partnership calls off its plan.
 - Ending a partnership doesn't wipe its totals. If the two start again in the same languages, they go on from there.
 
@@ -37,8 +38,9 @@ None.
 - No two languages have the same name, whatever the capitals. A host can rename or retire one, but never remove it.
 - A member lists up to eight languages that they speak and eight that they're learning. They may keep a retired one, but not add it.
 - Matches are listed by how many free times they share, and then by name. Someone who isn't looking neither sees matches nor is one, and nor is a disabled member. A retired language makes no matches.
-- Someone whose invitation was declined is told so, and can't invite that person again for 30 days, in any languages, unless that person has since invited them in the same ones. An invitation from a disabled member can't be accepted.
-- Two people who are or were partners, or have an invitation open, see each other's name, and whether the other has left, even if they no longer fit. So does someone who was declined, for the 30 days. Otherwise an invitation that came to nothing shows neither.
+- Someone whose invitation was declined is told so, and can't invite that person again for 30 days, in any languages. Once the person who declined invites the other, in any languages, that decline and its wait are over for good, whatever becomes of the new invitation. A later decline starts a new wait. The Decline dialog says so.
+- An invitation from a disabled member can't be accepted.
+- Two people who are or were partners, or have an invitation open, see each other's name, and whether the other has left, even if they no longer fit. So does someone who was declined, while they have to wait. Otherwise an invitation that came to nothing shows neither.
 - A disabled member's partnerships, minutes and plans are kept for their return, and they get no mail about them. Their partner can still enter minutes, which wait unconfirmed.
 - Changing a profile or retiring a language doesn't affect invitations or partnerships that exist already.
 - Either partner can end a partnership. An entry that's waiting can still be confirmed, or deleted if it has never been confirmed. That's done on the partnership's own screen, and the first screen only says how many are waiting.

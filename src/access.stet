@@ -3,8 +3,9 @@
 import calls
 import server/backend { User }
 import server/private_rows { Private }
-import ../share/sides { Side }
+import ../share/sides { Both, Side }
 import ./balances
+import ./declines
 import ./matches
 import ./matching
 import ./rows/meeting { Meeting }
@@ -78,28 +79,25 @@ pub fn OwnPartnership.partner_id(self) -> Str { @row.members.on(@side.other()) }
 
 pub fn OwnPartnership.is_inviter(self) -> Bool { @row.inviter == @side }
 
-// Nobody should have to turn the same person down day after day.
-const wait_after_decline = 24h * 30
-
-pub fn OwnPartnership.was_just_declined(self, now: Moment) -> Bool {
-  @row.status is :declined and @is_inviter() and now < @row.since + wait_after_decline
+pub fn OwnPartnership.was_just_declined(self, db: State, now: Moment) -> Bool {
+  @row.status is :declined and @is_inviter() and declines.in_force(db, @row.members, now) == @row
 }
 
-// Returns what in their history keeps the user from inviting this member, if anything does.
-pub fn invitation_refusal(db: State, user: User, member_id: Str, now: Moment) -> Literal? {
-  for mine in partnerships(db, user.id) {
+// Returns what in their history keeps the caller from inviting this member, if anything does.
+pub fn invitation_refusal(db: State, caller_id: Str, member_id: Str, now: Moment) -> Literal? {
+  for mine in partnerships(db, caller_id) {
     if mine.partner_id() != member_id { continue }
     match mine.row.status {
       :active => return "You're already partners."
       :invited if mine.is_inviter() => return "You've already invited them."
       :invited => return "They've already invited you. You can accept under Partners."
-      :declined if mine.was_just_declined(now) =>
-        return "They declined. You can ask again after 30 days."
       else => {}
     }
   }
 
-  none
+  declined = try declines.in_force(db, Both { first: caller_id, second: member_id }, now)
+  if declined.side_of(caller_id) != declined.inviter { return none }
+  "They declined. You can ask again after 30 days."
 }
 
 pub table Step | outcome: Status {

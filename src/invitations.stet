@@ -3,6 +3,7 @@ import calls { Seen }
 import server/backend { Tx, User }
 import ../share/sides { Both }
 import ./access
+import ./declines
 import ./matches
 import ./matching
 import ./news_mail
@@ -17,7 +18,7 @@ export mutation send(user: User, edit db: State, edit tx: Tx, member_id: Text, o
   claim if succeeds { matches.are_a_match(old db, user.id, member_id) }
 
   // This comes first, so that of two people who invite each other at once, the second is told so.
-  if access.invitation_refusal(db, user, member_id, tx.now) is some(reason) {
+  if access.invitation_refusal(db, tx.user_id, member_id, tx.now) is some(reason) {
     fail calls.invalid(reason)
   }
 
@@ -31,7 +32,14 @@ export mutation send(user: User, edit db: State, edit tx: Tx, member_id: Text, o
     fail calls.invalid("Those two languages don't fit you both any more.")
   }
 
-  save(edit db, edit tx, Partnership { members, languages, since: tx.now, message: offer.message })
+  save(edit db, edit tx, Partnership {
+    members,
+    languages,
+    since: tx.now,
+    message: offer.message,
+    invitation_number: declines.next_invitation_number(db, members),
+  })
+
   news_mail.tell(edit db, edit tx, member_id, :invited)
 }
 
@@ -46,6 +54,7 @@ fn save(edit db: State, edit tx: Tx, invitation: Partnership) {
     since: tx.now,
     inviter: mine.side,
     message: invitation.message,
+    invitation_number: invitation.invitation_number,
   })
 }
 

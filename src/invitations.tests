@@ -2,7 +2,7 @@ import calls { ExportCall }
 import random
 import tasks
 import test_tabs { css }
-import server/scenarios { TestClient, becomes_true, wait }
+import server/scenarios { TestClient, becomes_true, move_clock, wait }
 import ./account { signed_in }
 import ./languages { language_id, play_club }
 import ./matches { ann_and_bo, names_found }
@@ -177,6 +177,32 @@ test "the decliner's own invitation ends the wait for good, and a later decline 
       and e.message.contains("30 days")
     wait(1h)
     invite_in(signed_in("ann"), "cy", "English", "Spanish")
+  })
+}
+
+test "setting the clock back doesn't bring a decline back, or end one" {
+  play_club(() => {
+    (ann, cy) = after_cy_declines()
+    move_clock(-1h)
+    invite_in(cy, "ann", "French", "English")
+    cy.send(Server.invitations.withdraw(received(ann)))
+    expect overview(ann) == Overview {}
+
+    move_clock(-1h)
+    invite_in(ann, "cy", "English", "Spanish")
+    cy.send(Server.invitations.decline(received(cy)))
+    expect overview(ann).declined.size == 1 and names_found(ann).is_empty()
+  })
+}
+
+test "the wait isn't ended by an invitation that's refused, or one with someone else" {
+  play_club(() => {
+    (ann, cy) = after_cy_declines()
+    expect invite_in(cy, "ann", "German", "English") fails e and e.message.contains("don't fit")
+    _ = pair_up(cy, member("di", speaks: ["English"], learning: ["Spanish"]))
+    _ = pair_up(member("bo", speaks: ["Spanish"], learning: ["English"]), ann)
+    expect overview(ann).declined.map(it => it.name) == ["cy"]
+    expect invite_in(ann, "cy", "English", "French") fails e and e.message.contains("30 days")
   })
 }
 
@@ -438,6 +464,11 @@ test "an invitation can be withdrawn or declined" with test_tabs {
     ann.send(invitation(ann, "bo"))
     tab = bo.open_tab("/")
     tab.click("Decline ann")
+    expect tab.has_text(
+      css("dialog"),
+      "If you invite them, in any languages, the decline and its wait are over for good",
+    )
+    expect tab.has_text(css("dialog"), "Declining again starts a new wait.")
     tab.click("Decline")
     expect tab.is_visible("No partners yet") and ann.open_tab("/").is_visible("declined this time")
   })

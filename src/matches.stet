@@ -49,7 +49,7 @@ export query list(user: User, now: Now, db: State) -> List<Match> {
   var found = List<Match>()
   for id in speakers_of(db, mine.learning) {
     theirs = access.matching_profile(db, user, id) else continue
-    if access.invitation_refusal(db, user, id, now) is not none { continue }
+    if access.invitation_refusal(db, user.id, id, now) is not none { continue }
     found.push(Match {
       id,
       name: account.name_of(db, id),

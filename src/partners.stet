@@ -106,7 +106,7 @@ export query overview(user: User, now: Now, db: State) -> Overview {
   var lists = Overview {}
   for mine in access.partnerships(db, user.id) {
     partner = describe(db, mine, now)
-    if mine.was_just_declined(now) { lists.declined.push(partner) }
+    if mine.was_just_declined(db, now) { lists.declined.push(partner) }
     match mine.row.status {
       :invited if mine.is_inviter() => lists.sent.push(partner)
       :invited => lists.received.push(partner)

@@ -24,7 +24,7 @@ pub view ReceivedInvitation(partner: Partner) {
         class="ghost"
         aria-label="Decline {partner.name}"
         on.click={
-          detail = "They'll see that you declined, and can't ask again for 30 days."
+          detail = "They'll see that you declined, and can't ask again for 30 days. If you invite them, in any languages, the decline and its wait are over for good, even if you withdraw. Declining again starts a new wait."
           if await dialog.confirm(
             "Decline {partner.name}'s invitation?",
             detail,

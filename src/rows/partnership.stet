@@ -16,6 +16,10 @@ pub data Partnership {
   message: Note = "",
   has_begun: Bool = false,  // whether any invitation has been accepted
   meeting_length: MeetingLength = 60,
+
+  // Two people's invitations are numbered in order, whatever their languages, and this is the row's
+  // latest. It's 0 if that was sent by a release which didn't number them.
+  invitation_number: Int = 0,
 } where members.first != members.second and languages.first != languages.second
 
 pub fn Partnership.side_of(self, member_id: Str) -> Side? {
@@ -38,13 +42,18 @@ pub fn pair_key(one: Str, other: Str) -> (Text, Text) {
   if one < other { (one, other) } else { (other, one) }
 }
 
-pub data PartnershipIndexes { member: store.Index<Text>, open_pair: store.Index<(Text, Text)> }
+pub data PartnershipIndexes {
+  member: store.Index<Text>,
+  pair: store.Index<(Text, Text)>,
+  open_pair: store.Index<(Text, Text)>,
+}
 
 pub PartnershipIndexes is store.Indexes<Text, Partnership> {
   fn add_keys(edit self, _id: Text, partnership: Partnership) {
     Both { first, second } = partnership.members
     @member.add(first)
     @member.add(second)
+    @pair.add(pair_key(first, second))
     if partnership.is_open() { @open_pair.add_unique(pair_key(first, second)) }
   }
 }
