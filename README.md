@@ -23,12 +23,13 @@ These are about what a member is sent, and what their request saves:
 - **Entering.** A new entry is saved as it was sent, for that pair, and unconfirmed. Entering, editing, confirming or deleting one entry changes no other, and an entry is deleted only as it was shown.
 - **What you confirm.** A confirmation succeeds just when the entry is waiting for that member, and still has the figures that the request says they saw. It confirms those figures.
 - **Matches.** The list of matches has only people who fit the member both ways, in languages that aren't retired. Both are looking, and the match isn't recorded as having left. Nobody else can be invited.
-- **Whom you see among your partners.** The two queries for partners send only a current or past partnership, an open invitation, or one of yours that was declined in the last 30 days.
+- **Whom you see among your partners.** The two queries for partners send only a current or past partnership, an open invitation, or one of yours that was declined in the last 30 days. Nobody is listed as having declined while the two of you have an invitation or a partnership open.
 - **The first screen** is sent only current partners in its list of minutes to confirm.
 
 These hold for every route, including any that's added later:
 - **Confirming.** No request can leave an entry confirmed, except by the partner who didn't last write it confirming it unchanged. So an edit cancels a confirmation. No request can delete an entry that has been confirmed, and only a new confirmation replaces the figures that were last agreed.
 - **Partners.** An invitation fits both ways when it's sent. Only the person who was invited can accept or decline it, and only its sender can withdraw it. A partnership is never removed, its people and languages never change, and once it has begun it stays marked so.
+- **The wait after a decline.** If two people's latest invitation was declined less than 30 days ago, the only change that can be made to their partnerships, in any languages, is an invitation from the decliner. So nothing else ends the wait, and the other can't invite. "Latest" goes by a number that's saved with each invitation, and giving out those numbers is only tested.
 - **Only while they're partners** can minutes be entered or edited, or a plan be made or changed. Ending a partnership leaves no plan.
 - **Who changes what.** Only the two partners change their partnership, minutes and plan. Only its owner changes a profile, though a host may set a name, and only a host changes the language list.
 
@@ -36,7 +37,7 @@ These hold for every route, including any that's added later:
 - They trust Stet's store and its sign-in, and say nothing of a call that panics.
 - They end at the server's reply. That the page draws it, and sends back the figures that it drew, is only tested.
 - The second list is about changes, so it doesn't cover rows that another release saved.
-- It says who may make a change, and not by which route. So it would let a new route take back a partner's confirmation with no edit, or cut the 30-day wait short. None does today.
+- It says who may make a change, and not by which route. So it would let a new route take back a partner's confirmation with no edit. None does today.
 - Apart from reading a pair's balance or entries, and confirming, that a proper request succeeds is only tested. So is that no match or partner is left off a list.
 
 ## What's checked as it runs
@@ -45,7 +46,7 @@ Every write is also checked against the second list. The store's unique indexes 
 ## What's only tested
 - That no other reply gives away a secret. Tests compare all that outsiders are sent when a profile, an email address, a message, minutes or a plan differs, or whether an invitation was sent, declined or accepted. They don't compare timing or mail. Minutes and plans are also private rows, and the compiler checks that only one access function and the rules can open them.
 - That a disabled member is shut out, and their partnership is kept.
-- The 30-day wait, and going on from the old totals after starting again. These are compared with a plain model, in src/invitations.tests.
+- That declining starts the wait, that the decliner's invitation ends it for good, and going on from the old totals after starting again. These are compared with a plain model, in src/invitations.tests.
 - Out-of-date screens, two people acting at once, lost replies and a crash.
 - What's in the list of entries, that an edit saves what was typed, the order of matches and the languages offered with each, and the limits on dates and on a profile's languages.
 - Accounts, mail, and everything on the page, including the timer and that signing out erases it.

@@ -2,6 +2,7 @@
 import server/private_rows { Private }
 import server/saved_state { Tx }
 import ../share/sides { Side }
+import ./declines
 import ./matching
 import ./roles
 import ./rows/meeting { Meeting }
@@ -67,6 +68,15 @@ pub fn closings_are_in_turn(before: State, after: State, tx: Tx) -> Bool {
       (:active, :ended) => true
       else => was.status == now.status
     }
+  })
+}
+
+// Any other change to the two people's rows could get around the wait, or cut it short.
+pub fn waits_are_served(before: State, after: State, tx: Tx) -> Bool {
+  after.partnerships.all_changes(before.partnerships, (_, _, new_row) => {
+    now = new_row else return true
+    declined = declines.in_force(before, now.members, tx.now) else return true
+    now.status == :invited and declined.side_of(tx.user_id) == declined.inviter.other()
   })
 }
 

@@ -124,6 +124,12 @@ pub State is saved_state.Stored {
     )
     proved require kept_closings
 
+    kept_waits = tx.keeps_rule(
+      "a decline's wait ends only after 30 days, or by the decliner's own invitation",
+      rules.waits_are_served(before, after, tx),
+    )
+    proved require kept_waits
+
     kept_beginnings = tx.keeps_rule(
       "a partnership is marked as begun when it's accepted, and stays so",
       rules.beginnings_are_remembered(before, after),

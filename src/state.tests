@@ -113,6 +113,23 @@ test "only its sender withdraws an invitation, only the other declines it, and o
   }
 }
 
+test "a decline's wait ends only after 30 days, or by the decliner's own invitation" {
+  var club = club_with_pair(:declined)
+  (id, from_bo) = (each("p", "q"), Partnership { ..pair(:invited), inviter: :second })
+  expect not allows(club, "ann", db => db.partnerships.put(id, pair(:invited)))
+  expect allows(club, "bo", db => db.partnerships.put(id, from_bo))
+
+  long_ago = Partnership { ..pair(:declined), since: Moment.epoch() - 24h * 30 }
+  expect not allows(club, each("ann", "bo"), db => db.partnerships.put("p", long_ago))
+
+  club.partnerships.put("o", Partnership { ..pair(:withdrawn), since: long_ago.since - 1h })
+  renumbered = Partnership { ..pair(:withdrawn), invitation_number: 1 }
+  expect not allows(club, each("ann", "bo"), db => db.partnerships.put("o", renumbered))
+
+  club.partnerships.put("p", long_ago)
+  expect allows(club, "ann", db => db.partnerships.put(id, pair(:invited)))
+}
+
 test "a partnership is marked as begun when it's accepted, and stays so" {
   expect not may_move("bo", :invited, Partnership { ..pair(:active), has_begun: false })
   expect not may_move("bo", :invited, Partnership { ..pair(:declined), has_begun: true })
