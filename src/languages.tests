@@ -66,3 +66,44 @@ test "a member can't change the list, and a visitor can't read it" {
     expect anonymous().send(Server.languages.list()) fails e and e.kind is :signed_out
   })
 }
+
+// ## Names
+
+fn add_named(host: TestClient, name: LanguageName) {
+  host.send(Server.languages.add(Wording { name, greeting: "" }))
+}
+
+fn rename(host: TestClient, was: Str, name: LanguageName) {
+  listed = host.send(Server.languages.list())
+  language = listed.first_where(it => it.wording.name == was) else panic("not listed")
+  change = Edit.of(language.wording, Wording { ..language.wording, name })
+  _ = host.send(Server.languages.reword(language.id, change))
+}
+
+fn names_listed(client: TestClient) -> List<Text> {
+  client.send(Server.languages.list()).map(it => Text(it.wording.name))
+}
+
+const english_is_taken = "English is already on the list."
+
+test "English can't be listed again with a zero-width space or a full-width E" {
+  play_club(() => {
+    host = signed_in("admin")
+    name: LanguageName = each("Eng\u{200b}lish", "\u{ff25}nglish")
+    expect add_named(host, name) fails e and e.message == english_is_taken
+    expect rename(host, "French", name) fails e and e.message == english_is_taken
+  })
+}
+
+test "a name can't have a line break inside it, but keeps its joiners and direction marks" {
+  play_club(() => {
+    host = signed_in("admin")
+    expect add_named(host, "Old\nNorse") fails e and e.kind is :invalid and e.field == "name"
+
+    add_named(host, "\tOld Norse\n")
+    expect names_listed(host).has("Old Norse")
+    name: LanguageName = each("ترکی\u{200c}آذری", "עברית\u{200f} (Hebrew)")
+    add_named(host, name)
+    expect names_listed(host).has(name)
+  })
+}
