@@ -1,3 +1,4 @@
+import tasks
 import test_tabs { css }
 import server/scenarios { TestClient, anonymous }
 import ./account { joined, signed_in }
@@ -105,5 +106,30 @@ test "a name can't have a line break inside it, but keeps its joiners and direct
     name: LanguageName = each("ترکی\u{200c}آذری", "עברית\u{200f} (Hebrew)")
     add_named(host, name)
     expect names_listed(host).has(name)
+  })
+}
+
+test "the common languages skip one that's listed in another form" {
+  play(() => {
+    host = signed_in("admin")
+    add_named(host, "\u{ff25}nglish")
+    host.send(Server.languages.add_common())
+    expect names_listed(host).size == 16 and not names_listed(host).has("English")
+  })
+}
+
+test "of two forms of a name that are added at once, one is refused" {
+  play(() => {
+    host = signed_in("admin")
+    names: List<LanguageName> = ["English", "Eng\u{200b}lish"]
+    simulate(only: [], () => {
+      replies = tasks.map_index(2, i => host.post_call(Server.languages.add(Wording {
+        name: names[i],
+        greeting: "",
+      })))
+
+      expect replies.count(reply => reply.contains("is already on the list")) == 1
+      expect names_listed(host).size == 1
+    })
   })
 }

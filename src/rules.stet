@@ -5,6 +5,7 @@ import ../share/sides { Side }
 import ./declines
 import ./matching
 import ./roles
+import ./rows/language { has_control_character, likeness }
 import ./rows/meeting { Meeting }
 import ./state { State }
 
@@ -13,9 +14,21 @@ pub fn names_are_own(before: State, after: State, tx: Tx) -> Bool {
 }
 
 pub fn hosts_manage_languages(before: State, after: State, tx: Tx) -> Bool {
-  after.languages.all_changes(before.languages, (_, _, language) => {
-    roles.is_host(tx.role) and language is not none
+  after.languages.all_changes(before.languages, (_, _, row) => {
+    roles.is_host(tx.role) and row is not none
   })
+}
+
+// A name that's left as it was isn't tested, since an earlier release may have saved it.
+pub fn new_names_are_distinct(before: State, after: State) -> Bool {
+  after.languages.all_new_values(
+    before.languages,
+    row => row.name,
+    name => {
+      after.languages.count_by(it => it.likeness, likeness(name)) <= 1
+        and not has_control_character(name)
+    },
+  )
 }
 
 pub fn profiles_are_own(before: State, after: State, tx: Tx) -> Bool {

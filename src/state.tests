@@ -1,6 +1,7 @@
 // These tests break each rule in `State.rules` on purpose. The mutations never do, so nothing else
 // would notice if a rule were weakened or removed.
 import ../share/sides { Both }
+import ./rows/language { LanguageName }
 import ./rows/meeting { entered, entry }
 import ./rows/partnership { Status }
 import ./rows/plan { Place }
@@ -33,6 +34,15 @@ test "only a host changes the language list, and no language is removed" {
   expect allows(new_club(), "ann", :host, db => db.languages.put(id, french))
   expect not allows(new_club(), "ann", db => db.languages.put(id, french))
   expect not allows(new_club(), "ann", :host, db => db.languages.remove("es"))
+}
+
+fn may_name(id: Str, name: LanguageName) -> Bool {
+  allows(new_club(), "ann", :host, db => db.languages.put(id, Language { name, greeting: "" }))
+}
+
+test "a language's new name is like no other's, and has no control character" {
+  expect not may_name(each("es", "new"), each("Eng\u{200b}lish", "\u{ff25}nglish", "Old\nNorse"))
+  expect may_name("en", "\u{ff25}nglish")
 }
 
 test "a member changes only their own profile" {

@@ -10,10 +10,25 @@ pub type Greeting = Text where it.char_count() <= 30, "Keep the greeting to 30 c
 // A language is retired and never removed, since people's past meetings were held in it.
 pub data Language { name: LanguageName, greeting: Greeting, is_retired: Bool = false }
 
-pub data LanguageIndexes { name: store.Index<Text> }
+// Two names count as the same if they have the same likeness. It ignores capitals, surrounding
+// spaces, invisible characters and compatibility forms, such as full-width letters.
+pub fn likeness(name: Str) -> Text {
+  visible = unicode.split_where(name, unicode.is_default_ignorable).join("")
+  unicode.name_key(unicode.nfkc(visible))
+}
+
+// This isn't part of LanguageName, since a club may have saved such a name already.
+pub fn has_control_character(name: Str) -> Bool {
+  name.chars.any(c => unicode.category(c) is :control | :line_separator | :paragraph_separator)
+}
+
+pub data LanguageIndexes { name: store.Index<Text>, likeness: store.Index<Text> }
 
 pub LanguageIndexes is store.Indexes<Text, Language> {
   fn add_keys(edit self, _id: Text, language: Language) {
     @name.add_unique(unicode.name_key(language.name))
+
+    // If this were unique, a club that already has two such names wouldn't open.
+    @likeness.add(likeness(language.name))
   }
 }
