@@ -35,7 +35,8 @@ None.
 
 ## Other rules that a user would notice
 - Anyone who confirms an email address may join. A member can't block another, and there's no quota on what an account saves or asks for.
-- No two languages have the same name, whatever the capitals. A host can rename or retire one, but never remove it.
+- A language can't be added with, or renamed to, a name that differs from another's only in capitals, surrounding spaces, invisible characters (Unicode's default ignorables) or compatibility forms (NFKC). The common languages skip such a name too. A line break or other control character inside a name is refused. Any other name is trimmed and saved as it was typed, with its invisible characters.
+- A host can rename or retire a language, but never remove it. One whose saved name would now be refused keeps it until it's renamed, and can still be retired, restored or given a new greeting.
 - A member lists up to eight languages that they speak and eight that they're learning. They may keep a retired one, but not add it.
 - Matches are listed by how many free times they share, and then by name. Someone who isn't looking neither sees matches nor is one, and nor is a disabled member. A retired language makes no matches.
 - Someone whose invitation was declined is told so, and can't invite that person again for 30 days, in any languages. Once the person who declined invites the other, in any languages, that decline and its wait are over for good, whatever becomes of the new invitation. A later decline starts a new wait. The Decline dialog says so.

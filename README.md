@@ -31,6 +31,7 @@ These hold for every route, including any that's added later:
 - **Partners.** An invitation fits both ways when it's sent. Only the person who was invited can accept or decline it, and only its sender can withdraw it. A partnership is never removed, its people and languages never change, and once it has begun it stays marked so.
 - **The wait after a decline.** If two people's latest invitation was declined less than 30 days ago, the only change that can be made to their partnerships, in any languages, is an invitation from the decliner. So nothing else ends the wait, and the other can't invite. "Latest" goes by a number that's saved with each invitation, and giving out those numbers is only tested.
 - **Only while they're partners** can minutes be entered or edited, or a plan be made or changed. Ending a partnership leaves no plan.
+- **Language names.** A language that's added or renamed never gets a name that counts as the same as another's, or that has a control character. Which names count as the same, and which characters are controls, is only tested.
 - **Who changes what.** Only the two partners change their partnership, minutes and plan. Only its owner changes a profile, though a host may set a name, and only a host changes the language list.
 
 ### Where the proofs stop
@@ -50,6 +51,9 @@ Every write is also checked against the second list. The store's unique indexes 
 - Out-of-date screens, two people acting at once, lost replies and a crash.
 - What's in the list of entries, that an edit saves what was typed, the order of matches and the languages offered with each, and the limits on dates and on a profile's languages.
 - Accounts, mail, and everything on the page, including the timer and that signing out erases it.
+
+## Languages that look alike
+Names count as the same if they differ only in capitals, surrounding spaces, invisible characters or compatibility forms, such as full-width letters. Look-alike letters from different alphabets stay different, so a host can still list "English" a second time with a Cyrillic E, and members who pick different ones won't match. Nothing merges two languages, but a host can rename or retire either.
 
 ## Finding your way
 NOTES.md has the rules and the open questions. share/fairness.stet works out the split. The server is in src/, where rows/ has the saved types, rules.stet has what every change has to obey, access.stet says who may do what, and balances.stet says what a pair's balance has to be. The page starts in site/src/app.stet.

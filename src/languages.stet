@@ -4,7 +4,7 @@ import fields
 import unicode
 import extra/text_order
 import server/backend { Staff, Tx, User }
-import ./rows/language { Greeting, Language, LanguageName }
+import ./rows/language { Greeting, Language, LanguageName, has_control_character, likeness }
 import ./state { State }
 
 pub data Wording { name: LanguageName, greeting: Greeting }
@@ -75,12 +75,17 @@ const common_languages: List<Language> = [
 export mutation add_common(_: Staff, edit db: State, edit tx: Tx) {
   for language in common_languages {
     invariant every id: Text {
-      if (old db).languages.row(id) is not none { db.languages.row(id) is not none }
+      if (old db).languages.row(id) is some(kept) { db.languages.row(id) == kept }
     }
 
-    if db.languages.find(it => it.name, unicode.name_key(language.name)) is none {
-      db.languages.insert(tx.new_id(), language)
+    invariant every id: Text {
+      if (old db).languages.row(id) is none and db.languages.row(id) is some(added) {
+        is_free(db, id, added.name)
+      }
     }
+
+    new_id = tx.new_id()
+    if name_refusal(db, new_id, language.name) is none { db.languages.insert(new_id, language) }
   }
 }
 
@@ -102,14 +107,32 @@ pub fn wording_of(language: Language) -> Wording {
   Wording { name: language.name, greeting: language.greeting }
 }
 
-// Trims the name, and refuses it if a language other than `id` has it, even in other capitals.
+// Trims the name, and fails unless the language `id` may have it.
 fn free_name(db: State, id: Str, typed: Str) -> LanguageName {
   name =
     LanguageName.of(unicode.trim(typed)) else fail calls.invalid("Enter a name.", field: "name")
-  if db.languages.find(it => it.name, unicode.name_key(name)) is some((other_id, other))
-      and other_id != id {
-    fail calls.invalid("{other.name} is already on the list.", field: "name")
+  if name_refusal(db, id, name) is some(reason) { fail calls.invalid(reason, field: "name") }
+  name
+}
+
+spec fn is_free(db: State, id: Str, name: Str) -> Bool {
+  not has_control_character(name) and every other_id: Text {
+    if other_id != id and db.languages.row(other_id) is some(other) {
+      likeness(other.name) != likeness(name)
+    }
+  }
+}
+
+fn name_refusal(db: State, id: Str, name: LanguageName) -> Text? {
+  claim (result is none) == (db.languages.row(id)?.name == name or is_free(db, id, name))
+
+  // A language may keep a name that an earlier release allowed, as when its greeting is changed.
+  if db.languages.get(id)?.name == name { return none }
+  if has_control_character(name) {
+    return "A name can't have a line break or other control character."
   }
 
-  name
+  alike = db.languages.all_with_key(it => it.likeness, likeness(name)).keys()
+  other_id = try alike.first_where(it => it != id)
+  "{with_id(db, other_id).name} is already on the list."
 }

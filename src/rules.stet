@@ -21,14 +21,12 @@ pub fn hosts_manage_languages(before: State, after: State, tx: Tx) -> Bool {
 
 // A name that's left as it was isn't tested, since an earlier release may have saved it.
 pub fn new_names_are_distinct(before: State, after: State) -> Bool {
-  after.languages.all_new_values(
-    before.languages,
-    row => row.name,
-    name => {
-      after.languages.count_by(it => it.likeness, likeness(name)) <= 1
-        and not has_control_character(name)
-    },
-  )
+  after.languages.all_changes(before.languages, (id, old_row, new_row) => {
+    name = new_row?.name else return true
+    if old_row?.name == name { return true }
+    alike = after.languages.all_with_key(it => it.likeness, likeness(name)).keys()
+    alike.all(it => it == id) and not has_control_character(name)
+  })
 }
 
 pub fn profiles_are_own(before: State, after: State, tx: Tx) -> Bool {
