@@ -48,6 +48,7 @@ Every write is also checked against the second list. The store's unique indexes 
 - That no other reply gives away a secret. Tests compare all that outsiders are sent when a profile, an email address, a message, minutes or a plan differs, or whether an invitation was sent, declined or accepted. They don't compare timing or mail. Minutes and plans are also private rows, and the compiler checks that only one access function and the rules can open them.
 - That a disabled member is shut out, and their partnership is kept.
 - That declining starts the wait, that the decliner's invitation ends it for good, and going on from the old totals after starting again. These are compared with a plain model, in src/invitations.tests.
+- That a club saved by an earlier release opens, with its names, profiles and declines. src/old_club/ has one, whose accounts are only the tests'.
 - Out-of-date screens, two people acting at once, lost replies and a crash.
 - What's in the list of entries, that an edit saves what was typed, the order of matches and the languages offered with each, and the limits on dates and on a profile's languages.
 - Accounts, mail, and everything on the page, including the timer and that signing out erases it.

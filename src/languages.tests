@@ -14,10 +14,12 @@ pub fn play_club(scene: fn()) {
   })
 }
 
-pub fn language_id(member: TestClient, name: Str) -> Text {
+pub fn listed_as(member: TestClient, name: Str) -> ListedLanguage {
   listed = member.send(Server.languages.list())
-  listed.first_where(language => language.wording.name == name)?.id else panic("not listed")
+  listed.first_where(language => language.wording.name == name) else panic("not listed")
 }
+
+pub fn language_id(member: TestClient, name: Str) -> Text { listed_as(member, name).id }
 
 test "a host adds languages, which are listed in order and only once" with test_tabs {
   play(() => {
@@ -74,14 +76,13 @@ fn add_named(host: TestClient, name: LanguageName) {
   host.send(Server.languages.add(Wording { name, greeting: "" }))
 }
 
-fn rename(host: TestClient, was: Str, name: LanguageName) {
-  listed = host.send(Server.languages.list())
-  language = listed.first_where(it => it.wording.name == was) else panic("not listed")
+pub fn rename(host: TestClient, was: Str, name: LanguageName) {
+  language = listed_as(host, was)
   change = Edit.of(language.wording, Wording { ..language.wording, name })
   _ = host.send(Server.languages.reword(language.id, change))
 }
 
-fn names_listed(client: TestClient) -> List<Text> {
+pub fn names_listed(client: TestClient) -> List<Text> {
   client.send(Server.languages.list()).map(it => Text(it.wording.name))
 }
 

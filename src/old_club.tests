@@ -1,0 +1,71 @@
+// old_club/ is a data folder that the program saved in a scene, at commit d357efb. Its languages
+// are English, French, Spanish and the two below. Bo and Cy have both declined Ann in Spanish, and
+// Cy has since invited her in French and withdrawn.
+import calls { Edit }
+import server/scenarios
+import ./account { signed_in }
+import ./invitations { invite_in, overview }
+import ./languages { Wording, language_id, listed_as, names_listed, rename }
+import ./main { play }
+import ./matches { names_found }
+import ./profiles
+import ./rows/language { LanguageName }
+
+with scenarios
+
+const second_english: LanguageName = "Eng\u{200b}lish"
+const two_lines: LanguageName = "Old\nNorse"
+const saved_files = embed "old_club/"
+
+fn play_old_club(scene: fn()) {
+  paths = saved_files.map(((name, _)) => Text("data/{name}"))
+  var files = List<(Str, [u8])>()
+  for i, path in paths { files.push((path, saved_files[i].1)) }
+  play(files: files, () => {
+    // Every scene uses the same idempotency keys, so the replies that were saved have to expire.
+    scenarios.wait(48h)
+    scene()
+  })
+}
+
+test "an old club opens with all of its languages, and with every profile as it was" {
+  play_old_club(() => {
+    expect names_listed(signed_in("admin")).size == 5
+    expect_languages("ann", ["English"], ["Spanish", "French"])
+    expect_languages("bo", ["Spanish", "French"], ["English"])
+    expect_languages("cy", ["Spanish", "French"], ["English"])
+    expect_languages("di", ["Spanish", two_lines], [second_english])
+  })
+}
+
+fn expect_languages(name: Str, speaks: [Str], learning: [Str]) {
+  client = signed_in(name)
+  profile = client.send(Server.profiles.mine())
+  expect profile.speaks == speaks.map(it => language_id(client, it))
+  expect profile.learning == learning.map(it => language_id(client, it))
+}
+
+test "a host can retire or rename each of an old club's names, or change just its greeting" {
+  play_old_club(() => {
+    host = signed_in("admin")
+    expect rename(host, second_english, "English") fails e
+      and e.message == "English is already on the list."
+
+    name = each(second_english, "English", two_lines)
+    (listed, greeted) = (listed_as(host, name), Wording { name, greeting: "Hi" })
+    host.send(Server.languages.set_retired(listed.id, true))
+    expect host.send(Server.languages.reword(listed.id, Edit.of(listed.wording, greeted)))
+      == greeted
+    rename(host, name, "English (old)")
+    expect listed_as(host, "English (old)").is_retired
+  })
+}
+
+test "an old club's decline is over if the decliner has since invited, and otherwise goes on" {
+  play_old_club(() => {
+    ann = signed_in("ann")
+    expect overview(ann).declined.map(it => it.name) == ["bo"] and names_found(ann) == ["cy"]
+    expect invite_in(ann, "bo", "English", "French") fails e and e.message.contains("30 days")
+    invite_in(ann, "cy", "English", "Spanish")
+  })
+}

@@ -1,0 +1,2 @@
+
+685982969 24736 44 2 5336
