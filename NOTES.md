@@ -1,7 +1,7 @@
 # Notes
 
 ## Open questions
-None.
+- **Should a language's name be refused if nothing in it is visible?** One of only spaces or zero-width spaces is. One of only other invisible characters, such as a soft hyphen, is saved, since the owner asked that other names be saved as before. A club can add just one, as they all count as the same.
 
 ## Rules that always hold
 

@@ -42,7 +42,7 @@ These hold for every route, including any that's added later:
 - Apart from reading a pair's balance or entries, and confirming, that a proper request succeeds is only tested. So is that no match or partner is left off a list.
 
 ## What's checked as it runs
-Every write is also checked against the second list. The store's unique indexes refuse a pair's second entry for a day, two people's second open partnership, and a second language with the same name. Those three are tested, and not proved.
+Every write is also checked against the second list. The store's unique indexes refuse a pair's second entry for a day, two people's second open partnership, and a second language with the same name in any capitals. Those three are tested, and not proved.
 
 ## What's only tested
 - That no other reply gives away a secret. Tests compare all that outsiders are sent when a profile, an email address, a message, minutes or a plan differs, or whether an invitation was sent, declined or accepted. They don't compare timing or mail. Minutes and plans are also private rows, and the compiler checks that only one access function and the rules can open them.
@@ -57,7 +57,7 @@ Every write is also checked against the second list. The store's unique indexes 
 Names count as the same if they differ only in capitals, surrounding spaces, invisible characters or compatibility forms, such as full-width letters. Look-alike letters from different alphabets stay different, so a host can still list "English" a second time with a Cyrillic E, and members who pick different ones won't match. Nothing merges two languages, but a host can rename or retire either.
 
 ## Finding your way
-NOTES.md has the rules and the open questions. share/fairness.stet works out the split. The server is in src/, where rows/ has the saved types, rules.stet has what every change has to obey, access.stet says who may do what, and balances.stet says what a pair's balance has to be. The page starts in site/src/app.stet.
+NOTES.md has the rules and the open questions. share/fairness.stet works out the split. The server is in src/, where rows/ has the saved types, rules.stet has what every change has to obey, access.stet says who may do what, declines.stet says when someone has to wait, and balances.stet says what a pair's balance has to be. The page starts in site/src/app.stet.
 
 The page uses Stet's look, data tables, MultiSelect, dialogs, menus, toasts and icons. It leaves out tabs and tooltips, since each screen is short, and many members will be on phones. The scales and the split's bar are drawn by hand, as there's no part for charts.
 
