@@ -1,14 +1,15 @@
 # Notes
 
 ## Open questions
-- **Should a language's name be refused if nothing in it is visible?** One of only spaces or zero-width spaces is. One of only other invisible characters, such as a soft hyphen, is saved, since the owner asked that other names be saved as before. A club can add just one, as they all count as the same.
+- **Should the timer and "Enter minutes" fill in a booking's day?** They still go by the device's date, as the ticket doesn't name them. So after a booking that runs past midnight, or on a device in a far time zone, they can suggest another day than the booking's. If that's sent, the first screen goes on asking for the booking's minutes, until someone corrects the entry's day.
 
 ## Rules that always hold
 
 ### Who may see and do what
 - A visitor can only join, sign in or reset a password.
 - A member changes only their own profile, and sees only the profiles of people who fit them both ways. How many members speak or are learning each language isn't secret.
-- Only the two partners can see or change their invitation, their minutes and their plans. Not even a host can.
+- Only the two partners can see or change their invitation, minutes, proposal, bookings and old plan. Not even a host can.
+- No screen, refusal or mail tells a member of a partner's proposals or bookings with anyone else.
 - Only a host changes the language list, sees email addresses, and invites or disables members. An admin is a host who can also give out roles.
 
 ### Partners
@@ -17,7 +18,7 @@
 - Nobody becomes a partner without agreeing to it: one invites, and the other accepts.
 - Two people have at most one invitation or partnership open at a time.
 - A decline's wait ends only after 30 days, or by the decliner's own invitation.
-- Minutes are entered or edited, and plans are made, only while the two are partners. Ending a partnership calls off its plan.
+- Minutes are entered or edited, and meetings are proposed or booked, only while the two are partners. Ending a partnership removes its proposal, bookings and old plan.
 - Ending a partnership doesn't wipe its totals. If the two start again in the same languages, they go on from there.
 
 ### Minutes
@@ -28,6 +29,13 @@
 - For each language, a pair's total plus the minutes shown as left out equals the sum of all their entries' last agreed minutes.
 - A pair has one entry for each day, so a meeting that both of them enter isn't counted twice.
 
+### Bookings
+- No member ever has two bookings that overlap.
+- A booking's time, place and length are exactly what one partner proposed and the other accepted. Accepting books all of a proposal's meetings or none.
+- A pair has at most one proposal, and one booking that starts on each day.
+- Bookings never change totals.
+- No mail has a meeting's place or note.
+
 ### The next meeting
 - It opens in the language that has had less time.
 - The suggested split adds up to the meeting's length.
@@ -35,14 +43,14 @@
 
 ## Other rules that a user would notice
 - Anyone who confirms an email address may join. A member can't block another, and there's no quota on what an account saves or asks for.
-- A language can't be added with, or renamed to, a name that differs from another's only in capitals, surrounding spaces, invisible characters (Unicode's default ignorables) or compatibility forms (NFKC). The common languages skip such a name too. A line break or other control character inside a name is refused. Any other name is trimmed and saved as it was typed, with its invisible characters.
+- A language can't be added with, or renamed to, a name that differs from another's only in capitals, surrounding spaces, invisible characters (Unicode's default ignorables) or compatibility forms (NFKC). The common languages skip such a name too. A line break or other control character inside a name is refused. So is a name with nothing visible in it, which is one of only spaces, invisible characters and blank Braille cells. Any other name is trimmed and saved as it was typed, with its invisible characters.
 - A host can rename or retire a language, but never remove it. One whose saved name would now be refused keeps it until it's renamed, and can still be retired, restored or given a new greeting.
 - A member lists up to eight languages that they speak and eight that they're learning. They may keep a retired one, but not add it.
 - Matches are listed by how many free times they share, and then by name. Someone who isn't looking neither sees matches nor is one, and nor is a disabled member. A retired language makes no matches.
 - Someone whose invitation was declined is told so, and can't invite that person again for 30 days, in any languages. Once the person who declined invites the other, in any languages, that decline and its wait are over for good, whatever becomes of the new invitation. A later decline starts a new wait. The Decline dialog says so.
 - An invitation from a disabled member can't be accepted.
 - Two people who are or were partners, or have an invitation open, see each other's name, and whether the other has left, even if they no longer fit. So does someone who was declined, while they have to wait. Otherwise an invitation that came to nothing shows neither.
-- A disabled member's partnerships, minutes and plans are kept for their return, and they get no mail about them. Their partner can still enter minutes, which wait unconfirmed.
+- A disabled member's partnerships, minutes, proposals and bookings are kept for their return, and they get no mail about them. Their proposal can't be accepted. Neither partner is reminded of their bookings, and a reminder that was skipped isn't sent on their return. Their partner can still enter minutes or propose a meeting, which waits unanswered.
 - Changing a profile or retiring a language doesn't affect invitations or partnerships that exist already.
 - Either partner can end a partnership. An entry that's waiting can still be confirmed, or deleted if it has never been confirmed. That's done on the partnership's own screen, and the first screen only says how many are waiting.
 - An entry has 0 to 480 minutes for each language, and a day in the past year. A day has come once it has begun anywhere in the world.
@@ -51,9 +59,17 @@
 - While any entries that were once confirmed are unconfirmed, both partners are told how many, and the sum of their last agreed minutes in each language. That's shown with the balance on the first screen, for current and past partners, and on the partnership's screen, and with the split on the timer. An entry that was last agreed as 0 and 0 is among them.
 - Fairness is kept for each pair and their two languages. Time with one partner doesn't change the split with another.
 - When the totals are level, the languages take turns to open. After an even number of counted meetings, including none, it's the one taught by whoever first invited the other. The opening language also gets a minute that can't be divided.
-- A pair's next meeting is 60 minutes long until either of them chooses another length, from 1 to 480. A language that's behind by that much or more gets the whole meeting.
-- Either partner can set, change or call off the next meeting's time and place, up to a year ahead. It shows, and its place can be changed, until that meeting's time is up, by whatever length the pair has chosen now. So a longer meeting keeps its plan showing longer.
+- A current partner proposes a start in whole minutes, a place, a length of 1 to 480 minutes, 1 to 12 weekly meetings and an optional note. All have to start within the next 366 days, of 24 hours each. Weekly meetings keep their clock time, and the proposal is refused if the clocks skip or repeat that time on any of its days.
+- Times are typed, shown and mailed in the club's time zone. A booking's day is the one on which it starts there, and it still takes up that day after it has ended.
+- Either partner may replace the pair's proposal with their own, unless it has changed since they saw it. Its sender may withdraw it, and the other may decline or accept it. It lapses, with all of its meetings, when the first one starts. Either may call off any booking that hasn't ended.
+- A member's time is held by their bookings and the open proposals that they sent. Proposing or accepting anything that overlaps their own held time is refused, saying when and with whom. Back to back is fine, and a proposal doesn't clash with the one that it replaces.
+- The first screen has a member's proposals, and their bookings with all partners, soonest first. A partnership's screen has its own.
+- The split and the timer use the length of the pair's earliest booking that hasn't ended. For that meeting alone, either may choose to split any length up to the booked one, and the whole booked time stays held. With no booking, the length is 60 minutes until either of them chooses another, from 1 to 480. A language that's behind by that much or more gets the whole meeting.
+- A started timer follows that length until its booking ends or is called off, and then keeps it until its minutes are sent or it's started over.
+- For 14 days after a booking ends, while its day has no entry, both first screens ask for its minutes. Either may answer "We didn't meet", which removes the booking and mails nobody.
+- A plan from before there were bookings shows as not agreed, until it's called off or its time is up, by the pair's own length. It can't be changed, holds no time and causes no mail.
 - The timer is kept on one device, and erased by signing out. It rounds each language to the nearest minute, and its minutes need confirming like any others. It fills in the day on which a language was last tapped, and keeps its minutes until they're sent or it's started over.
-- A member is emailed when they're invited, when their invitation is accepted, and when they have minutes to confirm, unless they turn that off. Plans aren't emailed.
+- A member is emailed when they're invited, when their invitation is accepted, when they have minutes to confirm, and when their partner proposes, accepts, declines or calls off a meeting. A withdrawal isn't mailed. The profile's switch stops all of these, and reminders.
 - An invitation's mail says "A member of the club would like to be your language partner", and has nothing that its sender typed. One person can cause it to another at most once in 30 days, in any languages. Invitations in between still appear in the app, and don't restart the 30 days. Those start even if the other's mail was turned off.
-- The other two mails have the name of whoever caused them, kept to one line. One person can cause each to another at most once in 12 hours.
+- The other mails have the partner's name, kept to one line. One person can cause each kind to another at most once in 12 hours, but every call-off is mailed, with the meeting's time. Ending a partnership sends the other one call-off, which lists the bookings that hadn't ended, if there were any.
+- Both partners are reminded once, 24 hours before a booking, unless it was accepted later than that. A reminder that's held up, as when the server or the mail relay is down, goes late, but never after the start or a call-off.
