@@ -17,10 +17,18 @@ const second_english: LanguageName = "Eng\u{200b}lish"
 const two_lines: LanguageName = "Old\nNorse"
 const saved_files = embed "old_club/"
 
-fn play_old_club(scene: fn()) {
-  paths = saved_files.map(((name, _)) => Text("data/{name}"))
+fn play_old_club(scene: fn()) { play_saved(saved_files, scene) }
+
+// The program saved club_with_plans/ at commit ef5b3b7. Ann has plans with both Bo and Cy, at "The
+// café" on 9 March at 23:00 UTC. It has the common languages, and one whose name is invisible.
+const files_with_plans = embed "club_with_plans/"
+
+pub fn play_club_with_plans(scene: fn()) { play_saved(files_with_plans, scene) }
+
+fn play_saved(saved: [(Str, [u8])], scene: fn()) {
+  paths = saved.map(((name, _)) => Text("data/{name}"))
   var files = List<(Str, [u8])>()
-  for i, path in paths { files.push((path, saved_files[i].1)) }
+  for i, path in paths { files.push((path, saved[i].1)) }
   play(files: files, () => {
     // Every scene uses the same idempotency keys, so the replies that were saved have to expire.
     scenarios.wait(48h)
@@ -67,5 +75,12 @@ test "an old club's decline is over if the decliner has since invited, and other
     expect overview(ann).declined.map(it => it.name) == ["bo"] and names_found(ann) == ["cy"]
     expect invite_in(ann, "bo", "English", "French") fails e and e.message.contains("30 days")
     invite_in(ann, "cy", "English", "Spanish")
+  })
+}
+
+test "a club that was saved with plans opens with them" {
+  play_club_with_plans(() => {
+    expect overview(signed_in("ann")).current.map(it => (it.name, it.plan?.place))
+      == [("bo", "The café"), ("cy", "The café")]
   })
 }
