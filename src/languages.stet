@@ -4,7 +4,9 @@ import fields
 import unicode
 import extra/text_order
 import server/backend { Staff, Tx, User }
-import ./rows/language { Greeting, Language, LanguageName, has_control_character, likeness }
+import ./rows/language {
+  Greeting, Language, LanguageName, has_control_character, is_invisible, likeness,
+}
 import ./state { State }
 
 pub data Wording { name: LanguageName, greeting: Greeting }
@@ -107,16 +109,17 @@ pub fn wording_of(language: Language) -> Wording {
   Wording { name: language.name, greeting: language.greeting }
 }
 
+const no_name = "Enter a name."
+
 // Trims the name, and fails unless the language `id` may have it.
 fn free_name(db: State, id: Str, typed: Str) -> LanguageName {
-  name =
-    LanguageName.of(unicode.trim(typed)) else fail calls.invalid("Enter a name.", field: "name")
+  name = LanguageName.of(unicode.trim(typed)) else fail calls.invalid(no_name, field: "name")
   if name_refusal(db, id, name) is some(reason) { fail calls.invalid(reason, field: "name") }
   name
 }
 
 spec fn is_free(db: State, id: Str, name: Str) -> Bool {
-  not has_control_character(name) and every other_id: Text {
+  not is_invisible(name) and not has_control_character(name) and every other_id: Text {
     if other_id != id and db.languages.row(other_id) is some(other) {
       likeness(other.name) != likeness(name)
     }
@@ -128,6 +131,7 @@ fn name_refusal(db: State, id: Str, name: LanguageName) -> Text? {
 
   // A language may keep a name that an earlier release allowed, as when its greeting is changed.
   if db.languages.get(id)?.name == name { return none }
+  if is_invisible(name) { return no_name }
   if has_control_character(name) {
     return "A name can't have a line break or other control character."
   }

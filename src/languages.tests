@@ -86,6 +86,14 @@ pub fn names_listed(client: TestClient) -> List<Text> {
   client.send(Server.languages.list()).map(it => Text(it.wording.name))
 }
 
+const invisible_names: List<LanguageName> = [
+  "\u{ad}",
+  "\u{ad} \u{a0}\u{200f}",
+  "\u{3164}",
+  "\u{fe0f}\u{e0041}",
+  "\u{2800}",
+]
+
 const english_is_taken = "English is already on the list."
 
 test "English can't be listed again with a zero-width space or a full-width E" {
@@ -107,6 +115,18 @@ test "a name can't have a line break inside it, but keeps its joiners and direct
     name: LanguageName = each("ترکی\u{200c}آذری", "עברית\u{200f} (Hebrew)")
     add_named(host, name)
     expect names_listed(host).has(name)
+  })
+}
+
+test "a name with nothing visible in it is refused, as one of only spaces is" {
+  play_club(() => {
+    host = signed_in("admin")
+    for name in invisible_names {
+      expect add_named(host, name) fails e and e.message == "Enter a name." and e.field == "name"
+      expect rename(host, "French", name) fails e and e.message == "Enter a name."
+    }
+
+    add_named(host, "\u{ad}X")
   })
 }
 

@@ -84,3 +84,14 @@ test "a club that was saved with plans opens with them" {
       == [("bo", "The café"), ("cy", "The café")]
   })
 }
+
+test "a language that was saved with an invisible name keeps it, but no other can be given one" {
+  play_club_with_plans(() => {
+    host = signed_in("admin")
+    (listed, greeted) = (listed_as(host, "\u{3164}"), Wording { name: "\u{3164}", greeting: "Hi" })
+    expect host.send(Server.languages.reword(listed.id, Edit.of(listed.wording, greeted)))
+      == greeted
+    expect host.send(Server.languages.add(Wording { name: "\u{ad}", greeting: "" })) fails e
+      and e.message == "Enter a name."
+  })
+}

@@ -5,7 +5,7 @@ import ../share/sides { Side }
 import ./declines
 import ./matching
 import ./roles
-import ./rows/language { has_control_character, likeness }
+import ./rows/language { has_control_character, is_invisible, likeness }
 import ./rows/meeting { Meeting }
 import ./state { State }
 
@@ -25,7 +25,7 @@ pub fn new_names_are_distinct(before: State, after: State) -> Bool {
     name = new_row?.name else return true
     if old_row?.name == name { return true }
     alike = after.languages.all_with_key(it => it.likeness, likeness(name)).keys()
-    alike.all(it => it == id) and not has_control_character(name)
+    alike.all(it => it == id) and not is_invisible(name) and not has_control_character(name)
   })
 }
 

@@ -89,7 +89,7 @@ pub State is saved_state.Stored {
     proved require kept_languages
 
     kept_language_names = tx.keeps_rule(
-      "a language's new name is like no other's, and has no control character",
+      "a language's new name is visible, is like no other's, and has no control character",
       rules.new_names_are_distinct(before, after),
     )
     proved require kept_language_names

@@ -40,8 +40,9 @@ fn may_name(id: Str, name: LanguageName) -> Bool {
   allows(new_club(), "ann", :host, db => db.languages.put(id, Language { name, greeting: "" }))
 }
 
-test "a language's new name is like no other's, and has no control character" {
+test "a language's new name is visible, is like no other's, and has no control character" {
   expect not may_name(each("es", "new"), each("Eng\u{200b}lish", "\u{ff25}nglish", "Old\nNorse"))
+  expect not may_name("new", "\u{ad}")
   expect may_name("en", "\u{ff25}nglish")
 }
 

@@ -17,9 +17,14 @@ pub fn likeness(name: Str) -> Text {
   unicode.name_key(unicode.nfkc(visible))
 }
 
-// This isn't part of LanguageName, since a club may have saved such a name already.
+// These two aren't part of LanguageName, since a club may have saved such a name already.
 pub fn has_control_character(name: Str) -> Bool {
   name.chars.any(c => unicode.category(c) is :control | :line_separator | :paragraph_separator)
+}
+
+pub fn is_invisible(name: Str) -> Bool {
+  blank_braille_cell = '\u{2800}'
+  name.chars.all(c => c.is_space() or unicode.is_default_ignorable(c) or c == blank_braille_cell)
 }
 
 pub data LanguageIndexes { name: store.Index<Text>, likeness: store.Index<Text> }
