@@ -84,7 +84,7 @@ h1, h2, hgroup, .alert, .advice, .exchange dt, .outcome, .turns { overflow-wrap:
 .timer-foot button { min-height: 2.75rem; padding-inline: 1.25rem }
 
 /* Forms */
-.choices { display: flex; flex-flow: row wrap; gap: .5rem 1.5rem }
+.choices { display: grid; grid-template-columns: repeat(auto-fill, minmax(min(12rem, 100%), 1fr)); gap: .5rem 1.5rem }
 .pair { display: grid; grid-template-columns: repeat(2, minmax(0, 1fr)); gap: .75rem }
 .wide-form, .inline-form { max-width: 56rem }
 .short-form { max-width: 28rem }

@@ -96,3 +96,17 @@ test "a host sees how many members speak and are learning each language" with te
     expect tab.texts(css("tr", showing: "Spanish"))[0].starts_with("Spanish Hola 1 2 ")
   })
 }
+
+test "the free times' boxes line up in columns on a phone, with each label on one line"
+    with test_tabs {
+  play_club(() => {
+    tab = joined("ann").open_tab("/profile")
+    for (width, columns) in [(320, 1), (390, 1), (430, 1), (600, 2)] {
+      tab.resize(width, 800)
+      boxes = tab.bounding_boxes(css(".choices input"))
+      for i, box in boxes { expect box.x == boxes[i % columns].x }
+      labels = tab.bounding_boxes(css(".choices label"))
+      expect labels.size == 5 and labels.all(it => it.height == labels[4].height)
+    }
+  })
+}
