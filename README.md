@@ -5,7 +5,7 @@ A language exchange for a library's conversation club. Members list the language
 ## Starting it
 It's written in Stet. Its tests and `stet run --watch` need Node 22.15 or later.
 
-    ADMIN_EMAIL=you@example.com ADMIN_PASSWORD=… stet run --watch
+    TIME_ZONE=America/New_York ADMIN_EMAIL=you@example.com ADMIN_PASSWORD=… stet run --watch
 
 Open http://127.0.0.1:8081, sign in as that admin, and add some languages. Anyone else can then join. Until mail is set up, their codes are printed in the terminal. Admins make other people hosts, and can demote or disable each other.
 
@@ -68,5 +68,6 @@ For a hosting service, run `stet release --verify --target x86_64-linux-gnu` and
 - HOST=0.0.0.0 serves other machines, and PORT is 8080 by default. HOSTS lists the names that people call it by, separated by commas, such as notes.example.com or a router's nas.lan or nas.fritz.box. The server refuses any other, apart from an address or a local name such as localhost.
 - STET_BEHIND_PROXY=https says that a proxy in front of it handles TLS. With no proxy, as on a local network, set it to `none`. Passwords and cookies then travel unencrypted.
 - DATA is the folder that it saves in, which has to be on a disk that lasts. After the first start, set DATA_THERE=1, so that it won't start empty if that disk is missing. Back it up with `out/backup --from FOLDER --to NEW_FOLDER`, and never with cp.
+- TIME_ZONE is the club's time zone, by its IANA name, such as America/New_York. Meetings are typed, shown and mailed in it, whatever a member's device is set to. Without it the zone is UTC, and the server won't start with a name that it doesn't know. Set it before anyone books: a saved meeting keeps its instant, so in another zone it shows another clock time. The zones' rules are built in, so build again with a newer Stet if yours change.
 - ADMIN_EMAIL and ADMIN_PASSWORD add an admin. Use an address that's yours, since its mail can reset the password. If no admin can sign in, a new address adds another.
 - SMTP is the mail relay's HOST:PORT, and SMTP_LOGIN is user:password@HOST if it needs a login. MAIL_FROM is the sender's address, and SITE_URL is where a mail's links lead.

@@ -10,7 +10,15 @@ pub fn play(files: [(Str, [u8])] = [], scene: fn()) {
     "SMTP={scenarios.mail_relay_address("smtp")}",
     "MAIL_FROM=app@example.com",
     "SITE_URL=https://app.example",
+    "TIME_ZONE=America/New_York",
   ]
 
   scenarios.run(main, settings: settings, files: files, scene)
+}
+
+test "the server doesn't start with a zone that it doesn't know" with scenarios {
+  scenarios.run(main, autostart: false, settings: ["TIME_ZONE=New York"], () => {
+    stopped = scenarios.run_command("")
+    expect stopped.exit_code != 0 and stopped.stderr.contains("TIME_ZONE")
+  })
 }

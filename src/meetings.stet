@@ -128,7 +128,7 @@ export mutation delete(edit db: State, edit tx: Tx, seen: Seen<Record>) {
   db.meetings.remove(id)
 }
 
-// The server doesn't know the club's time zone, and none is further ahead of UTC than this.
+// An entry's day is by the member's own calendar, and no zone is further ahead of UTC than this.
 const greatest_utc_offset = 14h
 
 fn check_day(db: State, mine: OwnPartnership, day: time.Date, now: Moment) {

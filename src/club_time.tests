@@ -1,0 +1,52 @@
+pub fn new_york() -> Zone { tzdata.load("America/New_York") else panic("a zone") }
+
+pub fn day_of(text: Str) -> time.Date { time.Date.parse(text) else panic("not a day") }
+
+pub fn clock_of(text: Str) -> time.TimeOfDay { time.TimeOfDay.parse(text) else panic("not a time") }
+
+pub fn utc(text: Str) -> Moment { time.parse("{text}:00Z") else panic("not a time") }
+
+// It's 04:00 on 1 March 2027 in New York.
+fn weekly_from(day: Str, clock: Str, count: Int) -> List<Moment> {
+  with Given = settings.give(new_york()) {
+    weekly(day_of(day), clock_of(clock), count, utc("2027-03-01T09:00"))
+  }
+}
+
+test "weekly meetings keep their clock time when the clocks change" {
+  expect weekly_from("2027-03-09", "18:00", 3)
+    == [utc("2027-03-09T23:00"), utc("2027-03-16T22:00"), utc("2027-03-23T22:00")]
+  expect weekly_from("2027-10-31", "02:00", 2) == [utc("2027-10-31T06:00"), utc("2027-11-07T07:00")]
+}
+
+test "a time that the clocks skip or repeat is refused, in any of the weeks" {
+  expect weekly_from("2027-03-07", "02:30", 2) fails e
+    and e.message == "The clocks skip 02:30 on 14 March 2027. Choose another time."
+  expect weekly_from("2027-11-07", "01:30", 1) fails e
+    and e.message == "The clocks repeat 01:30 on 7 November 2027. Choose another time."
+}
+
+test "every meeting starts on a whole minute, after now and within 366 days" {
+  expect weekly_from("2027-03-01", "04:01", 1).size == 1
+  expect weekly_from("2028-02-23", "04:00", 2).size == 2
+  expect weekly_from("2027-03-02", "04:00:30", 1) fails e and e.message.contains("whole minutes")
+  for day in ["2027-03-01", "2027-02-28", "0000-01-01"] {
+    expect weekly_from(day, "04:00", 2) fails e and e.message == "That time has already passed."
+  }
+
+  for day in ["2028-02-23", "2028-02-28", "9999-12-31"] {
+    expect weekly_from(day, "04:01", 2) fails e and e.message.contains("366 days")
+  }
+}
+
+test "a time is given by the club's calendar and clock" {
+  with Given = settings.give(new_york()) {
+    late = utc("2027-03-17T03:30")
+    expect at(late)
+      == ClubTime { moment: late, day: day_of("2027-03-16"), clock: clock_of("23:30") }
+    expect in_words(late) == "Tuesday 16 March 2027 at 23:30 EDT"
+    expect zone_name() == "America/New_York"
+  }
+}
+
+test "the zone is UTC unless it's set" { expect zone_from_settings().name() == "UTC" }
