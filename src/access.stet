@@ -12,6 +12,7 @@ import ./rows/meeting { Meeting }
 import ./rows/partnership { Partnership, Status }
 import ./rows/plan { Plan }
 import ./rows/profile { Profile }
+import ./rows/schedule { Proposal, Schedule }
 import ./state { State }
 
 // ## Profiles
@@ -123,7 +124,7 @@ table step_refusal(step: Step, status: Status, is_inviter: Bool) -> Str? {
   _         | _          | _     => "That invitation has already been answered."
 }
 
-// ## Meetings and plans
+// ## A partnership's private rows
 
 // Returns none if the row is another partnership's.
 pub fn OwnPartnership.open<T>(self, stored: Private<T>) -> read T? {
@@ -135,6 +136,26 @@ pub fn OwnPartnership.open<T>(self, stored: Private<T>) -> read T? {
 }
 
 pub fn OwnPartnership.plan(self, db: State) -> Plan? { @open(try db.plans.get(@id)) }
+
+// A pair that has never proposed anything has an empty one.
+pub fn OwnPartnership.schedule(self, db: State) -> Schedule {
+  stored = db.schedules.get(@id) else return Schedule {}
+  @open(stored) else panic("a schedule is kept under its owner's id")
+}
+
+pub fn OwnPartnership.save_schedule(self, edit db: State, schedule: Schedule) {
+  db.schedules.put(@id, Private(@id, schedule))
+}
+
+pub type Answer = accept | decline | withdraw
+
+pub fn OwnPartnership.permit_answer(self, answer: Answer, proposal: Proposal) {
+  match (answer, proposal.sender == @side) {
+    (:withdraw, false) => fail calls.forbidden("Only its sender can withdraw a proposal.")
+    (:accept | :decline, true) => fail calls.forbidden("You can't answer your own proposal.")
+    else => {}
+  }
+}
 
 // All of the pair's meetings, by id.
 pub fn OwnPartnership.meetings(self, db: State) -> Map<Text, Meeting> {

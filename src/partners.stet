@@ -9,6 +9,7 @@ import ./balances
 import ./languages { Wording }
 import ./meetings { ListedMeeting }
 import ./plans { Plan }
+import ./proposals { OpenProposal }
 import ./rows/meeting { LeftOut }
 import ./rows/partnership { Partnership }
 import ./state { State }
@@ -39,6 +40,7 @@ pub data Partner {
   to_confirm: List<ListedMeeting>,
   plan: Plan?,
   is_plan_over: Bool,
+  proposal: OpenProposal?,
 }
 
 // Whether it's one of this member's own partnerships, and has that pair's balance.
@@ -139,7 +141,7 @@ fn describe(db: State, mine: OwnPartnership, now: Moment) -> Partner {
   claim result.standing.id == mine.id and result.my_side == mine.side
   claim balances.is_right(result.balance, db, mine.id)
 
-  plan = plans.latest(db, mine)
+  (plan, schedule) = (plans.latest(db, mine), mine.schedule(db))
   Partner {
     standing: standing_of(mine),
     name: account.name_of(db, mine.partner_id()),
@@ -154,6 +156,7 @@ fn describe(db: State, mine: OwnPartnership, now: Moment) -> Partner {
     to_confirm: meetings.newest_first(db, mine).filter(it => it.may_confirm),
     plan,
     is_plan_over: plan is some(made) and made.is_over(mine.row.meeting_length, now),
+    proposal: schedule.open_proposal(now).map(proposals.describe),
   }
 }
 
@@ -191,6 +194,7 @@ export mutation set_length(edit db: State, edit tx: Tx, id: Text, length: Meetin
 export mutation end(edit db: State, edit tx: Tx, seen: Seen<Standing>) {
   take_step(edit db, tx, seen, :end)
   db.plans.remove(seen.value.id)
+  db.schedules.remove(seen.value.id)
 }
 
 pub fn take_step(edit db: State, tx: Tx, seen: Seen<Standing>, step: Step) {

@@ -10,6 +10,7 @@ import ./invitations
 import ./partners
 import ./meetings
 import ./plans
+import ./proposals
 import ./news_mail
 import ./people
 import ./reset
@@ -32,6 +33,7 @@ pub fn add(edit router: backend.Router) {
   partners.add_routes(edit router)
   meetings.add_routes(edit router)
   plans.add_routes(edit router)
+  proposals.add_routes(edit router)
   people.add_routes(edit router)
   reset.add_routes(edit router)
   backend.add_sign_out(edit router, database)

@@ -6,7 +6,7 @@ import ./declines
 import ./matching
 import ./roles
 import ./rows/language { has_control_character, is_invisible, likeness }
-import ./rows/meeting { Meeting }
+import ./rows/schedule { Schedule, Slot }
 import ./state { State }
 
 pub fn names_are_own(before: State, after: State, tx: Tx) -> Bool {
@@ -110,7 +110,7 @@ fn is_active(db: State, partnership_id: Str) -> Bool {
   db.partnerships.get(partnership_id)?.status == :active
 }
 
-fn opened(row: Private<Meeting>?) -> Meeting? {
+fn opened<T: Copy + Owned>(row: Private<T>?) -> T? {
   stored = try row
   stored.read(private_rows.read_as(stored.owner))
 }
@@ -174,5 +174,51 @@ pub fn endings_leave_no_plan(before: State, after: State) -> Bool {
   after.partnerships.all_changes(before.partnerships, (id, old_row, new_row) => {
     is_ending = old_row?.status == :active and new_row?.status != :active
     not (is_ending and after.plans.has(id))
+  })
+}
+
+// ## Proposals and bookings
+
+fn schedule_in(row: Private<Schedule>?) -> Schedule { opened(row) else Schedule {} }
+
+pub fn schedules_are_own(before: State, after: State, tx: Tx) -> Bool {
+  after.schedules.all_changes(before.schedules, (id, _, row) => {
+    callers_side(after, tx, id) is not none and (row is none or row?.owner == id)
+  })
+}
+
+pub fn schedules_need_a_partnership(before: State, after: State) -> Bool {
+  none_begun = after.schedules.all_changes(before.schedules, (id, old_row, new_row) => {
+    old_row is not none or new_row is none or is_active(after, id)
+  })
+
+  none_begun and after.partnerships.all_changes(before.partnerships, (id, old_row, new_row) => {
+    is_ending = old_row?.status == :active and new_row?.status != :active
+    not (is_ending and after.schedules.has(id))
+  })
+}
+
+pub fn proposals_name_their_sender(before: State, after: State, tx: Tx) -> Bool {
+  after.schedules.all_changes(before.schedules, (id, old_row, new_row) => {
+    proposal = schedule_in(new_row).proposal else return true
+    schedule_in(old_row).proposal == proposal or callers_side(after, tx, id) == proposal.sender
+  })
+}
+
+pub fn held_times_are_apart(before: State, after: State) -> Bool {
+  after.schedules.all_changes(before.schedules, (id, old_row, new_row) => {
+    pair = after.partnerships.get(id) else return false
+    Side.all.all(side => {
+      (was, now) = (schedule_in(old_row).held_by(side), schedule_in(new_row).held_by(side))
+      now.all(slot => was.has(slot) or is_free_of_others(after, pair.members.on(side), id, slot))
+    })
+  })
+}
+
+fn is_free_of_others(db: State, member_id: Str, partnership_id: Str, slot: Slot) -> Bool {
+  db.partnerships.all_with_key(it => it.member, member_id).keys().all(id => {
+    side = db.partnerships.get(id)?.side_of(member_id) else return true
+    id == partnership_id
+      or not schedule_in(db.schedules.get(id)).held_by(side).any(it => it.overlaps(slot))
   })
 }

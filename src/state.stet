@@ -10,6 +10,7 @@ import ./rows/meeting { Meeting, MeetingIndexes }
 import ./rows/partnership { Partnership, PartnershipIndexes }
 import ./rows/plan { Plan }
 import ./rows/profile { Profile, ProfileIndexes }
+import ./rows/schedule { Schedule }
 import ./rules
 
 // A form shows the message that follows each `where`.
@@ -33,9 +34,10 @@ pub type State {
   pub partnerships: store.Table<Text, Partnership, store.InMemory, PartnershipIndexes> =
     store.Table(),
 
-  // In these two, each row belongs to a partnership, and only its two members can look inside.
+  // In these three, each row belongs to a partnership, and only its two members can look inside.
   pub meetings: store.Table<Text, Private<Meeting>, store.InMemory, MeetingIndexes> = store.Table(),
-  pub plans: store.Table<Text, Private<Plan>> = store.Table(),  // by partnership id
+  pub plans: store.Table<Text, Private<Plan>> = store.Table(),          // by partnership id
+  pub schedules: store.Table<Text, Private<Schedule>> = store.Table(),  // by partnership id
 
   // By who caused the mail, who it was for, and its kind.
   pub last_mailed: store.Table<(Text, Text, Text), Moment> = store.Table(),
@@ -73,6 +75,7 @@ pub State is saved_state.Stored {
       partnerships: _,
       meetings: _,
       plans: _,
+      schedules: _,
       last_mailed: _,
     } = after
 
@@ -189,5 +192,29 @@ pub State is saved_state.Stored {
       rules.endings_leave_no_plan(before, after),
     )
     proved require kept_endings
+
+    kept_schedules = tx.keeps_rule(
+      "only the two partners change their proposal and bookings",
+      rules.schedules_are_own(before, after, tx),
+    )
+    proved require kept_schedules
+
+    kept_active_schedules = tx.keeps_rule(
+      "a pair has a proposal or bookings only while the two are partners",
+      rules.schedules_need_a_partnership(before, after),
+    )
+    proved require kept_active_schedules
+
+    kept_senders = tx.keeps_rule(
+      "a proposal is in the name of whoever last changed it",
+      rules.proposals_name_their_sender(before, after, tx),
+    )
+    proved require kept_senders
+
+    kept_held_times = tx.keeps_rule(
+      "nobody comes to hold overlapping times with two partners",
+      rules.held_times_are_apart(before, after),
+    )
+    proved require kept_held_times
   }
 }

@@ -1,10 +1,11 @@
 // These tests break each rule in `State.rules` on purpose. The mutations never do, so nothing else
 // would notice if a rule were weakened or removed.
-import ../share/sides { Both }
+import ../share/sides { Both, Side }
 import ./rows/language { LanguageName }
 import ./rows/meeting { entered, entry }
 import ./rows/partnership { Status }
 import ./rows/plan { Place }
+import ./rows/schedule { Proposal, Slot }
 
 // Returns whether the rules let `user_id` make this edit to `before`.
 fn allows(before: State, user_id: Str, role: Role = :member, make_edit: fn(edit State)) -> Bool {
@@ -260,4 +261,72 @@ test "ending a partnership calls off its plan" {
     db.partnerships.put("p", pair(:ended))
     db.plans.remove("p")
   })
+}
+
+// ## Proposals and bookings
+
+// An hour, from this many minutes after the epoch.
+fn slot_at(minute: Int) -> Slot { Slot { starts: Moment.epoch() + 1m * minute, length: 60 } }
+
+fn proposal_at(minute: Int, sender: Side = :first) -> Proposal {
+  Proposal { id: "1", sender, slots: [slot_at(minute)], place: "Room 2", note: "" }
+}
+
+fn proposing(minute: Int, sender: Side = :first) -> Schedule {
+  Schedule { proposal: proposal_at(minute, sender: sender) }
+}
+
+// Whether the rules let the user change Ann and Bo's schedule. `with_cy` is that of Ann's other
+// partnership, in which her side is the second.
+fn may_schedule(
+  user_id: Str,
+  was: Schedule,
+  now: Schedule,
+  with_cy: Schedule = Schedule {},
+) -> Bool {
+  var club = club_with_pair(:active)
+  club.partnerships.insert("q", Partnership {
+    ..pair(:active),
+    members: Both { first: "cy", second: "ann" },
+  })
+
+  club.schedules.insert("p", Private("p", was))
+  club.schedules.insert("q", Private("q", with_cy))
+  allows(club, user_id, :admin, db => db.schedules.put("p", Private("p", now)))
+}
+
+test "only the two partners change their proposal and bookings" {
+  expect may_schedule(each("ann", "bo"), proposing(100), Schedule {})
+  expect not may_schedule("cy", proposing(100), Schedule {})
+  anothers = Private("another", Schedule {})
+  expect not allows(club_with_pair(:active), "ann", db => db.schedules.put("p", anothers))
+}
+
+test "a pair has a proposal or bookings only while the two are partners" {
+  row = Private("p", proposing(100))
+  for status in Status.all {
+    expect allows(club_with_pair(status), "ann", db => db.schedules.put("p", row))
+      == (status is :active)
+  }
+
+  var club = club_with_pair(:active)
+  club.schedules.put("p", row)
+  expect not allows(club, "ann", db => db.partnerships.put("p", pair(:ended)))
+  expect allows(club, "ann", db => {
+    db.partnerships.put("p", pair(:ended))
+    db.schedules.remove("p")
+  })
+}
+
+test "a proposal is in the name of whoever last changed it" {
+  was = each(Schedule {}, proposing(500), proposing(100, sender: :second))
+  expect may_schedule("ann", was, proposing(100)) and not may_schedule("bo", was, proposing(100))
+}
+
+test "nobody comes to hold overlapping times with two partners" {
+  minute = each(40, 41, 100, 159, 160)
+  (hers, his) = (proposing(minute, sender: :second), proposing(minute))
+  expect may_schedule("ann", Schedule {}, proposing(100), with_cy: hers) == (minute is 40 | 160)
+  expect may_schedule("ann", Schedule {}, proposing(100), with_cy: his)
+  expect may_schedule("bo", Schedule {}, proposing(100, sender: :second), with_cy: hers)
 }

@@ -1,0 +1,102 @@
+// Proposing when to meet, and answering a proposal.
+import calls { Seen }
+import time
+import server/backend { Tx }
+import ../share/fairness { MeetingLength }
+import ../share/sides { Side }
+import ./access { Answer, OwnPartnership }
+import ./clashes
+import ./club_time { ClubTime }
+import ./rows/plan { Place }
+import ./rows/schedule { Proposal, Schedule, Slot }
+import ./state { Note, State }
+
+pub type WeekCount = Int where 1 <= it <= 12, "Choose from 1 to 12 meetings."
+
+// What a member types. `day` and `clock` are the first meeting's, in the club's zone.
+pub data Terms {
+  day: time.Date,
+  clock: time.TimeOfDay,
+  length: MeetingLength,
+  weeks: WeekCount,
+  place: Place,
+  note: Note = "",
+}
+
+pub data MeetingTime { starts: ClubTime, length: MeetingLength }
+
+pub fn time_of(slot: Slot) -> MeetingTime {
+  MeetingTime { starts: club_time.at(slot.starts), length: slot.length }
+}
+
+// A proposal as both partners are shown it.
+pub data OpenProposal { id: Text, sender: Side, times: List<MeetingTime>, place: Place, note: Note }
+
+pub fn describe(proposal: Proposal) -> OpenProposal {
+  Proposal { id, sender, slots, place, note } = proposal
+  OpenProposal { id, sender, times: slots.map(time_of), place, note }
+}
+
+// `replacing` has the id of the pair's proposal, if the caller was shown one.
+export mutation send(
+  edit db: State,
+  edit tx: Tx,
+  partnership_id: Text,
+  replacing: Seen<Text?>,
+  terms: Terms,
+) {
+  mine = access.active_partnership(db, tx.user_id, partnership_id)
+  saved = mine.schedule(db)
+  replacing.check_unchanged(saved.open_proposal(tx.now)?.id)
+
+  slots = club_time.weekly(terms.day, terms.clock, terms.weeks, tx.now)
+    .map(starts => Slot { starts, length: terms.length })
+  clashes.make_room(edit db, tx, mine, slots)
+
+  proposal = Proposal {
+    id: tx.new_id(),
+    sender: mine.side,
+    slots,
+    place: terms.place,
+    note: terms.note,
+  }
+
+  mine.save_schedule(edit db, Schedule { ..saved, proposal })
+}
+
+export mutation withdraw(
+  edit db: State,
+  edit tx: Tx,
+  partnership_id: Text,
+  seen: Seen<OpenProposal>,
+) {
+  mine = access.active_partnership(db, tx.user_id, partnership_id)
+  _ = proposal_to(:withdraw, db, mine, seen, tx.now)
+  mine.save_schedule(edit db, Schedule { ..mine.schedule(db), proposal: none })
+}
+
+export mutation decline(
+  edit db: State,
+  edit tx: Tx,
+  partnership_id: Text,
+  seen: Seen<OpenProposal>,
+) {
+  mine = access.active_partnership(db, tx.user_id, partnership_id)
+  _ = proposal_to(:decline, db, mine, seen, tx.now)
+  mine.save_schedule(edit db, Schedule { ..mine.schedule(db), proposal: none })
+}
+
+// Returns the pair's proposal, if it's still as the caller saw it, and they may give this answer.
+fn proposal_to(
+  answer: Answer,
+  db: State,
+  mine: OwnPartnership,
+  seen: Seen<OpenProposal>,
+  now: Moment,
+) -> Proposal {
+  proposal =
+    mine.schedule(db).open_proposal(now) else fail calls.invalid("That proposal is no longer open.")
+  seen.check_unchanged(describe(proposal))
+  mine.permit_answer(answer, proposal)
+  proposal
+}
