@@ -6,6 +6,7 @@ import ../share/sides { Both, Side }
 import ./access { OwnPartnership, Step }
 import ./account
 import ./balances
+import ./bookings { ListedBooking }
 import ./languages { Wording }
 import ./meetings { ListedMeeting }
 import ./plans { Plan }
@@ -41,6 +42,7 @@ pub data Partner {
   plan: Plan?,
   is_plan_over: Bool,
   proposal: OpenProposal?,
+  bookings: List<ListedBooking>,  // those that haven't ended, soonest first
 }
 
 // Whether it's one of this member's own partnerships, and has that pair's balance.
@@ -157,6 +159,7 @@ fn describe(db: State, mine: OwnPartnership, now: Moment) -> Partner {
     plan,
     is_plan_over: plan is some(made) and made.is_over(mine.row.meeting_length, now),
     proposal: schedule.open_proposal(now).map(proposals.describe),
+    bookings: bookings.upcoming(schedule, now),
   }
 }
 

@@ -86,6 +86,23 @@ export mutation decline(
   mine.save_schedule(edit db, Schedule { ..mine.schedule(db), proposal: none })
 }
 
+export mutation accept(
+  edit db: State,
+  edit tx: Tx,
+  partnership_id: Text,
+  seen: Seen<OpenProposal>,
+) {
+  mine = access.active_partnership(db, tx.user_id, partnership_id)
+  proposal = proposal_to(:accept, db, mine, seen, tx.now)
+  if db.departures.has(mine.partner_id()) {
+    fail calls.invalid("They've left the club since they proposed this.")
+  }
+
+  // The sender is free, since the proposal has held these times for them.
+  clashes.make_room(edit db, tx, mine, proposal.slots)
+  mine.save_schedule(edit db, mine.schedule(db).accepting(proposal))
+}
+
 // Returns the pair's proposal, if it's still as the caller saw it, and they may give this answer.
 fn proposal_to(
   answer: Answer,

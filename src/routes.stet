@@ -11,6 +11,7 @@ import ./partners
 import ./meetings
 import ./plans
 import ./proposals
+import ./bookings
 import ./news_mail
 import ./people
 import ./reset
@@ -34,6 +35,7 @@ pub fn add(edit router: backend.Router) {
   meetings.add_routes(edit router)
   plans.add_routes(edit router)
   proposals.add_routes(edit router)
+  bookings.add_routes(edit router)
   people.add_routes(edit router)
   reset.add_routes(edit router)
   backend.add_sign_out(edit router, database)

@@ -205,6 +205,22 @@ pub fn proposals_name_their_sender(before: State, after: State, tx: Tx) -> Bool 
   })
 }
 
+pub fn bookings_are_agreed(before: State, after: State, tx: Tx) -> Bool {
+  after.schedules.all_changes(before.schedules, (id, old_row, new_row) => {
+    (was, now) = (schedule_in(old_row), schedule_in(new_row))
+    (had, has) = (was.bookings.map(it => it.agreed), now.bookings.map(it => it.agreed))
+    if has.all(it => had.has(it)) { return true }
+
+    proposal = was.open_proposal(tx.now) else return false
+    offered = proposal.appointments()
+    callers_side(after, tx, id) == proposal.sender.other()
+      and has.all(it => had.has(it) or offered.has(it))
+      and offered.all(it => has.has(it))
+  })
+}
+
+// A booking's time is held by both partners, so with `Schedule`'s own `where`, this means that no
+// member has two bookings that overlap.
 pub fn held_times_are_apart(before: State, after: State) -> Bool {
   after.schedules.all_changes(before.schedules, (id, old_row, new_row) => {
     pair = after.partnerships.get(id) else return false

@@ -211,6 +211,12 @@ pub State is saved_state.Stored {
     )
     proved require kept_senders
 
+    kept_agreements = tx.keeps_rule(
+      "a booking is just what one partner proposed and the other accepted, whole and in time",
+      rules.bookings_are_agreed(before, after, tx),
+    )
+    proved require kept_agreements
+
     kept_held_times = tx.keeps_rule(
       "nobody comes to hold overlapping times with two partners",
       rules.held_times_are_apart(before, after),

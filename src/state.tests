@@ -5,7 +5,7 @@ import ./rows/language { LanguageName }
 import ./rows/meeting { entered, entry }
 import ./rows/partnership { Status }
 import ./rows/plan { Place }
-import ./rows/schedule { Proposal, Slot }
+import ./rows/schedule { Appointment, Booking, Proposal, Slot }
 
 // Returns whether the rules let `user_id` make this edit to `before`.
 fn allows(before: State, user_id: Str, role: Role = :member, make_edit: fn(edit State)) -> Bool {
@@ -329,4 +329,40 @@ test "nobody comes to hold overlapping times with two partners" {
   expect may_schedule("ann", Schedule {}, proposing(100), with_cy: hers) == (minute is 40 | 160)
   expect may_schedule("ann", Schedule {}, proposing(100), with_cy: his)
   expect may_schedule("bo", Schedule {}, proposing(100, sender: :second), with_cy: hers)
+}
+
+fn with_bookings(agreed: [Appointment]) -> Schedule {
+  Schedule { bookings: agreed.map(it => Booking { agreed: it }) }
+}
+
+test "a booking is just what one partner proposed and the other accepted, whole and in time" {
+  proposal = Proposal { ..proposal_at(100), slots: [slot_at(100), slot_at(500)] }
+  (open, offered) = (Schedule { proposal }, proposal.appointments())
+  expect may_schedule("bo", open, with_bookings(offered))
+  expect not may_schedule("ann", open, with_bookings(offered))
+  expect not may_schedule("bo", Schedule {}, with_bookings(offered))
+  expect not may_schedule("bo", open, with_bookings(offered[..1]))
+  expect not may_schedule("bo", open, with_bookings(offered + proposal_at(900).appointments()))
+  expect not may_schedule("bo", proposing(0), with_bookings(proposal_at(0).appointments()))
+
+  for changed in [
+    Appointment { ..offered[1], place: "The café" },
+    Appointment { ..offered[1], slot: slot_at(501) },
+    Appointment { ..offered[1], slot: Slot { ..slot_at(500), length: 59 } },
+  ] {
+    altered = with_bookings([offered[0], changed])
+    expect not may_schedule("bo", open, altered)
+    expect not may_schedule(each("ann", "bo"), with_bookings(offered), altered)
+  }
+}
+
+test "nobody accepts a time that they've booked or proposed with another partner" {
+  other = proposal_at(159, sender: :second)
+  with_cy = each(with_bookings(other.appointments()), Schedule { proposal: other })
+  for minute in [99, 100] {
+    his = proposal_at(minute, sender: :second)
+    booked = with_bookings(his.appointments())
+    expect may_schedule("ann", Schedule { proposal: his }, booked, with_cy: with_cy)
+      == (minute == 99)
+  }
 }

@@ -12,12 +12,32 @@ pub fn Slot.ends(self) -> Moment { @starts + 1m * @length }
 
 pub fn Slot.overlaps(self, other: Slot) -> Bool { @starts < other.ends() and other.starts < @ends() }
 
+fn are_apart(slots: [Slot]) -> Bool {
+  for i, slot in slots {
+    if slots[..i].any(it => it.overlaps(slot)) { return false }
+  }
+
+  true
+}
+
 // `id` tells a proposal from a later one with the same terms.
 pub data Proposal { id: Text, sender: Side, slots: List<Slot>, place: Place, note: Note }
 
 pub fn Proposal.has_lapsed(self, now: Moment) -> Bool { @slots.any(it => it.starts <= now) }
 
-pub data Schedule { proposal: Proposal? = none }
+// One of a proposal's meetings.
+pub data Appointment { proposal_id: Text, slot: Slot, place: Place, note: Note }
+
+pub fn Proposal.appointments(self) -> List<Appointment> {
+  @slots.map(slot => Appointment { proposal_id: @id, slot, place: @place, note: @note })
+}
+
+pub data Booking { agreed: Appointment }
+
+pub fn Booking.has_ended(self, now: Moment) -> Bool { @agreed.slot.ends() <= now }
+
+pub data Schedule { proposal: Proposal? = none, bookings: List<Booking> = [] }
+  where are_apart(bookings.map(it => it.agreed.slot))
 
 pub fn Schedule.open_proposal(self, now: Moment) -> Proposal? {
   proposal = try @proposal
@@ -27,5 +47,29 @@ pub fn Schedule.open_proposal(self, now: Moment) -> Proposal? {
 // The times that this side can't give to anyone else. A proposal that has lapsed is among them until
 // it's removed, since it would be open again if the clock were set back.
 pub fn Schedule.held_by(self, side: Side) -> List<Slot> {
+  @booked_slots() + @proposed_by(side)
+}
+
+pub fn Schedule.booked_slots(self) -> List<Slot> { @bookings.map(it => it.agreed.slot) }
+
+pub fn Schedule.proposed_by(self, side: Side) -> List<Slot> {
   if @proposal is some(proposal) and proposal.sender == side { proposal.slots } else { [] }
+}
+
+// The bookings that haven't ended, soonest first.
+pub fn Schedule.upcoming(self, now: Moment) -> List<Booking> {
+  @bookings.filter(it => not it.has_ended(now)).sorted_by(it => it.agreed.slot.starts)
+}
+
+pub fn Schedule.starting_at(self, starts: Moment) -> Booking? {
+  @bookings.first_where(it => it.agreed.slot.starts == starts)
+}
+
+pub fn Schedule.without(self, booking: Booking) -> Schedule {
+  Schedule { ..self, bookings: @bookings.filter(it => it != booking) }
+}
+
+pub fn Schedule.accepting(self, proposal: Proposal) -> Schedule {
+  added = proposal.appointments().map(agreed => Booking { agreed })
+  Schedule { proposal: none, bookings: @bookings + added }
 }

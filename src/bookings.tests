@@ -1,0 +1,221 @@
+import calls { ExportCall }
+import tasks
+import server/scenarios { TestClient, move_clock }
+import ./account { signed_in }
+import ./club_time { utc }
+import ./invitations { end_partnership, overview, pair_up }
+import ./languages { play_club }
+import ./meetings { counted, play_pair }
+import ./people { id_of }
+import ./proposals { Terms, Trio, propose, proposed, proposing, shown, terms, trio, wait_until }
+
+with scenarios
+
+pub fn accepting(client: TestClient, id: Str) -> ExportCall<()> {
+  Server.proposals.accept(id, proposed(client, id))
+}
+
+pub fn accept(client: TestClient, id: Str) { client.send(accepting(client, id)) }
+
+pub fn book(sender: TestClient, other: TestClient, id: Str, typed: Terms) {
+  propose(sender, id, typed)
+  accept(other, id)
+}
+
+// Ann and Bo have booked 18:00 on 9, 16 and 23 March.
+pub fn play_booked(scene: fn(Trio)) {
+  play_club(() => {
+    club = trio()
+    book(club.ann, club.bo, club.with_bo, terms("2027-03-09 18:00", weeks: 3))
+    scene(club)
+  })
+}
+
+pub fn next_booked(client: TestClient, id: Str) -> Seen<Booked> {
+  Seen.of(shown(client, id).bookings[0].booked)
+}
+
+pub fn call_off_next(client: TestClient, id: Str) {
+  client.send(Server.bookings.call_off(id, next_booked(client, id)))
+}
+
+// Each is as `terms` takes it.
+pub fn booked_starts(client: TestClient, id: Str) -> List<Text> {
+  shown(client, id).bookings.map(it => {
+    starts = it.booked.time.starts
+    Text("{starts.day} {starts.clock.hour.zero_pad(2)}:{starts.clock.minute.zero_pad(2)}")
+  })
+}
+
+test "only the other partner accepts a proposal, which books all of its meetings" {
+  play_pair((ann, bo, id) => {
+    propose(ann, id, terms("2027-03-09 18:00", weeks: 3))
+    expect accept(ann, id) fails e and e.kind is :forbidden
+    expect signed_in("admin").send(accepting(bo, id)) fails e and e.kind is :not_found
+    expect booked_starts(ann, id).is_empty() and booked_starts(bo, id).is_empty()
+
+    accept(bo, id)
+    for client in [ann, bo] {
+      partner = shown(client, id)
+      expect partner.proposal is none and counted(client, id) == (0, 0)
+      expect partner.bookings.all(it => it.booked.place == "Room 2" and it.booked.time.length == 60)
+      expect partner.bookings.map(it => it.booked.time.starts.moment)
+        == [utc("2027-03-09T23:00"), utc("2027-03-16T22:00"), utc("2027-03-23T22:00")]
+    }
+  })
+}
+
+test "a proposal that has been replaced, or has lapsed, can't be accepted" {
+  play_pair((ann, bo, id) => {
+    propose(ann, id, terms("2027-03-04 10:00"))
+    in_room_2 = accepting(bo, id)
+    propose(ann, id, terms("2027-03-04 10:00", place: "The café"))
+    expect bo.send(in_room_2) fails e and e.code == "changed_elsewhere"
+
+    in_the_cafe = accepting(bo, id)
+    wait_until("2027-03-04 10:00")
+    expect bo.send(in_the_cafe) fails e and e.message == "That proposal is no longer open."
+    expect booked_starts(bo, id).is_empty()
+  })
+}
+
+test "an acceptance that clashes in one week books none, but back to back is fine" {
+  play_booked(club => {
+    Trio { ann, bo: _, cy, with_bo: _, with_cy } = club
+    propose(cy, with_cy, terms("2027-03-02 18:30", length: 30, weeks: 2))
+    expect accept(ann, with_cy) fails e
+      and e.message == "That overlaps your meeting with bo on Tuesday 9 March 2027 at 18:00 EST."
+    expect booked_starts(ann, with_cy).is_empty() and shown(cy, with_cy).proposal is not none
+
+    book(ann, cy, with_cy, terms("2027-03-02 19:00", length: 30, weeks: 2))
+    expect booked_starts(cy, with_cy) == ["2027-03-02 19:00", "2027-03-09 19:00"]
+  })
+}
+
+test "a member can't accept a time that they've proposed to someone else, until they withdraw" {
+  play_club(() => {
+    Trio { ann, bo: _, cy, with_bo, with_cy } = trio()
+    propose(ann, with_bo, terms("2027-03-04 10:00"))
+    propose(cy, with_cy, terms("2027-03-04 10:30"))
+    expect accept(ann, with_cy) fails e and e.message.contains("you've proposed to bo")
+    ann.send(Server.proposals.withdraw(with_bo, proposed(ann, with_bo)))
+    accept(ann, with_cy)
+  })
+}
+
+test "of two proposals for one hour that are accepted at once, one is booked and the other stays" {
+  play_club(() => {
+    Trio { ann, bo, cy, with_bo, with_cy } = trio()
+    propose(bo, with_bo, terms("2027-03-05 10:00"))
+    propose(cy, with_cy, terms("2027-03-05 10:00"))
+    devices = [copy ann, signed_in("ann")]
+    answers = [accepting(ann, with_bo), accepting(ann, with_cy)]
+    simulate(only: [], () => {
+      replies = tasks.map_index(2, i => devices[i].post_call(answers[i]))
+      expect replies.count(reply => reply.contains("That overlaps your meeting")) == 1
+      expect overview(ann).current.map(it => (it.bookings.size, it.proposal is none)).sorted()
+        == [(0, false), (1, true)]
+    })
+  })
+}
+
+test "when an acceptance races its proposal's replacement, only what was shown is booked" {
+  play_pair((ann, bo, id) => {
+    propose(ann, id, terms("2027-03-05 10:00"))
+    both = [copy ann, copy bo]
+    sent = [proposing(ann, id, terms("2027-03-06 10:00", place: "The café")), accepting(bo, id)]
+    simulate(only: [], () => {
+      replies = tasks.map_index(2, i => both[i].post_call(sent[i]))
+      expect replies.count(reply => reply.status() == 200) == 1
+      partner = shown(bo, id)
+      expect (partner.bookings.map(it => it.booked.place), partner.proposal?.place)
+        == if replies[1].status() == 200 { (["Room 2"], none) } else { ([], "The café") }
+    })
+  })
+}
+
+test "a pair has one booking on each of the club's days, which is the day that it starts on" {
+  play_booked(club => {
+    Trio { ann, bo, cy: _, with_bo, with_cy: _ } = club
+    for start in ["2027-03-16 09:00", "2027-03-16 23:30"] {
+      expect propose(bo, with_bo, terms(start)) fails e
+        and e.message.contains("already meet on Tuesday 16 March 2027")
+    }
+
+    book(ann, bo, with_bo, terms("2027-03-15 23:30"))
+    book(ann, bo, with_bo, terms("2027-03-17 23:30"))
+    expect propose(bo, with_bo, terms("2027-03-18 00:29")) fails e
+      and e.message.contains("overlaps your meeting with ann on Wednesday 17 March")
+
+    wait_until("2027-03-09 19:30")
+    expect propose(bo, with_bo, terms("2027-03-09 20:00")) fails e
+      and e.message.contains("already meet on Tuesday 9 March")
+  })
+}
+
+test "either partner calls off a booking until it ends, which frees its time" {
+  play_booked(club => {
+    Trio { ann, bo, cy: _, with_bo, with_cy } = club
+    wait_until("2027-03-09 18:59")
+    calling_off = Server.bookings.call_off(with_bo, next_booked(ann, with_bo))
+    expect club.cy.send(calling_off) fails e and e.kind is :not_found
+    bo.send(calling_off)
+    expect ann.send(calling_off) fails e and e.message == "That meeting is no longer booked."
+
+    // A call-off that comes late doesn't remove a new booking for the same time.
+    calling_off_16th = Server.bookings.call_off(with_bo, next_booked(ann, with_bo))
+    ann.send(calling_off_16th)
+    book(bo, ann, with_bo, terms("2027-03-16 18:00"))
+    expect bo.send(calling_off_16th) fails e and e.code == "changed_elsewhere"
+    call_off_next(bo, with_bo)
+    propose(ann, with_cy, terms("2027-03-16 18:00"))
+
+    too_late = Server.bookings.call_off(with_bo, next_booked(ann, with_bo))
+    wait_until("2027-03-23 19:00")
+    expect booked_starts(ann, with_bo).is_empty()
+    expect ann.send(too_late) fails e and e.message == "That meeting is already over."
+  })
+}
+
+test "setting the clock back doesn't reopen a proposal whose time has gone to someone else" {
+  play_club(() => {
+    Trio { ann, bo, cy, with_bo, with_cy } = trio()
+    propose(ann, with_bo, terms("2027-03-01 10:00", weeks: 2))
+    late = accepting(bo, with_bo)
+    wait_until("2027-03-01 10:30")
+    book(cy, ann, with_cy, terms("2027-03-08 10:00"))
+    move_clock(-1h)
+    expect bo.send(late) fails e and e.message == "That proposal is no longer open."
+  })
+}
+
+test "ending a partnership removes its proposal and bookings, for good" {
+  play_booked(club => {
+    Trio { ann, bo, cy: _, with_bo, with_cy } = club
+    propose(ann, with_bo, terms("2027-03-17 18:00"))
+    (late, again) = (accepting(bo, with_bo), proposing(bo, with_bo, terms("2027-03-18 18:00")))
+    end_partnership(bo)
+    for call in [late, again] { expect bo.send(call) fails e and e.kind is :forbidden }
+    propose(ann, with_cy, terms("2027-03-16 18:00"))
+    propose(ann, with_cy, terms("2027-03-17 18:00"))
+
+    expect pair_up(ann, bo) == with_bo
+    expect booked_starts(ann, with_bo).is_empty() and shown(ann, with_bo).proposal is none
+  })
+}
+
+test "a disabled member's bookings are kept, but their proposal can't be accepted" {
+  play_booked(club => {
+    (Trio { ann, bo, cy: _, with_bo, with_cy }, host) = (club, signed_in("admin"))
+    propose(bo, with_bo, terms("2027-03-04 10:00"))
+    host.send(Server.people.set_disabled(id_of(host, "bo"), true))
+    expect accept(ann, with_bo) fails e and e.message.contains("left the club")
+    expect booked_starts(ann, with_bo).size == 3
+    expect propose(ann, with_cy, terms("2027-03-09 18:00")) fails e
+      and e.message.contains("with bo")
+
+    host.send(Server.people.set_disabled(id_of(host, "bo"), false))
+    accept(ann, with_bo)
+    expect booked_starts(signed_in("bo"), with_bo)[..2] == ["2027-03-04 10:00", "2027-03-09 18:00"]
+  })
+}
