@@ -71,6 +71,13 @@ h1, h2, hgroup, .alert, .advice, .exchange dt, .outcome, .turns { overflow-wrap:
 .scales .strings { stroke: var(--tone); stroke-width: 1.25 }
 .scales .pan { fill: var(--fill); stroke: none }
 
+/* Proposals and bookings */
+.times { margin: 0; padding: 0; list-style: none; font-weight: 600 }
+.times li { margin: 0 }
+.times span { font-weight: 400; white-space: nowrap }
+.proposal .place { color: inherit; font-size: 1rem }
+#booked li { display: grid; grid-template-columns: minmax(0, 1fr) auto; overflow-wrap: anywhere }
+
 /* The timer */
 .advice { max-width: none; text-align: center; font: 700 clamp(1.5rem, 4vw, 2.4rem) var(--font-heading) }
 .clock { display: flex; flex-direction: column; align-items: center; gap: .75rem; height: auto; padding: clamp(1.5rem, 5vw, 3.5rem) .75rem; border-radius: 1.5rem; background: var(--tint); color: var(--tone); text-align: center }
@@ -86,6 +93,7 @@ h1, h2, hgroup, .alert, .advice, .exchange dt, .outcome, .turns { overflow-wrap:
 /* Forms */
 .choices { display: grid; grid-template-columns: repeat(auto-fill, minmax(min(12rem, 100%), 1fr)); gap: .5rem 1.5rem }
 .pair { display: grid; grid-template-columns: repeat(2, minmax(0, 1fr)); gap: .75rem }
+.when-fields { display: grid; grid-template-columns: repeat(auto-fit, minmax(9.5rem, 1fr)); gap: .75rem }
 .wide-form, .inline-form { max-width: 56rem }
 .short-form { max-width: 28rem }
 .inline-form { display: flex; flex-flow: row wrap; align-items: start; gap: 1rem }

@@ -7,6 +7,7 @@ import ./access { OwnPartnership, Step }
 import ./account
 import ./balances
 import ./bookings { ListedBooking }
+import ./club_time
 import ./languages { Wording }
 import ./meetings { ListedMeeting }
 import ./plans { Plan }
@@ -43,6 +44,7 @@ pub data Partner {
   is_plan_over: Bool,
   proposal: OpenProposal?,
   bookings: List<ListedBooking>,  // those that haven't ended, soonest first
+  time_zone: Text,
 }
 
 // Whether it's one of this member's own partnerships, and has that pair's balance.
@@ -160,6 +162,7 @@ fn describe(db: State, mine: OwnPartnership, now: Moment) -> Partner {
     is_plan_over: plan is some(made) and made.is_over(mine.row.meeting_length, now),
     proposal: schedule.open_proposal(now).map(proposals.describe),
     bookings: bookings.upcoming(schedule, now),
+    time_zone: club_time.zone_name(),
   }
 }
 

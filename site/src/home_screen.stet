@@ -5,12 +5,15 @@ import ../../src/languages
 import ../../src/partners { Partner }
 import ../../src/profiles
 import ./balance { LeftOutNote, balance_in_words }
+import ./booking_list { BookingList }
 import ./confirm_card { ConfirmCard }
 import ./invitation_cards { ReceivedInvitation, SentInvitation }
 import ./layout { Shell }
 import ./next_meeting { SplitBar }
 import ./partner_parts { PartnerExchange, PartnerName }
-import ./plan { time_in_words }
+import ./plan
+import ./proposal_card { ProposalCard }
+import ./times { time_in_words }
 
 view HomeScreen() at "/" in Shell {
   live lists = await Server.partners.overview()
@@ -33,9 +36,15 @@ view HomeScreen() at "/" in Shell {
       for partner in @lists.received key partner.standing.id {
         <ReceivedInvitation partner={partner}/>
       }
+      for partner in @lists.current key partner.standing.id {
+        if partner.proposal is some(proposal) {
+          <ProposalCard partner={partner} proposal={proposal}/>
+        }
+      }
       for partner in @lists.current key partner.standing.id { <PartnerCard partner={partner}/> }
     </div>
   }
+  <BookingList partners={@lists.current}/>
   if not @sent.is_empty() {
     <section id="sent">
       <h2>"Invitations you've sent"</h2>
@@ -83,7 +92,11 @@ view PartnerCard(partner: Partner) {
     <PartnerExchange partner={partner}/>
     <p class="eyebrow">
       "Next meeting"
-      if partner.plan is some(next) and not partner.is_plan_over { " · {time_in_words(next)}" }
+      if partner.bookings.first() is some(next) {
+        " · {time_in_words(next.booked.time.starts)}"
+      } else if partner.plan is some(next) and not partner.is_plan_over {
+        " · {plan.time_in_words(next)}"
+      }
     </p>
     <SplitBar partner={partner}/>
     <footer><MeetingsLink partner={partner}/></footer>

@@ -1,4 +1,5 @@
 // The suggested split for a pair's next meeting.
+import icons { Icon }
 import widgets/menus
 import ../../share/fairness { MeetingLength }
 import ../../share/sides { Both }
@@ -6,13 +7,16 @@ import ../../src/partners { Partner }
 import ./layout { Field }
 import ./partner_parts { language_name, minutes_in_words, tone }
 import ./plan { PlanLine }
+import ./proposal_dialog { ProposalDialog }
+import ./times { time_in_words }
 
 pub view NextMeeting(partner: Partner) {
   live opens = partner.balance.next_split.opens
   live greeting = partner.languages.on(@opens).greeting
+  var is_proposing = false
 
   <section class="card stack next-meeting">
-    <p class="eyebrow">"Next meeting"</p>
+    <NextMeetingLabel partner={partner}/>
     <div class="opening {tone(partner, @opens)}">
       <h2>"Open in {language_name(partner, @opens)}"</h2>
       if not @greeting.is_blank() { <p class="bubble" dir="auto">{@greeting}</p> }
@@ -21,7 +25,20 @@ pub view NextMeeting(partner: Partner) {
     <p class="muted outcome">{outcome_in_words(partner)}</p>
     <LengthPicker id={partner.standing.id} length={partner.balance.next_length}/>
     <PlanLine partner={partner}/>
+    <div class="row plan">
+      <button on.click={@is_proposing = true}><Icon name={icons.calendar}/>"Propose a time"</button>
+    </div>
   </section>
+  if @is_proposing {
+    <ProposalDialog partner={partner} on.close={@is_proposing = false}/>
+  }
+}
+
+pub view NextMeetingLabel(partner: Partner) {
+  <p class="eyebrow">
+    "Next meeting"
+    if partner.bookings.first() is some(next) { " · {time_in_words(next.booked.time.starts)}" }
+  </p>
 }
 
 // The meeting from its start to its end.

@@ -6,12 +6,14 @@ import widgets/menus
 import ../../src/meetings
 import ../../src/partners { Partner }
 import ./balance { BalanceCard }
+import ./booking_list { BookingList }
 import ./confirm_card { ConfirmCard }
 import ./entry_forms { NewEntryDialog }
 import ./layout { Shell }
 import ./meeting_table { MeetingTable }
 import ./next_meeting { NextMeeting }
 import ./partner_parts { exchange_in_words }
+import ./proposal_card { ProposalCard }
 
 view PartnerScreen(id: Text) at "/partners/{id}" in Shell {
   live partner = await Server.partners.one(id)
@@ -43,10 +45,14 @@ view PartnerScreen(id: Text) at "/partners/{id}" in Shell {
   for listed in @partner.to_confirm key listed.record.id {
     <ConfirmCard partner={@partner} listed={listed}/>
   }
+  if @partner.proposal is some(proposal) {
+    <ProposalCard partner={@partner} proposal={proposal}/>
+  }
   <div class="standing">
     if @is_active { <NextMeeting partner={@partner}/> }
     <BalanceCard partner={@partner}/>
   </div>
+  <BookingList partners={[@partner]}/>
   <section>
     <h2>"Your meetings"</h2>
     if @entries.is_empty() {
@@ -75,7 +81,7 @@ view PartnerMenu(partner: Partner) {
   action end() {
     skip if running
 
-    detail = "You'll both still see your meetings, and your totals are kept."
+    detail = "Any meetings that you've proposed or booked are called off. You'll both still see your past meetings, and your totals are kept."
     if await dialog.confirm(
       "Stop being {partner.name}'s partner?",
       detail,

@@ -1,0 +1,161 @@
+// Proposals and bookings, through the page.
+import test_tabs { BrowserTab, css }
+import server/scenarios { TestClient, becomes_true, wait }
+import ./account { signed_in }
+import ./bookings { book, booked_starts, play_booked }
+import ./languages { play_club }
+import ./meetings { play_pair }
+import ./profiles { change_profile }
+import ./proposals { Terms, Trio, propose, shown, terms, trio }
+
+with scenarios
+
+fn proposal_times(tab: BrowserTab) -> List<Text> { tab.texts(css(".proposal .times li")) }
+
+fn booked_rows(tab: BrowserTab) -> List<Text> { tab.texts(css("#booked li > div")) }
+
+fn tab_in(client: TestClient, zone: Str, address: Str) -> BrowserTab {
+  client.open_tab("/", browser: zone).close()  // This signs that browser in.
+  tab = test_tabs.open_blank_tab(browser: zone)
+  tab.set_time_zone(zone)
+  tab.visit(address)
+  tab
+}
+
+test "one partner proposes three weeks, and both see them in the club's zone once they're accepted"
+    with test_tabs {
+  play_club(() => {
+    Trio { ann, bo, cy, with_bo, with_cy: _ } = trio()
+    hers = tab_in(ann, "Europe/Berlin", "/partners/{with_bo}")
+    hers.click("Propose a time")
+    expect hers.has_text(css("dialog"), "Times are in the club's zone, America/New York.")
+    hers.type("Day", "2027-03-07")
+    hers.type("Time", "02:30")
+    hers.type("Weeks in a row", "13")
+    hers.type("Where", "Room 2")
+    hers.type("Note (optional)", "Bring a book")
+    hers.click("Send proposal")
+    expect hers.is_visible("Choose from 1 to 12 meetings.")
+    hers.type("Weeks in a row", "3")
+    hers.click("Send proposal")
+    expect hers.has_text(css("dialog"), "The clocks skip 02:30 on 14 March 2027.")
+    hers.type("Day", "2027-03-09")
+    hers.type("Time", "18:00")
+    hers.click("Send proposal")
+    expect hers.is_visible("hasn't answered your proposal of 3 weekly meetings")
+    hers.click("Partners")
+
+    his = tab_in(bo, "Asia/Tokyo", "/")
+    for tab in [hers, his] {
+      expect proposal_times(tab)
+        == [9, 16, 23].map(day => Text("Tue, Mar {day}, 2027, 6:00 PM · 60 min"))
+      expect tab.is_visible("Room 2") and tab.is_visible("Bring a book")
+      expect booked_rows(tab).is_empty()
+    }
+
+    expect not hers.has_text(css("main"), "Accept")
+    his.click("Accept ann's proposal")
+    expect becomes_true(10s, () => proposal_times(hers).is_empty())
+    for (tab, name) in [(hers, "bo"), (his, "ann")] {
+      expect booked_rows(tab) == [
+        "Tue, Mar 9, 2027, 6:00 PM With {name} · 60 min · Room 2 Bring a book",
+        "Tue, Mar 16, 2027, 6:00 PM With {name} · 60 min · Room 2",
+        "Tue, Mar 23, 2027, 6:00 PM With {name} · 60 min · Room 2",
+      ]
+      expect tab.is_visible("Next meeting · Tue, Mar 9, 2027, 6:00 PM")
+    }
+
+    for outsider in [cy, signed_in("admin")] {
+      screen = outsider.open_tab("/").screen()
+      expect not screen.contains("Mar") and not screen.contains("Room 2")
+    }
+  })
+}
+
+test "a clash is explained, and the first screen lists all partners' bookings, soonest first"
+    with test_tabs {
+  play_booked(club => {
+    Trio { ann, bo: _, cy, with_bo: _, with_cy } = club
+    propose(cy, with_cy, terms("2027-03-02 18:30", length: 30, weeks: 2, place: "Hall"))
+    hers = ann.open_tab("/")
+    hers.click("Accept cy's proposal")
+    expect hers.has_text(css("body"), "That overlaps your meeting with bo on Tuesday 9 March")
+    hers.click("Change the proposal with cy")
+    expect hers.is_visible("This will replace their proposal.")
+    hers.type("Time", "19:00")
+    hers.click("Send proposal")
+    expect not hers.is_visible(css("dialog"))
+    cy.open_tab("/partners/{with_cy}").click("Accept ann's proposal")
+
+    expect becomes_true(10s, () => proposal_times(hers).is_empty())
+    rows = booked_rows(hers)
+    expect rows == [
+      "Tue, Mar 2, 2027, 7:00 PM With cy · 30 min · Hall",
+      "Tue, Mar 9, 2027, 6:00 PM With bo · 60 min · Room 2",
+      "Tue, Mar 9, 2027, 7:00 PM With cy · 30 min · Hall",
+      "Tue, Mar 16, 2027, 6:00 PM With bo · 60 min · Room 2",
+      "Tue, Mar 23, 2027, 6:00 PM With bo · 60 min · Room 2",
+    ]
+
+    hers.visit("/partners/{with_cy}")
+    expect booked_rows(hers) == [rows[0], rows[2]]
+    hers.click("Call off Tue, Mar 9, 2027, 7:00 PM")
+    hers.click("Call it off")
+    expect booked_rows(hers) == [rows[0]] and booked_starts(cy, with_cy) == ["2027-03-02 19:00"]
+  })
+}
+
+test "Accept is stopped once if the proposal was replaced while it was on the screen"
+    with test_tabs {
+  play_pair((ann, bo, id) => {
+    propose(ann, id, terms("2027-03-04 10:00"))
+    (hers, his) = (ann.open_tab("/"), bo.open_tab("/"))
+    hers.click("Change the proposal with bo")
+    hers.type("Where", "The café")
+    hers.click("Send proposal")
+    expect becomes_true(10s, () => his.is_visible("The café"))
+    wait(1s)
+    his.click("Accept ann's proposal")
+    expect his.has_text(css("body"), "has changed since") and booked_starts(bo, id).is_empty()
+    his.click("Accept ann's proposal")
+    expect booked_rows(his) == ["Thu, Mar 4, 2027, 10:00 AM With ann · 60 min · The café"]
+  })
+}
+
+test "a proposal goes from both screens when it's withdrawn or declined, or lapses" with test_tabs {
+  play_pair((ann, bo, id) => {
+    propose(ann, id, terms("2027-03-01 04:05"))
+    (hers, his) = (ann.open_tab("/"), bo.open_tab("/"))
+    expect his.is_visible("proposes 1 meeting")
+    match each(0..3) {
+      0 => hers.click("Withdraw your proposal to bo")
+      1 => his.click("Decline ann's proposal")
+      else => wait(5m)
+    }
+
+    expect becomes_true(10s, () => [hers, his].all(tab => proposal_times(tab).is_empty()))
+    expect booked_starts(ann, id).is_empty()
+  })
+}
+
+test "proposals and bookings fit on a phone, with the longest name, place and note" with test_tabs {
+  play_pair((ann, bo, id) => {
+    change_profile(bo, it => { it.name = "W".repeat(100) })
+    longest = Terms {
+      ..terms("2027-03-24 10:00", length: 480, weeks: 12, place: "W".repeat(100)),
+      note: "W".repeat(300),
+    }
+
+    book(ann, bo, id, longest)
+    propose(bo, id, Terms { ..longest, day: terms("2027-03-25 10:00").day })
+    tab = ann.open_tab("/")
+    tab.resize(320, 800)
+    for address in [Text("/"), "/partners/{id}"] {
+      tab.visit(address)
+      expect not tab.overflows_horizontally(css("html, .proposal, #booked li"))
+    }
+
+    tab.click(css(".proposal button", text: "Change"))
+    expect not tab.overflows_horizontally(css("dialog"))
+  })
+}
