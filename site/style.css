@@ -54,8 +54,8 @@ h1, h2, hgroup, .alert, .advice, .exchange dt, .outcome, .turns { overflow-wrap:
 .to-confirm > .person { flex: 1 1 18rem }
 .to-confirm > .exchange { flex: 1 1 14rem }
 .to-confirm > p { flex-basis: 100%; max-width: none }
-.plan { padding-top: 1rem; border-top: 1px solid var(--border) }
-.plan .detail { color: inherit; font-size: 1rem }
+.plan, .propose { padding-top: 1rem; border-top: 1px solid var(--border) }
+.plan p { flex: 1 1 10rem; overflow-wrap: anywhere }
 .eyebrow { color: var(--muted-foreground); font-size: .85rem; font-weight: 600 }
 .opening { display: flex; flex-wrap: wrap; align-items: center; justify-content: space-between; gap: .75rem }
 .opening h2 { font-size: clamp(1.6rem, 4vw, 2.3rem); color: var(--tone) }

@@ -4,6 +4,7 @@ import server/scenarios { Reply, TestClient, anonymous }
 import server/two_worlds
 import ../share/free_times { FreeTime }
 import ./account { joined, signed_in }
+import ./bookings { book, call_off_next, next_booked }
 import ./invitations { end_partnership, invitation, pair_up, received }
 import ./languages { language_id, play_club }
 import ./main { play }
@@ -11,8 +12,9 @@ import ./matches { ann_and_bo }
 import ./meetings { Entry, confirm_newest, correct_newest, counted, newest }
 import ./partners { Partner }
 import ./people { id_of, invited }
-import ./plans { plan_at }
+import ./plans
 import ./profiles { OwnProfile, change_profile, member }
+import ./proposals { Terms, propose, proposed, proposing, terms }
 import ./rows/meeting { Minutes, entry }
 import ./rows/plan { Place }
 import ./state { Note }
@@ -55,7 +57,7 @@ fn prying_admin() -> TestClient {
 
 type PairsSecret = minutes | place | message
 
-test "nobody else, not even an admin, can tell a pair's minutes, plan or message" with scenarios {
+test "nobody else, not even an admin, can tell a pair's minutes, place or message" with scenarios {
   set_time_limit(10m)
   secret = each(PairsSecret.minutes, PairsSecret.place, PairsSecret.message)
   two_worlds.run(play_club, worlds => {
@@ -74,7 +76,7 @@ test "nobody else, not even an admin, can tell a pair's minutes, plan or message
 fn share(ann: TestClient, id: Str, secret: PairsSecret, number: Minutes) -> Reply {
   match secret {
     :minutes => ann.post_call(Server.meetings.enter(id, entry(number, 30)))
-    :place => ann.post_call(Server.plans.save(id, Edit.of(none, some(plan_at("Room {number}")))))
+    :place => ann.post_call(proposing(ann, id, terms("2027-03-09 18:00", place: "Room {number}")))
     :message => ann.post_call(invitation(ann, "bo", "Call me after {number}:00"))
   }
 }
@@ -195,7 +197,8 @@ test "a disabled member is shut out of their partnership, which is kept for thei
     ((ann, bo), host) = (ann_and_bo(), signed_in("admin"))
     id = pair_up_with_records(ann, bo, "Room 2")
     (hers, his) = (ann.send(Server.partners.one(id)), bo.send(Server.partners.one(id)))
-    (waiting, plan) = (newest(bo, id), plan_at("Room 2"))
+    (waiting, proposal, booked) = (newest(bo, id), proposed(bo, id), next_booked(bo, id))
+    replacing = proposing(bo, id, terms("2027-03-20 10:00"))
     host.send(Server.people.set_disabled(id_of(host, "bo"), true))
 
     replies = [
@@ -207,15 +210,22 @@ test "a disabled member is shut out of their partnership, which is kept for thei
       bo.post_call(Server.meetings.correct(waiting.id, Edit.of(waiting.entry, entry(1, 1)))),
       bo.post_call(Server.meetings.confirm(Seen.of(waiting))),
       bo.post_call(Server.meetings.delete(Seen.of(waiting))),
-      bo.post_call(Server.plans.save(id, Edit.of(some(plan), some(plan_at("Room 3"))))),
-      bo.post_call(Server.plans.cancel(id, Seen.of(plan))),
+      bo.post_call(replacing),
+      bo.post_call(Server.proposals.accept(id, proposal)),
+      bo.post_call(Server.proposals.decline(id, proposal)),
+      bo.post_call(Server.proposals.withdraw(id, proposal)),
+      bo.post_call(Server.bookings.call_off(id, booked)),
+      bo.post_call(Server.plans.cancel(id, Seen.of(plans.Plan {
+        starts: booked.value.time.starts,
+        place: "Room 2",
+      }))),
       bo.post_call(Server.partners.end(Seen.of(his.standing))),
     ]
 
     for reply in replies { expect reply.status() == 401 }
     expect anonymous().send(Server.account.sign_in("bo@example.com", "a-password")) fails _
 
-    // Ann keeps the totals and the plan, and can't confirm in his place.
+    // Ann keeps the totals, the proposal and the booking, and can't confirm in his place.
     expect ann.send(Server.partners.one(id)) == Partner { ..hers, has_left: true }
     expect confirm_newest(ann, id) fails e and e.kind is :forbidden
 
@@ -276,7 +286,18 @@ fn set_up_pair(name: Str, leaver: TestClient) -> List<TestClient> {
   ann.send(Server.invitations.decline(received(ann)))
 
   id = pair_up(bo, ann)
-  _ = ann.send(Server.plans.save(id, Edit.of(none, some(plan_at("At {name}'s")))))
+  weekly = Terms {
+    ..terms("2027-03-10 18:00", weeks: 3, place: "At {name}'s"),
+    note: "Ask for {name}",
+  }
+
+  propose(ann, id, weekly)
+  ann.send(Server.proposals.withdraw(id, proposed(ann, id)))
+  propose(bo, id, weekly)
+  ann.send(Server.proposals.decline(id, proposed(ann, id)))
+  book(bo, ann, id, weekly)
+  call_off_next(ann, id)
+  propose(bo, id, Terms { ..weekly, weeks: 1 })
   bo.send(Server.meetings.enter(id, entry(30, 30)))
   correct_newest(bo, id, Entry { ..entry(40, 20), note: "About {name}" })
   confirm_newest(ann, id)
@@ -284,10 +305,12 @@ fn set_up_pair(name: Str, leaver: TestClient) -> List<TestClient> {
   [ann, bo, cy]
 }
 
-// Makes them partners who have a plan, a confirmed entry, and a newer one that waits for `invitee`.
+// Makes them partners who have a booking and a confirmed entry. A proposal and a newer entry wait
+// for `invitee`.
 fn pair_up_with_records(inviter: TestClient, invitee: TestClient, place: Place) -> Text {
   id = pair_up(inviter, invitee)
-  _ = inviter.send(Server.plans.save(id, Edit.of(none, some(plan_at(place)))))
+  book(inviter, invitee, id, terms("2027-03-04 10:00", place: place))
+  propose(inviter, id, terms("2027-03-05 10:00", place: place))
   inviter.send(Server.meetings.enter(id, Entry { ..entry(40, 20), note: place }))
   confirm_newest(invitee, id)
   inviter.send(Server.meetings.enter(id, entry(5, 10, "2027-03-01")))

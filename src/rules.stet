@@ -161,13 +161,11 @@ pub fn minutes_need_a_partnership(before: State, after: State) -> Bool {
 // ## Plans
 
 pub fn plans_are_own(before: State, after: State, tx: Tx) -> Bool {
-  after.plans.all_changes(before.plans, (id, _, row) => {
-    callers_side(after, tx, id) is not none and (row is none or row?.owner == id)
-  })
+  after.plans.all_changes(before.plans, (id, _, _) => callers_side(after, tx, id) is not none)
 }
 
-pub fn plans_need_a_partnership(before: State, after: State) -> Bool {
-  after.plans.all_changes(before.plans, (id, _, row) => row is none or is_active(after, id))
+pub fn plans_are_only_removed(before: State, after: State) -> Bool {
+  after.plans.all_changes(before.plans, (_, _, row) => row is none)
 }
 
 pub fn endings_leave_no_plan(before: State, after: State) -> Bool {

@@ -181,11 +181,11 @@ pub State is saved_state.Stored {
     )
     proved require kept_plans
 
-    kept_active_plans = tx.keeps_rule(
-      "a plan is made or changed only while the two are partners",
-      rules.plans_need_a_partnership(before, after),
+    kept_old_plans = tx.keeps_rule(
+      "no plan is made or changed any more",
+      rules.plans_are_only_removed(before, after),
     )
-    proved require kept_active_plans
+    proved require kept_old_plans
 
     kept_endings = tx.keeps_rule(
       "ending a partnership calls off its plan",

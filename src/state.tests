@@ -235,21 +235,21 @@ test "a pair has one entry for each day" {
 
 // ## Plans
 
-test "only the two partners change their plan" {
-  (club, plan) = (club_with_pair(:active), Plan { starts: Moment.epoch(), place: "Room 2" })
-  expect allows(club, each("ann", "bo"), db => db.plans.put("p", Private("p", plan)))
-  expect not allows(club, "cy", :admin, db => db.plans.put("p", Private("p", plan)))
-  expect not allows(club, "ann", db => db.plans.put("p", Private("another", plan)))
-}
-
 fn plan_in(place: Place) -> Private<Plan> { Private("p", Plan { starts: Moment.epoch(), place }) }
 
-test "a plan is made or changed only while the two are partners" {
+test "only the two partners change their plan" {
+  var club = club_with_pair(:active)
+  club.plans.put("p", plan_in("Room 2"))
+  expect allows(club, each("ann", "bo"), db => db.plans.remove("p"))
+  expect not allows(club, "cy", :admin, db => db.plans.remove("p"))
+}
+
+test "no plan is made or changed any more" {
   has_plan = each(false, true)
   for status in Status.all {
     var club = club_with_pair(status)
     if has_plan { club.plans.put("p", plan_in("Room 1")) }
-    expect allows(club, "ann", db => db.plans.put("p", plan_in("Room 2"))) == (status is :active)
+    expect not allows(club, "ann", db => db.plans.put("p", plan_in("Room 2")))
   }
 }
 

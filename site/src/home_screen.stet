@@ -9,11 +9,10 @@ import ./booking_list { BookingList }
 import ./confirm_card { ConfirmCard }
 import ./invitation_cards { ReceivedInvitation, SentInvitation }
 import ./layout { Shell }
-import ./next_meeting { SplitBar }
+import ./next_meeting { NextMeetingLabel, SplitBar }
 import ./partner_parts { PartnerExchange, PartnerName }
-import ./plan
+import ./plan { OldPlan }
 import ./proposal_card { ProposalCard }
-import ./times { time_in_words }
 
 view HomeScreen() at "/" in Shell {
   live lists = await Server.partners.overview()
@@ -90,15 +89,9 @@ view PartnerCard(partner: Partner) {
     <PartnerName partner={partner} detail={balance_in_words(partner)}/>
     <LeftOutNote partner={partner}/>
     <PartnerExchange partner={partner}/>
-    <p class="eyebrow">
-      "Next meeting"
-      if partner.bookings.first() is some(next) {
-        " · {time_in_words(next.booked.time.starts)}"
-      } else if partner.plan is some(next) and not partner.is_plan_over {
-        " · {plan.time_in_words(next)}"
-      }
-    </p>
+    <NextMeetingLabel partner={partner}/>
     <SplitBar partner={partner}/>
+    <OldPlan partner={partner}/>
     <footer><MeetingsLink partner={partner}/></footer>
   </article>
 }

@@ -6,7 +6,7 @@ import ../../share/sides { Both }
 import ../../src/partners { Partner }
 import ./layout { Field }
 import ./partner_parts { language_name, minutes_in_words, tone }
-import ./plan { PlanLine }
+import ./plan { OldPlan }
 import ./proposal_dialog { ProposalDialog }
 import ./times { time_in_words }
 
@@ -24,8 +24,8 @@ pub view NextMeeting(partner: Partner) {
     <SplitBar partner={partner}/>
     <p class="muted outcome">{outcome_in_words(partner)}</p>
     <LengthPicker id={partner.standing.id} length={partner.balance.next_length}/>
-    <PlanLine partner={partner}/>
-    <div class="row plan">
+    <OldPlan partner={partner}/>
+    <div class="row propose">
       <button on.click={@is_proposing = true}><Icon name={icons.calendar}/>"Propose a time"</button>
     </div>
   </section>
