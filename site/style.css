@@ -50,8 +50,8 @@ h1, h2, hgroup, .alert, .advice, .exchange dt, .outcome, .turns { overflow-wrap:
 .left-out { max-width: none; font-size: .9rem }
 #past li { display: grid; grid-template-columns: minmax(0, 1fr) auto }
 #past .left-out { grid-column: 1 / -1; margin: 0 }
-.to-confirm { display: flex; flex-flow: row wrap; align-items: center; gap: .75rem 1.5rem }
-.to-confirm > .person { flex: 1 1 18rem }
+.to-confirm, .question { display: flex; flex-flow: row wrap; align-items: center; gap: .75rem 1.5rem }
+:is(.to-confirm, .question) > .person { flex: 1 1 18rem }
 .to-confirm > .exchange { flex: 1 1 14rem }
 .to-confirm > p { flex-basis: 100%; max-width: none }
 .plan, .propose { padding-top: 1rem; border-top: 1px solid var(--border) }

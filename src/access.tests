@@ -5,6 +5,7 @@ import server/two_worlds
 import ../share/free_times { FreeTime }
 import ./account { joined, signed_in }
 import ./bookings { book, call_off_next, next_booked }
+import ./club_time
 import ./invitations { end_partnership, invitation, pair_up, received }
 import ./languages { language_id, play_club }
 import ./main { play }
@@ -215,6 +216,7 @@ test "a disabled member is shut out of their partnership, which is kept for thei
       bo.post_call(Server.proposals.decline(id, proposal)),
       bo.post_call(Server.proposals.withdraw(id, proposal)),
       bo.post_call(Server.bookings.call_off(id, booked)),
+      bo.post_call(Server.bookings.did_not_meet(id, booked)),
       bo.post_call(Server.plans.cancel(id, Seen.of(plans.Plan {
         starts: booked.value.time.starts,
         place: "Room 2",
@@ -278,7 +280,7 @@ fn set_up_pair(name: Str, leaver: TestClient) -> List<TestClient> {
 
   _ = pair_up_with_records(ann, leaver, "Near {name}'s")
 
-  _ = pair_up(ann, cy)
+  miss_a_meeting(ann, cy, pair_up(ann, cy))
   end_partnership(cy)
   ann.send(invitation(ann, "match-{name}", "From {name}"))
   ann.send(Server.invitations.withdraw(received(cy)))
@@ -303,6 +305,14 @@ fn set_up_pair(name: Str, leaver: TestClient) -> List<TestClient> {
   confirm_newest(ann, id)
   bo.send(Server.meetings.enter(id, entry(30, 30, "2027-03-01")))
   [ann, bo, cy]
+}
+
+fn miss_a_meeting(ann: TestClient, cy: TestClient, id: Str) {
+  soon = club_time.new_york().format("%F %R", Clock.now() + 2m)
+  book(ann, cy, id, terms(soon, length: 1))
+  booked = next_booked(ann, id)
+  scenarios.wait(3m)
+  ann.send(Server.bookings.did_not_meet(id, booked))
 }
 
 // Makes them partners who have a booking and a confirmed entry. A proposal and a newer entry wait

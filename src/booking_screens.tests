@@ -1,12 +1,13 @@
 // Proposals and bookings, through the page.
+import calls { Seen }
 import test_tabs { BrowserTab, css }
 import server/scenarios { TestClient, becomes_true, wait }
 import ./account { signed_in }
 import ./bookings { book, booked_starts, play_booked }
 import ./languages { play_club }
-import ./meetings { play_pair }
+import ./meetings { counted, newest, play_pair }
 import ./profiles { change_profile }
-import ./proposals { Terms, Trio, propose, shown, terms, trio }
+import ./proposals { Terms, Trio, propose, shown, terms, trio, wait_until }
 
 with scenarios
 
@@ -157,5 +158,68 @@ test "proposals and bookings fit on a phone, with the longest name, place and no
 
     tab.click(css(".proposal button", text: "Change"))
     expect not tab.overflows_horizontally(css("dialog"))
+  })
+}
+
+// ## Afterwards
+
+fn expect_questions(days: [Str]) {
+  for name in ["ann", "bo"] {
+    tab = signed_in(name).open_tab("/")
+    expect tab.texts(css(".question .detail"))
+      == days.map(day => Text("How did you spend the time on Tue, {day}, 2027?"))
+    tab.close()
+  }
+}
+
+test "for 14 days both are asked for a booking's minutes, unless they're entered or it didn't happen"
+    with test_tabs {
+  set_time_limit(120s)
+  play_booked(club => {
+    id = club.with_bo
+    wait_until("2027-03-09 19:01")
+    expect_questions(["Mar 9"])
+    expect counted(club.ann, id) == (0, 0)
+
+    wait_until("2027-03-10 12:00")
+    hers = club.ann.open_tab("/")
+    hers.click("Enter minutes with bo for Tue, Mar 9, 2027")
+    expect hers.value("Day you met") == "2027-03-09"
+    hers.type("Minutes in English", "30")
+    hers.type("Minutes in Spanish", "30")
+    hers.click("Send minutes")
+    expect hers.is_visible("Sent to bo to confirm.") and not hers.is_visible(css("dialog"))
+    hers.close()
+    expect_questions([])
+    expect shown(club.bo, id).to_confirm.size == 1
+    club.ann.send(Server.meetings.delete(Seen.of(newest(club.ann, id))))
+    expect_questions(["Mar 9"])
+
+    wait_until("2027-03-17 12:00")
+    expect_questions(["Mar 9", "Mar 16"])
+    his = signed_in("bo").open_tab("/")
+    his.click("We didn't meet: ann, Tue, Mar 16, 2027")
+    his.close()
+    expect_questions(["Mar 9"])
+
+    wait_until("2027-04-06 18:59")
+    expect_questions(["Mar 23"])
+    wait_until("2027-04-06 19:01")
+    expect_questions([])
+    expect counted(signed_in("ann"), id) == (0, 0)
+  })
+}
+
+test "minutes that were typed for one day's question don't turn up in another's" with test_tabs {
+  play_pair((ann, bo, id) => {
+    for start in ["2027-03-01 10:00", "2027-03-02 10:00"] { book(ann, bo, id, terms(start)) }
+    wait_until("2027-03-02 12:00")
+    tab = ann.open_tab("/")
+    tab.click("Enter minutes with bo for Mon, Mar 1, 2027")
+    tab.type("Minutes in English", "30")
+    wait(5s)
+    tab.reload()
+    tab.click("Enter minutes with bo for Tue, Mar 2, 2027")
+    expect (tab.value("Day you met"), tab.value("Minutes in English")) == ("2027-03-02", "")
   })
 }

@@ -1,7 +1,8 @@
 // The meetings that both partners have agreed to.
 import calls { Seen }
 import server/backend { Tx }
-import ./access
+import ./access { OwnPartnership }
+import ./club_time
 import ./proposals { MeetingTime, time_of }
 import ./rows/plan { Place }
 import ./rows/schedule { Booking, Schedule }
@@ -28,11 +29,49 @@ pub fn upcoming(schedule: Schedule, now: Moment) -> List<ListedBooking> {
   schedule.upcoming(now).map(describe)
 }
 
+// The bookings whose minutes both partners are asked for, oldest first.
+pub fn awaiting_minutes(
+  db: State,
+  mine: OwnPartnership,
+  schedule: Schedule,
+  now: Moment,
+) -> List<ListedBooking> {
+  schedule.bookings
+    .filter(it => it.has_ended(now) and not it.has_expired(now) and not has_entry(db, mine, it))
+    .sorted_by(it => it.agreed.slot.starts)
+    .map(describe)
+}
+
+fn has_entry(db: State, mine: OwnPartnership, booking: Booking) -> Bool {
+  day = club_time.at(booking.agreed.slot.starts).day
+  db.meetings.find(it => it.day, (mine.id, day)) is not none
+}
+
 export mutation call_off(edit db: State, edit tx: Tx, partnership_id: Text, seen: Seen<Booked>) {
   mine = access.active_partnership(db, tx.user_id, partnership_id)
   saved = mine.schedule(db)
   booking = find(saved, seen)
   if booking.has_ended(tx.now) { fail calls.invalid("That meeting is already over.") }
+  mine.save_schedule(edit db, saved.without(booking))
+}
+
+export mutation did_not_meet(
+  edit db: State,
+  edit tx: Tx,
+  partnership_id: Text,
+  seen: Seen<Booked>,
+) {
+  mine = access.active_partnership(db, tx.user_id, partnership_id)
+  saved = mine.schedule(db)
+  booking = find(saved, seen)
+  if not booking.has_ended(tx.now) {
+    fail calls.invalid("That meeting isn't over yet. You can call it off instead.")
+  }
+
+  if has_entry(db, mine, booking) {
+    fail calls.invalid("One of you has already entered that day. Check that entry instead.")
+  }
+
   mine.save_schedule(edit db, saved.without(booking))
 }
 

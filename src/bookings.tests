@@ -6,6 +6,7 @@ import ./club_time { utc }
 import ./invitations { end_partnership, overview, pair_up }
 import ./languages { play_club }
 import ./meetings { counted, play_pair }
+import ./rows/meeting { entry }
 import ./people { id_of }
 import ./proposals { Terms, Trio, propose, proposed, proposing, shown, terms, trio, wait_until }
 
@@ -217,5 +218,42 @@ test "a disabled member's bookings are kept, but their proposal can't be accepte
     host.send(Server.people.set_disabled(id_of(host, "bo"), false))
     accept(ann, with_bo)
     expect booked_starts(signed_in("bo"), with_bo)[..2] == ["2027-03-04 10:00", "2027-03-09 18:00"]
+  })
+}
+
+// ## Afterwards
+
+fn days_asked(client: TestClient, id: Str) -> List<Text> {
+  shown(client, id).awaiting_minutes.map(it => Text("{it.booked.time.starts.day}"))
+}
+
+test "a booking's minutes are asked for from its end, under the day that it started on" {
+  play_club(() => {
+    Trio { ann, bo, cy, with_bo, with_cy } = trio()
+    book(ann, bo, with_bo, terms("2027-03-02 23:30"))
+    wait_until("2027-03-03 00:29")
+    expect days_asked(ann, with_bo).is_empty()
+    wait_until("2027-03-03 00:30")
+    cy.send(Server.meetings.enter(with_cy, entry(5, 5, "2027-03-02")))
+    bo.send(Server.meetings.enter(with_bo, entry(5, 5, "2027-03-03")))
+
+    // A new booking doesn't drop the old one.
+    book(ann, bo, with_bo, terms("2027-03-03 10:00"))
+    expect days_asked(ann, with_bo) == ["2027-03-02"] and days_asked(bo, with_bo) == ["2027-03-02"]
+    end_partnership(bo)
+    expect days_asked(ann, with_bo).is_empty()
+  })
+}
+
+test "nobody says that they didn't meet before the meeting ends, or once its day has an entry" {
+  play_booked(club => {
+    Trio { ann, bo, cy, with_bo, with_cy: _ } = club
+    denying = Server.bookings.did_not_meet(with_bo, next_booked(ann, with_bo))
+    wait_until("2027-03-09 18:59")
+    expect bo.send(denying) fails e and e.message.contains("isn't over yet")
+    wait_until("2027-03-09 19:01")
+    expect cy.send(denying) fails e and e.kind is :not_found
+    ann.send(Server.meetings.enter(with_bo, entry(30, 30, "2027-03-09")))
+    expect bo.send(denying) fails e and e.message.contains("already entered that day")
   })
 }

@@ -100,7 +100,7 @@ export mutation accept(
 
   // The sender is free, since the proposal has held these times for them.
   clashes.make_room(edit db, tx, mine, proposal.slots)
-  mine.save_schedule(edit db, mine.schedule(db).accepting(proposal))
+  mine.save_schedule(edit db, mine.schedule(db).accepting(proposal, tx.now))
 }
 
 // Returns the pair's proposal, if it's still as the caller saw it, and they may give this answer.

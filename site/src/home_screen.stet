@@ -9,6 +9,7 @@ import ./booking_list { BookingList }
 import ./confirm_card { ConfirmCard }
 import ./invitation_cards { ReceivedInvitation, SentInvitation }
 import ./layout { Shell }
+import ./minutes_question { MinutesQuestion }
 import ./next_meeting { NextMeetingLabel, SplitBar }
 import ./partner_parts { PartnerExchange, PartnerName }
 import ./plan { OldPlan }
@@ -24,6 +25,11 @@ view HomeScreen() at "/" in Shell {
   for partner in @lists.with_minutes_to_confirm key partner.standing.id {
     for listed in partner.to_confirm key listed.record.id {
       <ConfirmCard partner={partner} listed={listed}/>
+    }
+  }
+  for partner in @lists.current key partner.standing.id {
+    for listed in partner.awaiting_minutes key listed.booked.time.starts.moment {
+      <MinutesQuestion partner={partner} booked={listed.booked}/>
     }
   }
   if @lists.current.is_empty() and @lists.received.is_empty() {

@@ -36,6 +36,9 @@ pub data Booking { agreed: Appointment }
 
 pub fn Booking.has_ended(self, now: Moment) -> Bool { @agreed.slot.ends() <= now }
 
+// Whether it ended too long ago to ask for its minutes.
+pub fn Booking.has_expired(self, now: Moment) -> Bool { @agreed.slot.ends() + 24h * 14 <= now }
+
 pub data Schedule { proposal: Proposal? = none, bookings: List<Booking> = [] }
   where are_apart(bookings.map(it => it.agreed.slot))
 
@@ -69,7 +72,8 @@ pub fn Schedule.without(self, booking: Booking) -> Schedule {
   Schedule { ..self, bookings: @bookings.filter(it => it != booking) }
 }
 
-pub fn Schedule.accepting(self, proposal: Proposal) -> Schedule {
+// This is the only way that the list grows, so it also drops what has expired.
+pub fn Schedule.accepting(self, proposal: Proposal, now: Moment) -> Schedule {
   added = proposal.appointments().map(agreed => Booking { agreed })
-  Schedule { proposal: none, bookings: @bookings + added }
+  Schedule { proposal: none, bookings: @bookings.filter(it => not it.has_expired(now)) + added }
 }
