@@ -215,6 +215,7 @@ test "a disabled member is shut out of their partnership, which is kept for thei
       bo.post_call(Server.proposals.accept(id, proposal)),
       bo.post_call(Server.proposals.decline(id, proposal)),
       bo.post_call(Server.proposals.withdraw(id, proposal)),
+      bo.post_call(Server.bookings.set_split_length(id, booked, 30)),
       bo.post_call(Server.bookings.call_off(id, booked)),
       bo.post_call(Server.bookings.did_not_meet(id, booked)),
       bo.post_call(Server.plans.cancel(id, Seen.of(plans.Plan {
@@ -299,6 +300,7 @@ fn set_up_pair(name: Str, leaver: TestClient) -> List<TestClient> {
   ann.send(Server.proposals.decline(id, proposed(ann, id)))
   book(bo, ann, id, weekly)
   call_off_next(ann, id)
+  ann.send(Server.bookings.set_split_length(id, next_booked(ann, id), 30))
   propose(bo, id, Terms { ..weekly, weeks: 1 })
   bo.send(Server.meetings.enter(id, entry(30, 30)))
   correct_newest(bo, id, Entry { ..entry(40, 20), note: "About {name}" })

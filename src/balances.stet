@@ -5,6 +5,7 @@ import server/private_rows { Private }
 import ../share/sides { Both }
 import ./partners { Balance }
 import ./rows/meeting { Meeting }
+import ./rows/schedule { Booking }
 import ./state { State }
 
 // What's in the row, if it's this partnership's.
@@ -33,6 +34,32 @@ pub spec fn tells_what_is_left_out(balance: Balance, meetings: [Meeting]) -> Boo
     and totals.second + missing.second == meetings.sum(it => it.last_agreed?.minutes.second else 0)
     and balance.left_out.meetings
       == meetings.count(it => not it.is_confirmed and it.last_agreed is not none)
+}
+
+pub spec fn bookings_of(db: State, id: Str) -> [Booking] {
+  stored = db.schedules.row(id) else return []
+  stored.read(private_rows.read_as(id))?.bookings else []
+}
+
+spec fn is_still_to_end(booking: Booking, now: Moment) -> Bool {
+  now < booking.agreed.slot.starts + 1m * booking.agreed.slot.length
+}
+
+// It's what was chosen for the earliest booking that hasn't ended, or else the pair's own length.
+pub spec fn has_right_length(balance: Balance, db: State, id: Str, now: Moment) -> Bool {
+  booked = bookings_of(db, id)
+  if not booked.any(it => is_still_to_end(it, now)) {
+    return db.partnerships.row(id)?.meeting_length == balance.next_length
+  }
+
+  any next in booked {
+    is_still_to_end(next, now)
+      and balance.next_length == next.split_length
+      and balance.next_length <= next.agreed.slot.length
+      and every other in booked {
+        if is_still_to_end(other, now) { next.agreed.slot.starts <= other.agreed.slot.starts }
+      }
+  }
 }
 
 // How far apart the totals would be if the first language got this many of the next minutes.
@@ -64,10 +91,10 @@ pub spec fn favors_the_opener(balance: Balance) -> Bool {
   if balance.totals.first == balance.totals.second { lead >= 0 } else { lead > 0 }
 }
 
-pub spec fn is_right(balance: Balance, db: State, id: Str) -> Bool {
+pub spec fn is_right(balance: Balance, db: State, id: Str, now: Moment) -> Bool {
   has_right_totals(balance, meetings_of(db, id))
     and tells_what_is_left_out(balance, meetings_of(db, id))
-    and db.partnerships.row(id)?.meeting_length == balance.next_length
+    and has_right_length(balance, db, id, now)
     and has_fairest_split(balance)
     and has_right_opener(balance)
     and favors_the_opener(balance)

@@ -5,9 +5,11 @@ import server/scenarios { TestClient, becomes_true, wait }
 import ./account { signed_in }
 import ./bookings { book, booked_starts, play_booked }
 import ./languages { play_club }
-import ./meetings { counted, newest, play_pair }
+import ./meetings { confirm_newest, counted, newest, play_pair }
+import ./partners { turns }
 import ./profiles { change_profile }
 import ./proposals { Terms, Trio, propose, shown, terms, trio, wait_until }
+import ./rows/meeting { entry }
 
 with scenarios
 
@@ -158,6 +160,48 @@ test "proposals and bookings fit on a phone, with the longest name, place and no
 
     tab.click(css(".proposal button", text: "Change"))
     expect not tab.overflows_horizontally(css("dialog"))
+  })
+}
+
+// ## The split
+
+// Ann and Bo have confirmed 50 and 30. They've booked 90 minutes on 2 March, and 45 on 4 March.
+fn play_uneven(scene: fn(Trio)) {
+  play_club(() => {
+    club = trio()
+    club.ann.send(Server.meetings.enter(club.with_bo, entry(50, 30)))
+    confirm_newest(club.bo, club.with_bo)
+    book(club.ann, club.bo, club.with_bo, terms("2027-03-02 18:00", length: 90))
+    book(club.ann, club.bo, club.with_bo, terms("2027-03-04 18:00", length: 45))
+    scene(club)
+  })
+}
+
+test "the split is of the next booking's length, or of a shorter one that either chooses"
+    with test_tabs {
+  play_uneven(club => {
+    (hers, his) =
+      (club.ann.open_tab("/partners/{club.with_bo}"), club.bo.open_tab("/partners/{club.with_bo}"))
+    expect turns(his) == ["55 min Spanish", "35 min English"] and his.is_visible("Open in Spanish")
+    his.click("30 minutes")
+    expect becomes_true(10s, () => turns(hers) == ["25 min Spanish", "5 min English"])
+    expect hers.is_visible("That's for this meeting alone, and all 90 minutes stay booked.")
+    expect booked_rows(hers)[0] == "Tue, Mar 2, 2027, 6:00 PM With bo · 90 min · Room 2"
+    expect propose(club.ann, club.with_cy, terms("2027-03-02 19:00")) fails e
+      and e.message.contains("overlaps your meeting with bo")
+
+    his.click("Other")
+    his.type("Length in minutes", "91")
+    his.click("Set length")
+    expect his.is_visible("Choose no more than the 90 that you've booked.")
+    his.press("escape")
+    his.click("90 minutes")
+    expect turns(his) == ["55 min Spanish", "35 min English"]
+
+    his.click("Call off Tue, Mar 2, 2027, 6:00 PM")
+    his.click("Call it off")
+    expect turns(his) == ["33 min Spanish", "12 min English"]
+    expect his.texts(css(".segmented button")) == ["30", "45"]
   })
 }
 

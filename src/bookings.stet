@@ -1,6 +1,7 @@
 // The meetings that both partners have agreed to.
 import calls { Seen }
 import server/backend { Tx }
+import ../share/fairness { MeetingLength }
 import ./access { OwnPartnership }
 import ./club_time
 import ./proposals { MeetingTime, time_of }
@@ -11,7 +12,7 @@ import ./state { Note, State }
 // What a decision about a booking depends on.
 pub data Booked { proposal_id: Text, time: MeetingTime, place: Place, note: Note }
 
-pub data ListedBooking { booked: Booked }
+pub data ListedBooking { booked: Booked, split_length: MeetingLength }
 
 fn describe(booking: Booking) -> ListedBooking {
   agreed = booking.agreed
@@ -22,6 +23,7 @@ fn describe(booking: Booking) -> ListedBooking {
       place: agreed.place,
       note: agreed.note,
     },
+    split_length: booking.split_length,
   }
 }
 
@@ -45,6 +47,27 @@ pub fn awaiting_minutes(
 fn has_entry(db: State, mine: OwnPartnership, booking: Booking) -> Bool {
   day = club_time.at(booking.agreed.slot.starts).day
   db.meetings.find(it => it.day, (mine.id, day)) is not none
+}
+
+// It names the booking, so that a choice from a screen that's behind isn't made for another.
+export mutation set_split_length(
+  edit db: State,
+  edit tx: Tx,
+  partnership_id: Text,
+  seen: Seen<Booked>,
+  length: MeetingLength,
+) {
+  mine = access.active_partnership(db, tx.user_id, partnership_id)
+  saved = mine.schedule(db)
+  booking = find(saved, seen)
+  if saved.next(tx.now) != booking { fail calls.invalid("That isn't your next meeting any more.") }
+
+  booked = booking.agreed.slot.length
+  if length > booked {
+    fail calls.invalid("Choose no more than the {booked} that you've booked.", field: "length")
+  }
+
+  mine.save_schedule(edit db, saved.replacing(booking, Booking { ..booking, split_length: length }))
 }
 
 export mutation call_off(edit db: State, edit tx: Tx, partnership_id: Text, seen: Seen<Booked>) {

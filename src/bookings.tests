@@ -9,6 +9,7 @@ import ./meetings { counted, play_pair }
 import ./rows/meeting { entry }
 import ./people { id_of }
 import ./proposals { Terms, Trio, propose, proposed, proposing, shown, terms, trio, wait_until }
+import ./partners
 
 with scenarios
 
@@ -218,6 +219,41 @@ test "a disabled member's bookings are kept, but their proposal can't be accepte
     host.send(Server.people.set_disabled(id_of(host, "bo"), false))
     accept(ann, with_bo)
     expect booked_starts(signed_in("bo"), with_bo)[..2] == ["2027-03-04 10:00", "2027-03-09 18:00"]
+  })
+}
+
+// ## The split
+
+fn next_length(client: TestClient, id: Str) -> Int { shown(client, id).balance.next_length }
+
+test "a length that's chosen for a booking is for that meeting alone" {
+  play_booked(club => {
+    Trio { ann, bo, cy, with_bo, with_cy } = club
+    ann.send(Server.partners.set_length(with_bo, 75))
+    ninth = next_booked(bo, with_bo)
+    choosing = Server.bookings.set_split_length(with_bo, ninth, 30)
+    expect cy.send(choosing) fails e and e.kind is :not_found
+    bo.send(choosing)
+    expect (next_length(ann, with_bo), next_length(ann, with_cy)) == (30, 60)
+    expect next_booked(ann, with_bo).value == ninth.value
+
+    // Only once it's accepted does an earlier meeting come first.
+    propose(ann, with_bo, terms("2027-03-02 10:00", length: 45))
+    expect next_length(ann, with_bo) == 30
+    accept(bo, with_bo)
+    expect next_length(ann, with_bo) == 45
+    expect bo.send(choosing) fails e and e.message == "That isn't your next meeting any more."
+
+    wait_until("2027-03-09 18:59")
+    expect next_length(ann, with_bo) == 30
+    wait_until("2027-03-09 19:00")
+    expect bo.send(choosing) fails e and e.message == "That isn't your next meeting any more."
+    for _ in 0..2 {
+      expect next_length(ann, with_bo) == 60
+      call_off_next(ann, with_bo)
+    }
+
+    expect next_length(ann, with_bo) == 75
   })
 }
 

@@ -49,12 +49,12 @@ pub data Partner {
 }
 
 // Whether it's one of this member's own partnerships, and has that pair's balance.
-spec fn Partner.is_right_for(self, db: State, member_id: Str) -> Bool {
+spec fn Partner.is_right_for(self, db: State, member_id: Str, now: Moment) -> Bool {
   db.partnerships.row(@standing.id) is some(row)
     and row.members.on(@my_side) == member_id
     and db.languages.row(row.languages.first)?.name == @languages.first.name
     and db.languages.row(row.languages.second)?.name == @languages.second.name
-    and balances.is_right(@balance, db, @standing.id)
+    and balances.is_right(@balance, db, @standing.id, now)
 }
 
 // Anyone who fits can send an invitation, so one that came to nothing mustn't go on showing the
@@ -95,7 +95,7 @@ spec fn Overview.everyone(self) -> [Partner] {
 export query overview(user: User, now: Now, db: State) -> Overview {
   claim if succeeds {
     every partner in result.everyone() {
-      partner.is_right_for(db, user.id) and partner.may_be_shown(db, now)
+      partner.is_right_for(db, user.id, now) and partner.may_be_shown(db, now)
     }
   }
 
@@ -130,7 +130,9 @@ export query overview(user: User, now: Now, db: State) -> Overview {
 
 export query one(user: User, now: Now, db: State, id: Text) -> Partner {
   claim if succeeds {
-    result.standing.id == id and result.is_right_for(db, user.id) and result.may_be_shown(db, now)
+    result.standing.id == id
+      and result.is_right_for(db, user.id, now)
+      and result.may_be_shown(db, now)
   }
 
   claim succeeds
@@ -144,7 +146,7 @@ export query one(user: User, now: Now, db: State, id: Text) -> Partner {
 fn describe(db: State, mine: OwnPartnership, now: Moment) -> Partner {
   proved require db.partnerships.row(mine.id) == mine.row
   claim result.standing.id == mine.id and result.my_side == mine.side
-  claim balances.is_right(result.balance, db, mine.id)
+  claim balances.is_right(result.balance, db, mine.id, now)
 
   (plan, schedule) = (plans.latest(db, mine), mine.schedule(db))
   Partner {
@@ -157,7 +159,7 @@ fn describe(db: State, mine: OwnPartnership, now: Moment) -> Partner {
       second: languages.wording_of(languages.with_id(db, mine.row.languages.second)),
     },
     message: mine.row.message,
-    balance: balance_of(db, mine),
+    balance: balance_of(db, mine, now),
     to_confirm: meetings.newest_first(db, mine).filter(it => it.may_confirm),
     plan,
     is_plan_over: plan is some(made) and made.is_over(mine.row.meeting_length, now),
@@ -168,17 +170,18 @@ fn describe(db: State, mine: OwnPartnership, now: Moment) -> Partner {
   }
 }
 
-fn balance_of(db: State, mine: OwnPartnership) -> Balance {
+fn balance_of(db: State, mine: OwnPartnership, now: Moment) -> Balance {
   proved require db.partnerships.row(mine.id) == mine.row
   claim balances.has_right_totals(result, balances.meetings_of(db, mine.id))
   claim balances.tells_what_is_left_out(result, balances.meetings_of(db, mine.id))
-  claim result.next_length == mine.row.meeting_length
+  claim balances.has_right_length(result, db, mine.id, now)
   claim balances.has_fairest_split(result)
   claim balances.has_right_opener(result)
   claim balances.favors_the_opener(result)
 
   saved = mine.meetings(db).values()
-  (totals, length) = (meeting.totals(saved), mine.row.meeting_length)
+  totals = meeting.totals(saved)
+  length = mine.schedule(db).next(now)?.split_length else mine.row.meeting_length
   Balance {
     totals,
     meetings_held: meeting.count_held(saved),
@@ -192,6 +195,7 @@ fn standing_of(mine: OwnPartnership) -> Standing {
   Standing { id: mine.id, status: mine.row.status, since: mine.row.since }
 }
 
+// This is the pair's own length, which is used while they have no booking.
 export mutation set_length(edit db: State, edit tx: Tx, id: Text, length: MeetingLength) {
   claim if succeeds { db.partnerships.row(id)?.meeting_length == length }
 

@@ -332,7 +332,7 @@ test "nobody comes to hold overlapping times with two partners" {
 }
 
 fn with_bookings(agreed: [Appointment]) -> Schedule {
-  Schedule { bookings: agreed.map(it => Booking { agreed: it }) }
+  Schedule { bookings: agreed.map(it => Booking { agreed: it, split_length: 1 }) }
 }
 
 test "a booking is just what one partner proposed and the other accepted, whole and in time" {

@@ -1,8 +1,10 @@
 // The suggested split for a pair's next meeting.
+import calls { Seen }
 import icons { Icon }
 import widgets/menus
 import ../../share/fairness { MeetingLength }
 import ../../share/sides { Both }
+import ../../src/bookings
 import ../../src/partners { Partner }
 import ./layout { Field }
 import ./partner_parts { language_name, minutes_in_words, tone }
@@ -23,7 +25,7 @@ pub view NextMeeting(partner: Partner) {
     </div>
     <SplitBar partner={partner}/>
     <p class="muted outcome">{outcome_in_words(partner)}</p>
-    <LengthPicker id={partner.standing.id} length={partner.balance.next_length}/>
+    <LengthPicker partner={partner}/>
     <OldPlan partner={partner}/>
     <div class="row propose">
       <button on.click={@is_proposing = true}><Icon name={icons.calendar}/>"Propose a time"</button>
@@ -73,16 +75,34 @@ fn outcome_in_words(partner: Partner) -> Text {
 
 const usual_lengths: List<MeetingLength> = [30, 45, 60, 90]
 
+// A booking's own length is always offered, so that the pair can go back to it.
+fn choices_within(booked: MeetingLength?) -> List<MeetingLength> {
+  longest = booked else return usual_lengths
+  usual_lengths.filter(it => it < longest) + [longest]
+}
+
 // The length is saved, so that both partners see the same split.
-view LengthPicker(id: Str, length: MeetingLength) {
+view LengthPicker(partner: Partner) {
+  live length = partner.balance.next_length
+  live booked = partner.bookings.first()?.booked
+  live choices = choices_within(@booked?.time.length)
+
+  fn choose(length: MeetingLength) {
+    if @booked is some(booked) {
+      await Server.bookings.set_split_length(partner.standing.id, Seen.of(booked), length)
+    } else {
+      await Server.partners.set_length(partner.standing.id, length)
+    }
+  }
+
   <div class="row">
     <span class="muted">"Minutes"</span>
     <div class="segmented" role="group" aria-label="The meeting's length">
-      for choice in usual_lengths {
+      for choice in @choices {
         <button
           aria-label="{choice} minutes"
-          aria-pressed={choice == length}
-          on.click={await Server.partners.set_length(id, choice)}
+          aria-pressed={choice == @length}
+          on.click={await choose(choice)}
         >
           "{choice}"
         </button>
@@ -90,11 +110,11 @@ view LengthPicker(id: Str, length: MeetingLength) {
     </div>
     <menus.Popover popup_label="Another length" class="ghost">
       view label() {
-        if usual_lengths.has(length) { "Other" } else { "Other: {length}" }
+        if @choices.has(@length) { "Other" } else { "Other: {@length}" }
       }
       <form
         on.submit={
-          await Server.partners.set_length(id, form)
+          await choose(form)
           menus.close_popover()
         }
       >
@@ -103,4 +123,7 @@ view LengthPicker(id: Str, length: MeetingLength) {
       </form>
     </menus.Popover>
   </div>
+  if @booked is some(booked) and @length < booked.time.length {
+    <p class="detail">"That's for this meeting alone, and all {booked.time.length} minutes stay booked."</p>
+  }
 }

@@ -32,7 +32,10 @@ pub fn Proposal.appointments(self) -> List<Appointment> {
   @slots.map(slot => Appointment { proposal_id: @id, slot, place: @place, note: @note })
 }
 
-pub data Booking { agreed: Appointment }
+pub data Booking {
+  agreed: Appointment,
+  split_length: MeetingLength,  // how much of it the pair has chosen to divide
+} where split_length <= agreed.slot.length
 
 pub fn Booking.has_ended(self, now: Moment) -> Bool { @agreed.slot.ends() <= now }
 
@@ -64,6 +67,10 @@ pub fn Schedule.upcoming(self, now: Moment) -> List<Booking> {
   @bookings.filter(it => not it.has_ended(now)).sorted_by(it => it.agreed.slot.starts)
 }
 
+pub fn Schedule.next(self, now: Moment) -> Booking? {
+  @bookings.filter(it => not it.has_ended(now)).min_by(it => it.agreed.slot.starts)
+}
+
 pub fn Schedule.starting_at(self, starts: Moment) -> Booking? {
   @bookings.first_where(it => it.agreed.slot.starts == starts)
 }
@@ -72,8 +79,12 @@ pub fn Schedule.without(self, booking: Booking) -> Schedule {
   Schedule { ..self, bookings: @bookings.filter(it => it != booking) }
 }
 
+pub fn Schedule.replacing(self, booking: Booking, changed: Booking) -> Schedule {
+  Schedule { ..self, bookings: @bookings.map(it => if it == booking { changed } else { it }) }
+}
+
 // This is the only way that the list grows, so it also drops what has expired.
 pub fn Schedule.accepting(self, proposal: Proposal, now: Moment) -> Schedule {
-  added = proposal.appointments().map(agreed => Booking { agreed })
+  added = proposal.appointments().map(agreed => Booking { agreed, split_length: agreed.slot.length })
   Schedule { proposal: none, bookings: @bookings.filter(it => not it.has_expired(now)) + added }
 }
