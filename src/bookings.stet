@@ -31,6 +31,10 @@ pub fn upcoming(schedule: Schedule, now: Moment) -> List<ListedBooking> {
   schedule.upcoming(now).map(describe)
 }
 
+pub fn ended(schedule: Schedule, now: Moment) -> List<ListedBooking> {
+  schedule.bookings.filter(it => it.has_ended(now)).map(describe)
+}
+
 // The bookings whose minutes both partners are asked for, oldest first.
 pub fn awaiting_minutes(
   db: State,

@@ -44,6 +44,7 @@ pub data Partner {
   is_plan_over: Bool,
   proposal: OpenProposal?,
   bookings: List<ListedBooking>,  // those that haven't ended, soonest first
+  ended_bookings: List<ListedBooking>,  // for a timer that runs on past one
   awaiting_minutes: List<ListedBooking>,
   time_zone: Text,
 }
@@ -165,6 +166,7 @@ fn describe(db: State, mine: OwnPartnership, now: Moment) -> Partner {
     is_plan_over: plan is some(made) and made.is_over(mine.row.meeting_length, now),
     proposal: schedule.open_proposal(now).map(proposals.describe),
     bookings: bookings.upcoming(schedule, now),
+    ended_bookings: bookings.ended(schedule, now),
     awaiting_minutes: bookings.awaiting_minutes(db, mine, schedule, now),
     time_zone: club_time.zone_name(),
   }

@@ -8,6 +8,7 @@ pub type Stopwatch {
   earlier_ms: Both<Int> = Both { first: 0, second: 0 },
   pub readonly speaking: Side? = none,
   since: Moment = Moment.epoch(),  // when a language was last tapped
+  pub booked_for: Moment? = none,  // the start of the booking that it's timing
 }
 
 pub Stopwatch is Json

@@ -3,7 +3,9 @@ import icons { Icon }
 import router
 import storage
 import widgets/dialog
+import ../../share/fairness { Split }
 import ../../share/sides { Side }
+import ../../src/bookings { ListedBooking }
 import ../../src/partners { Partner }
 import ./balance { LeftOutNote }
 import ./entry_forms { NewEntryDialog }
@@ -29,6 +31,8 @@ view TimerScreen(id: Text) at "/partners/{id}/timer" in Shell {
 view Timer(partner: Partner) {
   live stored = storage.slot("timer {partner.standing.id}", Stopwatch())
   live watch = @stored.value
+  live split = split_to_time(partner, @watch)
+  live booked_for = booking_to_time(partner, @watch)?.booked.time.starts.moment
   var now = Clock.now()
   var is_finishing = false
 
@@ -41,19 +45,27 @@ view Timer(partner: Partner) {
     }
   }
 
+  task remember_booking {
+    run while @watch != Stopwatch()
+    restart on @booked_for
+
+    starts = @booked_for
+    if @watch.booked_for != starts { @stored.change(it => { it.booked_for = starts }) }
+  }
+
   fn switch_to(side: Side?) {
     pressed_at = Clock.now()
     @now = pressed_at
     @stored.change(it => it.switch_to(side, pressed_at))
   }
 
-  <p class="advice" role="status">{advice(partner, @watch, @now)}</p>
+  <p class="advice" role="status">{advice(partner, @split, @watch, @now)}</p>
   <div class="pair">
-    opens = partner.balance.next_split.opens
-    for side in [opens, opens.other()] {
+    for side in [@split.opens, @split.opens.other()] {
       <ClockFace
         partner={partner}
         side={side}
+        share={@split.minutes.on(side)}
         seconds={@watch.ms_in(side, @now) / 1_000}
         aria-pressed={@watch.speaking == side}
         on.click={switch_to(side)}
@@ -104,20 +116,30 @@ view Timer(partner: Partner) {
   }
 }
 
-view ClockFace(partner: Partner, side: Side, seconds: Int, ...button) {
-  live share = partner.balance.next_split.minutes.on(side)
-  live percent = if @share == 0 { 100 } else { min(100, seconds * 100 / (@share * 60)) }
+// It's the pair's next, unless the timer was started on one that has since ended.
+fn booking_to_time(partner: Partner, watch: Stopwatch) -> ListedBooking? {
+  partner.ended_bookings.first_where(it => it.booked.time.starts.moment == watch.booked_for)
+    else partner.bookings.first()
+}
+
+fn split_to_time(partner: Partner, watch: Stopwatch) -> Split {
+  balance = partner.balance
+  booking = booking_to_time(partner, watch) else return balance.next_split
+  fairness.suggest(balance.totals, booking.split_length, balance.next_split.opens)
+}
+
+view ClockFace(partner: Partner, side: Side, share: Int, seconds: Int, ...button) {
+  live percent = if share == 0 { 100 } else { min(100, seconds * 100 / (share * 60)) }
 
   <button class="plain clock {tone(partner, side)}" ...>
     <strong>{language_name(partner, side)}</strong>
     <span class="time">"{seconds / 60}:{(seconds % 60).zero_pad(2)}"</span>
     <span class="track"><span style.width="{@percent}%"></span></span>
-    <span>"of {@share} min"</span>
+    <span>"of {share} min"</span>
   </button>
 }
 
-fn advice(partner: Partner, watch: Stopwatch, now: Moment) -> Text {
-  split = partner.balance.next_split
+fn advice(partner: Partner, split: Split, watch: Stopwatch, now: Moment) -> Text {
   if watch == Stopwatch() { return "Open in {language_name(partner, split.opens)}" }
   side = watch.speaking else return "Paused"
   left = split.minutes.on(side) - watch.ms_in(side, now) / 60_000
