@@ -4,6 +4,7 @@ import server/backend { Tx }
 import ../share/fairness { MeetingLength }
 import ./access { OwnPartnership }
 import ./club_time
+import ./news_mail
 import ./proposals { MeetingTime, time_of }
 import ./rows/plan { Place }
 import ./rows/schedule { Booking, Schedule }
@@ -80,6 +81,16 @@ export mutation call_off(edit db: State, edit tx: Tx, partnership_id: Text, seen
   booking = find(saved, seen)
   if booking.has_ended(tx.now) { fail calls.invalid("That meeting is already over.") }
   mine.save_schedule(edit db, saved.without(booking))
+  news_mail.tell(edit db, edit tx, mine.partner_id(), :called_off, times: [booking.agreed.slot.starts])
+}
+
+// For a partnership that's ending. The other partner gets one mail for all of the bookings.
+pub fn call_off_all(edit db: State, edit tx: Tx, mine: OwnPartnership) {
+  times = mine.schedule(db).upcoming(tx.now).map(it => it.agreed.slot.starts)
+  db.schedules.remove(mine.id)
+  if not times.is_empty() {
+    news_mail.tell(edit db, edit tx, mine.partner_id(), :called_off, times: times)
+  }
 }
 
 export mutation did_not_meet(

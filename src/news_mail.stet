@@ -7,19 +7,25 @@ import server/backend { Tx }
 import server/jobs
 import server/mail
 import ./account
+import ./club_time
 import ./mail_settings { Mailer }
 import ./state { database, State }
 
-// A mail has no minutes or messages in it.
-pub table News | subject: Str                  | deed: Str {
-  invited      | "You have an invitation"      | "would like to be your language partner."
-  accepted     | "You have a new partner"      | "has accepted your invitation."
-  minutes      | "You have minutes to confirm" | "has entered or changed a meeting's minutes."
+// A mail has no minutes, messages, places or notes in it.
+pub table News | subject: Str                    | deed: Str {
+  invited      | "You have an invitation"        | "would like to be your language partner."
+  accepted     | "You have a new partner"        | "has accepted your invitation."
+  minutes      | "You have minutes to confirm"   | "has entered or changed a meeting's minutes."
+  proposed     | "You have a proposal to answer" | "has proposed a time to meet."
+  booked       | "Your proposal was accepted"    | "has accepted the time that you proposed."
+  turned_down  | "Your proposal was declined"    | "has declined the time that you proposed."
+  called_off   | "A meeting is called off"       | "has called off your meeting on:"
 }
 
 pub News is Json { is_saved = true }
 
-data Letter { from_id: Text, to_id: Text, news: News }
+// `times` are the starts of the meetings that it's about.
+data Letter { from_id: Text, to_id: Text, news: News, times: List<Moment> = [] }
 
 Letter is Json { is_saved = true }
 
@@ -31,17 +37,21 @@ Letters is jobs.Queue {
 }
 
 // Without this, someone could fill an inbox by inviting and withdrawing over and over.
-table News.least_interval(self) -> Duration {
-  :invited              => 24h * 30
-  :accepted or :minutes => 12h
+table News.least_interval(self) -> Duration? {
+  :invited    => 24h * 30
+  :accepted or :minutes or :proposed or :booked or :turned_down => 12h
+  :called_off => none
 }
 
 // Queues a mail about what the caller has just done.
-pub fn tell(edit db: State, edit tx: Tx, to_id: Str, news: News) {
-  key = (tx.user_id, Text(to_id), Text(news.name))
-  if db.last_mailed.get(key) is some(last) and tx.now < last + news.least_interval() { return }
-  db.last_mailed.put(key, tx.now)
-  Letters {}.add(edit tx, to_id, Letter { from_id: tx.user_id, to_id, news })
+pub fn tell(edit db: State, edit tx: Tx, to_id: Str, news: News, times: [Moment] = []) {
+  if news.least_interval() is some(interval) {
+    key = (tx.user_id, Text(to_id), Text(news.name))
+    if db.last_mailed.get(key) is some(last) and tx.now < last + interval { return }
+    db.last_mailed.put(key, tx.now)
+  }
+
+  Letters {}.add(edit tx, to_id, Letter { from_id: tx.user_id, to_id, news, times })
 }
 
 // Runs until the server stops. account_mail.stet logs what's wrong with the settings.
@@ -61,7 +71,12 @@ fn send(mailer: Mailer, site_url: Href, letter: Letter) {
     sender: smtp.Mailbox { name: "Fair Language Partners", address: mailer.sender },
     to: [smtp.Mailbox { name: "", address }],
     subject: letter.news.subject,
-    text: text_of(letter.news, account.name_of(db, letter.from_id), site_url),
+    text: text_of(
+      letter.news,
+      account.name_of(db, letter.from_id),
+      site_url,
+      times: letter.times.map(club_time.in_words),
+    ),
   }
 
   with mail.Transport = mailer.relay { jobs.require_sent(mail.try_send("", message)) }
@@ -69,11 +84,12 @@ fn send(mailer: Mailer, site_url: Href, letter: Letter) {
 
 // Any stranger can send an invitation, so its mail has nothing that they typed. A partner's name is
 // kept to one line, so that it can't be laid out as a notice from the club.
-fn text_of(news: News, name: Str, site_url: Href) -> Text {
+fn text_of(news: News, name: Str, site_url: Href, times: [Text] = []) -> Text {
   parts = unicode.split_where(name, c => c.is_unsafe_to_print()).filter(it => not it.is_empty())
   who = if news is :invited { "A member of the club" } else { parts.join(" ") }
+  listed = times.map(it => Text("\n{it}")).join("")
   """
-    {who} {news.deed}
+    {who} {news.deed}{listed}
 
     {site_url}
 

@@ -129,7 +129,7 @@ test "any name is kept within the first sentence, with all of its letters" (
   first: Text,
   last: Text,
 ) {
-  news = each(News.accepted, News.minutes)
+  news = each(News.accepted, News.minutes, News.proposed, News.called_off)
 
   // The last of these turns the text that follows it back to front.
   between = each(" ", "\n", "\r", "\u{0}", "\u{b}", "\u{85}", "\u{2028}", "\u{2029}", "\u{202e}")

@@ -208,7 +208,7 @@ export mutation set_length(edit db: State, edit tx: Tx, id: Text, length: Meetin
 export mutation end(edit db: State, edit tx: Tx, seen: Seen<Standing>) {
   take_step(edit db, tx, seen, :end)
   db.plans.remove(seen.value.id)
-  db.schedules.remove(seen.value.id)
+  bookings.call_off_all(edit db, edit tx, access.partnership(db, tx.user_id, seen.value.id))
 }
 
 pub fn take_step(edit db: State, tx: Tx, seen: Seen<Standing>, step: Step) {

@@ -7,6 +7,7 @@ import ../share/sides { Side }
 import ./access { Answer, OwnPartnership }
 import ./clashes
 import ./club_time { ClubTime }
+import ./news_mail
 import ./rows/plan { Place }
 import ./rows/schedule { Proposal, Schedule, Slot }
 import ./state { Note, State }
@@ -62,6 +63,7 @@ export mutation send(
   }
 
   mine.save_schedule(edit db, Schedule { ..saved, proposal })
+  news_mail.tell(edit db, edit tx, mine.partner_id(), :proposed)
 }
 
 export mutation withdraw(
@@ -84,6 +86,7 @@ export mutation decline(
   mine = access.active_partnership(db, tx.user_id, partnership_id)
   _ = proposal_to(:decline, db, mine, seen, tx.now)
   mine.save_schedule(edit db, Schedule { ..mine.schedule(db), proposal: none })
+  news_mail.tell(edit db, edit tx, mine.partner_id(), :turned_down)
 }
 
 export mutation accept(
@@ -101,6 +104,7 @@ export mutation accept(
   // The sender is free, since the proposal has held these times for them.
   clashes.make_room(edit db, tx, mine, proposal.slots)
   mine.save_schedule(edit db, mine.schedule(db).accepting(proposal, tx.now))
+  news_mail.tell(edit db, edit tx, mine.partner_id(), :booked)
 }
 
 // Returns the pair's proposal, if it's still as the caller saw it, and they may give this answer.

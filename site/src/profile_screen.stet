@@ -78,7 +78,7 @@ view ProfileScreen() at "/profile" in Shell {
     </label>
     <label>
       <input type="checkbox" role="switch" checked={edit @draft.wants_mail}/>
-      "Email me about invitations, and minutes to confirm"
+      "Email me about invitations, meetings, and minutes to confirm"
     </label>
     <footer><button class="primary">"Save profile"</button></footer>
   </form>

@@ -1,0 +1,128 @@
+// The mail about proposals and bookings.
+import calls { Seen }
+import server/scenarios { Checkpoint, checkpoint, wait }
+import ./account { signed_in }
+import ./bookings { book, call_off_next, play_booked }
+import ./invitations { end_partnership }
+import ./languages { play_club }
+import ./plans { play_planned }
+import ./profiles { change_profile }
+import ./proposals { Terms, Trio, propose, proposed, shown, terms, trio, wait_until }
+
+with scenarios
+
+// This lets the mail that's waiting go first.
+fn quiet_checkpoint() -> Checkpoint {
+  wait(1m)
+  checkpoint()
+}
+
+// What each mail says, before the link to the club.
+fn mail_to(name: Str, since: Checkpoint) -> List<Text> {
+  wait(1m)
+  since.outgoing_calls("MAIL {name}@example.com").map(sent => {
+    expect not sent.contains("Room 2") and not sent.contains("Bring a book")
+    lines = scenarios.last_as_reply([sent]).body.lines()
+    lines[..lines.size - 4].join("\n")
+  })
+}
+
+const has_proposed = "ann has proposed a time to meet."
+
+test "a proposal, an acceptance and a decline are each mailed, at most once in twelve hours" {
+  play_club(() => {
+    Trio { ann, bo, cy, with_bo, with_cy } = trio()
+    since = quiet_checkpoint()
+    for round in 1..=2 {
+      for day in [10 * round, 10 * round + 1] {
+        typed = Terms { ..terms("2027-03-{day} 18:00"), note: "Bring a book" }
+        propose(ann, with_bo, typed)
+        ann.send(Server.proposals.withdraw(with_bo, proposed(ann, with_bo)))
+        propose(ann, with_bo, typed)
+        bo.send(Server.proposals.decline(with_bo, proposed(bo, with_bo)))
+        book(ann, bo, with_bo, typed)
+        expect mail_to("bo", since) == List.filled(round, Text(has_proposed))
+        hers = mail_to("ann", since)
+        expect hers.size == 2 * round
+        expect hers.count(it => it == "bo has declined the time that you proposed.") == round
+        expect hers.count(it => it == "bo has accepted the time that you proposed.") == round
+        if day % 2 == 0 { wait(11h + 50m) }
+      }
+
+      if round == 1 { wait(10m) }
+    }
+
+    // What Ann has sent to Bo, or had from him, holds up no mail between her and Cy.
+    expect mail_to("cy", since).is_empty()
+    book(ann, cy, with_cy, terms("2027-03-30 18:00"))
+    expect mail_to("cy", since) == [has_proposed]
+    expect mail_to("ann", since).last() == "cy has accepted the time that you proposed."
+  })
+}
+
+test "every call-off is mailed to the other partner, with its own time" {
+  play_booked(club => {
+    wait_until("2027-03-10 12:00")
+    since = checkpoint()
+    call_off_next(club.bo, club.with_bo)
+    wait(1m)
+    call_off_next(club.bo, club.with_bo)
+    wait_until("2027-03-24 12:00")
+    expect mail_to("ann", since) == [
+      "bo has called off your meeting on:\nTuesday 16 March 2027 at 18:00 EDT",
+      "bo has called off your meeting on:\nTuesday 23 March 2027 at 18:00 EDT",
+    ]
+    expect mail_to("bo", since).is_empty() and mail_to("cy", since).is_empty()
+  })
+}
+
+test "an ending sends one call-off, with the bookings that hadn't ended, if there are any" {
+  play_booked(club => {
+    times: [Str] = [
+      "Tuesday 9 March 2027 at 18:00 EST",
+      "Tuesday 16 March 2027 at 18:00 EDT",
+      "Tuesday 23 March 2027 at 18:00 EDT",
+    ]
+
+    (day, ended) = each(("09 18:59", 0), ("16 19:00", 2), ("23 19:00", 3))
+    wait_until("2027-03-{day}")
+    since = checkpoint()
+    end_partnership(signed_in("bo"))
+    wait(24h * 15)
+    call_off: Text = "bo has called off your meeting on:\n{times[ended..].join("\n")}"
+    expected: List<Text> = if ended == 3 { [] } else { [call_off] }
+    expect mail_to("ann", since) == expected and mail_to("bo", since).is_empty()
+  })
+}
+
+test "an old plan causes no mail, whether it's kept, called off or ended" {
+  play_planned(club => {
+    Trio { ann, bo, cy, with_bo, with_cy } = club
+    has_booked = each(false, true)
+    if has_booked { book(ann, bo, with_bo, terms("2027-03-09 18:00", weeks: 3)) }
+    since = quiet_checkpoint()
+    end_partnership(bo)
+    wait_until("2027-03-09 17:00")
+    plan = shown(ann, with_cy).plan else panic("no plan")
+    cy.send(Server.plans.cancel(with_cy, Seen.of(plan)))
+    wait_until("2027-03-24 12:00")
+    expect mail_to("ann", since).size == if has_booked { 1 } else { 0 }
+    expect mail_to("bo", since).is_empty() and mail_to("cy", since).is_empty()
+  })
+}
+
+test "the profile's switch stops all of these" {
+  play_club(() => {
+    Trio { ann, bo, cy: _, with_bo, with_cy: _ } = trio()
+    change_profile(ann, it => { it.wants_mail = false })
+    since = quiet_checkpoint()
+    propose(ann, with_bo, terms("2027-03-03 18:00"))
+    bo.send(Server.proposals.decline(with_bo, proposed(bo, with_bo)))
+    book(ann, bo, with_bo, terms("2027-03-03 18:00"))
+    book(bo, ann, with_bo, terms("2027-03-04 18:00", weeks: 2))
+    call_off_next(bo, with_bo)
+    wait_until("2027-03-04 12:00")
+    end_partnership(bo)
+    expect mail_to("ann", since).is_empty()
+  })
+}
