@@ -1,10 +1,11 @@
 // The mail about proposals and bookings.
 import calls { Seen }
-import server/scenarios { Checkpoint, checkpoint, wait }
+import server/scenarios { Checkpoint, checkpoint, kill, set_peer, start, wait }
 import ./account { signed_in }
 import ./bookings { book, call_off_next, play_booked }
 import ./invitations { end_partnership }
 import ./languages { play_club }
+import ./people { id_of }
 import ./plans { play_planned }
 import ./profiles { change_profile }
 import ./proposals { Terms, Trio, propose, proposed, shown, terms, trio, wait_until }
@@ -124,5 +125,108 @@ test "the profile's switch stops all of these" {
     wait_until("2027-03-04 12:00")
     end_partnership(bo)
     expect mail_to("ann", since).is_empty()
+  })
+}
+
+// ## Reminders
+
+fn reminder(name: Str, day: Str = "Tuesday 9") -> Text {
+  "{name} is meeting you on:\n{day} March 2027 at 18:00 EST"
+}
+
+fn expect_reminded(since: Checkpoint, is_reminded: Bool) {
+  for (name, partner) in [("ann", "bo"), ("bo", "ann")] {
+    reminders = mail_to(name, since).filter(it => it.contains("is meeting you"))
+    expect reminders == List.filled(if is_reminded { 1 } else { 0 }, reminder(partner))
+  }
+}
+
+test "both partners are reminded 24 hours before each booking, and nobody else is" {
+  play_booked(club => {
+    book(club.cy, club.ann, club.with_cy, terms("2027-03-14 18:00"))
+    since = quiet_checkpoint()
+    wait_until("2027-03-08 17:57")
+    expect_reminded(since, false)
+    wait_until("2027-03-08 18:00")
+    expect_reminded(since, true)
+
+    // The clocks go forward on the 14th.
+    wait_until("2027-03-13 16:58")
+    expect mail_to("cy", since).is_empty()
+    wait_until("2027-03-13 17:00")
+    expect mail_to("cy", since) == ["ann is meeting you on:\nSunday 14 March 2027 at 18:00 EDT"]
+    for day in [15, 22, 30] { wait_until("2027-03-{day} 18:01") }
+    expect mail_to("ann", since).size == 4 and mail_to("cy", since).size == 1
+    expect mail_to("bo", since)[1..]
+      == [16, 23].map(day => Text("ann is meeting you on:\nTuesday {day} March 2027 at 18:00 EDT"))
+  })
+}
+
+test "a booking that's accepted less than 24 hours ahead has no reminder, but its next week has" {
+  play_club(() => {
+    (club, since) = (trio(), checkpoint())
+    propose(club.ann, club.with_bo, terms("2027-03-02 18:00", weeks: 2))
+    is_late = each(false, true)
+    wait_until(if is_late { "2027-03-01 18:01" } else { "2027-03-01 17:59" })
+    bookings.accept(club.bo, club.with_bo)
+    wait_until("2027-03-02 12:00")
+    expect mail_to("bo", since).has(reminder("ann", day: "Tuesday 2")) != is_late
+    later = checkpoint()
+    wait_until("2027-03-09 12:00")
+    expect_reminded(later, true)
+  })
+}
+
+test "a reminder that's missed while the server is down goes late and once, but not after the start" {
+  play_booked(_ => {
+    since = quiet_checkpoint()
+    wait_until("2027-03-08 17:00")
+    kill()
+    (back, is_in_time) = each(("08 19:00", true), ("09 17:58", true), ("09 18:00", false))
+    wait_until("2027-03-{back}")
+    start([])
+    expect_reminded(since, is_in_time)
+    wait(1h)
+    start([])
+    expect_reminded(since, is_in_time)
+  })
+}
+
+type Meanwhile = nothing | it_starts | it_is_called_off | bo_is_disabled
+
+test "a reminder that waits for the mail relay is dropped if it's no longer true" {
+  play_booked(club => {
+    wait_until("2027-03-08 17:00")
+    set_peer("smtp", :down)
+    wait_until("2027-03-08 19:00")
+    meanwhile = Meanwhile.all[each(0..Meanwhile.all.size)]
+    match meanwhile {
+      :nothing => {}
+      :it_starts => wait_until("2027-03-09 18:00")
+      :it_is_called_off => call_off_next(club.ann, club.with_bo)
+      :bo_is_disabled => set_disabled("bo", true)
+    }
+
+    since = checkpoint()
+    set_peer("smtp", :ok)
+    wait(20m)
+    expect_reminded(since, meanwhile is :nothing)
+  })
+}
+
+fn set_disabled(name: Str, is_disabled: Bool) {
+  host = signed_in("admin")
+  host.send(Server.people.set_disabled(id_of(host, name), is_disabled))
+}
+
+test "nobody is reminded of a disabled member's bookings, until they return" {
+  play_booked(_ => {
+    (since, leaver) = (quiet_checkpoint(), each("ann", "bo"))
+    set_disabled(leaver, true)
+    wait_until("2027-03-09 12:00")
+    set_disabled(leaver, false)
+    expect_reminded(since, false)
+    wait_until("2027-03-15 18:01")
+    expect mail_to("ann", since).size == 1 and mail_to("bo", since).size == 1
   })
 }

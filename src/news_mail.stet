@@ -6,9 +6,11 @@ import unicode
 import server/backend { Tx }
 import server/jobs
 import server/mail
+import ../share/sides { Both, Side }
 import ./account
 import ./club_time
 import ./mail_settings { Mailer }
+import ./reminders
 import ./state { database, State }
 
 // A mail has no minutes, messages, places or notes in it.
@@ -20,12 +22,13 @@ pub table News | subject: Str                    | deed: Str {
   booked       | "Your proposal was accepted"    | "has accepted the time that you proposed."
   turned_down  | "Your proposal was declined"    | "has declined the time that you proposed."
   called_off   | "A meeting is called off"       | "has called off your meeting on:"
+  reminder | "You have a meeting soon" | "is meeting you on:"
 }
 
 pub News is Json { is_saved = true }
 
-// `times` are the starts of the meetings that it's about.
-data Letter { from_id: Text, to_id: Text, news: News, times: List<Moment> = [] }
+// `times` are the starts of the meetings that it's about. Only a reminder has a `partnership_id`.
+data Letter { from_id: Text, to_id: Text, news: News, times: List<Moment> = [], partnership_id: Text? = none }
 
 Letter is Json { is_saved = true }
 
@@ -40,7 +43,7 @@ Letters is jobs.Queue {
 table News.least_interval(self) -> Duration? {
   :invited    => 24h * 30
   :accepted or :minutes or :proposed or :booked or :turned_down => 12h
-  :called_off => none
+  :called_off or :reminder => none
 }
 
 // Queues a mail about what the caller has just done.
@@ -54,6 +57,15 @@ pub fn tell(edit db: State, edit tx: Tx, to_id: Str, news: News, times: [Moment]
   Letters {}.add(edit tx, to_id, Letter { from_id: tx.user_id, to_id, news, times })
 }
 
+// Each partner gets a letter of their own, so that one who can't be reached doesn't hold up the other.
+pub fn remind(edit tx: Tx, partnership_id: Str, members: Both<Text>, starts: Moment) {
+  for side in Side.all {
+    (to_id, from_id) = (members.on(side), members.on(side.other()))
+    letter = Letter { from_id, to_id, news: :reminder, times: [starts], partnership_id: Text(partnership_id) }
+    Letters {}.add(edit tx, to_id, letter)
+  }
+}
+
 // Runs until the server stops. account_mail.stet logs what's wrong with the settings.
 pub fn send_queued() {
   (mailer, site_url) = (mail_settings.mailer(), mail_settings.site_url()) catch _ { return }
@@ -64,6 +76,8 @@ fn send(mailer: Mailer, site_url: Href, letter: Letter) {
   db = database.state()
   member = database.members().get(letter.to_id) else return
   if member.disabled or db.profiles.get(letter.to_id)?.wants_mail != true { return }
+  if letter.partnership_id is some(id)
+    and not reminders.is_wanted(db, letter.to_id, id, letter.times[0], Clock.now()) { return }
 
   address =
     smtp.Address.parse_international(member.name) else fail jobs.give_up(error.other("bad address"))

@@ -13,6 +13,7 @@ import ./plans
 import ./proposals
 import ./bookings
 import ./news_mail
+import ./reminders
 import ./people
 import ./reset
 import ./state { database }
@@ -42,6 +43,7 @@ pub fn add(edit router: backend.Router) {
   router.background(() => account_mail.send_codes(database))
   router.background(() => account_mail.send_links(database))
   router.background(() => news_mail.send_queued())
+  database.background(edit router, operator => reminders.queue_when_due(operator))
 }
 
 // Says who sent each request.

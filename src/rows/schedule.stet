@@ -1,5 +1,7 @@
 // When a pair will meet. It's all in one row, which stays small since a pair meets at most once a
 // day, and books at most a year ahead.
+import server/private_rows { Private }
+import server/store
 import /share/fairness { MeetingLength }
 import /share/sides { Side }
 import ../state { Note }
@@ -35,7 +37,16 @@ pub fn Proposal.appointments(self) -> List<Appointment> {
 pub data Booking {
   agreed: Appointment,
   split_length: MeetingLength,  // how much of it the pair has chosen to divide
+  remind_at: Moment? = none,  // none once the reminders are queued, or if there won't be any
 } where split_length <= agreed.slot.length
+
+fn Booking.new(agreed: Appointment, accepted_at: Moment) -> Booking {
+  day_before = agreed.slot.starts - 24h
+  remind_at = if accepted_at <= day_before { some(day_before) } else { none }
+  Booking { agreed, split_length: agreed.slot.length, remind_at }
+}
+
+pub fn Booking.is_reminder_due(self, now: Moment) -> Bool { @remind_at is some(due) and due <= now }
 
 pub fn Booking.has_ended(self, now: Moment) -> Bool { @agreed.slot.ends() <= now }
 
@@ -83,8 +94,21 @@ pub fn Schedule.replacing(self, booking: Booking, changed: Booking) -> Schedule 
   Schedule { ..self, bookings: @bookings.map(it => if it == booking { changed } else { it }) }
 }
 
+pub fn Schedule.reminded(self, now: Moment) -> Schedule {
+  bookings = @bookings.map(it => if it.is_reminder_due(now) { Booking { ..it, remind_at: none } } else { it })
+  Schedule { ..self, bookings }
+}
+
 // This is the only way that the list grows, so it also drops what has expired.
 pub fn Schedule.accepting(self, proposal: Proposal, now: Moment) -> Schedule {
-  added = proposal.appointments().map(agreed => Booking { agreed, split_length: agreed.slot.length })
+  added = proposal.appointments().map(agreed => Booking(agreed, now))
   Schedule { proposal: none, bookings: @bookings.filter(it => not it.has_expired(now)) + added }
+}
+
+pub data ScheduleIndexes { reminder: store.Due }
+
+pub ScheduleIndexes is store.Indexes<Text, Private<Schedule>> {
+  fn add_keys(edit self, _id: Text, stored: Private<Schedule>) {
+    @reminder.add(stored.read_for_index(@reminder).bookings.filter_map(it => it.remind_at).min())
+  }
 }
