@@ -15,7 +15,7 @@ import ./partners { Partner }
 import ./people { id_of, invited }
 import ./plans
 import ./profiles { OwnProfile, change_profile, member }
-import ./proposals { Terms, propose, proposed, proposing, terms }
+import ./proposals { Terms, Trio, propose, proposed, proposing, terms, trio }
 import ./rows/meeting { Minutes, entry }
 import ./rows/plan { Place }
 import ./state { Note }
@@ -190,6 +190,41 @@ fn go_as_far_as(stage: Stage, ann: TestClient, bo: TestClient) -> Reply {
   }
 
   ann.post_call(Server.partners.overview())
+}
+
+// What Ann has arranged with Bo for 9 March at 18:00.
+type Arrangement = nothing | she_proposed | he_proposed | booked
+
+test "a partner can't tell what else a member has proposed or booked, even by clashing with it"
+    with scenarios {
+  set_time_limit(10m)
+  secret = each(Arrangement.she_proposed, Arrangement.he_proposed, Arrangement.booked)
+  two_worlds.run(play_club, worlds => {
+    club = trio()
+    _ = worlds.secretly_either(
+      owner: club.bo,
+      outsiders: [copy club.cy, prying_admin()],
+      () => arrange(secret, club),
+      () => arrange(:nothing, club),
+    )
+
+    Trio { ann, bo: _, cy, with_bo: _, with_cy } = club
+    miss_a_meeting(cy, ann, with_cy)
+    book(ann, cy, with_cy, terms("2027-03-16 19:00"))
+    propose(cy, with_cy, terms("2027-03-02 18:30", length: 30, weeks: 2))
+  })
+}
+
+fn arrange(arrangement: Arrangement, club: Trio) -> Reply {
+  typed = terms("2027-03-09 18:00", weeks: 3)
+  match arrangement {
+    :nothing => {}
+    :she_proposed => propose(club.ann, club.with_bo, typed)
+    :he_proposed => propose(club.bo, club.with_bo, typed)
+    :booked => book(club.ann, club.bo, club.with_bo, typed)
+  }
+
+  club.bo.post_call(Server.partners.overview())
 }
 
 test "a disabled member is shut out of their partnership, which is kept for their return"

@@ -81,7 +81,9 @@ export mutation call_off(edit db: State, edit tx: Tx, partnership_id: Text, seen
   booking = find(saved, seen)
   if booking.has_ended(tx.now) { fail calls.invalid("That meeting is already over.") }
   mine.save_schedule(edit db, saved.without(booking))
-  news_mail.tell(edit db, edit tx, mine.partner_id(), :called_off, times: [booking.agreed.slot.starts])
+  news_mail.tell(edit db, edit tx, mine.partner_id(), :called_off, times: [
+    booking.agreed.slot.starts,
+  ])
 }
 
 // For a partnership that's ending. The other partner gets one mail for all of the bookings.

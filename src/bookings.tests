@@ -85,9 +85,10 @@ test "an acceptance that clashes in one week books none, but back to back is fin
   play_booked(club => {
     Trio { ann, bo: _, cy, with_bo: _, with_cy } = club
     propose(cy, with_cy, terms("2027-03-02 18:30", length: 30, weeks: 2))
+    before = overview(cy)
     expect accept(ann, with_cy) fails e
       and e.message == "That overlaps your meeting with bo on Tuesday 9 March 2027 at 18:00 EST."
-    expect booked_starts(ann, with_cy).is_empty() and shown(cy, with_cy).proposal is not none
+    expect booked_starts(ann, with_cy).is_empty() and overview(cy) == before
 
     book(ann, cy, with_cy, terms("2027-03-02 19:00", length: 30, weeks: 2))
     expect booked_starts(cy, with_cy) == ["2027-03-02 19:00", "2027-03-09 19:00"]

@@ -19,9 +19,10 @@ pub fn make_room(edit db: State, tx: Tx, mine: OwnPartnership, slots: [Slot]) {
       fail calls.invalid("That overlaps your meeting with {name_in(db, other)} on {when(held)}.")
     }
 
-    if other.id != mine.id and first_overlap(schedule.proposed_by(other.side), slots) is some(held) {
+    if other.id != mine.id
+        and first_overlap(schedule.proposed_by(other.side), slots) is some(held) {
       fail calls.invalid(
-        "That overlaps the meeting that you've proposed to {name_in(db, other)} for {when(held)}.",
+        "That overlaps the meeting that you've proposed to {name_in(db, other)} for {when(held)}."
       )
     }
   }

@@ -22,13 +22,19 @@ pub table News | subject: Str                    | deed: Str {
   booked       | "Your proposal was accepted"    | "has accepted the time that you proposed."
   turned_down  | "Your proposal was declined"    | "has declined the time that you proposed."
   called_off   | "A meeting is called off"       | "has called off your meeting on:"
-  reminder | "You have a meeting soon" | "is meeting you on:"
+  reminder     | "You have a meeting soon"       | "is meeting you on:"
 }
 
 pub News is Json { is_saved = true }
 
 // `times` are the starts of the meetings that it's about. Only a reminder has a `partnership_id`.
-data Letter { from_id: Text, to_id: Text, news: News, times: List<Moment> = [], partnership_id: Text? = none }
+data Letter {
+  from_id: Text,
+  to_id: Text,
+  news: News,
+  times: List<Moment> = [],
+  partnership_id: Text? = none,
+}
 
 Letter is Json { is_saved = true }
 
@@ -41,7 +47,7 @@ Letters is jobs.Queue {
 
 // Without this, someone could fill an inbox by inviting and withdrawing over and over.
 table News.least_interval(self) -> Duration? {
-  :invited    => 24h * 30
+  :invited                 => 24h * 30
   :accepted or :minutes or :proposed or :booked or :turned_down => 12h
   :called_off or :reminder => none
 }
@@ -57,11 +63,19 @@ pub fn tell(edit db: State, edit tx: Tx, to_id: Str, news: News, times: [Moment]
   Letters {}.add(edit tx, to_id, Letter { from_id: tx.user_id, to_id, news, times })
 }
 
-// Each partner gets a letter of their own, so that one who can't be reached doesn't hold up the other.
+// Each partner gets a letter of their own, so that one who can't be reached doesn't hold up the
+// other.
 pub fn remind(edit tx: Tx, partnership_id: Str, members: Both<Text>, starts: Moment) {
   for side in Side.all {
     (to_id, from_id) = (members.on(side), members.on(side.other()))
-    letter = Letter { from_id, to_id, news: :reminder, times: [starts], partnership_id: Text(partnership_id) }
+    letter = Letter {
+      from_id,
+      to_id,
+      news: :reminder,
+      times: [starts],
+      partnership_id: Text(partnership_id),
+    }
+
     Letters {}.add(edit tx, to_id, letter)
   }
 }
@@ -77,7 +91,9 @@ fn send(mailer: Mailer, site_url: Href, letter: Letter) {
   member = database.members().get(letter.to_id) else return
   if member.disabled or db.profiles.get(letter.to_id)?.wants_mail != true { return }
   if letter.partnership_id is some(id)
-    and not reminders.is_wanted(db, letter.to_id, id, letter.times[0], Clock.now()) { return }
+      and not reminders.is_wanted(db, letter.to_id, id, letter.times[0], Clock.now()) {
+    return
+  }
 
   address =
     smtp.Address.parse_international(member.name) else fail jobs.give_up(error.other("bad address"))

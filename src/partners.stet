@@ -43,7 +43,7 @@ pub data Partner {
   plan: Plan?,
   is_plan_over: Bool,
   proposal: OpenProposal?,
-  bookings: List<ListedBooking>,  // those that haven't ended, soonest first
+  bookings: List<ListedBooking>,        // those that haven't ended, soonest first
   ended_bookings: List<ListedBooking>,  // for a timer that runs on past one
   awaiting_minutes: List<ListedBooking>,
   time_zone: Text,

@@ -36,10 +36,11 @@ pub type State {
 
   // In these three, each row belongs to a partnership, and only its two members can look inside.
   pub meetings: store.Table<Text, Private<Meeting>, store.InMemory, MeetingIndexes> = store.Table(),
-  pub plans: store.Table<Text, Private<Plan>> = store.Table(),          // by partnership id
+  pub plans: store.Table<Text, Private<Plan>> = store.Table(),  // by partnership id
 
   // By partnership id.
-  pub schedules: store.Table<Text, Private<Schedule>, store.InMemory, ScheduleIndexes> = store.Table(),
+  pub schedules: store.Table<Text, Private<Schedule>, store.InMemory, ScheduleIndexes> =
+    store.Table(),
 
   // By who caused the mail, who it was for, and its kind.
   pub last_mailed: store.Table<(Text, Text, Text), Moment> = store.Table(),

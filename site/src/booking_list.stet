@@ -46,7 +46,9 @@ view BookingRow(row: Row, has_note: Bool) {
         "With " <bdi>{row.name}</bdi> " · {row.booked.time.length} min · "
         <bdi>{row.booked.place}</bdi>
       </small>
-      if has_note { <small class="written" dir="auto">{row.booked.note}</small> }
+      if has_note {
+        <small class="written" dir="auto">{row.booked.note}</small>
+      }
     </div>
     <button
       class="ghost small"

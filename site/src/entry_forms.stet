@@ -10,14 +10,26 @@ import ./layout { Field }
 import ./partner_parts { language_name, tone }
 import ./stopwatch { Reading }
 
-// `timed` is what the timer has, if it was used, and `booked_day` is the day that's being asked for.
-pub view NewEntryDialog(partner: Partner, timed: Reading? = none, booked_day: time.Date? = none, on.close, on.sent) {
+// `timed` is what the timer has, if it was used, and `booked_day` is the day that's being asked
+// for.
+pub view NewEntryDialog(
+  partner: Partner,
+  timed: Reading? = none,
+  booked_day: time.Date? = none,
+  on.close,
+  on.sent,
+) {
   var opened_at = Clock.now()
   live met_at = timed?.spoken_at else @opened_at
   live day = booked_day else locale.local_date(@met_at) else time.date(@met_at)
 
   // Typing that was left unsent is put back by this key, so each day that's asked for has its own.
-  live form_key: Text = if booked_day is some(asked) { "{partner.standing.id} {asked}" } else { partner.standing.id }
+  live form_key: Text = if booked_day is some(asked) {
+    "{partner.standing.id} {asked}"
+  } else {
+    partner.standing.id
+  }
+
   var draft = Draft<Entry>.blank().preset((edit new) => {
     new.day.set(@day)
     if timed?.minutes is some(minutes) {

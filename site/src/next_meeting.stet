@@ -124,6 +124,8 @@ view LengthPicker(partner: Partner) {
     </menus.Popover>
   </div>
   if @booked is some(booked) and @length < booked.time.length {
-    <p class="detail">"That's for this meeting alone, and all {booked.time.length} minutes stay booked."</p>
+    <p class="detail">
+      "That's for this meeting alone, and all {booked.time.length} minutes stay booked."
+    </p>
   }
 }

@@ -50,7 +50,9 @@ view Timer(partner: Partner) {
     restart on @booked_for
 
     starts = @booked_for
-    if @watch.booked_for != starts { @stored.change(it => { it.booked_for = starts }) }
+    if @watch.booked_for != starts {
+      @stored.change(it => { it.booked_for = starts })
+    }
   }
 
   fn switch_to(side: Side?) {

@@ -12,7 +12,9 @@ pub data Slot { starts: Moment, length: MeetingLength }
 
 pub fn Slot.ends(self) -> Moment { @starts + 1m * @length }
 
-pub fn Slot.overlaps(self, other: Slot) -> Bool { @starts < other.ends() and other.starts < @ends() }
+pub fn Slot.overlaps(self, other: Slot) -> Bool {
+  @starts < other.ends() and other.starts < @ends()
+}
 
 fn are_apart(slots: [Slot]) -> Bool {
   for i, slot in slots {
@@ -37,7 +39,7 @@ pub fn Proposal.appointments(self) -> List<Appointment> {
 pub data Booking {
   agreed: Appointment,
   split_length: MeetingLength,  // how much of it the pair has chosen to divide
-  remind_at: Moment? = none,  // none once the reminders are queued, or if there won't be any
+  remind_at: Moment? = none,    // none once the reminders are queued, or if there won't be any
 } where split_length <= agreed.slot.length
 
 fn Booking.new(agreed: Appointment, accepted_at: Moment) -> Booking {
@@ -61,11 +63,9 @@ pub fn Schedule.open_proposal(self, now: Moment) -> Proposal? {
   if proposal.has_lapsed(now) { none } else { proposal }
 }
 
-// The times that this side can't give to anyone else. A proposal that has lapsed is among them until
-// it's removed, since it would be open again if the clock were set back.
-pub fn Schedule.held_by(self, side: Side) -> List<Slot> {
-  @booked_slots() + @proposed_by(side)
-}
+// The times that this side can't give to anyone else. A proposal that has lapsed is among them
+// until it's removed, since it would be open again if the clock were set back.
+pub fn Schedule.held_by(self, side: Side) -> List<Slot> { @booked_slots() + @proposed_by(side) }
 
 pub fn Schedule.booked_slots(self) -> List<Slot> { @bookings.map(it => it.agreed.slot) }
 
@@ -95,7 +95,12 @@ pub fn Schedule.replacing(self, booking: Booking, changed: Booking) -> Schedule 
 }
 
 pub fn Schedule.reminded(self, now: Moment) -> Schedule {
-  bookings = @bookings.map(it => if it.is_reminder_due(now) { Booking { ..it, remind_at: none } } else { it })
+  bookings = @bookings.map(it => if it.is_reminder_due(now) {
+    Booking { ..it, remind_at: none }
+  } else {
+    it
+  })
+
   Schedule { ..self, bookings }
 }
 
