@@ -5,6 +5,7 @@ import server/backend { User }
 import server/private_rows { Private }
 import ../share/sides { Both, Side }
 import ./balances
+import ./clashes
 import ./declines
 import ./matches
 import ./matching
@@ -72,6 +73,15 @@ pub fn active_partnership(db: State, caller_id: Str, id: Str) -> OwnPartnership 
 }
 
 pub fn partnerships(db: State, caller_id: Str) -> List<OwnPartnership> {
+  // None is missed, so nor is a clash.
+  claim if succeeds {
+    every id: Text {
+      if db.partnerships.row(id)?.side_of(caller_id) is some(side) {
+        result.any(it => it.id == id and it.side == side)
+      }
+    }
+  }
+
   ids = db.partnerships.all_with_key(it => it.member, caller_id).keys()
   ids.map(id => partnership(db, caller_id, id))
 }
@@ -139,11 +149,17 @@ pub fn OwnPartnership.plan(self, db: State) -> Plan? { @open(try db.plans.get(@i
 
 // A pair that has never proposed anything has an empty one.
 pub fn OwnPartnership.schedule(self, db: State) -> Schedule {
+  claim result == clashes.schedule_at(db, @id)
+  claim db.schedules.row(@id) is none or db.schedules.row(@id)?.owner == @id
+
   stored = db.schedules.get(@id) else return Schedule {}
   @open(stored) else panic("a schedule is kept under its owner's id")
 }
 
 pub fn OwnPartnership.save_schedule(self, edit db: State, schedule: Schedule) {
+  claim clashes.schedule_at(db, @id) == schedule and db.schedules.row(@id)?.owner == @id
+  claim db.schedules.differs_only_at((old db).schedules, @id)
+
   db.schedules.put(@id, Private(@id, schedule))
 }
 

@@ -72,7 +72,7 @@ export mutation set_split_length(
     fail calls.invalid("Choose no more than the {booked} that you've booked.", field: "length")
   }
 
-  mine.save_schedule(edit db, saved.replacing(booking, Booking { ..booking, split_length: length }))
+  mine.save_schedule(edit db, saved.with_split_length(booking, length))
 }
 
 export mutation call_off(edit db: State, edit tx: Tx, partnership_id: Text, seen: Seen<Booked>) {

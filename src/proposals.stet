@@ -53,6 +53,7 @@ export mutation send(
   slots = club_time.weekly(terms.day, terms.clock, terms.weeks, tx.now)
     .map(starts => Slot { starts, length: terms.length })
   clashes.make_room(edit db, tx, mine, slots)
+  spec wanted = slots
 
   proposal = Proposal {
     id: tx.new_id(),
@@ -64,6 +65,8 @@ export mutation send(
 
   mine.save_schedule(edit db, Schedule { ..saved, proposal })
   news_mail.tell(edit db, edit tx, mine.partner_id(), :proposed)
+  prove every slot in wanted { clashes.is_free_elsewhere(db, tx.user_id, mine.id, slot) }
+  prove clashes.has_only_taken(db, old db, mine, wanted)
 }
 
 export mutation withdraw(
@@ -105,6 +108,8 @@ export mutation accept(
   clashes.make_room(edit db, tx, mine, proposal.slots)
   mine.save_schedule(edit db, mine.schedule(db).accepting(proposal, tx.now))
   news_mail.tell(edit db, edit tx, mine.partner_id(), :booked)
+  prove every slot in proposal.slots { clashes.is_free_elsewhere(db, tx.user_id, mine.id, slot) }
+  prove clashes.has_only_taken(db, old db, mine, proposal.slots)
 }
 
 // Returns the pair's proposal, if it's still as the caller saw it, and they may give this answer.

@@ -16,6 +16,7 @@ pub fn queue_when_due(operator: Operator) {
 }
 
 fn queue_due(edit db: State, edit tx: Tx, operator: Operator, id: Str) {
+  if not db.schedules.has(id) { panic("a row that's due is there") }
   pair = db.partnerships.get(id) else panic("a partnership is never removed")
   tx.act_for(operator, pair.members.first)  // Only a partner may open or change their schedule.
   mine = as_partner(db, tx.user_id, id)

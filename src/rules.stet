@@ -2,6 +2,7 @@
 import server/private_rows { Private }
 import server/saved_state { Tx }
 import ../share/sides { Side }
+import ./clashes
 import ./declines
 import ./matching
 import ./roles
@@ -221,15 +222,34 @@ pub fn bookings_are_agreed(before: State, after: State, tx: Tx) -> Bool {
 // member has two bookings that overlap.
 pub fn held_times_are_apart(before: State, after: State) -> Bool {
   after.schedules.all_changes(before.schedules, (id, old_row, new_row) => {
-    pair = after.partnerships.get(id) else return false
-    Side.all.all(side => {
-      (was, now) = (schedule_in(old_row).held_by(side), schedule_in(new_row).held_by(side))
-      now.all(slot => was.has(slot) or is_free_of_others(after, pair.members.on(side), id, slot))
-    })
+    members = after.partnerships.get(id)?.members else return false
+    (was, now) = (schedule_in(old_row), schedule_in(new_row))
+    takes_only_free_time(after, id, members.first, :first, was, now)
+      and takes_only_free_time(after, id, members.second, :second, was, now)
   })
 }
 
+fn takes_only_free_time(
+  db: State,
+  id: Str,
+  member_id: Str,
+  side: Side,
+  was: Schedule,
+  now: Schedule,
+) -> Bool {
+  claim result == every slot: Slot {
+    if now.holds(side, slot) {
+      was.holds(side, slot) or clashes.is_free_elsewhere(db, member_id, id, slot)
+    }
+  }
+
+  held_before = was.held_by(side)
+  now.held_by(side).all(slot => held_before.has(slot) or is_free_of_others(db, member_id, id, slot))
+}
+
 fn is_free_of_others(db: State, member_id: Str, partnership_id: Str, slot: Slot) -> Bool {
+  claim result == clashes.is_free_elsewhere(db, member_id, partnership_id, slot)
+
   db.partnerships.all_with_key(it => it.member, member_id).keys().all(id => {
     side = db.partnerships.get(id)?.side_of(member_id) else return true
     id == partnership_id

@@ -89,6 +89,7 @@ view LengthPicker(partner: Partner) {
 
   fn choose(length: MeetingLength) {
     if @booked is some(booked) {
+      // allow(unchecked-edit): A press is for the meeting that's shown, and another undoes it.
       await Server.bookings.set_split_length(partner.standing.id, Seen.of(booked), length)
     } else {
       await Server.partners.set_length(partner.standing.id, length)

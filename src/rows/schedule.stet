@@ -65,7 +65,31 @@ pub fn Schedule.open_proposal(self, now: Moment) -> Proposal? {
 
 // The times that this side can't give to anyone else. A proposal that has lapsed is among them
 // until it's removed, since it would be open again if the clock were set back.
-pub fn Schedule.held_by(self, side: Side) -> List<Slot> { @booked_slots() + @proposed_by(side) }
+pub fn Schedule.held_by(self, side: Side) -> List<Slot> {
+  claim every slot: Slot { result.has(slot) == @holds(side, slot) }
+
+  @booked_slots() + @proposed_by(side)
+}
+
+pub spec fn Schedule.holds(self, side: Side, slot: Slot) -> Bool {
+  @bookings.any(it => it.agreed.slot == slot)
+    or (@proposal is some(proposal) and proposal.sender == side and proposal.slots.has(slot))
+}
+
+pub spec fn Schedule.has_booked(self, agreed: Appointment) -> Bool {
+  @bookings.any(it => it.agreed == agreed)
+}
+
+// Whether it has the same proposal as `earlier`, and no booking that that didn't.
+spec fn Schedule.adds_nothing_to(self, earlier: Schedule) -> Bool {
+  @proposal == earlier.proposal
+    and (every booking in @bookings { earlier.has_booked(booking.agreed) })
+    and every side: Side {
+      every slot: Slot {
+        if @holds(side, slot) { earlier.holds(side, slot) }
+      }
+    }
+}
 
 pub fn Schedule.booked_slots(self) -> List<Slot> { @bookings.map(it => it.agreed.slot) }
 
@@ -87,14 +111,22 @@ pub fn Schedule.starting_at(self, starts: Moment) -> Booking? {
 }
 
 pub fn Schedule.without(self, booking: Booking) -> Schedule {
+  claim result.adds_nothing_to(self)
+
   Schedule { ..self, bookings: @bookings.filter(it => it != booking) }
 }
 
-pub fn Schedule.replacing(self, booking: Booking, changed: Booking) -> Schedule {
+pub fn Schedule.with_split_length(self, booking: Booking, length: MeetingLength) -> Schedule {
+  require length <= booking.agreed.slot.length
+  claim result.adds_nothing_to(self)
+
+  changed = Booking { ..booking, split_length: length }
   Schedule { ..self, bookings: @bookings.map(it => if it == booking { changed } else { it }) }
 }
 
 pub fn Schedule.reminded(self, now: Moment) -> Schedule {
+  claim result.adds_nothing_to(self)
+
   bookings = @bookings.map(it => if it.is_reminder_due(now) {
     Booking { ..it, remind_at: none }
   } else {
@@ -106,6 +138,18 @@ pub fn Schedule.reminded(self, now: Moment) -> Schedule {
 
 // This is the only way that the list grows, so it also drops what has expired.
 pub fn Schedule.accepting(self, proposal: Proposal, now: Moment) -> Schedule {
+  claim result.proposal is none
+  claim every agreed in proposal.appointments() { result.has_booked(agreed) }
+  claim every booking in result.bookings {
+    @has_booked(booking.agreed) or proposal.appointments().has(booking.agreed)
+  }
+
+  claim every side: Side {
+    every slot: Slot {
+      if result.holds(side, slot) { @holds(side, slot) or proposal.slots.has(slot) }
+    }
+  }
+
   added = proposal.appointments().map(agreed => Booking(agreed, now))
   Schedule { proposal: none, bookings: @bookings.filter(it => not it.has_expired(now)) + added }
 }
