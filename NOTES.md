@@ -65,7 +65,7 @@
 - A member's time is held by their bookings and the open proposals that they sent. Proposing or accepting anything that overlaps their own held time is refused, saying when and with whom. Back to back is fine, and a proposal doesn't clash with the one that it replaces.
 - The first screen has a member's proposals, and their bookings with all partners, soonest first. A partnership's screen has its own.
 - The split and the timer use the length of the pair's earliest booking that hasn't ended. For that meeting alone, either may choose to split any length up to the booked one, and the whole booked time stays held. With no booking, the length is 60 minutes until either of them chooses another, from 1 to 480. A language that's behind by that much or more gets the whole meeting.
-- A started timer follows that length until its booking ends, and then keeps it until its minutes are sent or it's started over. If its booking is removed instead, as by a call-off, it goes on to the next length.
+- A started timer follows that length until its booking ends, and then keeps it until its minutes are sent or it's started over, for up to 14 days. If its booking is removed instead, as by a call-off, it goes on to the next length.
 - For 14 days after a booking ends, while its day has no entry, both first screens ask for its minutes. Either may answer "We didn't meet", which removes the booking and mails nobody.
 - A plan from before there were bookings shows as not agreed, until it's called off or its time is up, by the pair's own length. It can't be changed, holds no time and causes no mail.
 - The timer is kept on one device, and erased by signing out. It rounds each language to the nearest minute, and its minutes need confirming like any others. It fills in the day on which a language was last tapped, and keeps its minutes until they're sent or it's started over.

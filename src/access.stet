@@ -5,7 +5,7 @@ import server/backend { User }
 import server/private_rows { Private }
 import ../share/sides { Both, Side }
 import ./balances
-import ./clashes
+import ./double_booking
 import ./declines
 import ./matches
 import ./matching
@@ -149,7 +149,7 @@ pub fn OwnPartnership.plan(self, db: State) -> Plan? { @open(try db.plans.get(@i
 
 // A pair that has never proposed anything has an empty one.
 pub fn OwnPartnership.schedule(self, db: State) -> Schedule {
-  claim result == clashes.schedule_at(db, @id)
+  claim result == double_booking.schedule_at(db, @id)
   claim db.schedules.row(@id) is none or db.schedules.row(@id)?.owner == @id
 
   stored = db.schedules.get(@id) else return Schedule {}
@@ -157,7 +157,7 @@ pub fn OwnPartnership.schedule(self, db: State) -> Schedule {
 }
 
 pub fn OwnPartnership.save_schedule(self, edit db: State, schedule: Schedule) {
-  claim clashes.schedule_at(db, @id) == schedule and db.schedules.row(@id)?.owner == @id
+  claim double_booking.schedule_at(db, @id) == schedule and db.schedules.row(@id)?.owner == @id
   claim db.schedules.differs_only_at((old db).schedules, @id)
 
   db.schedules.put(@id, Private(@id, schedule))

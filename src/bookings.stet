@@ -3,7 +3,6 @@ import calls { Seen }
 import server/backend { Tx }
 import ../share/fairness { MeetingLength }
 import ./access { OwnPartnership }
-import ./club_time
 import ./news_mail
 import ./proposals { MeetingTime, time_of }
 import ./rows/plan { Place }
@@ -15,7 +14,15 @@ pub data Booked { proposal_id: Text, time: MeetingTime, place: Place, note: Note
 
 pub data ListedBooking { booked: Booked, split_length: MeetingLength }
 
+pub spec fn ListedBooking.shows(self, saved: Booking) -> Bool {
+  @booked.time.is_of(saved.agreed.slot)
+    and (@booked.place, @booked.note) == (saved.agreed.place, saved.agreed.note)
+    and @split_length == saved.split_length
+}
+
 fn describe(booking: Booking) -> ListedBooking {
+  claim result.shows(booking)
+
   agreed = booking.agreed
   ListedBooking {
     booked: Booked {
@@ -29,29 +36,20 @@ fn describe(booking: Booking) -> ListedBooking {
 }
 
 pub fn upcoming(schedule: Schedule, now: Moment) -> List<ListedBooking> {
+  claim every listed in result { schedule.bookings.any(it => listed.shows(it)) }
+
   schedule.upcoming(now).map(describe)
 }
 
 pub fn ended(schedule: Schedule, now: Moment) -> List<ListedBooking> {
-  schedule.bookings.filter(it => it.has_ended(now)).map(describe)
+  claim every listed in result { schedule.bookings.any(it => listed.shows(it)) }
+
+  schedule.just_ended(now).map(describe)
 }
 
-// The bookings whose minutes both partners are asked for, oldest first.
-pub fn awaiting_minutes(
-  db: State,
-  mine: OwnPartnership,
-  schedule: Schedule,
-  now: Moment,
-) -> List<ListedBooking> {
-  schedule.bookings
-    .filter(it => it.has_ended(now) and not it.has_expired(now) and not has_entry(db, mine, it))
-    .sorted_by(it => it.agreed.slot.starts)
-    .map(describe)
-}
-
-fn has_entry(db: State, mine: OwnPartnership, booking: Booking) -> Bool {
-  day = club_time.at(booking.agreed.slot.starts).day
-  db.meetings.find(it => it.day, (mine.id, day)) is not none
+// Both partners are asked for a booking's minutes until its day has an entry.
+pub fn has_entry(db: State, mine: OwnPartnership, booked: Booked) -> Bool {
+  db.meetings.find(it => it.day, (mine.id, booked.time.starts.day)) is not none
 }
 
 // It names the booking, so that a choice from a screen that's behind isn't made for another.
@@ -108,7 +106,7 @@ export mutation did_not_meet(
     fail calls.invalid("That meeting isn't over yet. You can call it off instead.")
   }
 
-  if has_entry(db, mine, booking) {
+  if has_entry(db, mine, describe(booking).booked) {
     fail calls.invalid("One of you has already entered that day. Check that entry instead.")
   }
 

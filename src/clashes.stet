@@ -3,71 +3,12 @@
 import calls
 import time
 import server/backend { Tx }
-import server/private_rows { Private }
-import ../share/sides { Side }
 import ./access { OwnPartnership }
 import ./account
 import ./club_time
+import ./double_booking { is_free_elsewhere, schedule_at }
 import ./rows/schedule { Schedule, Slot }
 import ./state { State }
-
-pub spec fn schedule_at(db: State, id: Str) -> Schedule {
-  stored = db.schedules.row(id) else return Schedule {}
-  stored.read(private_rows.read_as(stored.owner)) else Schedule {}
-}
-
-// Whether the member holds this very time in the partnership `id`.
-pub spec fn holds(db: State, id: Str, member_id: Str, slot: Slot) -> Bool {
-  db.partnerships.row(id)?.side_of(member_id) is some(side)
-    and schedule_at(db, id).holds(side, slot)
-}
-
-pub spec fn is_free_elsewhere(db: State, member_id: Str, except: Str, slot: Slot) -> Bool {
-  every id: Text {
-    every held: Slot {
-      if id != except and holds(db, id, member_id, held) { not held.overlaps(slot) }
-    }
-  }
-}
-
-// Whether the only times that anyone has come to hold are among `slots`, and are the caller's here.
-pub spec fn has_only_taken(db: State, earlier: State, mine: OwnPartnership, slots: [Slot]) -> Bool {
-  every id: Text {
-    every side: Side {
-      every slot: Slot {
-        if schedule_at(db, id).holds(side, slot) {
-          schedule_at(earlier, id).holds(side, slot)
-            or (id == mine.id and side == mine.side and slots.has(slot))
-        }
-      }
-    }
-  }
-}
-
-spec fn is_free_in(db: State, mine: OwnPartnership, slots: [Slot]) -> Bool {
-  every held: Slot {
-    if schedule_at(db, mine.id).holds(mine.side, held) {
-      every slot in slots { not held.overlaps(slot) }
-    }
-  }
-}
-
-spec fn has_lost_lapsed(db: State, earlier: State, id: Str, now: Moment) -> Bool {
-  earlier.schedules.row(id) is not none
-    and db.schedules.row(id)?.owner == id
-    and schedule_at(earlier, id).proposal?.has_lapsed(now) == true
-    and schedule_at(db, id).proposal is none
-    and schedule_at(db, id).bookings == schedule_at(earlier, id).bookings
-}
-
-// Whether all that has changed is that some of the caller's proposals have gone, having lapsed.
-spec fn has_only_lost_lapsed(db: State, earlier: State, tx: Tx) -> Bool {
-  identical(db, State { ..earlier, schedules: db.schedules }) and every id: Text {
-    db.schedules.row(id) == earlier.schedules.row(id)
-      or (db.partnerships.row(id)?.side_of(tx.user_id) is not none
-        and has_lost_lapsed(db, earlier, id, tx.now))
-  }
-}
 
 // Fails unless the caller is free to meet this partner at each of these times. The pair's own
 // proposal is about to be replaced or accepted, so it's no clash.
@@ -153,3 +94,30 @@ fn first_overlap(held: [Slot], wanted: [Slot]) -> Slot? {
 fn when(slot: Slot) -> Text { club_time.in_words(slot.starts) }
 
 fn day_of(slot: Slot) -> time.Date { club_time.at(slot.starts).day }
+
+// ## For the claims above
+
+spec fn is_free_in(db: State, mine: OwnPartnership, slots: [Slot]) -> Bool {
+  every held: Slot {
+    if schedule_at(db, mine.id).holds(mine.side, held) {
+      every slot in slots { not held.overlaps(slot) }
+    }
+  }
+}
+
+spec fn has_lost_lapsed(db: State, earlier: State, id: Str, now: Moment) -> Bool {
+  earlier.schedules.row(id) is not none
+    and db.schedules.row(id)?.owner == id
+    and schedule_at(earlier, id).proposal?.has_lapsed(now) == true
+    and schedule_at(db, id).proposal is none
+    and schedule_at(db, id).bookings == schedule_at(earlier, id).bookings
+}
+
+// Whether all that has changed is that some of the caller's proposals have gone, having lapsed.
+spec fn has_only_lost_lapsed(db: State, earlier: State, tx: Tx) -> Bool {
+  identical(db, State { ..earlier, schedules: db.schedules }) and every id: Text {
+    db.schedules.row(id) == earlier.schedules.row(id)
+      or (db.partnerships.row(id)?.side_of(tx.user_id) is not none
+        and has_lost_lapsed(db, earlier, id, tx.now))
+  }
+}

@@ -7,6 +7,7 @@ import ./access { OwnPartnership, Step }
 import ./account
 import ./balances
 import ./bookings { ListedBooking }
+import ./double_booking
 import ./club_time
 import ./languages { Wording }
 import ./meetings { ListedMeeting }
@@ -14,6 +15,7 @@ import ./plans { Plan }
 import ./proposals { OpenProposal }
 import ./rows/meeting { LeftOut }
 import ./rows/partnership { Partnership }
+import ./rows/schedule { Schedule }
 import ./state { State }
 
 pub type Status = partnership.Status
@@ -44,18 +46,27 @@ pub data Partner {
   is_plan_over: Bool,
   proposal: OpenProposal?,
   bookings: List<ListedBooking>,        // those that haven't ended, soonest first
-  ended_bookings: List<ListedBooking>,  // for a timer that runs on past one
+  ended_bookings: List<ListedBooking>,  // those of the last 14 days, for a timer that runs on
   awaiting_minutes: List<ListedBooking>,
   time_zone: Text,
 }
 
-// Whether it's one of this member's own partnerships, and has that pair's balance.
+// Whether it's one of this member's own partnerships, and has that pair's balance and schedule.
 spec fn Partner.is_right_for(self, db: State, member_id: Str, now: Moment) -> Bool {
   db.partnerships.row(@standing.id) is some(row)
     and row.members.on(@my_side) == member_id
     and db.languages.row(row.languages.first)?.name == @languages.first.name
     and db.languages.row(row.languages.second)?.name == @languages.second.name
     and balances.is_right(@balance, db, @standing.id, now)
+    and @has_own_schedule(double_booking.schedule_at(db, @standing.id))
+}
+
+// Whether each proposal or booking in it is one of this pair's, as it's saved.
+spec fn Partner.has_own_schedule(self, saved: Schedule) -> Bool {
+  (if @proposal is some(shown) { saved.proposal is some(proposal) and shown.shows(proposal) })
+    and every listed in @bookings + @ended_bookings + @awaiting_minutes {
+      saved.bookings.any(it => listed.shows(it))
+    }
 }
 
 // Anyone who fits can send an invitation, so one that came to nothing mustn't go on showing the
@@ -148,8 +159,10 @@ fn describe(db: State, mine: OwnPartnership, now: Moment) -> Partner {
   proved require db.partnerships.row(mine.id) == mine.row
   claim result.standing.id == mine.id and result.my_side == mine.side
   claim balances.is_right(result.balance, db, mine.id, now)
+  claim result.has_own_schedule(double_booking.schedule_at(db, mine.id))
 
   (plan, schedule) = (plans.latest(db, mine), mine.schedule(db))
+  ended_bookings = bookings.ended(schedule, now)
   Partner {
     standing: standing_of(mine),
     name: account.name_of(db, mine.partner_id()),
@@ -166,8 +179,8 @@ fn describe(db: State, mine: OwnPartnership, now: Moment) -> Partner {
     is_plan_over: plan is some(made) and made.is_over(mine.row.meeting_length, now),
     proposal: schedule.open_proposal(now).map(proposals.describe),
     bookings: bookings.upcoming(schedule, now),
-    ended_bookings: bookings.ended(schedule, now),
-    awaiting_minutes: bookings.awaiting_minutes(db, mine, schedule, now),
+    awaiting_minutes: ended_bookings.filter(it => not bookings.has_entry(db, mine, it.booked)),
+    ended_bookings,
     time_zone: club_time.zone_name(),
   }
 }

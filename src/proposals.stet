@@ -7,6 +7,7 @@ import ../share/sides { Side }
 import ./access { Answer, OwnPartnership }
 import ./clashes
 import ./club_time { ClubTime }
+import ./double_booking { schedule_at }
 import ./news_mail
 import ./rows/plan { Place }
 import ./rows/schedule { Proposal, Schedule, Slot }
@@ -33,7 +34,19 @@ pub fn time_of(slot: Slot) -> MeetingTime {
 // A proposal as both partners are shown it.
 pub data OpenProposal { id: Text, sender: Side, times: List<MeetingTime>, place: Place, note: Note }
 
+pub spec fn MeetingTime.is_of(self, slot: Slot) -> Bool {
+  @starts.moment == slot.starts and @length == slot.length
+}
+
+pub spec fn OpenProposal.shows(self, saved: Proposal) -> Bool {
+  (@id, @sender, @place, @note) == (saved.id, saved.sender, saved.place, saved.note)
+    and @times.size == saved.slots.size
+    and every i in 0..@times.size { @times[i].is_of(saved.slots[i]) }
+}
+
 pub fn describe(proposal: Proposal) -> OpenProposal {
+  claim result.shows(proposal)
+
   Proposal { id, sender, slots, place, note } = proposal
   OpenProposal { id, sender, times: slots.map(time_of), place, note }
 }
@@ -46,6 +59,15 @@ export mutation send(
   replacing: Seen<Text?>,
   terms: Terms,
 ) {
+  claim if succeeds {
+    schedule_at(db, partnership_id).proposal is some(saved)
+      and (saved.place, saved.note) == (terms.place, terms.note)
+      and saved.slots.size == terms.weeks
+      and every slot in saved.slots {
+        slot.length == terms.length and tx.now < slot.starts <= tx.now + 24h * 366
+      }
+  }
+
   mine = access.active_partnership(db, tx.user_id, partnership_id)
   saved = mine.schedule(db)
   replacing.check_unchanged(saved.open_proposal(tx.now)?.id)
@@ -65,8 +87,7 @@ export mutation send(
 
   mine.save_schedule(edit db, Schedule { ..saved, proposal })
   news_mail.tell(edit db, edit tx, mine.partner_id(), :proposed)
-  prove every slot in wanted { clashes.is_free_elsewhere(db, tx.user_id, mine.id, slot) }
-  prove clashes.has_only_taken(db, old db, mine, wanted)
+  proof double_booking.taking_free_time(db, old db, mine, wanted)
 }
 
 export mutation withdraw(
@@ -98,6 +119,15 @@ export mutation accept(
   partnership_id: Text,
   seen: Seen<OpenProposal>,
 ) {
+  // It books all that the caller was shown. `State.rules` has it book nothing else.
+  claim if succeeds {
+    schedule_at(old db, partnership_id).proposal is some(saved)
+      and seen.value.shows(saved)
+      and every agreed in saved.appointments() {
+        schedule_at(db, partnership_id).has_booked(agreed)
+      }
+  }
+
   mine = access.active_partnership(db, tx.user_id, partnership_id)
   proposal = proposal_to(:accept, db, mine, seen, tx.now)
   if db.departures.has(mine.partner_id()) {
@@ -108,8 +138,7 @@ export mutation accept(
   clashes.make_room(edit db, tx, mine, proposal.slots)
   mine.save_schedule(edit db, mine.schedule(db).accepting(proposal, tx.now))
   news_mail.tell(edit db, edit tx, mine.partner_id(), :booked)
-  prove every slot in proposal.slots { clashes.is_free_elsewhere(db, tx.user_id, mine.id, slot) }
-  prove clashes.has_only_taken(db, old db, mine, proposal.slots)
+  proof double_booking.taking_free_time(db, old db, mine, proposal.slots)
 }
 
 // Returns the pair's proposal, if it's still as the caller saw it, and they may give this answer.

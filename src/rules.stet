@@ -2,7 +2,7 @@
 import server/private_rows { Private }
 import server/saved_state { Tx }
 import ../share/sides { Side }
-import ./clashes
+import ./double_booking
 import ./declines
 import ./matching
 import ./roles
@@ -239,7 +239,7 @@ fn takes_only_free_time(
 ) -> Bool {
   claim result == every slot: Slot {
     if now.holds(side, slot) {
-      was.holds(side, slot) or clashes.is_free_elsewhere(db, member_id, id, slot)
+      was.holds(side, slot) or double_booking.is_free_elsewhere(db, member_id, id, slot)
     }
   }
 
@@ -248,7 +248,7 @@ fn takes_only_free_time(
 }
 
 fn is_free_of_others(db: State, member_id: Str, partnership_id: Str, slot: Slot) -> Bool {
-  claim result == clashes.is_free_elsewhere(db, member_id, partnership_id, slot)
+  claim result == double_booking.is_free_elsewhere(db, member_id, partnership_id, slot)
 
   db.partnerships.all_with_key(it => it.member, member_id).keys().all(id => {
     side = db.partnerships.get(id)?.side_of(member_id) else return true

@@ -4,6 +4,7 @@ import server/members
 import server/private_rows { Private }
 import server/saved_state
 import server/store
+import ./double_booking
 import ./roles { Role }
 import ./rows/language { Language, LanguageIndexes }
 import ./rows/meeting { Meeting, MeetingIndexes }
@@ -225,5 +226,9 @@ pub State is saved_state.Stored {
       rules.held_times_are_apart(before, after),
     )
     proved require kept_held_times
+
+    if not tx.skips_proof {
+      proved require if double_booking.is_sound(before) { double_booking.is_sound(after) }
+    }
   }
 }

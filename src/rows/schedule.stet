@@ -17,6 +17,10 @@ pub fn Slot.overlaps(self, other: Slot) -> Bool {
 }
 
 fn are_apart(slots: [Slot]) -> Bool {
+  claim result == every i in 0..slots.size {
+    every j in 0..i { not slots[j].overlaps(slots[i]) }
+  }
+
   for i, slot in slots {
     if slots[..i].any(it => it.overlaps(slot)) { return false }
   }
@@ -33,6 +37,10 @@ pub fn Proposal.has_lapsed(self, now: Moment) -> Bool { @slots.any(it => it.star
 pub data Appointment { proposal_id: Text, slot: Slot, place: Place, note: Note }
 
 pub fn Proposal.appointments(self) -> List<Appointment> {
+  // The rules and `accepting` both call this, so only these claims would notice a mistake in it.
+  claim result.size == @slots.size
+  claim every i, it in result { it.slot == @slots[i] and it.place == @place }
+
   @slots.map(slot => Appointment { proposal_id: @id, slot, place: @place, note: @note })
 }
 
@@ -100,6 +108,13 @@ pub fn Schedule.proposed_by(self, side: Side) -> List<Slot> {
 // The bookings that haven't ended, soonest first.
 pub fn Schedule.upcoming(self, now: Moment) -> List<Booking> {
   @bookings.filter(it => not it.has_ended(now)).sorted_by(it => it.agreed.slot.starts)
+}
+
+// The bookings that ended in the last 14 days, oldest first.
+pub fn Schedule.just_ended(self, now: Moment) -> List<Booking> {
+  @bookings
+    .filter(it => it.has_ended(now) and not it.has_expired(now))
+    .sorted_by(it => it.agreed.slot.starts)
 }
 
 pub fn Schedule.next(self, now: Moment) -> Booking? {

@@ -1,0 +1,120 @@
+// Which times a member holds, in terms of the saved rows, and the proof that nobody is ever booked
+// twice. Nothing here is run.
+import server/private_rows
+import ../share/sides { Side }
+import ./access { OwnPartnership }
+import ./rows/schedule { Booking, Schedule, Slot }
+import ./state { State }
+
+pub spec fn schedule_at(db: State, id: Str) -> Schedule {
+  stored = db.schedules.row(id) else return Schedule {}
+  stored.read(private_rows.read_as(stored.owner)) else Schedule {}
+}
+
+// Whether the member holds this very time in the partnership `id`.
+pub spec fn holds(db: State, id: Str, member_id: Str, slot: Slot) -> Bool {
+  db.partnerships.row(id)?.side_of(member_id) is some(side)
+    and schedule_at(db, id).holds(side, slot)
+}
+
+pub spec fn is_free_elsewhere(db: State, member_id: Str, except: Str, slot: Slot) -> Bool {
+  every id: Text {
+    every held: Slot {
+      if id != except and holds(db, id, member_id, held) { not held.overlaps(slot) }
+    }
+  }
+}
+
+// Whether the only times that anyone has come to hold are among `slots`, and are the caller's here.
+pub spec fn has_only_taken(db: State, earlier: State, mine: OwnPartnership, slots: [Slot]) -> Bool {
+  every id: Text {
+    every side: Side {
+      every slot: Slot {
+        if schedule_at(db, id).holds(side, slot) {
+          schedule_at(earlier, id).holds(side, slot)
+            or (id == mine.id and side == mine.side and slots.has(slot))
+        }
+      }
+    }
+  }
+}
+
+// `State.rules` has every change keep this true.
+pub spec fn is_sound(db: State) -> Bool { holds_nothing_twice(db) and has_no_stray_schedule(db) }
+
+spec fn holds_nothing_twice(db: State) -> Bool {
+  every id: Text {
+    every member_id: Text {
+      every slot: Slot {
+        if holds(db, id, member_id, slot) { is_free_elsewhere(db, member_id, id, slot) }
+      }
+    }
+  }
+}
+
+spec fn has_no_stray_schedule(db: State) -> Bool {
+  every id: Text {
+    db.schedules.row(id) is none or db.partnerships.row(id) is not none
+  }
+}
+
+// That's any new club, and any that was saved before there were bookings.
+pub proof fn a_club_with_no_schedules_is_sound(db: State) {
+  require every id: Text { db.schedules.row(id) is none }
+  claim is_sound(db)
+}
+
+// Proposing and accepting are the only changes by which anyone comes to hold a time.
+pub proof fn taking_free_time(db: State, earlier: State, mine: OwnPartnership, slots: [Slot]) {
+  spec member_id = mine.row.members.on(mine.side)
+
+  require identical(db.partnerships, earlier.partnerships)
+    and db.partnerships.row(mine.id) == mine.row
+  require has_only_taken(db, earlier, mine, slots)
+  require every slot in slots { is_free_elsewhere(db, member_id, mine.id, slot) }
+
+  claim if holds_nothing_twice(earlier) { holds_nothing_twice(db) }
+
+  prove every id: Text {
+    every holder: Text {
+      every slot: Slot {
+        if holds(db, id, holder, slot) {
+          holds(earlier, id, holder, slot)
+            or (id == mine.id and holder == member_id and slots.has(slot))
+        }
+      }
+    }
+  }
+}
+
+spec fn is_booked(db: State, member_id: Str, id: Str, booking: Booking) -> Bool {
+  db.partnerships.row(id) is some(pair)
+    and (pair.members.first == member_id or pair.members.second == member_id)
+    and schedule_at(db, id).bookings.has(booking)
+}
+
+// Of two bookings that a member has, with one partner or with two, one ends before the other
+// starts.
+pub proof fn nobody_is_booked_twice(
+  db: State,
+  member_id: Text,
+  one: (Text, Booking),
+  other: (Text, Booking),
+) {
+  require is_sound(db) and one != other
+  require is_booked(db, member_id, one.0, one.1) and is_booked(db, member_id, other.0, other.1)
+
+  spec a = one.1.agreed.slot
+  spec b = other.1.agreed.slot
+  claim a.starts + 1m * a.length <= b.starts or b.starts + 1m * b.length <= a.starts
+
+  prove holds(db, one.0, member_id, a) and holds(db, other.0, member_id, b)
+  if one.0 == other.0 {
+    spec saved = schedule_at(db, one.0).bookings
+    prove every i in 0..saved.size {
+      every j in 0..i { not saved[j].agreed.slot.overlaps(saved[i].agreed.slot) }
+    }
+  }
+
+  prove not a.overlaps(b)
+}
