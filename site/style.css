@@ -77,6 +77,8 @@ h1, h2, hgroup, .alert, .advice, .exchange dt, .outcome, .turns { overflow-wrap:
 .times span { font-weight: 400; white-space: nowrap }
 .proposal .place { color: inherit; font-size: 1rem }
 #booked li { display: grid; grid-template-columns: minmax(0, 1fr) auto; overflow-wrap: anywhere }
+#booked small { white-space: normal }
+.question > *, .proposal > footer { margin-block: 0 }
 
 /* The timer */
 .advice { max-width: none; text-align: center; font: 700 clamp(1.5rem, 4vw, 2.4rem) var(--font-heading) }

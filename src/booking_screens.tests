@@ -156,7 +156,7 @@ test "proposals and bookings fit on a phone, with the longest name, place and no
     tab.resize(320, 800)
     for address in [Text("/"), "/partners/{id}"] {
       tab.visit(address)
-      expect not tab.overflows_horizontally(css("html, .proposal, #booked li"))
+      expect not tab.overflows_horizontally(css("html, .proposal, #booked li, #booked small"))
     }
 
     tab.click(css(".proposal button", text: "Change"))

@@ -10,15 +10,17 @@ data Row { partnership_id: Text, name: Text, booked: Booked }
 pub view BookingList(partners: List<Partner>) {
   live rows = soonest_first(partners)
 
+  // A note is for all of a proposal's meetings, so it's only shown with the next of them.
+  live next_of = Map.of(@rows.reversed(), it => (it.booked.proposal_id, it.booked.time))
+
   if not @rows.is_empty() {
     <section id="booked">
       <h2>"Booked meetings"</h2>
       <p class="detail">{zone_in_words(partners[0])}</p>
       <ul class="list">
         for row in @rows key (row.partnership_id, row.booked.time.starts.moment) {
-          // A note is for all of a proposal's meetings, so it's only shown with the next of them.
-          next = @rows.first_where(it => it.booked.proposal_id == row.booked.proposal_id)
-          <BookingRow row={row} has_note={next == row and not row.booked.note.is_blank()}/>
+          is_next = @next_of.get(row.booked.proposal_id) == row.booked.time
+          <BookingRow row={row} has_note={is_next and not row.booked.note.is_blank()}/>
         }
       </ul>
     </section>

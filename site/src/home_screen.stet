@@ -19,6 +19,7 @@ view HomeScreen() at "/" in Shell {
   live lists = await Server.partners.overview()
   live profile = await Server.profiles.mine()
   live sent = @lists.sent + @lists.declined
+  live received_first = @lists.current.sorted_by(it => it.proposal?.sender == it.my_side)
 
   <title>"Your partners"</title>
   <h1>"Your partners"</h1>
@@ -41,7 +42,7 @@ view HomeScreen() at "/" in Shell {
       for partner in @lists.received key partner.standing.id {
         <ReceivedInvitation partner={partner}/>
       }
-      for partner in @lists.current key partner.standing.id {
+      for partner in @received_first key partner.standing.id {
         if partner.proposal is some(proposal) {
           <ProposalCard partner={partner} proposal={proposal}/>
         }
