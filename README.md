@@ -1,6 +1,6 @@
 # Fair Language Partners
 
-A language exchange for a library's conversation club. Members list the languages that they speak and are learning, see who fits them both ways, and invite one. After a meeting, one partner enters the minutes spent in each language, by hand or from the timer, and the other confirms them. The app then says which language should open their next meeting, and how to divide it. Hosts manage the language list and the accounts.
+A language exchange for a library's conversation club. Members list the languages that they speak and are learning, see who fits them both ways, and invite one. One partner proposes when to meet, once or weekly, and it's booked when the other accepts. After a meeting, one partner enters the minutes spent in each language, by hand or from the timer, and the other confirms them. The app then says which language should open their next meeting, and how to divide it. Hosts manage the language list and the accounts.
 
 ## Starting it
 It's written in Stet. Its tests and `stet run --watch` need Node 22.15 or later.
@@ -19,9 +19,12 @@ Anyone who confirms an email address may join. To require invitations instead, s
 These are about what a member is sent, and what their request saves:
 - **The totals.** Each balance that a member is sent is for a partnership of their own, and has the minutes of all of that pair's confirmed entries, once each, and no others. Either partner can always read it while they're signed in, even after an ending.
 - **What edits leave out.** In that balance, each language's total plus its minutes left out is the sum of the last agreed minutes of all of the pair's entries. The number of meetings left out is that of their entries that were once confirmed and now aren't.
-- **The split** in that balance adds up to the length that's saved for the pair, and no other split in whole minutes leaves those totals closer. The language that has had less time opens, and gets the larger part. When they're level, they take turns to open, and the opener gets any odd minute.
+- **The split** in that balance adds up to the length that's saved for the pair's earliest booking that hasn't ended, which is never more than was booked. With no such booking, it's the pair's own length. No other split in whole minutes leaves those totals closer. The language that has had less time opens, and gets the larger part. When they're level, they take turns to open, and the opener gets any odd minute.
 - **Entering.** A new entry is saved as it was sent, for that pair, and unconfirmed. Entering, editing, confirming or deleting one entry changes no other, and an entry is deleted only as it was shown.
 - **What you confirm.** A confirmation succeeds just when the entry is waiting for that member, and still has the figures that the request says they saw. It confirms those figures.
+- **Proposing.** A proposal is saved with the place, note, length and number of meetings that were sent, and they all start within the next 366 days. Turning the day and time that were typed into those starts is only tested.
+- **What you accept.** An acceptance succeeds only if the saved proposal has the starts, lengths, place and note that the request says were shown, and it books every one of those meetings.
+- **Whose meetings you see.** Each proposal or booking that's sent with a partner is one that's saved for that pair, with its start, length, place and note. The day and clock time that are sent beside each start are only tested.
 - **Matches.** The list of matches has only people who fit the member both ways, in languages that aren't retired. Both are looking, and the match isn't recorded as having left. Nobody else can be invited.
 - **Whom you see among your partners.** The two queries for partners send only a current or past partnership, an open invitation, or one of yours that was declined in the last 30 days. Nobody is listed as having declined while the two of you have an invitation or a partnership open.
 - **The first screen** is sent only current partners in its list of minutes to confirm.
@@ -30,36 +33,40 @@ These hold for every route, including any that's added later:
 - **Confirming.** No request can leave an entry confirmed, except by the partner who didn't last write it confirming it unchanged. So an edit cancels a confirmation. No request can delete an entry that has been confirmed, and only a new confirmation replaces the figures that were last agreed.
 - **Partners.** An invitation fits both ways when it's sent. Only the person who was invited can accept or decline it, and only its sender can withdraw it. A partnership is never removed, its people and languages never change, and once it has begun it stays marked so.
 - **The wait after a decline.** If two people's latest invitation was declined less than 30 days ago, the only change that can be made to their partnerships, in any languages, is an invitation from the decliner. So nothing else ends the wait, and the other can't invite. "Latest" goes by a number that's saved with each invitation, and giving out those numbers is only tested.
-- **Only while they're partners** can minutes be entered or edited, or a plan be made or changed. Ending a partnership leaves no plan.
-- **Language names.** A language that's added or renamed never gets a name that counts as the same as another's, or that has a control character. Which names count as the same, and which characters are controls, is only tested.
-- **Who changes what.** Only the two partners change their partnership, minutes and plan. Only its owner changes a profile, though a host may set a name, and only a host changes the language list.
+- **Nobody is booked twice.** No member ever has two bookings that overlap, even if the clock is set back. Nor does one overlap a proposal that they've sent to another partner. For two bookings with the same partner, this holds because the pair's row is checked whenever it's changed.
+- **Bookings are agreed.** A booking is added only by the partner who didn't send the proposal, together with all of that proposal's meetings, and has its time, length and place. Those never change. A proposal is in the name of whoever last changed it.
+- **Only while they're partners** can minutes be entered or edited, or a pair have a proposal or bookings. Ending a partnership leaves no proposal, booking or old plan. No plan is made or changed any more.
+- **Language names.** A language that's added or renamed never gets a name that counts as the same as another's, has nothing visible, or has a control character. Which names count as the same, and which characters are invisible or are controls, is only tested.
+- **Who changes what.** Only the two partners change their partnership, minutes, proposal, bookings and old plan. The job that queues reminders acts in one partner's name. Only its owner changes a profile, though a host may set a name, and only a host changes the language list.
 
 ### Where the proofs stop
 - They trust Stet's store and its sign-in, and say nothing of a call that panics.
 - They end at the server's reply. That the page draws it, and sends back the figures that it drew, is only tested.
 - The second list is about changes, so it doesn't cover rows that another release saved.
-- It says who may make a change, and not by which route. So it would let a new route take back a partner's confirmation with no edit. None does today.
-- Apart from reading a pair's balance or entries, and confirming, that a proper request succeeds is only tested. So is that no match or partner is left off a list.
+- It says who may make a change, and not by which route. So it would let a new route take back a partner's confirmation with no edit. None does today. It would also let one remove a pair's booking with no mail.
+- Apart from reading a pair's balance or entries, and confirming, that a proper request succeeds is only tested. So is that no match, partner, proposal or booking is left off a list.
 
 ## What's checked as it runs
-Every write is also checked against the second list. The store's unique indexes refuse a pair's second entry for a day, two people's second open partnership, and a second language with the same name in any capitals. Those three are tested, and not proved.
+Every write is also checked against the second list, and a pair's row of bookings can't be given two that overlap. The store's unique indexes refuse a pair's second entry for a day, two people's second open partnership, and a second language with the same name in any capitals. Those three are tested, and not proved.
 
 ## What's only tested
-- That no other reply gives away a secret. Tests compare all that outsiders are sent when a profile, an email address, a message, minutes or a plan differs, or whether an invitation was sent, declined or accepted. They don't compare timing or mail. Minutes and plans are also private rows, and the compiler checks that only one access function and the rules can open them.
+- That no other reply gives away a secret. Tests compare all that outsiders are sent when a profile, an email address, a message, minutes or a proposal's place differs, or whether an invitation was sent, declined or accepted. They do the same for what a member's partner is sent when the member has proposed or booked a clashing time with someone else. They don't compare timing or mail. Minutes, proposals, bookings and old plans are also private rows, and the compiler checks that only one access function and the rules can open them.
 - That a disabled member is shut out, and their partnership is kept.
 - That declining starts the wait, that the decliner's invitation ends it for good, and going on from the old totals after starting again. These are compared with a plain model, in src/invitations.tests.
-- That a club saved by an earlier release opens, with its names, profiles and declines. src/old_club/ has one, whose accounts are only the tests'.
+- Which proposals and acceptances are refused, one booking a day, lapsing, calling off, and asking for minutes afterwards. These are compared with a plain model, in src/booking_model.tests.
+- The club's time zone, and the days on which its clocks change.
+- That a club saved by an earlier release opens, with its names, profiles, declines and plans. src/old_club/ and src/club_with_plans/ each have one, whose accounts are only the tests'.
 - Out-of-date screens, two people acting at once, lost replies and a crash.
 - What's in the list of entries, that an edit saves what was typed, the order of matches and the languages offered with each, and the limits on dates and on a profile's languages.
-- Accounts, mail, and everything on the page, including the timer and that signing out erases it.
+- Accounts, mail and reminders, and everything on the page, including the timer and that signing out erases it. A mail can arrive twice, if the server is killed just as the relay takes it.
 
 ## Languages that look alike
 Names count as the same if they differ only in capitals, surrounding spaces, invisible characters or compatibility forms, such as full-width letters. Look-alike letters from different alphabets stay different, so a host can still list "English" a second time with a Cyrillic E, and members who pick different ones won't match. Nothing merges two languages, but a host can rename or retire either.
 
 ## Finding your way
-NOTES.md has the rules and the open questions. share/fairness.stet works out the split. The server is in src/, where rows/ has the saved types, rules.stet has what every change has to obey, access.stet says who may do what, declines.stet says when someone has to wait, and balances.stet says what a pair's balance has to be. The page starts in site/src/app.stet.
+NOTES.md has the rules and the open questions. share/fairness.stet works out the split. The server is in src/, where rows/ has the saved types, rules.stet has what every change has to obey, access.stet says who may do what, declines.stet says when someone has to wait, clashes.stet says when a time is free, and balances.stet says what a pair's balance has to be. double_booking.stet has the proof that nobody is booked twice. The page starts in site/src/app.stet.
 
-The page uses Stet's look, data tables, MultiSelect, dialogs, menus, toasts and icons. It leaves out tabs and tooltips, since each screen is short, and many members will be on phones. The scales and the split's bar are drawn by hand, as there's no part for charts.
+The page uses Stet's look, data tables, MultiSelect, dialogs, menus, toasts and icons. It leaves out tabs and tooltips, since each screen is short, and many members will be on phones. Booked meetings are a plain list and not a data table, since they have one order and no columns. The scales and the split's bar are drawn by hand, as there's no part for charts.
 
 ## Putting it online
 Stet's pages are experimental, and `stet doc KNOWN.pages` lists their known bugs.
