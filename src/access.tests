@@ -4,8 +4,8 @@ import server/scenarios { Reply, TestClient, anonymous }
 import server/two_worlds
 import ../share/free_times { FreeTime }
 import ./account { joined, signed_in }
-import ./bookings { book, call_off_next, next_booked }
-import ./club_time
+import ./bookings { Booked, book, call_off_next, next_booked }
+import ./club_time { ClubTime }
 import ./invitations { end_partnership, invitation, pair_up, received }
 import ./languages { language_id, play_club }
 import ./main { play }
@@ -15,7 +15,9 @@ import ./partners { Partner }
 import ./people { id_of, invited }
 import ./plans
 import ./profiles { OwnProfile, change_profile, member }
-import ./proposals { Terms, Trio, propose, proposed, proposing, terms, trio }
+import ./proposals {
+  MeetingTime, OpenProposal, Terms, Trio, propose, proposed, proposing, terms, trio,
+}
 import ./rows/meeting { Minutes, entry }
 import ./rows/plan { Place }
 import ./state { Note }
@@ -44,6 +46,8 @@ test "only hosts can tell what a member's email address is" with scenarios {
       () => admin.post_call(Server.people.invite("Ann", "ann@example.com", :member)),
       () => admin.post_call(Server.people.invite("Ann", "amy@example.com", :member)),
     )
+
+    pry_into_schedule(bo, "none")
   })
 }
 
@@ -54,6 +58,32 @@ fn prying_admin() -> TestClient {
   di.send(Server.people.invite("ed", "ed@example.com", :member))
   di.send(Server.people.withdraw(id_of(di, "ed")))
   di
+}
+
+// Nor can it make up these routes' arguments. So a stranger guesses at a meeting on 9 March.
+fn pry_into_schedule(stranger: TestClient, id: Str) {
+  typed = terms("2027-03-09 18:00")
+  starts = ClubTime {
+    moment: club_time.utc("2027-03-09T23:00"),
+    day: typed.day,
+    clock: typed.clock,
+  }
+
+  (time, place) = (MeetingTime { starts, length: 60 }, typed.place)
+  proposal = Seen.of(OpenProposal { id: "", sender: :first, times: [time], place, note: "" })
+  booked = Seen.of(Booked { proposal_id: "", time, place, note: "" })
+  for call in [
+    Server.proposals.send(id, Seen.of(none), typed),
+    Server.proposals.withdraw(id, proposal),
+    Server.proposals.decline(id, proposal),
+    Server.proposals.accept(id, proposal),
+    Server.bookings.set_split_length(id, booked, 30),
+    Server.bookings.call_off(id, booked),
+    Server.bookings.did_not_meet(id, booked),
+    Server.plans.cancel(id, Seen.of(plans.Plan { starts, place })),
+  ] {
+    expect stranger.send(call) fails e and e.kind is :not_found
+  }
 }
 
 type PairsSecret = minutes | place | message
@@ -71,6 +101,8 @@ test "nobody else, not even an admin, can tell a pair's minutes, place or messag
       () => share(ann, id, secret, 10),
       () => share(ann, id, secret, 20),
     )
+
+    for outsider in outsiders { pry_into_schedule(outsider, id) }
   })
 }
 
@@ -119,6 +151,7 @@ test "nobody can tell what's in a profile unless they fit it both ways" with sce
       )
 
       expect post_details(bo, "I'm a driver", :mornings).status() == 200
+      pry_into_schedule(bo, "none")
     },
     except: ["POST /_calls/profiles/save"],
   )
@@ -164,15 +197,17 @@ test "nobody else can tell whether an invitation was sent, declined, accepted or
     ann = member("ann", speaks: ["English"], learning: ["French", "Spanish"])
     bo = member("bo", speaks: ["Spanish"], learning: ["English", "French"])
     cy = member("cy", speaks: ["French"], learning: ["English", "Spanish"])
+    outsiders = [copy cy, prying_admin()]
     _ = worlds.secretly_either(
       owner: ann,
-      outsiders: [copy cy, prying_admin()],
+      outsiders: outsiders,
       () => go_as_far_as(one, ann, bo),
       () => go_as_far_as(other, ann, bo),
     )
 
     // Cy learns nothing by becoming Ann's partner too, and meeting her on the same day.
     cy.send(Server.meetings.enter(pair_up(cy, ann), entry(10, 20)))
+    for outsider in outsiders { pry_into_schedule(outsider, "none") }
   })
 }
 
@@ -201,14 +236,16 @@ test "a partner can't tell what else a member has proposed or booked, even by cl
   secret = each(Arrangement.she_proposed, Arrangement.he_proposed, Arrangement.booked)
   two_worlds.run(play_club, worlds => {
     club = trio()
+    outsiders = [copy club.cy, prying_admin()]
     _ = worlds.secretly_either(
       owner: club.bo,
-      outsiders: [copy club.cy, prying_admin()],
+      outsiders: outsiders,
       () => arrange(secret, club),
       () => arrange(:nothing, club),
     )
 
     Trio { ann, bo: _, cy, with_bo: _, with_cy } = club
+    for outsider in outsiders { pry_into_schedule(outsider, club.with_bo) }
     miss_a_meeting(cy, ann, with_cy)
     book(ann, cy, with_cy, terms("2027-03-16 19:00"))
     propose(cy, with_cy, terms("2027-03-02 18:30", length: 30, weeks: 2))
