@@ -63,6 +63,8 @@ spec fn Partner.is_right_for(self, db: State, member_id: Str, now: Moment) -> Bo
 
 // Whether each proposal or booking in it is one of this pair's, as it's saved.
 spec fn Partner.has_own_schedule(self, saved: Schedule) -> Bool {
+  opaque
+
   (if @proposal is some(shown) { saved.proposal is some(proposal) and shown.shows(proposal) })
     and every listed in @bookings + @ended_bookings + @awaiting_minutes {
       saved.bookings.any(it => listed.shows(it))
