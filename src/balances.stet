@@ -47,8 +47,6 @@ spec fn is_still_to_end(booking: Booking, now: Moment) -> Bool {
 
 // It's what was chosen for the earliest booking that hasn't ended, or else the pair's own length.
 pub spec fn has_right_length(balance: Balance, db: State, id: Str, now: Moment) -> Bool {
-  opaque
-
   booked = bookings_of(db, id)
   if not booked.any(it => is_still_to_end(it, now)) {
     return db.partnerships.row(id)?.meeting_length == balance.next_length

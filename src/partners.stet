@@ -53,6 +53,8 @@ pub data Partner {
 
 // Whether it's one of this member's own partnerships, and has that pair's balance and schedule.
 spec fn Partner.is_right_for(self, db: State, member_id: Str, now: Moment) -> Bool {
+  opaque
+
   db.partnerships.row(@standing.id) is some(row)
     and row.members.on(@my_side) == member_id
     and db.languages.row(row.languages.first)?.name == @languages.first.name
@@ -63,8 +65,6 @@ spec fn Partner.is_right_for(self, db: State, member_id: Str, now: Moment) -> Bo
 
 // Whether each proposal or booking in it is one of this pair's, as it's saved.
 spec fn Partner.has_own_schedule(self, saved: Schedule) -> Bool {
-  opaque
-
   (if @proposal is some(shown) { saved.proposal is some(proposal) and shown.shows(proposal) })
     and every listed in @bookings + @ended_bookings + @awaiting_minutes {
       saved.bookings.any(it => listed.shows(it))
@@ -126,6 +126,10 @@ export query overview(user: User, now: Now, db: State) -> Overview {
 
   var lists = Overview {}
   for mine in access.partnerships(db, user.id) {
+    invariant every listed in lists.everyone() {
+      listed.is_right_for(db, user.id, now) and listed.may_be_shown(db, now)
+    }
+
     partner = describe(db, mine, now)
     if mine.was_just_declined(db, now) { lists.declined.push(partner) }
     match mine.row.status {
@@ -160,8 +164,7 @@ export query one(user: User, now: Now, db: State, id: Text) -> Partner {
 fn describe(db: State, mine: OwnPartnership, now: Moment) -> Partner {
   proved require db.partnerships.row(mine.id) == mine.row
   claim result.standing.id == mine.id and result.my_side == mine.side
-  claim balances.is_right(result.balance, db, mine.id, now)
-  claim result.has_own_schedule(double_booking.schedule_at(db, mine.id))
+  claim result.is_right_for(db, mine.row.members.on(mine.side), now)
 
   (plan, schedule) = (plans.latest(db, mine), mine.schedule(db))
   ended_bookings = bookings.ended(schedule, now)
