@@ -1,7 +1,7 @@
 # Notes
 
 ## Open questions
-- **Should the timer and "Enter minutes" fill in a booking's day?** They still go by the device's date, as the ticket doesn't name them. So after a booking that runs past midnight, or on a device in a far time zone, they can suggest another day than the booking's. If that's sent, the first screen goes on asking for the booking's minutes, until someone corrects the entry's day.
+- **May the proposal form skip a week in which only the other partner is busy?** The ticket asks for a day on which "both partners are free", but a skipped week would tell a member of their partner's meeting with someone else, which no screen may do. So the form goes only by the time that's held for whoever opens it. The two partners can get different days, and the one who's busy is told of the clash when they try to accept.
 
 ## Rules that always hold
 
@@ -35,6 +35,8 @@
 - A pair has at most one proposal, and one booking that starts on each day.
 - Bookings never change totals.
 - No mail has a meeting's place or note.
+- Opening the proposal form saves nothing, holds no time and mails nobody.
+- A day and time that the form fills in from a booking aren't refused if they're sent at once, as they stand.
 
 ### The next meeting
 - It opens in the language that has had less time.
@@ -60,6 +62,8 @@
 - Fairness is kept for each pair and their two languages. Time with one partner doesn't change the split with another.
 - When the totals are level, the languages take turns to open. After an even number of counted meetings, including none, it's the one taught by whoever first invited the other. The opening language also gets a minute that can't be divided.
 - A current partner proposes a start in whole minutes, a place, a length of 1 to 480 minutes, 1 to 12 weekly meetings and an optional note. All have to start within the next 366 days, of 24 hours each. Weekly meetings keep their clock time, and the proposal is refused if the clocks skip or repeat that time on any of its days.
+- With no open proposal, "Propose a time" starts from the pair's last booking, which is the latest to start of those that haven't ended or ended in the last 14 days. It has that booking's clock time, booked length and place, with one week and no note. Its day is the first after the booking's, on the same weekday, on which that meeting starts in the future and within 366 days, the clocks show its time once, and it overlaps none of the member's own held time. With no such day, the day and time are blank.
+- With an open proposal, the form starts from that. With neither a proposal nor a last booking, it has the pair's own length and any old plan's place. An open form keeps up with changes until something is typed in it, and after that no field moves.
 - Times are typed, shown and mailed in the club's time zone. A booking's day is the one on which it starts there, and it still takes up that day after it has ended.
 - Either partner may replace the pair's proposal with their own, unless it has changed since they saw it. Its sender may withdraw it, and the other may decline or accept it. It lapses, with all of its meetings, when the first one starts. Either may call off any booking that hasn't ended.
 - A member's time is held by their bookings and the open proposals that they sent. Proposing or accepting anything that overlaps their own held time is refused, saying when and with whom. Back to back is fine, and a proposal doesn't clash with the one that it replaces.
@@ -67,8 +71,10 @@
 - The split and the timer use the length of the pair's earliest booking that hasn't ended. For that meeting alone, either may choose to split any length up to the booked one, and the whole booked time stays held. With no booking, the length is 60 minutes until either of them chooses another, from 1 to 480. A language that's behind by that much or more gets the whole meeting.
 - A started timer follows that length until its booking ends, and then keeps it until its minutes are sent or it's started over, for up to 14 days. If its booking is removed instead, as by a call-off, it goes on to the next length.
 - For 14 days after a booking ends, while its day has no entry, both first screens ask for its minutes. Either may answer "We didn't meet", which removes the booking and mails nobody.
+- "Enter minutes" on a partnership's screen fills in the day of the pair's latest booking that has begun and has no entry, until 14 days after it ends, and otherwise the device's date. The day doesn't move while the form is open, so if the partner enters that day first, it's refused.
 - A plan from before there were bookings shows as not agreed, until it's called off or its time is up, by the pair's own length. It can't be changed, holds no time and causes no mail.
-- The timer is kept on one device, and erased by signing out. It rounds each language to the nearest minute, and its minutes need confirming like any others. It fills in the day on which a language was last tapped, and keeps its minutes until they're sent or it's started over.
+- The timer is kept on one device, and erased by signing out. It rounds each language to the nearest minute, and its minutes need confirming like any others. It keeps its minutes until they're sent or it's started over.
+- The timer fills in a booking's day if a language was last tapped from that booking's start until before its end, however long ago. Otherwise, or if the booking has been removed and the tap was in the last 14 days, it fills in the device's date at that tap.
 - A member is emailed when they're invited, when their invitation is accepted, when they have minutes to confirm, and when their partner proposes, accepts, declines or calls off a meeting. A withdrawal isn't mailed. The profile's switch stops all of these, and reminders.
 - An invitation's mail says "A member of the club would like to be your language partner", and has nothing that its sender typed. One person can cause it to another at most once in 30 days, in any languages. Invitations in between still appear in the app, and don't restart the 30 days. Those start even if the other's mail was turned off.
 - The other mails have the partner's name, kept to one line. One person can cause each kind to another at most once in 12 hours, but every call-off is mailed, with the meeting's time. Ending a partnership sends the other one call-off, which lists the bookings that hadn't ended, if there were any.
