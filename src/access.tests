@@ -21,6 +21,7 @@ import ./proposals {
 import ./rows/meeting { Minutes, entry }
 import ./rows/plan { Place }
 import ./state { Note }
+import ./usual_time
 
 // This fails if a user can see or change what's another's, or use what's only for staff. It finds
 // each export by itself, so only list here what the app is meant to share.
@@ -283,6 +284,7 @@ test "a disabled member is shut out of their partnership, which is kept for thei
       bo.post_call(Server.meetings.correct(waiting.id, Edit.of(waiting.entry, entry(1, 1)))),
       bo.post_call(Server.meetings.confirm(Seen.of(waiting))),
       bo.post_call(Server.meetings.delete(Seen.of(waiting))),
+      bo.post_call(Server.usual_time.next(id)),
       bo.post_call(replacing),
       bo.post_call(Server.proposals.accept(id, proposal)),
       bo.post_call(Server.proposals.decline(id, proposal)),

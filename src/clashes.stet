@@ -23,6 +23,14 @@ pub fn make_room(edit db: State, tx: Tx, mine: OwnPartnership, slots: [Slot]) {
   check_days(mine.schedule(db), slots)
 }
 
+// The times that `make_room` would refuse to overlap, for a pair that has no open proposal.
+pub fn held_times(db: State, caller_id: Str, now: Moment) -> List<Slot> {
+  access.partnerships(db, caller_id).flat_map(mine => {
+    schedule = mine.schedule(db)
+    if schedule.open_proposal(now) is none { schedule.booked_slots() } else { schedule.held_by(mine.side) }
+  })
+}
+
 fn check_free(db: State, caller_id: Str, mine: OwnPartnership, slots: [Slot]) {
   claim if succeeds {
     every slot in slots { is_free_elsewhere(db, caller_id, mine.id, slot) }

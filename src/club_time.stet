@@ -36,6 +36,8 @@ pub fn in_words(moment: Moment) -> Text {
   Given<Zone>.get().format("%A %-d %B %Y at %R %Z", moment)
 }
 
+const furthest_ahead = 24h * 366
+
 // When each of `count` weekly meetings starts. They keep their clock time if the clocks change.
 pub fn weekly(
   first_day: time.Date,
@@ -54,9 +56,27 @@ pub fn weekly(
       fail calls.invalid("That time has already passed.", field: "day")
     }
 
-    if starts > now + 24h * 366 { fail too_far() }
+    if starts > now + furthest_ahead { fail too_far() }
     starts
   })
+}
+
+// The starts that `weekly` would allow on the same weekday and clock time as `earlier`, in the
+// weeks after it, soonest first.
+pub fn weeks_after(earlier: Moment, now: Moment) -> List<Moment> {
+  ClubTime { moment: _, day, clock } = at(earlier)
+  last_day = at(now + furthest_ahead).day
+  var found = List<Moment>(), week = 1
+  while day.plus_days(7 * week) is some(later) and later <= last_day {
+    if Given<Zone>.get().to_moment(LocalTime { date: later, time: clock }) is :unique(starts)
+        and now < starts <= now + furthest_ahead {
+      found.push(starts)
+    }
+
+    week += 1
+  }
+
+  found
 }
 
 fn too_far() -> calls.CallError {

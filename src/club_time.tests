@@ -39,6 +39,41 @@ test "every meeting starts on a whole minute, after now and within 366 days" {
   }
 }
 
+type Minutes = Int where 0 <= it <= 600_000  // a little over a year
+
+test "the weeks after a meeting are just those that could be proposed" (
+  waited: Minutes,
+  booked: Minutes,
+) {
+  now = utc("2027-03-01T09:00") + 1m * waited
+  with Given = settings.give(new_york()) {
+    // The last two are at times that the clocks skip and repeat.
+    for earlier in [
+      now - 24h * 15 + 1m * booked,
+      utc("2027-03-07T07:30"),
+      utc("2027-03-07T06:30"),
+    ] {
+      var allowed = List<Moment>()
+      for week in 1..120 {
+        day = at(earlier).day.plus_days(7 * week) else panic("a day")
+        allowed.extend(weekly(day, at(earlier).clock, 1, now) catch _ { continue })
+      }
+
+      expect weeks_after(earlier, now) == allowed
+    }
+  }
+}
+
+test "the weeks after a meeting start after now, and at most 366 days from it" {
+  with Given = settings.give(new_york()) {
+    (earlier, next) = (utc("2027-03-16T22:00"), utc("2027-03-23T22:00"))
+    expect weeks_after(earlier, next - 1ms).first() == next
+    expect weeks_after(earlier, next).first() == utc("2027-03-30T22:00")
+    expect weeks_after(earlier, next - 24h * 366) == [next]
+    expect weeks_after(earlier, next - 24h * 366 - 1ms).is_empty()
+  }
+}
+
 test "a time is given by the club's calendar and clock" {
   with Given = settings.give(new_york()) {
     late = utc("2027-03-17T03:30")

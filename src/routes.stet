@@ -12,6 +12,7 @@ import ./meetings
 import ./plans
 import ./proposals
 import ./bookings
+import ./usual_time
 import ./news_mail
 import ./reminders
 import ./people
@@ -37,6 +38,7 @@ pub fn add(edit router: backend.Router) {
   plans.add_routes(edit router)
   proposals.add_routes(edit router)
   bookings.add_routes(edit router)
+  usual_time.add_routes(edit router)
   people.add_routes(edit router)
   reset.add_routes(edit router)
   backend.add_sign_out(edit router, database)

@@ -121,6 +121,11 @@ pub fn Schedule.next(self, now: Moment) -> Booking? {
   @bookings.filter(it => not it.has_ended(now)).min_by(it => it.agreed.slot.starts)
 }
 
+// The latest to start, of those that haven't ended or ended in the last 14 days.
+pub fn Schedule.last(self, now: Moment) -> Booking? {
+  @bookings.filter(it => not it.has_expired(now)).max_by(it => it.agreed.slot.starts)
+}
+
 pub fn Schedule.starting_at(self, starts: Moment) -> Booking? {
   @bookings.first_where(it => it.agreed.slot.starts == starts)
 }
