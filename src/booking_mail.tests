@@ -13,13 +13,13 @@ import ./proposals { Terms, Trio, propose, proposed, shown, terms, trio, wait_un
 with scenarios
 
 // This lets the mail that's waiting go first.
-fn quiet_checkpoint() -> Checkpoint {
+pub fn quiet_checkpoint() -> Checkpoint {
   wait(1m)
   checkpoint()
 }
 
 // What each mail says, before the link to the club.
-fn mail_to(name: Str, since: Checkpoint) -> List<Text> {
+pub fn mail_to(name: Str, since: Checkpoint) -> List<Text> {
   wait(1m)
   since.outgoing_calls("MAIL {name}@example.com").map(sent => {
     expect not sent.contains("Room 2") and not sent.contains("Bring a book")

@@ -17,9 +17,10 @@ fn proposal_times(tab: BrowserTab) -> List<Text> { tab.texts(css(".proposal .tim
 
 fn booked_rows(tab: BrowserTab) -> List<Text> { tab.texts(css("#booked li > div")) }
 
-fn tab_in(client: TestClient, zone: Str, address: Str) -> BrowserTab {
-  client.open_tab("/", browser: zone).close()  // This signs that browser in.
-  tab = test_tabs.open_blank_tab(browser: zone)
+pub fn tab_in(client: TestClient, zone: Str, address: Str) -> BrowserTab {
+  browser = "{client.name} in {zone}"
+  client.open_tab("/", browser: browser).close()  // This signs that browser in.
+  tab = test_tabs.open_blank_tab(browser: browser)
   tab.set_time_zone(zone)
   tab.visit(address)
   tab

@@ -6,13 +6,14 @@ import ../../share/fairness { MeetingLength }
 import ../../share/sides { Both }
 import ../../src/bookings
 import ../../src/partners { Partner }
+import ../../src/usual_time { UsualTime }
 import ./layout { Field }
 import ./partner_parts { language_name, minutes_in_words, tone }
 import ./plan { OldPlan }
 import ./proposal_dialog { ProposalDialog }
 import ./times { time_in_words }
 
-pub view NextMeeting(partner: Partner) {
+pub view NextMeeting(partner: Partner, usual: UsualTime?) {
   live opens = partner.balance.next_split.opens
   live greeting = partner.languages.on(@opens).greeting
   var is_proposing = false
@@ -32,7 +33,7 @@ pub view NextMeeting(partner: Partner) {
     </div>
   </section>
   if @is_proposing {
-    <ProposalDialog partner={partner} on.close={@is_proposing = false}/>
+    <ProposalDialog partner={partner} usual={usual} on.close={@is_proposing = false}/>
   }
 }
 

@@ -5,6 +5,7 @@ import widgets/dialog
 import widgets/menus
 import ../../src/meetings
 import ../../src/partners { Partner }
+import ../../src/usual_time
 import ./balance { BalanceCard }
 import ./booking_list { BookingList }
 import ./confirm_card { ConfirmCard }
@@ -18,6 +19,7 @@ import ./proposal_card { ProposalCard }
 view PartnerScreen(id: Text) at "/partners/{id}" in Shell {
   live partner = await Server.partners.one(id)
   live entries = await Server.meetings.list(id)
+  live usual = await Server.usual_time.next(id)
   live is_active = @partner.standing.status is :active
   var is_entering = false
 
@@ -49,7 +51,7 @@ view PartnerScreen(id: Text) at "/partners/{id}" in Shell {
     <ProposalCard partner={@partner} proposal={proposal}/>
   }
   <div class="standing">
-    if @is_active { <NextMeeting partner={@partner}/> }
+    if @is_active { <NextMeeting partner={@partner} usual={@usual}/> }
     <BalanceCard partner={@partner}/>
   </div>
   <BookingList partners={[@partner]}/>

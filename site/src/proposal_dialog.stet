@@ -5,12 +5,13 @@ import widgets/dialog
 import widgets/toasts
 import ../../src/partners { Partner }
 import ../../src/proposals { Terms, WeekCount }
+import ../../src/usual_time { UsualTime }
 import ./layout { Field }
 import ./times { zone_in_words }
 
-pub view ProposalDialog(partner: Partner, on.close) {
+pub view ProposalDialog(partner: Partner, usual: UsualTime? = none, on.close) {
   live replacing = calls.deciding_on(partner.proposal?.id)
-  var draft = Draft<Terms>.blank().preset((edit new) => suggest(edit new, partner))
+  var draft = Draft<Terms>.blank().preset((edit new) => suggest(edit new, partner, usual))
 
   <dialog.Dialog aria-label="Proposal" on.close={on.close()}>
     <form
@@ -51,8 +52,8 @@ pub view ProposalDialog(partner: Partner, on.close) {
   </dialog.Dialog>
 }
 
-// A replacement starts from what it replaces. Otherwise, a pair tends to meet in the same place.
-fn suggest(edit draft: Draft<Terms>, partner: Partner) {
+// A replacement starts from what it replaces. Otherwise, a pair tends to meet as they last did.
+fn suggest(edit draft: Draft<Terms>, partner: Partner, usual: UsualTime?) {
   if partner.proposal is some(proposal) and proposal.times.first() is some(first) {
     draft.day.set(first.starts.day)
     draft.clock.set(first.starts.clock)
@@ -63,12 +64,11 @@ fn suggest(edit draft: Draft<Terms>, partner: Partner) {
     return
   }
 
-  latest = partner.bookings.last()?.booked
-  draft.length.set(latest?.time.length else partner.balance.next_length)
+  draft.length.set(usual?.length else partner.balance.next_length)
   draft.weeks.set(1)
-  if latest is some(booked) {
-    draft.place.set(booked.place)
-  } else if partner.plan is some(plan) {
-    draft.place.set(plan.place)
+  if (usual?.place else partner.plan?.place) is some(place) { draft.place.set(place) }
+  if usual?.starts is some(starts) {
+    draft.day.set(starts.day)
+    draft.clock.set(starts.clock)
   }
 }
