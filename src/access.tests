@@ -21,7 +21,7 @@ import ./proposals {
 import ./rows/meeting { Minutes, entry }
 import ./rows/plan { Place }
 import ./state { Note }
-import ./usual_time
+import ./usual_time { usual_terms }
 
 // This fails if a user can see or change what's another's, or use what's only for staff. It finds
 // each export by itself, so only list here what the app is meant to share.
@@ -248,6 +248,12 @@ test "a partner can't tell what else a member has proposed or booked, even by cl
     Trio { ann, bo: _, cy, with_bo: _, with_cy } = club
     for outsider in outsiders { pry_into_schedule(outsider, club.with_bo) }
     miss_a_meeting(cy, ann, with_cy)
+
+    // A week after this, Ann may be busy.
+    book(ann, cy, with_cy, terms("2027-03-02 18:30"))
+    expect usual_terms(cy, with_cy) == terms("2027-03-09 18:30")
+    call_off_next(cy, with_cy)
+
     book(ann, cy, with_cy, terms("2027-03-16 19:00"))
     propose(cy, with_cy, terms("2027-03-02 18:30", length: 30, weeks: 2))
   })

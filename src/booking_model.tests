@@ -4,15 +4,17 @@
 import calls { Seen }
 import random
 import server/scenarios { TestClient }
+import ../share/fairness { MeetingLength }
 import ./bookings { accepting }
 import ./club_time { new_york, utc }
 import ./invitations { pair_up }
 import ./languages { play_club }
 import ./profiles { member }
-import ./proposals { proposed, proposing, shown, terms }
+import ./proposals { Terms, propose, proposed, proposing, shown, terms }
 import ./rows/plan { Place }
 import ./account { signed_in }
 import ./partners
+import ./usual_time { usual_terms }
 
 with scenarios
 
@@ -44,6 +46,26 @@ fn Model.may_take(self, who: Int, wanted: Meeting) -> Bool {
   wanted.from > @now
     and not held.any(it => collide(it, wanted))
     and not @booked.any(it => it.pair == wanted.pair and it.from / a_day == wanted.from / a_day)
+}
+
+// The meeting that the form has for this member, if it starts from a booking.
+fn Model.usual(self, who: Int, pair: Int) -> Meeting? {
+  if @offer(pair) is not none { return none }
+  recent = @booked.filter(it => it.pair == pair and @now < it.to + 14 * a_day)
+  var next = try recent.sorted_by(it => it.from).last()
+  loop {
+    next.from += 7 * a_day
+    next.to += 7 * a_day
+    if @may_take(who, next) { return next }
+  }
+}
+
+fn terms_of(meeting: Meeting) -> Terms {
+  terms(
+    new_york().format("%F %R", moment_at(meeting.from)),
+    length: MeetingLength.of(meeting.to - meeting.from) else panic("a length"),
+    place: Place.of(meeting.place) else panic("a place"),
+  )
 }
 
 data Club { clients: List<TestClient>, ids: List<Text> }
@@ -90,7 +112,7 @@ fn take_step(edit model: Model, club: Club, edit rng: random.Rng) {
   pair = rng.below(3)
   who = (pair + rng.below(2)) % 3
   (client, id) = (club.clients[who], club.ids[pair])
-  match rng.below(12) {
+  match rng.below(14) {
     0..=3 => propose_something(edit model, club, who, pair, edit rng)
     4..=8 => {
       offer = model.offer(pair) else return
@@ -120,6 +142,12 @@ fn take_step(edit model: Model, club: Club, edit rng: random.Rng) {
       client.send(Server.bookings.call_off(id, Seen.of(shown(client, id).bookings[chosen].booked)))
       model.booked.retain(it => it != upcoming[chosen])
     }
+    11..=12 => {
+      // Whatever the form has is sent as it stands, and mustn't be refused.
+      propose(client, id, usual_terms(client, id) else return)
+      meeting = model.usual(who, pair) else panic("the model has no usual time")
+      model.offers.push(Offer { pair, sender: who, meetings: [meeting] })
+    }
     else => {
       model.now += [30, 60, a_day - 60, a_day][rng.below(4)]
       scenarios.wait(moment_at(model.now) - Clock.now(), jumps: 2)
@@ -146,6 +174,7 @@ fn expect_screens(model: Model, club: Club) {
       expect partner.balance.next_length == (booked.first().map(it => it.to - it.from) else 60)
       expect partner.awaiting_minutes.size
         == model.booked.count(it => it.pair == pair and it.to <= model.now < it.to + 14 * a_day)
+      expect usual_terms(client, partner.standing.id) == model.usual(who, pair).map(terms_of)
       theirs.extend(booked)
     }
 
@@ -160,7 +189,7 @@ test "whatever three partners do, they get what the model says, and nobody is bo
   play_club(() => {
     var model = Model {}, rng = random.new(seed)
     club = new_club()
-    for _ in 0..100 {
+    for _ in 0..120 {
       take_step(edit model, club, edit rng)
       expect_screens(model, club)
     }
