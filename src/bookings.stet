@@ -1,5 +1,6 @@
 // The meetings that both partners have agreed to.
 import calls { Seen }
+import time
 import server/backend { Tx }
 import ../share/fairness { MeetingLength }
 import ./access { OwnPartnership }
@@ -50,6 +51,12 @@ pub fn ended(schedule: Schedule, now: Moment) -> List<ListedBooking> {
 // Both partners are asked for a booking's minutes until its day has an entry.
 pub fn has_entry(db: State, mine: OwnPartnership, booked: Booked) -> Bool {
   db.meetings.find(it => it.day, (mine.id, booked.time.starts.day)) is not none
+}
+
+// The day of the latest booking that has begun and has no entry.
+pub fn day_to_enter(db: State, mine: OwnPartnership, schedule: Schedule, now: Moment) -> time.Date? {
+  begun = schedule.begun(now).map(it => describe(it).booked)
+  begun.last_where(it => not has_entry(db, mine, it))?.time.starts.day
 }
 
 // It names the booking, so that a choice from a screen that's behind isn't made for another.

@@ -1,5 +1,6 @@
 // A member's partners and invitations.
 import calls { Seen }
+import time
 import server/backend { Now, Tx, User }
 import ../share/fairness { MeetingLength, Split }
 import ../share/sides { Both, Side }
@@ -48,6 +49,7 @@ pub data Partner {
   bookings: List<ListedBooking>,        // those that haven't ended, soonest first
   ended_bookings: List<ListedBooking>,  // those of the last 14 days, for a timer that runs on
   awaiting_minutes: List<ListedBooking>,
+  day_to_enter: time.Date?,  // the booking's day that "Enter minutes" fills in
   time_zone: Text,
 }
 
@@ -186,6 +188,7 @@ fn describe(db: State, mine: OwnPartnership, now: Moment) -> Partner {
     bookings: bookings.upcoming(schedule, now),
     awaiting_minutes: ended_bookings.filter(it => not bookings.has_entry(db, mine, it.booked)),
     ended_bookings,
+    day_to_enter: bookings.day_to_enter(db, mine, schedule, now),
     time_zone: club_time.zone_name(),
   }
 }

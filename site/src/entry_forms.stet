@@ -10,8 +10,8 @@ import ./layout { Field }
 import ./partner_parts { language_name, tone }
 import ./stopwatch { Reading }
 
-// `timed` is what the timer has, if it was used, and `booked_day` is the day that's being asked
-// for.
+// `timed` is what the timer has, if it was used, and `booked_day` is the day of the booking that
+// the minutes seem to be for.
 pub view NewEntryDialog(
   partner: Partner,
   timed: Reading? = none,
@@ -20,11 +20,14 @@ pub view NewEntryDialog(
   on.sent,
 ) {
   var opened_at = Clock.now()
+
+  // If this followed the partner's entry to another day, the meeting could be entered twice.
+  var asked_day = booked_day
   live met_at = timed?.spoken_at else @opened_at
-  live day = booked_day else locale.local_date(@met_at) else time.date(@met_at)
+  live day = @asked_day else locale.local_date(@met_at) else time.date(@met_at)
 
   // Typing that was left unsent is put back by this key, so each day that's asked for has its own.
-  live form_key: Text = if booked_day is some(asked) {
+  live form_key: Text = if @asked_day is some(asked) {
     "{partner.standing.id} {asked}"
   } else {
     partner.standing.id

@@ -71,6 +71,7 @@ view PartnerScreen(id: Text) at "/partners/{id}" in Shell {
   if @is_entering {
     <NewEntryDialog
       partner={@partner}
+      booked_day={@partner.day_to_enter}
       on.close={@is_entering = false}
       on.sent={@is_entering = false}
     />

@@ -117,6 +117,13 @@ pub fn Schedule.just_ended(self, now: Moment) -> List<Booking> {
     .sorted_by(it => it.agreed.slot.starts)
 }
 
+// The bookings that have begun, until 14 days after they end, oldest first.
+pub fn Schedule.begun(self, now: Moment) -> List<Booking> {
+  @bookings
+    .filter(it => it.agreed.slot.starts <= now and not it.has_expired(now))
+    .sorted_by(it => it.agreed.slot.starts)
+}
+
 pub fn Schedule.next(self, now: Moment) -> Booking? {
   @bookings.filter(it => not it.has_ended(now)).min_by(it => it.agreed.slot.starts)
 }

@@ -1,0 +1,99 @@
+// The day that's filled in for a meeting's minutes.
+import test_tabs { BrowserTab, css }
+import server/scenarios { wait }
+import ./account { signed_in }
+import ./booking_screens { tab_in }
+import ./bookings { book }
+import ./meetings
+import ./proposals { shown, terms, wait_until }
+import ./rows/meeting { entry }
+import ./usual_time { play_tuesdays }
+
+with scenarios
+
+fn anns_tab(address: Str) -> BrowserTab { tab_in(signed_in("ann"), "America/New_York", address) }
+
+fn day_at(now: Str, id: Str) -> Text {
+  wait_until(now)
+  tab = anns_tab("/partners/{id}")
+  tab.click("Enter minutes")
+  day = tab.value("Day you met")
+  tab.close()
+  day
+}
+
+fn type_minutes(tab: BrowserTab) {
+  tab.type("Minutes in English", "20")
+  tab.type("Minutes in Spanish", "25")
+}
+
+fn send_for_day_filled_in(tab: BrowserTab) -> Text {
+  tab.click("Enter minutes")
+  day = tab.value("Day you met")
+  type_minutes(tab)
+  tab.click("Send minutes")
+  day
+}
+
+fn questions_for(name: Str) -> List<Text> {
+  tab = signed_in(name).open_tab("/")
+  asked = tab.texts(css(".question .detail"))
+  tab.close()
+  asked
+}
+
+test "Enter minutes has the latest booking that has begun and has no entry, and otherwise today"
+    with test_tabs {
+  set_time_limit(120s)
+  play_tuesdays(club => {
+    id = club.with_bo
+    expect day_at("2027-03-08 12:00", id) == "2027-03-08"
+    expect day_at("2027-03-10 09:00", id) == "2027-03-09"
+
+    wait_until("2027-03-17 09:00")
+    hers = anns_tab("/partners/{id}")
+    expect send_for_day_filled_in(hers) == "2027-03-16"
+    for name in ["ann", "bo"] {
+      expect questions_for(name) == ["How did you spend the time on Tue, Mar 9, 2027?"]
+    }
+
+    expect send_for_day_filled_in(hers) == "2027-03-09"
+    for name in ["ann", "bo"] { expect questions_for(name).is_empty() }
+    hers.click("Enter minutes")
+    expect hers.value("Day you met") == "2027-03-17"
+  })
+}
+
+test "Enter minutes has a booking's day from its start, until 14 days after its end"
+    with test_tabs {
+  set_time_limit(120s)
+  play_tuesdays(club => {
+    id = club.with_bo
+    book(club.ann, club.bo, id, terms("2027-03-17 23:30"))
+    expect day_at("2027-03-16 17:59", id) == "2027-03-09"
+    expect day_at("2027-03-16 18:00", id) == "2027-03-16"
+    expect day_at("2027-03-18 00:10", id) == "2027-03-17"
+    expect day_at("2027-04-01 00:29", id) == "2027-03-17"
+    expect day_at("2027-04-01 00:30", id) == "2027-04-01"
+  })
+}
+
+test "if the partner enters the day while the form is open, it stays, and isn't entered twice"
+    with test_tabs {
+  play_tuesdays(club => {
+    id = club.with_bo
+    wait_until("2027-03-17 09:00")
+    hers = anns_tab("/partners/{id}")
+    hers.click("Enter minutes")
+    has_begun_typing = each(true, false)
+    if has_begun_typing { type_minutes(hers) }
+    signed_in("bo").send(Server.meetings.enter(id, entry(20, 25, "2027-03-16")))
+    wait(5s)
+    if not has_begun_typing { type_minutes(hers) }
+
+    expect hers.value("Day you met") == "2027-03-16"
+    hers.click("Send minutes")
+    expect hers.has_text(css("dialog"), "One of you has already entered that day.")
+    expect shown(signed_in("bo"), id).to_confirm.is_empty()
+  })
+}
