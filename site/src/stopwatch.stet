@@ -1,14 +1,16 @@
 // Times a meeting's two languages, as a chess clock would. It goes by the time of day and doesn't
 // count ticks, so it stays right while a phone sleeps.
 import json { Json }
+import time
 import ../../share/fairness { longest_meeting }
 import ../../share/sides { Both, Side }
 
 pub type Stopwatch {
   earlier_ms: Both<Int> = Both { first: 0, second: 0 },
   pub readonly speaking: Side? = none,
-  since: Moment = Moment.epoch(),  // when a language was last tapped
+  pub readonly since: Moment = Moment.epoch(),  // when a language was last tapped
   pub booked_for: Moment? = none,  // the start of the booking that it's timing
+  pub booked_day: time.Date? = none,  // the day of any booking that was on at that last tap
 }
 
 pub Stopwatch is Json

@@ -32,3 +32,9 @@ test "a reading is dated by the last tap on a language, whatever pauses and wait
     expect watch.reading(now).spoken_at == last_tap
   }
 }
+
+test "a timer that was saved before it had a booking's day still reads" {
+  saved = `{"earlier_ms":{"first":60000,"second":0},"speaking":null,"since":"2027-03-03T05:10:00Z","booked_for":null}`
+  watch = json.decode<Stopwatch>(saved)
+  expect watch.minutes_in(:first, watch.since) == 1 and watch.booked_day is none
+}

@@ -2,6 +2,7 @@
 import icons { Icon }
 import router
 import storage
+import time
 import widgets/dialog
 import ../../share/fairness { Split }
 import ../../share/sides { Side }
@@ -58,7 +59,11 @@ view Timer(partner: Partner) {
   fn switch_to(side: Side?) {
     pressed_at = Clock.now()
     @now = pressed_at
-    @stored.change(it => it.switch_to(side, pressed_at))
+    booked_day = booked_day_at(partner, pressed_at)
+    @stored.change(it => {
+      it.switch_to(side, pressed_at)
+      if side is not none { it.booked_day = booked_day }
+    })
   }
 
   <p class="advice" role="status">{advice(partner, @split, @watch, @now)}</p>
@@ -109,6 +114,7 @@ view Timer(partner: Partner) {
     <NewEntryDialog
       partner={partner}
       timed={@watch.reading(@now)}
+      booked_day={day_to_enter(partner, @watch, @now)}
       on.close={@is_finishing = false}
       on.sent={
         @stored.set(Stopwatch())
@@ -122,6 +128,18 @@ view Timer(partner: Partner) {
 fn booking_to_time(partner: Partner, watch: Stopwatch) -> ListedBooking? {
   partner.ended_bookings.first_where(it => it.booked.time.starts.moment == watch.booked_for)
     else partner.bookings.first()
+}
+
+// The day of the booking that's on at this moment, if any is.
+fn booked_day_at(partner: Partner, moment: Moment) -> time.Date? {
+  times = (partner.ended_bookings + partner.bookings).map(it => it.booked.time)
+  times.first_where(it => it.starts.moment <= moment < it.starts.moment + 1m * it.length)?.starts.day
+}
+
+// The server lists a booking for only 14 days after it ends, and a timer can wait longer than that.
+fn day_to_enter(partner: Partner, watch: Stopwatch, now: Moment) -> time.Date? {
+  if booked_day_at(partner, watch.since) is some(day) { return day }
+  if now - watch.since > 24h * 14 { watch.booked_day } else { none }
 }
 
 fn split_to_time(partner: Partner, watch: Stopwatch) -> Split {
