@@ -67,6 +67,7 @@
 - Times are typed, shown and mailed in the club's time zone. A booking's day is the one on which it starts there, and it still takes up that day after it has ended.
 - Either partner may replace the pair's proposal with their own, unless it has changed since they saw it. Its sender may withdraw it, and the other may decline or accept it. It lapses, with all of its meetings, when the first one starts. Either may call off any booking that hasn't ended.
 - A member's time is held by their bookings and the open proposals that they sent. Proposing or accepting anything that overlaps their own held time is refused, saying when and with whom. Back to back is fine, and a proposal doesn't clash with the one that it replaces.
+- The first screen says "No partners at the moment", and not "No partners yet", to someone who has only past partners.
 - The first screen has a member's proposals, and their bookings with all partners, soonest first. A partnership's screen has its own.
 - The split and the timer use the length of the pair's earliest booking that hasn't ended. For that meeting alone, either may choose to split any length up to the booked one, and the whole booked time stays held. With no booking, the length is 60 minutes until either of them chooses another, from 1 to 480. A language that's behind by that much or more gets the whole meeting.
 - A started timer follows that length until its booking ends, and then keeps it until its minutes are sent or it's started over, for up to 14 days. If its booking is removed instead, as by a call-off, it goes on to the next length.

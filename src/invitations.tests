@@ -473,3 +473,17 @@ test "an invitation can be withdrawn or declined" with test_tabs {
     expect tab.is_visible("No partners yet") and ann.open_tab("/").is_visible("declined this time")
   })
 }
+
+test "someone with a past partner isn't told that they have none yet" with test_tabs {
+  play_club(() => {
+    (ann, bo) = ann_and_bo()
+    expect ann.open_tab("/").texts(css(".empty h2")) == ["No partners yet"]
+    _ = pair_up(ann, bo)
+    end_partnership(bo)
+    for client in [ann, bo] {
+      tab = client.open_tab("/")
+      expect tab.texts(css(".empty h2")) == ["No partners at the moment"]
+      expect tab.is_visible("Find a partner") and tab.is_visible("Past partners")
+    }
+  })
+}

@@ -36,6 +36,7 @@ view HomeScreen() at "/" in Shell {
   if @lists.current.is_empty() and @lists.received.is_empty() {
     <FirstSteps
       has_languages={not @profile.speaks.is_empty() and not @profile.learning.is_empty()}
+      has_past_partners={not @lists.past.is_empty()}
     />
   } else {
     <div class="cards">
@@ -69,7 +70,7 @@ view HomeScreen() at "/" in Shell {
   }
 }
 
-view FirstSteps(has_languages: Bool) {
+view FirstSteps(has_languages: Bool, has_past_partners: Bool) {
   live is_host = Server.account.is_host()
   live listed = Server.languages.list()
 
@@ -80,7 +81,7 @@ view FirstSteps(has_languages: Bool) {
       <p>"Members need a list of languages to choose from."</p>
       <a class="button primary" href="/languages">"Add languages"</a>
     } else if has_languages {
-      <h2>"No partners yet"</h2>
+      <h2>if has_past_partners { "No partners at the moment" } else { "No partners yet" }</h2>
       <p>"See who can teach you and learn from you, and invite one of them."</p>
       <a class="button primary" href="/find">"Find a partner"</a>
     } else {
