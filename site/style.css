@@ -32,6 +32,8 @@ h1, h2, hgroup, .alert, .advice, .exchange dt, .outcome, .turns { overflow-wrap:
 .attention { border-color: var(--primary); box-shadow: 0 0 0 1px var(--primary) }
 .person { display: flex; align-items: center; gap: .75rem; overflow-wrap: anywhere }
 .person .avatar { width: 2.6rem; height: 2.6rem; font-size: 1rem; flex: none }
+.person .detail { display: block }
+.unbroken { white-space: nowrap }
 .exchange { display: grid; grid-template-columns: 1fr 1fr; gap: .5rem; margin: 0 }
 .exchange > div { display: block; padding: .5rem .75rem; border-radius: var(--radius); background: var(--tint); color: var(--tone) }
 .exchange dt { font-size: .8rem; color: inherit }

@@ -318,6 +318,21 @@ test "for 14 days both are asked for a booking's minutes, unless they're entered
   })
 }
 
+test "on a phone, the question's date stays on one line" with test_tabs {
+  play_pair((ann, bo, id) => {
+    book(ann, bo, id, terms("2027-03-01 04:05", length: 1))
+    wait_until("2027-03-01 04:10")
+    tab = ann.open_tab("/")
+    expect tab.texts(css(".question .unbroken")) == ["Mon, Mar 1, 2027?"]
+    one_line = tab.bounding_box(css(".question .unbroken")).height
+    for width in [320, 360, 390, 430] {
+      tab.resize(width, 800)
+      expect tab.bounding_box(css(".question .unbroken")).height == one_line
+      expect not tab.overflows_horizontally(css("html, .question"))
+    }
+  })
+}
+
 test "minutes that were typed for one day's question don't turn up in another's" with test_tabs {
   play_pair((ann, bo, id) => {
     for start in ["2027-03-01 10:00", "2027-03-02 10:00"] { book(ann, bo, id, terms(start)) }

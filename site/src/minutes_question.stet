@@ -12,7 +12,7 @@ pub view MinutesQuestion(partner: Partner, booked: Booked) {
   var is_entering = false
 
   <article class="card attention question">
-    <PartnerName partner={partner} detail="How did you spend the time on {@day}?"/>
+    <PartnerName partner={partner} detail="How did you spend the time on" unbroken="{@day}?"/>
     <div class="row">
       <button
         class="primary"

@@ -23,12 +23,16 @@ pub fn exchange_in_words(partner: Partner) -> Text {
   "You teach {languages.first.name} and learn {languages.second.name}"
 }
 
-pub view PartnerName(partner: Partner, detail: Str) {
+// `unbroken` ends the detail, and is kept on one line.
+pub view PartnerName(partner: Partner, detail: Str, unbroken: Str = "") {
   <div class="person">
     <Avatar name={partner.name}/>
     <div>
       <h3>{partner.name}</h3>
-      <p class="detail">{detail}</p>
+      <p class="detail">
+        {detail}
+        if not unbroken.is_empty() { " " <span class="unbroken">{unbroken}</span> }
+      </p>
       if partner.has_left { <span class="badge warning">"Has left the club"</span> }
     </div>
   </div>
