@@ -54,7 +54,12 @@ pub fn has_entry(db: State, mine: OwnPartnership, booked: Booked) -> Bool {
 }
 
 // The day of the latest booking that has begun and has no entry.
-pub fn day_to_enter(db: State, mine: OwnPartnership, schedule: Schedule, now: Moment) -> time.Date? {
+pub fn day_to_enter(
+  db: State,
+  mine: OwnPartnership,
+  schedule: Schedule,
+  now: Moment,
+) -> time.Date? {
   begun = schedule.begun(now).map(it => describe(it).booked)
   begun.last_where(it => not has_entry(db, mine, it))?.time.starts.day
 }

@@ -81,7 +81,9 @@ view FirstSteps(has_languages: Bool, has_past_partners: Bool) {
       <p>"Members need a list of languages to choose from."</p>
       <a class="button primary" href="/languages">"Add languages"</a>
     } else if has_languages {
-      <h2>if has_past_partners { "No partners at the moment" } else { "No partners yet" }</h2>
+      <h2>
+        if has_past_partners { "No partners at the moment" } else { "No partners yet" }
+      </h2>
       <p>"See who can teach you and learn from you, and invite one of them."</p>
       <a class="button primary" href="/find">"Find a partner"</a>
     } else {

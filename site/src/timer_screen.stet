@@ -8,6 +8,7 @@ import ../../share/fairness { Split }
 import ../../share/sides { Side }
 import ../../src/bookings { ListedBooking }
 import ../../src/partners { Partner }
+import ../../src/proposals { MeetingTime }
 import ./balance { LeftOutNote }
 import ./entry_forms { NewEntryDialog }
 import ./layout { Shell }
@@ -132,8 +133,12 @@ fn booking_to_time(partner: Partner, watch: Stopwatch) -> ListedBooking? {
 
 // The day of the booking that's on at this moment, if any is.
 fn booked_day_at(partner: Partner, moment: Moment) -> time.Date? {
-  times = (partner.ended_bookings + partner.bookings).map(it => it.booked.time)
-  times.first_where(it => it.starts.moment <= moment < it.starts.moment + 1m * it.length)?.starts.day
+  for listed in partner.ended_bookings + partner.bookings {
+    MeetingTime { starts, length } = listed.booked.time
+    if starts.moment <= moment < starts.moment + 1m * length { return starts.day }
+  }
+
+  none
 }
 
 // The server lists a booking for only 14 days after it ends, and a timer can wait longer than that.
