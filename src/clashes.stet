@@ -3,6 +3,7 @@
 import calls
 import time
 import server/backend { Tx }
+import ../share/sides { Side }
 import ./access { OwnPartnership }
 import ./account
 import ./club_time
@@ -25,10 +26,28 @@ pub fn make_room(edit db: State, tx: Tx, mine: OwnPartnership, slots: [Slot]) {
 
 // The times that `make_room` would refuse to overlap, for a pair that has no open proposal.
 pub fn held_times(db: State, caller_id: Str, now: Moment) -> List<Slot> {
-  access.partnerships(db, caller_id).flat_map(mine => {
-    schedule = mine.schedule(db)
-    if schedule.open_proposal(now) is none { schedule.booked_slots() } else { schedule.held_by(mine.side) }
-  })
+  claim if succeeds {
+    every id: Text {
+      every slot: Slot {
+        if still_holds(db, id, caller_id, slot, now) { result.has(slot) }
+      }
+    }
+  }
+
+  access.partnerships(db, caller_id).flat_map(mine => held_in(db, mine, now))
+}
+
+fn held_in(db: State, mine: OwnPartnership, now: Moment) -> List<Slot> {
+  claim every slot: Slot {
+    result.has(slot) == holds_now(schedule_at(db, mine.id), mine.side, slot, now)
+  }
+
+  schedule = mine.schedule(db)
+  if schedule.open_proposal(now) is none {
+    schedule.booked_slots()
+  } else {
+    schedule.held_by(mine.side)
+  }
 }
 
 fn check_free(db: State, caller_id: Str, mine: OwnPartnership, slots: [Slot]) {
@@ -104,6 +123,25 @@ fn when(slot: Slot) -> Text { club_time.in_words(slot.starts) }
 fn day_of(slot: Slot) -> time.Date { club_time.at(slot.starts).day }
 
 // ## For the claims above
+
+// Whether this very time is booked, or is in an open proposal that this side sent.
+spec fn holds_now(saved: Schedule, side: Side, slot: Slot, now: Moment) -> Bool {
+  saved.bookings.any(it => it.agreed.slot == slot)
+    or (saved.open_proposal(now) is some(sent) and sent.sender == side and sent.slots.has(slot))
+}
+
+spec fn still_holds(db: State, id: Str, member_id: Str, slot: Slot, now: Moment) -> Bool {
+  db.partnerships.row(id)?.side_of(member_id) is some(side)
+    and holds_now(schedule_at(db, id), side, slot, now)
+}
+
+pub spec fn is_free(db: State, member_id: Str, slot: Slot, now: Moment) -> Bool {
+  every id: Text {
+    every held: Slot {
+      if still_holds(db, id, member_id, held, now) { not held.overlaps(slot) }
+    }
+  }
+}
 
 spec fn is_free_in(db: State, mine: OwnPartnership, slots: [Slot]) -> Bool {
   every held: Slot {

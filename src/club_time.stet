@@ -64,6 +64,8 @@ pub fn weekly(
 // The starts that `weekly` would allow on the same weekday and clock time as `earlier`, in the
 // weeks after it, soonest first.
 pub fn weeks_after(earlier: Moment, now: Moment) -> List<Moment> {
+  claim every starts in result { now < starts <= now + 24h * 366 }
+
   ClubTime { moment: _, day, clock } = at(earlier)
   last_day = at(now + furthest_ahead).day
   var found = List<Moment>(), week = 1
