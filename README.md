@@ -2,6 +2,11 @@
 
 A language exchange for a library's conversation club. Members list the languages that they speak and are learning, see who fits them both ways, and invite one. One partner proposes when to meet, once or weekly, and it's booked when the other accepts. After a meeting, one partner enters the minutes spent in each language, by hand or from the timer, and the other confirms them. The app then says which language should open their next meeting, and how to divide it. Hosts manage the language list and the accounts.
 
+## The days that it fills in
+"Propose a time" starts from a pair's last booking, on the next such weekday that's free for the member who opens it. It doesn't look at their partner's meetings with anyone else, which are secret, so the partner may still be busy then.
+
+"Enter minutes" fills in the day of the pair's latest booking that has begun and has no entry, until 14 days after it ends. The timer fills in a booking's day if a language was last tapped during it. Otherwise they go by the device's date. **The day is a guess, so check it before sending.** It can be wrong after a meeting that was moved, or never booked.
+
 ## Starting it
 It's written in Stet. Its tests and `stet run --watch` need Node 22.15 or later.
 
@@ -23,6 +28,7 @@ These are about what a member is sent, and what their request saves:
 - **Entering.** A new entry is saved as it was sent, for that pair, and unconfirmed. Entering, editing, confirming or deleting one entry changes no other, and an entry is deleted only as it was shown.
 - **What you confirm.** A confirmation succeeds just when the entry is waiting for that member, and still has the figures that the request says they saw. It confirms those figures.
 - **Proposing.** A proposal is saved with the place, note, length and number of meetings that were sent, and they all start within the next 366 days. Turning the day and time that were typed into those starts is only tested.
+- **The usual time** is sent only to the two partners, and just when they have no open proposal, and have a booking that hasn't ended or ended in the last 14 days. It has the booked length and place of the latest of those to start. If it has a start, that's in the next 366 days, and overlaps none of the member's bookings, nor an open proposal that they've sent. That it's the first such week, on that booking's weekday and clock time, is only tested. So is that sending it as it stands succeeds.
 - **What you accept.** An acceptance succeeds only if the saved proposal has the starts, lengths, place and note that the request says were shown, and it books every one of those meetings.
 - **Whose meetings you see.** Each proposal or booking that's sent with a partner is one that's saved for that pair, with its start, length, place and note. The day and clock time that are sent beside each start are only tested.
 - **Matches.** The list of matches has only people who fit the member both ways, in languages that aren't retired. Both are looking, and the match isn't recorded as having left. Nobody else can be invited.
@@ -53,7 +59,8 @@ Every write is also checked against the second list, and a pair's row of booking
 - That no other reply gives away a secret. Tests compare all that outsiders are sent when a profile, an email address, a message, minutes or a proposal's place differs, or whether an invitation was sent, declined or accepted. They do the same for what a member's partner is sent when the member has proposed or booked a clashing time with someone else. They don't compare timing or mail. Minutes, proposals, bookings and old plans are also private rows, and the compiler checks that only one access function and the rules can open them.
 - That a disabled member is shut out, and their partnership is kept.
 - That declining starts the wait, that the decliner's invitation ends it for good, and going on from the old totals after starting again. These are compared with a plain model, in src/invitations.tests.
-- Which proposals and acceptances are refused, one booking a day, lapsing, calling off, and asking for minutes afterwards. These are compared with a plain model, in src/booking_model.tests.
+- Which proposals and acceptances are refused, one booking a day, lapsing, calling off, the week that the proposal form picks, and asking for minutes afterwards. These are compared with a plain model, in src/booking_model.tests.
+- That opening the proposal form saves nothing, holds no time and mails nobody, and the day that's filled in for a meeting's minutes.
 - The club's time zone, and the days on which its clocks change.
 - That a club saved by an earlier release opens, with its names, profiles, declines and plans. src/old_club/ and src/club_with_plans/ each have one, whose accounts are only the tests'.
 - Out-of-date screens, two people acting at once, lost replies and a crash.
@@ -64,7 +71,7 @@ Every write is also checked against the second list, and a pair's row of booking
 Names count as the same if they differ only in capitals, surrounding spaces, invisible characters or compatibility forms, such as full-width letters. Look-alike letters from different alphabets stay different, so a host can still list "English" a second time with a Cyrillic E, and members who pick different ones won't match. Nothing merges two languages, but a host can rename or retire either.
 
 ## Finding your way
-NOTES.md has the rules and the open questions. share/fairness.stet works out the split. The server is in src/, where rows/ has the saved types, rules.stet has what every change has to obey, access.stet says who may do what, declines.stet says when someone has to wait, clashes.stet says when a time is free, and balances.stet says what a pair's balance has to be. double_booking.stet has the proof that nobody is booked twice. The page starts in site/src/app.stet.
+NOTES.md has the rules and the open questions. share/fairness.stet works out the split. The server is in src/, where rows/ has the saved types, rules.stet has what every change has to obey, access.stet says who may do what, declines.stet says when someone has to wait, clashes.stet says when a time is free, usual_time.stet says what the proposal form starts from, and balances.stet says what a pair's balance has to be. double_booking.stet has the proof that nobody is booked twice. The page starts in site/src/app.stet.
 
 The page uses Stet's look, data tables, MultiSelect, dialogs, menus, toasts and icons. It leaves out tabs and tooltips, since each screen is short, and many members will be on phones. Booked meetings are a plain list and not a data table, since they have one order and no columns. The scales and the split's bar are drawn by hand, as there's no part for charts.
 
