@@ -36,7 +36,7 @@ fn send_for_day_filled_in(tab: BrowserTab) -> Text {
 }
 
 fn questions_for(name: Str) -> List<Text> {
-  tab = signed_in(name).open_tab("/")
+  tab = tab_in(signed_in(name), "America/New_York", "/")
   asked = tab.texts(css(".question .detail"))
   tab.close()
   asked
