@@ -21,36 +21,40 @@ Anyone who confirms an email address may join. To require invitations instead, s
     stet accept    # after a change to the saved types
 
 ## What's proved
-These are about what a member is sent, and what their request saves:
-- **The totals.** Each balance that a member is sent is for a partnership of their own, and has the minutes of all of that pair's confirmed entries, once each, and no others. Either partner can always read it while they're signed in, even after an ending.
-- **What edits leave out.** In that balance, each language's total plus its minutes left out is the sum of the last agreed minutes of all of the pair's entries. The number of meetings left out is that of their entries that were once confirmed and now aren't.
-- **The split** in that balance adds up to the length that's saved for the pair's earliest booking that hasn't ended, which is never more than was booked. With no such booking, it's the pair's own length. No other split in whole minutes leaves those totals closer. The language that has had less time opens, and gets the larger part. When they're level, they take turns to open, and the opener gets any odd minute.
-- **Entering.** A new entry is saved as it was sent, for that pair, and unconfirmed. Entering, editing, confirming or deleting one entry changes no other, and an entry is deleted only as it was shown.
-- **What you confirm.** A confirmation succeeds just when the entry is waiting for that member, and still has the figures that the request says they saw. It confirms those figures.
-- **Proposing.** A proposal is saved with the place, note, length and number of meetings that were sent, and they all start within the next 366 days. Turning the day and time that were typed into those starts is only tested.
-- **The usual time** is sent only to the two partners, and just when they have no open proposal, and have a booking that hasn't ended or ended in the last 14 days. It has the booked length and place of the latest of those to start. If it has a start, that's in the next 366 days, and overlaps none of the member's bookings, nor an open proposal that they've sent. That it's the first such week, on that booking's weekday and clock time, is only tested. So is that sending it as it stands succeeds.
-- **What you accept.** An acceptance succeeds only if the saved proposal has the starts, lengths, place and note that the request says were shown, and it books every one of those meetings.
-- **Whose meetings you see.** Each proposal or booking that's sent with a partner is one that's saved for that pair, with its start, length, place and note. The day and clock time that are sent beside each start are only tested.
-- **Matches.** The list of matches has only people who fit the member both ways, in languages that aren't retired. Both are looking, and the match isn't recorded as having left. Nobody else can be invited.
-- **Whom you see among your partners.** The two queries for partners send only a current or past partnership, an open invitation, or one of yours that was declined in the last 30 days. Nobody is listed as having declined while the two of you have an invitation or a partnership open.
-- **The first screen** is sent only current partners in its list of minutes to confirm.
+These are proved of what the server sends a member, and what it saves for them:
+- **The totals.** A member is sent balances only for their own partnerships. Each counts all of that pair's confirmed entries, once each, and no others. Either partner can get their balance from the server, even after an ending. A meeting that's entered and confirmed under two different days is two entries, and counts twice.
+- **What edits leave out.** An edit takes a confirmed entry out of the totals until it's confirmed again. The balance says exactly how many entries are left out in that way, and how many minutes were last agreed for them in each language.
+- **The split** adds up to the next meeting's length, and no other split in whole minutes leaves the totals closer. The language that has had less time opens, and gets the larger part. When they're level, they take turns to open, and the opener gets any odd minute.
+- **The next meeting's length** comes from the pair's earliest booking that hasn't ended, and is never more than was booked. That it's the whole booked time, or the shorter one that a partner chose, is only tested. With no such booking, it's the pair's own length.
+- **Entering.** A new entry is saved for that pair as it was sent, unconfirmed. Entering, editing, confirming or deleting one entry changes no other. An entry isn't deleted if it has changed since the member saw it.
+- **What you confirm.** You can always confirm an entry that's waiting for you, unless it has changed since you saw it. You confirm just the figures that you saw.
+- **Proposing.** A proposal is saved with the place, note, length and number of meetings that were sent, and they all start within the next 366 days.
+- **The usual time,** which the proposal form starts from, is sent only to the two partners. They get it whenever they have a last booking and no open proposal, and at no other time. Their last booking is the latest to start, of those that haven't ended or ended in the last 14 days. The usual time has its length and place.
+- **The day that's suggested** with it, if there is one, is in the next 366 days. The meeting overlaps none of that member's bookings, nor an open proposal that they've sent. It's only tested that a day is found when one is free, and that it's the first such week, on the same weekday and at the same time.
+- **What you accept.** You can't accept a proposal whose times, length, place or note have changed since you saw it. Accepting books every one of its meetings.
+- **Whose meetings you see.** Each proposal or booking that you're sent with a partner is one that the two of you have, with its saved start, length, place and note.
+- **Matches.** Your matches are only people who fit you both ways, in languages that aren't retired. You're both looking, and they aren't recorded as having left. You can't invite anyone else.
+- **Whom you see among your partners.** You're sent only current and past partnerships, open invitations, and invitations of yours that were declined in the last 30 days. Nobody is listed as having declined while the two of you have an invitation or a partnership open.
+- **The first screen's** list of minutes to confirm has only current partners.
 
-These hold for every route, including any that's added later:
-- **Confirming.** No request can leave an entry confirmed, except by the partner who didn't last write it confirming it unchanged. So an edit cancels a confirmation. No request can delete an entry that has been confirmed, and only a new confirmation replaces the figures that were last agreed.
-- **Partners.** An invitation fits both ways when it's sent. Only the person who was invited can accept or decline it, and only its sender can withdraw it. A partnership is never removed, its people and languages never change, and once it has begun it stays marked so.
-- **The wait after a decline.** If two people's latest invitation was declined less than 30 days ago, the only change that can be made to their partnerships, in any languages, is an invitation from the decliner. So nothing else ends the wait, and the other can't invite. "Latest" goes by a number that's saved with each invitation, and giving out those numbers is only tested.
-- **Nobody is booked twice.** No member ever has two bookings that overlap, even if the clock is set back. Nor does one overlap a proposal that they've sent to another partner. For two bookings with the same partner, this holds because the pair's row is checked whenever it's changed.
-- **Bookings are agreed.** A booking is added only by the partner who didn't send the proposal, together with all of that proposal's meetings, and has its time, length and place. Those never change. A proposal is in the name of whoever last changed it.
-- **Only while they're partners** can minutes be entered or edited, or a pair have a proposal or bookings. Ending a partnership leaves no proposal, booking or old plan. No plan is made or changed any more.
+These hold for every request, including any kind that's added later:
+- **Confirming.** Only the partner who didn't last write an entry can confirm it, and only as it stands. An edit cancels the confirmation. An entry that has ever been confirmed can't be deleted, and only a new confirmation replaces the figures that were last agreed.
+- **Partners.** An invitation fits both ways when it's sent. Only the person who was invited can accept or decline it, and only its sender can withdraw it. A partnership is never removed, and its people and languages never change. Nor is the fact that it began ever erased.
+- **The wait after a decline.** If two people's latest invitation was declined less than 30 days ago, its sender can't invite the other again, in any languages. Only an invitation from the person who declined can end that wait early. Recording which invitation was the latest, and when it was declined, is only tested.
+- **Nobody is booked twice.** No member ever has two bookings that overlap, even if the clock is set back. Nor does one overlap a proposal that they've sent to another partner. For two bookings with the same partner, the rule is checked on every change.
+- **Bookings are agreed.** A booking is made only when one partner accepts the other's proposal, and all of its meetings are booked together. Each has the time, length and place that were proposed, and those never change. Whoever last changed a proposal is its sender. That a booking then stays is only tested, so no proof stops a call-off or a later acceptance from removing others.
+- **Only while they're partners** can two people enter or edit minutes, or have a proposal or bookings. Ending a partnership removes its proposal, its bookings and any old plan, which is a meeting that was set before there were bookings. No plan can be made or changed any more.
 - **Language names.** A language that's added or renamed never gets a name that counts as the same as another's, has nothing visible, or has a control character. Which names count as the same, and which characters are invisible or are controls, is only tested.
 - **Who changes what.** Only the two partners change their partnership, minutes, proposal, bookings and old plan. The job that queues reminders acts in one partner's name. Only its owner changes a profile, though a host may set a name, and only a host changes the language list.
 
 ### Where the proofs stop
 - They trust Stet's store and its sign-in, and say nothing of a call that panics.
-- They end at the server's reply. That the page draws it, and sends back the figures that it drew, is only tested.
-- The second list is about changes, so it doesn't cover rows that another release saved.
-- It says who may make a change, and not by which route. So it would let a new route take back a partner's confirmation with no edit. None does today. It would also let one remove a pair's booking with no mail.
-- Apart from reading a pair's balance or entries, and confirming, that a proper request succeeds is only tested. So is that no match, partner, proposal or booking is left off a list.
+- They end at the server's reply. That the page draws it, and sends back the figures that the member saw, is only tested. So is the timer, which works out its own split.
+- They're about instants, and not the club's calendar. Turning a typed day and time into a meeting's start, and that start into the day and time that are shown, is only tested. So is when a proposal lapses, and stops being open.
+- They don't cover the name that's shown for a partner or a match.
+- They mostly say what can't happen. Apart from confirming, and reading a balance, entries or the usual time, it's only tested that a proper request succeeds. That includes sending the suggested day. It's also only tested that no match, partner, proposal or booking is left off a list.
+- The second list is about changes, so it doesn't cover what another release saved.
+- That list says who may make a change, and not how. So it would let a new kind of request take back a partner's confirmation with no edit, or call off a booking with no mail. None does today.
 
 ## What's checked as it runs
 Every write is also checked against the second list, and a pair's row of bookings can't be given two that overlap. The store's unique indexes refuse a pair's second entry for a day, two people's second open partnership, and a second language with the same name in any capitals. Those three are tested, and not proved.
@@ -68,7 +72,7 @@ Every write is also checked against the second list, and a pair's row of booking
 - Accounts, mail and reminders, and everything on the page, including the timer and that signing out erases it. A mail can arrive twice, if the server is killed just as the relay takes it.
 
 ## Languages that look alike
-Names count as the same if they differ only in capitals, surrounding spaces, invisible characters or compatibility forms, such as full-width letters. Look-alike letters from different alphabets stay different, so a host can still list "English" a second time with a Cyrillic E, and members who pick different ones won't match. Nothing merges two languages, but a host can rename or retire either.
+Names count as the same if they differ only in capitals, surrounding spaces, invisible characters or compatibility forms, such as full-width letters. Look-alike letters from different alphabets stay different, and so does a doubled space between two words. So a host can still list "English" a second time with a Cyrillic E, and members who pick different ones won't match. Nothing merges two languages, but a host can rename or retire either.
 
 ## Finding your way
 NOTES.md has the rules and the open questions. share/fairness.stet works out the split. The server is in src/, where rows/ has the saved types, rules.stet has what every change has to obey, access.stet says who may do what, declines.stet says when someone has to wait, clashes.stet says when a time is free, usual_time.stet says what the proposal form starts from, and balances.stet says what a pair's balance has to be. double_booking.stet has the proof that nobody is booked twice. The page starts in site/src/app.stet.
