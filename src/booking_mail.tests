@@ -6,6 +6,7 @@ import ./bookings { book, call_off_next, play_booked }
 import ./invitations { end_partnership }
 import ./languages { play_club }
 import ./people { id_of }
+import ./meetings { play_pair }
 import ./plans { play_planned }
 import ./profiles { change_profile }
 import ./proposals { Terms, Trio, propose, proposed, shown, terms, trio, wait_until }
@@ -29,6 +30,68 @@ pub fn mail_to(name: Str, since: Checkpoint) -> List<Text> {
 }
 
 const has_proposed = "ann has proposed a time to meet."
+const has_accepted = "bo has accepted the time that you proposed."
+const has_declined = "bo has declined the time that you proposed."
+
+fn called_off_today(clock: Str) -> Text {
+  "bo has called off your meeting on:\nMonday 1 March 2027 at {clock} EST"
+}
+
+test "a meeting that's called off and booked again ends with the mail of its acceptance" {
+  play_pair((ann, bo, id) => {
+    wants_mail = each(true, false)
+    for client in [ann, bo] {
+      change_profile(client, it => { it.wants_mail = wants_mail })
+    }
+
+    wait_until("2027-03-01 09:00")
+    since = checkpoint()
+    book(ann, bo, id, terms("2027-03-01 18:00"))
+    call_off_next(bo, id)
+    book(ann, bo, id, terms("2027-03-01 19:00"))
+    wait(1h)
+    call_off_next(bo, id)
+    book(ann, bo, id, terms("2027-03-01 20:00"))
+
+    (hers, his) = (mail_to("ann", since), mail_to("bo", since))
+    if wants_mail {
+      expect hers == [
+        has_accepted,
+        called_off_today("18:00"),
+        has_accepted,
+        called_off_today("19:00"),
+        has_accepted,
+      ]
+      expect his == [has_proposed, has_proposed, has_proposed]
+    } else {
+      expect hers.is_empty() and his.is_empty()
+    }
+  })
+}
+
+test "once a member has declined or replaced a proposal, the next one is mailed to them" {
+  play_pair((ann, bo, id) => {
+    wait_until("2027-03-01 09:00")
+    (since, first, changed) = (checkpoint(), terms("2027-03-09 18:00"), terms("2027-03-09 19:00"))
+    propose(ann, id, first)
+    ann.send(Server.proposals.withdraw(id, proposed(ann, id)))
+    for typed in [first, changed] { propose(ann, id, typed) }
+    expect mail_to("bo", since) == [has_proposed]
+
+    bo.send(Server.proposals.decline(id, proposed(bo, id)))
+    for typed in [first, changed] { propose(ann, id, typed) }
+    expect mail_to("bo", since).size == 2
+    bo.send(Server.proposals.decline(id, proposed(bo, id)))
+    expect mail_to("ann", since) == [has_declined, has_declined]
+    propose(ann, id, first)
+    expect mail_to("bo", since).size == 3
+
+    propose(bo, id, changed)
+    expect mail_to("ann", since)[2..] == ["bo has proposed a time to meet."]
+    for typed in [first, changed] { propose(ann, id, typed) }
+    expect mail_to("bo", since) == List.filled(4, Text(has_proposed))
+  })
+}
 
 test "a proposal, an acceptance and a decline are each mailed, at most once in twelve hours" {
   play_club(() => {
