@@ -35,6 +35,7 @@
 - A pair has at most one proposal, and one booking that starts on each day.
 - Bookings never change totals.
 - No mail has a meeting's place or note.
+- A member who gets mail is told whenever their proposal is accepted or declined. A partner's proposals that they leave unanswered mail them at most once in 12 hours.
 - Opening the proposal form saves nothing, holds no time and mails nobody.
 - A day and time that the form fills in from a booking aren't refused if they're sent at once, as they stand.
 
@@ -78,5 +79,6 @@
 - The timer fills in a booking's day if a language was last tapped from that booking's start until before its end, however long ago. Otherwise, or if the booking has been removed and the tap was in the last 14 days, it fills in the device's date at that tap.
 - A member is emailed when they're invited, when their invitation is accepted, when they have minutes to confirm, and when their partner proposes, accepts, declines or calls off a meeting. A withdrawal isn't mailed. The profile's switch stops all of these, and reminders.
 - An invitation's mail says "A member of the club would like to be your language partner", and has nothing that its sender typed. One person can cause it to another at most once in 30 days, in any languages. Invitations in between still appear in the app, and don't restart the 30 days. Those start even if the other's mail was turned off.
-- The other mails have the partner's name, kept to one line. One person can cause each kind to another at most once in 12 hours, but every call-off is mailed, with the meeting's time. Ending a partnership sends the other one call-off, which lists the bookings that hadn't ended, if there were any.
+- The other mails have the partner's name, kept to one line. One person can cause each kind to another at most once in 12 hours, but every acceptance or decline of a proposal is mailed, and so is every call-off, with the meeting's time. Ending a partnership sends the other one call-off, which lists the bookings that hadn't ended, if there were any.
+- Once a member has accepted, declined or replaced a partner's proposal, that partner's next one is mailed to them, even within 12 hours, and starts a new 12 hours. A proposal that's withdrawn or lapses hasn't been answered.
 - Both partners are reminded once, 24 hours before a booking, unless it was accepted later than that. A reminder that's held up, as when the server or the mail relay is down, goes late, but never after the start or a call-off.

@@ -93,28 +93,29 @@ test "once a member has declined or replaced a proposal, the next one is mailed 
   })
 }
 
-test "a proposal, an acceptance and a decline are each mailed, at most once in twelve hours" {
+test "proposals that go unanswered are mailed once in twelve hours, from the last that was mailed" {
   play_club(() => {
     Trio { ann, bo, cy, with_bo, with_cy } = trio()
     since = quiet_checkpoint()
-    for round in 1..=2 {
-      for day in [10 * round, 10 * round + 1] {
-        typed = Terms { ..terms("2027-03-{day} 18:00"), note: "Bring a book" }
-        propose(ann, with_bo, typed)
-        ann.send(Server.proposals.withdraw(with_bo, proposed(ann, with_bo)))
-        propose(ann, with_bo, typed)
-        bo.send(Server.proposals.decline(with_bo, proposed(bo, with_bo)))
-        book(ann, bo, with_bo, typed)
-        expect mail_to("bo", since) == List.filled(round, Text(has_proposed))
-        hers = mail_to("ann", since)
-        expect hers.size == 2 * round
-        expect hers.count(it => it == "bo has declined the time that you proposed.") == round
-        expect hers.count(it => it == "bo has accepted the time that you proposed.") == round
-        if day % 2 == 0 { wait(11h + 50m) }
-      }
-
-      if round == 1 { wait(10m) }
+    typed = Terms { ..terms("2027-03-10 18:00"), note: "Bring a book" }
+    for (pause, mails) in [(0s, 1), (11h + 50m, 1), (10m, 2)] {
+      wait(pause)
+      propose(ann, with_bo, typed)
+      ann.send(Server.proposals.withdraw(with_bo, proposed(ann, with_bo)))
+      propose(ann, with_bo, typed)
+      expect mail_to("bo", since) == List.filled(mails, Text(has_proposed))
     }
+
+    wait(6h)
+    bo.send(Server.proposals.decline(with_bo, proposed(bo, with_bo)))
+    for (pause, mails) in [(1h, 3), (11h + 50m, 3), (10m, 4)] {
+      wait(pause)
+      propose(ann, with_bo, typed)
+      expect mail_to("bo", since) == List.filled(mails, Text(has_proposed))
+    }
+
+    bookings.accept(bo, with_bo)
+    expect mail_to("ann", since) == [has_declined, has_accepted]
 
     // What Ann has sent to Bo, or had from him, holds up no mail between her and Cy.
     expect mail_to("cy", since).is_empty()

@@ -45,11 +45,12 @@ Letters is jobs.Queue {
   Value = Letter
 }
 
-// Without this, someone could fill an inbox by inviting and withdrawing over and over.
+// Without this, someone could fill an inbox by inviting and withdrawing over and over. The kinds
+// with no limit each follow from a proposal that the recipient made or accepted.
 table News.least_interval(self) -> Duration? {
-  :invited                 => 24h * 30
-  :accepted or :minutes or :proposed or :booked or :turned_down => 12h
-  :called_off or :reminder => none
+  :invited => 24h * 30
+  :accepted or :minutes or :proposed => 12h
+  :booked or :turned_down or :called_off or :reminder => none
 }
 
 // Queues a mail about what the caller has just done.
@@ -61,6 +62,11 @@ pub fn tell(edit db: State, edit tx: Tx, to_id: Str, news: News, times: [Moment]
   }
 
   Letters {}.add(edit tx, to_id, Letter { from_id: tx.user_id, to_id, news, times })
+}
+
+// For when the caller has answered this partner's proposal, and so is waiting for the next one.
+pub fn allow_next_proposal(edit db: State, tx: Tx, from_id: Str) {
+  db.last_mailed.remove((Text(from_id), tx.user_id, Text(News.proposed.name)))
 }
 
 // Each partner gets a letter of their own, so that one who can't be reached doesn't hold up the

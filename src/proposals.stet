@@ -70,7 +70,8 @@ export mutation send(
 
   mine = access.active_partnership(db, tx.user_id, partnership_id)
   saved = mine.schedule(db)
-  replacing.check_unchanged(saved.open_proposal(tx.now)?.id)
+  replaced = saved.open_proposal(tx.now)
+  replacing.check_unchanged(replaced?.id)
 
   slots = club_time.weekly(terms.day, terms.clock, terms.weeks, tx.now)
     .map(starts => Slot { starts, length: terms.length })
@@ -87,6 +88,10 @@ export mutation send(
 
   mine.save_schedule(edit db, Schedule { ..saved, proposal })
   news_mail.tell(edit db, edit tx, mine.partner_id(), :proposed)
+  if replaced?.sender == mine.side.other() {
+    news_mail.allow_next_proposal(edit db, tx, mine.partner_id())
+  }
+
   proof double_booking.taking_free_time(db, old db, mine, wanted)
 }
 
@@ -111,6 +116,7 @@ export mutation decline(
   _ = proposal_to(:decline, db, mine, seen, tx.now)
   mine.save_schedule(edit db, Schedule { ..mine.schedule(db), proposal: none })
   news_mail.tell(edit db, edit tx, mine.partner_id(), :turned_down)
+  news_mail.allow_next_proposal(edit db, tx, mine.partner_id())
 }
 
 export mutation accept(
@@ -138,6 +144,7 @@ export mutation accept(
   clashes.make_room(edit db, tx, mine, proposal.slots)
   mine.save_schedule(edit db, mine.schedule(db).accepting(proposal, tx.now))
   news_mail.tell(edit db, edit tx, mine.partner_id(), :booked)
+  news_mail.allow_next_proposal(edit db, tx, mine.partner_id())
   proof double_booking.taking_free_time(db, old db, mine, proposal.slots)
 }
 
