@@ -69,6 +69,20 @@ test "a meeting that's called off and booked again ends with the mail of its acc
   })
 }
 
+test "a call-off that waits for the mail relay isn't overtaken by a later acceptance" {
+  play_pair((ann, bo, id) => {
+    book(ann, bo, id, terms("2027-03-01 18:00"))
+    since = quiet_checkpoint()
+    set_peer("smtp", :down)
+    call_off_next(bo, id)
+    wait(7m)
+    set_peer("smtp", :ok)
+    book(ann, bo, id, terms("2027-03-01 19:00"))
+    wait(20m)
+    expect mail_to("ann", since) == [called_off_today("18:00"), has_accepted]
+  })
+}
+
 test "once a member has declined or replaced a proposal, the next one is mailed to them" {
   play_pair((ann, bo, id) => {
     wait_until("2027-03-01 09:00")
