@@ -1,10 +1,11 @@
 // Compares the mail about proposals with a plain model of NOTES.md. Ann is partners with Bo and Cy.
 import random
-import server/scenarios { TestClient, checkpoint, wait }
-import ./booking_mail { mail_to }
-import ./bookings { accept, call_off_next }
+import server/scenarios { TestClient, checkpoint, set_peer, wait }
+import ./booking_mail { mail_to, quiet_checkpoint }
+import ./bookings { accept, book, call_off_next }
 import ./club_time { new_york }
 import ./languages { play_club }
+import ./meetings { play_pair }
 import ./proposals { propose, proposed, shown, terms, trio, wait_until }
 
 with scenarios
@@ -82,5 +83,52 @@ test "every answer is mailed, and proposals that go unanswered are mailed once i
         expect mail_to(name, since) == expected
       }
     }
+  })
+}
+
+type Relay = ok | slow | down
+
+// Each is a state of the relay, and how many seconds pass once Bo has acted.
+type Spells = List<(Relay, u8)> where 2 <= it.size <= 8
+
+test "whenever the relay is slow or down, a member's mail comes in the order that things happened" (
+  spells: Spells,
+) {
+  set_time_limit(5m)
+  play_pair((ann, bo, id) => {
+    since = quiet_checkpoint()
+    var happened = List<Text>()
+    for step, (relay, seconds) in spells {
+      set_peer(
+        "smtp",
+        match relay {
+          :ok => :ok
+          :slow => :slow(5s)
+          :down => :down
+        },
+        optional: true,
+      )
+      clock = "{10 + step / 2}:00"
+      if step % 2 == 0 {
+        book(ann, bo, id, terms("2027-03-01 {clock}"))
+        happened.push("bo has accepted the time that you proposed.")
+      } else {
+        call_off_next(bo, id)
+        happened.push("bo has called off your meeting on:\nMonday 1 March 2027 at {clock} EST")
+      }
+
+      wait(1s * seconds)
+    }
+
+    set_peer("smtp", :ok)
+    wait(10m * spells.size, jumps: 500)  // Each letter may have ten minutes until its next try.
+
+    // If the relay goes down just as it takes a letter, that one is sent again.
+    var arrived = List<Text>()
+    for mail in mail_to("ann", since) {
+      if arrived.last() != mail { arrived.push(mail) }
+    }
+
+    expect arrived == happened
   })
 }
