@@ -81,4 +81,5 @@
 - An invitation's mail says "A member of the club would like to be your language partner", and has nothing that its sender typed. One person can cause it to another at most once in 30 days, in any languages. Invitations in between still appear in the app, and don't restart the 30 days. Those start even if the other's mail was turned off.
 - The other mails have the partner's name, kept to one line. One person can cause each kind to another at most once in 12 hours, but every acceptance or decline of a proposal is mailed, and so is every call-off, with the meeting's time. Ending a partnership sends the other one call-off, which lists the bookings that hadn't ended, if there were any.
 - Once a member has accepted, declined or replaced a partner's proposal, that partner's next one is mailed to them, even within 12 hours, and starts a new 12 hours. A proposal that's withdrawn or lapses hasn't been answered.
+- The mails about one partner are sent in the order that things happened. If the relay puts one off, the later ones wait for it, and may each take ten minutes more.
 - Both partners are reminded once, 24 hours before a booking, unless it was accepted later than that. A reminder that's held up, as when the server or the mail relay is down, goes late, but never after the start or a call-off.

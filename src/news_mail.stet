@@ -6,6 +6,7 @@ import unicode
 import server/backend { Tx }
 import server/jobs
 import server/mail
+import server/store
 import ../share/sides { Both, Side }
 import ./account
 import ./club_time
@@ -48,7 +49,7 @@ Letters is jobs.Queue {
 // Without this, someone could fill an inbox by inviting and withdrawing over and over. The kinds
 // with no limit each follow from a proposal that the recipient made or accepted.
 table News.least_interval(self) -> Duration? {
-  :invited => 24h * 30
+  :invited                           => 24h * 30
   :accepted or :minutes or :proposed => 12h
   :booked or :turned_down or :called_off or :reminder => none
 }
@@ -89,7 +90,30 @@ pub fn remind(edit tx: Tx, partnership_id: Str, members: Both<Text>, starts: Mom
 // Runs until the server stops. account_mail.stet logs what's wrong with the settings.
 pub fn send_queued() {
   (mailer, site_url) = (mail_settings.mailer(), mail_settings.site_url()) catch _ { return }
-  Letters {}.run_calls(database, :one_peer, job => send(mailer, site_url, job.value))
+  Letters {}.run_calls(
+    database,
+    :one_peer,
+    job => {
+      // This has to count as a failure, and not `again_in`, for a still later letter to wait too.
+      if would_overtake(job) { fail error.other("an earlier letter has to go first") }
+      send(mailer, site_url, job.value)
+    },
+    options: jobs.Options { max_concurrent_per_owner: 1 },
+  )
+}
+
+// Letters that failed are tried again in any order, which could put a call-off after the acceptance
+// that followed it.
+fn would_overtake(job: jobs.Job<Letter>) -> Bool {
+  store.read_state(database.jobs(), queued => {
+    queued.stuck(Letters {}, most: queued.count(Letters {})).any(it => {
+      (it.value.from_id, it.value.to_id) == (job.value.from_id, job.value.to_id)
+        and it.added_at < job.added_at
+        and not it.is_given_up
+    })
+  }) catch _ {
+    false
+  }  // After a rollback, one letter that can't be read mustn't stop the rest.
 }
 
 fn send(mailer: Mailer, site_url: Href, letter: Letter) {
