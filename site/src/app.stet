@@ -14,6 +14,9 @@ import ./people_screen
 import ./reset_screens
 import ./welcome { Welcome }
 
+// Signing out erases a timer that hasn't been sent, so only the member's own "Sign out" may do it.
+claim never uses Server.sign_out except [layout.AccountMenu]
+
 // The page's settings, which an ordinary app leaves as they are.
 const config = site.Config {}
 
