@@ -28,6 +28,7 @@
 - An entry that has ever been confirmed is never deleted.
 - For each language, a pair's total plus the minutes shown as left out equals the sum of all their entries' last agreed minutes.
 - A pair has one entry for each day, so a meeting that both of them enter isn't counted twice.
+- A member's unsent timer keeps its minutes until they send them, start over or sign out, or someone else signs in there. No other member ever sees them.
 
 ### Bookings
 - No member ever has two bookings that overlap.
@@ -75,7 +76,8 @@
 - For 14 days after a booking ends, while its day has no entry, both first screens ask for its minutes. Either may answer "We didn't meet", which removes the booking and mails nobody.
 - "Enter minutes" on a partnership's screen fills in the day of the pair's latest booking that has begun and has no entry, until 14 days after it ends, and otherwise the device's date. The day doesn't move while the form is open, so if the partner enters that day first, it's refused.
 - A plan from before there were bookings shows as not agreed, until it's called off or its time is up, by the pair's own length. It can't be changed, holds no time and causes no mail.
-- The timer is kept on one device, and erased by signing out. It rounds each language to the nearest minute, and its minutes need confirming like any others. It keeps its minutes until they're sent or it's started over.
+- The timer is kept in one browser. Signing out erases it, and so does another member's signing in on that browser. Resetting a password doesn't, and nor does a session that runs out. It rounds each language to the nearest minute, and its minutes need confirming like any others.
+- After a password is set, "Sign in with it" opens the sign-in form and signs nobody out. Anyone else who is signed in on that browser stays so until the form is used.
 - The timer fills in a booking's day if a language was last tapped from that booking's start until before its end, however long ago. Otherwise, or if the booking has been removed and the tap was in the last 14 days, it fills in the device's date at that tap.
 - A member is emailed when they're invited, when their invitation is accepted, when they have minutes to confirm, and when their partner proposes, accepts, declines or calls off a meeting. A withdrawal isn't mailed. The profile's switch stops all of these, and reminders.
 - An invitation's mail says "A member of the club would like to be your language partner", and has nothing that its sender typed. One person can cause it to another at most once in 30 days, in any languages. Invitations in between still appear in the app, and don't restart the 30 days. Those start even if the other's mail was turned off.

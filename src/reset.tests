@@ -1,6 +1,6 @@
 import test_tabs { open_tab }
 import server/scenarios { anonymous, checkpoint }
-import ./account { joined, mailed_code, sign_in_by_form }
+import ./account { join_by_form, joined, mailed_code, sign_in_by_form }
 import ./main { play }
 
 test "a mailed link replaces a forgotten password, and works once" with scenarios, test_tabs {
@@ -19,5 +19,14 @@ test "a mailed link replaces a forgotten password, and works once" with scenario
     expect tab.is_visible("Account menu")
     expect old_session.send(Server.account.my_name()) fails e and e.kind is :signed_out
     expect anonymous().send(Server.reset.set_password(code, "a-third-password")) fails _
+  })
+}
+
+test "joining from the sign-in that follows a reset leads to the first screen too"
+    with scenarios, test_tabs {
+  play(() => {
+    tab = open_tab("/sign-in")
+    join_by_form(tab, "ann")
+    expect tab.is_visible("Your partners")
   })
 }

@@ -1,7 +1,9 @@
-// A form that asks for a link by email, and the form that a reset link or an invitation opens.
+// A form that asks for a link by email, the form that a reset link or an invitation opens, and the
+// sign-in that follows.
 import router
 import ../../src/reset
 import ./layout { Field, VisitorLayout }
+import ./sign_in { SignInForm }
 
 view ForgotPassword() at "/forgot-password" in VisitorLayout {
   var is_sent = false
@@ -35,8 +37,8 @@ view ChoosePassword() at "/reset" in VisitorLayout {
   <h1>"Choose a password"</h1>
   if @is_set and router.fragment().is_empty() {
     <p role="status">"Your password has been set."</p>
-    // Someone else may be signed in on this browser.
-    <button class="primary" autofocus on.click={Server.sign_out("/")}>"Sign in with it"</button>
+    // This loads a new page, since the reset may have ended this one's session.
+    <a class="button primary" href="/sign-in" rel="external" autofocus>"Sign in with it"</a>
   } else {
     <form
       class="card"
@@ -51,4 +53,11 @@ view ChoosePassword() at "/reset" in VisitorLayout {
       <a href="/forgot-password">"Get a new link"</a>
     </form>
   }
+}
+
+// This has the form even if someone else is signed in on this browser. Signing them out first would
+// erase their timer, or this member's own.
+view SignInScreen() at "/sign-in" in VisitorLayout {
+  <title>"Sign in"</title>
+  <SignInForm on.signed_in={router.replace("/")}/>
 }

@@ -1,10 +1,11 @@
-// Signing in and joining. Either one loads the page afresh, at the same address.
+// Signing in and joining. Either one loads the page afresh, at the same address, unless
+// `on.signed_in` goes to another.
 import calls
 import ../../share/joining { anyone_may_join }
 import ../../src/account
 import ./layout { Field }
 
-pub view SignInForm() {
+pub view SignInForm(on.signed_in) {
   var is_joining = false
 
   <div class="card stack sign-in">
@@ -12,9 +13,14 @@ pub view SignInForm() {
       if @is_joining { "Join the club" } else { "Welcome" }
     </h2>
     if @is_joining {
-      <JoinForm/>
+      <JoinForm on.joined={await on.signed_in()}/>
     } else {
-      <form on.submit={await Server.account.sign_in(form)}>
+      <form
+        on.submit={
+          await Server.account.sign_in(form)
+          await on.signed_in()
+        }
+      >
         <Field label="Email" name="email" type="email" required autocomplete="username"/>
         <Field
           label="Password"
@@ -37,7 +43,7 @@ pub view SignInForm() {
 }
 
 // The server first answers by mailing a code. The form is then sent again with that.
-view JoinForm() {
+view JoinForm(on.joined) {
   var needs_code = false
 
   action join(name: account.UserName, email: Text, password: Text, code: Text?) {
@@ -51,7 +57,7 @@ view JoinForm() {
       fail error
     }
 
-    if code is none { @needs_code = true }
+    if code is none { @needs_code = true } else { await on.joined() }
   }
 
   <form on.submit={join(form)}>
