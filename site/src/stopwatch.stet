@@ -9,8 +9,9 @@ pub type Stopwatch {
   earlier_ms: Both<Int> = Both { first: 0, second: 0 },
   pub readonly speaking: Side? = none,
   pub readonly since: Moment = Moment.epoch(),  // when a language was last tapped
-  pub booked_for: Moment? = none,  // the start of the booking that it's timing
-  pub booked_day: time.Date? = none,  // the day of any booking that was on at that last tap
+  pub booked_for: Moment? = none,               // the start of the booking that it's timing
+  // the day of any booking that was on at that last tap
+  pub readonly booked_day: time.Date? = none,
 }
 
 pub Stopwatch is Json
@@ -36,8 +37,25 @@ pub fn Stopwatch.reading(self, now: Moment) -> Reading {
   Reading { minutes, spoken_at: @since }
 }
 
-// Switching to none pauses it.
-pub fn Stopwatch.switch_to(edit self, side: Side?, now: Moment) {
+pub fn Stopwatch.tap(edit self, side: Side, now: Moment, booked_day: time.Date?) {
+  // Minutes from an earlier meeting are never started again, nor given a later day.
+  claim if old @since != Moment.epoch() and now - old @since >= 12h {
+    identical(self, old self)
+  } else {
+    @speaking == side and @since == now and @booked_day == booked_day
+  }
+
+  @switch_to(side, now)
+  @booked_day = booked_day
+}
+
+pub fn Stopwatch.pause(edit self, now: Moment) {
+  claim @speaking is none and @since == old @since and @booked_day == old @booked_day
+
+  @switch_to(none, now)
+}
+
+fn Stopwatch.switch_to(edit self, side: Side?, now: Moment) {
   @earlier_ms = Both { first: @ms_in(:first, now), second: @ms_in(:second, now) }
   @speaking = side
   if side is not none { @since = now }

@@ -57,14 +57,17 @@ view Timer(partner: Partner) {
     }
   }
 
-  fn switch_to(side: Side?) {
+  fn tap(side: Side) {
     pressed_at = Clock.now()
     @now = pressed_at
     booked_day = booked_day_at(partner, pressed_at)
-    @stored.change(it => {
-      it.switch_to(side, pressed_at)
-      if side is not none { it.booked_day = booked_day }
-    })
+    @stored.change(it => it.tap(side, pressed_at, booked_day))
+  }
+
+  fn pause() {
+    pressed_at = Clock.now()
+    @now = pressed_at
+    @stored.change(it => it.pause(pressed_at))
   }
 
   <p class="advice" role="status">{advice(partner, @split, @watch, @now)}</p>
@@ -76,7 +79,7 @@ view Timer(partner: Partner) {
         share={@split.minutes.on(side)}
         seconds={@watch.ms_in(side, @now) / 1_000}
         aria-pressed={@watch.speaking == side}
-        on.click={switch_to(side)}
+        on.click={tap(side)}
       />
     }
   </div>
@@ -97,13 +100,13 @@ view Timer(partner: Partner) {
       >
         "Start over"
       </button>
-      <button disabled={@watch.speaking is none} on.click={switch_to(none)}>
+      <button disabled={@watch.speaking is none} on.click={pause()}>
         <Icon name={icons.pause}/>"Pause"
       </button>
       <button
         class="primary"
         on.click={
-          switch_to(none)
+          pause()
           @is_finishing = true
         }
       >
