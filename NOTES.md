@@ -79,6 +79,7 @@
 - The timer is kept in one browser. Signing out erases it, and so does another member's signing in on that browser. Resetting a password doesn't, and nor does a session that runs out. It rounds each language to the nearest minute, and its minutes need confirming like any others.
 - After a password is set, "Sign in with it" opens the sign-in form and signs nobody out. Anyone else who is signed in on that browser stays so until the form is used.
 - The timer fills in a booking's day if a language was last tapped from that booking's start until before its end, however long ago. Otherwise, or if the booking has been removed and the tap was in the last 14 days, it fills in the device's date at that tap.
+- Once 12 hours have passed since a language was last tapped, a started timer says which day its minutes are from, which is the day that Finish fills in. It asks that they be sent or started over, and tapping a language does nothing until then. One that was left running runs on until it's paused.
 - A member is emailed when they're invited, when their invitation is accepted, when they have minutes to confirm, and when their partner proposes, accepts, declines or calls off a meeting. A withdrawal isn't mailed. The profile's switch stops all of these, and reminders.
 - An invitation's mail says "A member of the club would like to be your language partner", and has nothing that its sender typed. One person can cause it to another at most once in 30 days, in any languages. Invitations in between still appear in the app, and don't restart the 30 days. Those start even if the other's mail was turned off.
 - The other mails have the partner's name, kept to one line. One person can cause each kind to another at most once in 12 hours, but every acceptance or decline of a proposal is mailed, and so is every call-off, with the meeting's time. Ending a partnership sends the other one call-off, which lists the bookings that hadn't ended, if there were any.

@@ -140,6 +140,11 @@ test "otherwise the timer has the day of its last tap" with test_tabs {
   play_late_meeting(id => {
     tap_at("2027-03-01 12:00", id)
     expect day_finished_at("2027-03-03 00:10", id) == "2027-03-01"
+    timer = anns_tab("/partners/{id}/timer")
+    timer.click("Start over")
+    timer.click("Reset")
+    timer.close()
+
     tap_at("2027-03-03 00:29", id)
     tap_at("2027-03-03 00:30", id)
     for now in ["2027-03-03 09:00", "2027-03-18 09:00"] {

@@ -3,7 +3,7 @@ import test_tabs { BrowserTab, css }
 import server/scenarios { wait }
 import ./account { signed_in }
 import ./booking_screens { tab_in }
-import ./meetings { confirm_newest }
+import ./meetings { confirm_newest, play_pair }
 import ./proposals { wait_until }
 import ./rows/meeting { entry }
 import ./usual_time { play_tuesdays }
@@ -16,7 +16,10 @@ fn anns_timer(id: Str) -> BrowserTab {
 
 fn tap(timer: BrowserTab, language: Str) { timer.click(css(".clock", showing: language)) }
 
-fn times(timer: BrowserTab) -> List<Text> { timer.texts(css(".time")) }
+// English and then Spanish, whichever opens.
+fn times(timer: BrowserTab) -> List<Text> {
+  timer.texts(css(".teach .time")) + timer.texts(css(".learn .time"))
+}
 
 fn paused_on_the_ninth(id: Str) -> BrowserTab {
   wait_until("2027-03-09 18:00")
@@ -93,6 +96,48 @@ test "minutes that the partner entered by hand aren't carried into the next meet
     expect timer.has_text(css("dialog"), "One of you has already entered that day.")
     timer.click("Cancel")
     expect_held(timer)
+
+    timer.click("Start over")
+    timer.click("Reset")
+    tap(timer, "Spanish")
+    wait(10m)
+    expect finish(timer) == ["0", "10", "2027-03-16"]
+  })
+}
+
+test "a timer that was left running takes no tap either, but can still be paused" with test_tabs {
+  set_time_limit(120s)
+  play_tuesdays(club => {
+    wait_until("2027-03-09 18:00")
+    left = anns_timer(club.with_bo)
+    tap(left, "English")
+    left.close()
+    wait(13h)
+
+    timer = anns_timer(club.with_bo)
+    tap(timer, "Spanish")
+    wait(5s)
+    timer.click("Pause")
+    wait(5s)
+    expect times(timer) == ["780:05", "0:00"]
+    expect timer.is_visible("These minutes are from Tue, Mar 9, 2027")
+  })
+}
+
+test "with no booking, minutes that were refused don't come back after starting over"
+    with test_tabs {
+  set_time_limit(120s)
+  play_pair((ann, bo, id) => {
+    var timer = paused_on_the_ninth(id)
+    bo.send(Server.meetings.enter(id, entry(25, 0, "2027-03-09")))
+    timer.close()
+    wait_until("2027-03-16 18:00")
+    timer = anns_timer(id)
+    expect_held(timer)
+    expect finish(timer) == ["25", "0", "2027-03-09"]
+    timer.type("Minutes in English", "26")
+    timer.click("Send minutes")
+    if each(true, false) { timer.click("Cancel") } else { timer.reload() }
 
     timer.click("Start over")
     timer.click("Reset")

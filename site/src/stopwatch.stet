@@ -37,6 +37,13 @@ pub fn Stopwatch.reading(self, now: Moment) -> Reading {
   Reading { minutes, spoken_at: @since }
 }
 
+pub fn Stopwatch.was_tapped(self) -> Bool { @since != Moment.epoch() }
+
+// This long after the last tap, its minutes are an earlier meeting's.
+pub const old_after = 12h
+
+pub fn Stopwatch.is_old(self, now: Moment) -> Bool { @was_tapped() and now - @since >= old_after }
+
 pub fn Stopwatch.tap(edit self, side: Side, now: Moment, booked_day: time.Date?) {
   // Minutes from an earlier meeting are never started again, nor given a later day.
   claim if old @since != Moment.epoch() and now - old @since >= 12h {
@@ -45,6 +52,7 @@ pub fn Stopwatch.tap(edit self, side: Side, now: Moment, booked_day: time.Date?)
     @speaking == side and @since == now and @booked_day == booked_day
   }
 
+  if @is_old(now) { return }
   @switch_to(side, now)
   @booked_day = booked_day
 }

@@ -10,10 +10,11 @@ import ../../src/bookings { ListedBooking }
 import ../../src/partners { Partner }
 import ../../src/proposals { MeetingTime }
 import ./balance { LeftOutNote }
-import ./entry_forms { NewEntryDialog }
+import ./entry_forms { NewEntryDialog, day_met }
 import ./layout { Shell }
 import ./partner_parts { language_name, minutes_in_words, tone }
-import ./stopwatch { Stopwatch }
+import ./stopwatch { Stopwatch, old_after }
+import ./times { date_in_words }
 
 view TimerScreen(id: Text) at "/partners/{id}/timer" in Shell {
   live partner = await Server.partners.one(id)
@@ -37,13 +38,16 @@ view Timer(partner: Partner) {
   live booked_for = booking_to_time(partner, @watch)?.booked.time.starts.moment
   var now = Clock.now()
   var is_finishing = false
+  live is_old = @watch.is_old(@now)
+  live booked_day = day_to_enter(partner, @watch, @now)
 
   task tick {
-    run while @watch.speaking is not none
+    run while @watch.was_tapped()
+    restart on @watch
 
     loop {
       @now = Clock.now()
-      await sleep(250ms)
+      await sleep(next_tick(@watch, @now))
     }
   }
 
@@ -60,8 +64,8 @@ view Timer(partner: Partner) {
   fn tap(side: Side) {
     pressed_at = Clock.now()
     @now = pressed_at
-    booked_day = booked_day_at(partner, pressed_at)
-    @stored.change(it => it.tap(side, pressed_at, booked_day))
+    day = booked_day_at(partner, pressed_at)
+    @stored.change(it => it.tap(side, pressed_at, day))
   }
 
   fn pause() {
@@ -70,7 +74,18 @@ view Timer(partner: Partner) {
     @stored.change(it => it.pause(pressed_at))
   }
 
-  <p class="advice" role="status">{advice(partner, @split, @watch, @now)}</p>
+  <p class="advice" role="status">
+    if @is_old {
+      "These minutes are from {date_in_words(day_met(@booked_day, @watch.since))}"
+    } else {
+      {advice(partner, @split, @watch, @now)}
+    }
+  </p>
+  if @is_old {
+    <p class="timer-foot">
+      "Finish and send them, or start over, before you time another meeting."
+    </p>
+  }
   <div class="pair">
     for side in [@split.opens, @split.opens.other()] {
       <ClockFace
@@ -79,6 +94,7 @@ view Timer(partner: Partner) {
         share={@split.minutes.on(side)}
         seconds={@watch.ms_in(side, @now) / 1_000}
         aria-pressed={@watch.speaking == side}
+        aria-disabled={@is_old}
         on.click={tap(side)}
       />
     }
@@ -118,7 +134,7 @@ view Timer(partner: Partner) {
     <NewEntryDialog
       partner={partner}
       timed={@watch.reading(@now)}
-      booked_day={day_to_enter(partner, @watch, @now)}
+      booked_day={@booked_day}
       on.close={@is_finishing = false}
       on.sent={
         @stored.set(Stopwatch())
@@ -126,6 +142,13 @@ view Timer(partner: Partner) {
       }
     />
   }
+}
+
+// A paused timer has to notice that it's old. One long sleep would end late if the device slept
+// too.
+fn next_tick(watch: Stopwatch, now: Moment) -> Duration {
+  if watch.speaking is not none { return 250ms }
+  if watch.is_old(now) { 1h } else { min(30s, old_after - (now - watch.since)) }
 }
 
 // It's the pair's next, unless the timer was started on one that has since ended.
