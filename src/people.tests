@@ -41,6 +41,13 @@ test "an admin invites someone as a host, demotes them, and disables them"
   })
 }
 
+test "someone whose address has a capital can be invited, and then signs in" with scenarios {
+  play(() => {
+    (cy, _) = invited("Cy")
+    expect cy.send(Server.account.my_name()) == "Cy"
+  })
+}
+
 test "hosts can't give a role, or change their equals or an admin" with scenarios {
   play(() => {
     ((ann, _), _) = (invited("ann", :host), invited("bo", :host))
