@@ -1,6 +1,6 @@
 import test_tabs { open_tab }
 import server/scenarios { TestClient, anonymous, checkpoint }
-import ./account { mailed_code, signed_in }
+import ./account { joined, mailed_code, signed_in }
 import ./main { play }
 import ./people
 import ./reset
@@ -45,6 +45,18 @@ test "someone whose address has a capital can be invited, and then signs in" wit
   play(() => {
     (cy, _) = invited("Cy")
     expect cy.send(Server.account.my_name()) == "Cy"
+  })
+}
+
+// Every scene gets its members in one of these two ways, depending on `anyone_may_join`.
+test "joining and being invited give the same member, in any capitals" with scenarios {
+  name = "{each("c", "C")}{each("y", "Y")}{each("", ".Lee", "+2")}"
+  play(() => {
+    client = if each(true, false) { joined(name) } else { invited(name).0 }
+    for member in [client, signed_in(name)] { expect member.send(Server.account.my_name()) == name }
+    admin = signed_in("admin")
+    id = id_of(admin, name)
+    expect admin.send(Server.people.list()).filter(it => it.name == name).map(it => it.id) == [id]
   })
 }
 
