@@ -1,12 +1,12 @@
 import calls { ExportCall }
 import random
 import tasks
-import test_tabs { css }
+import test_tabs { BrowserTab, css }
 import server/scenarios { TestClient, becomes_true, move_clock, wait }
 import ./account { signed_in }
 import ./languages { language_id, play_club }
 import ./matches { ann_and_bo, names_found }
-import ./meetings { confirm_newest }
+import ./meetings { confirm_newest, correct_newest, play_pair }
 import ./partners { Overview }
 import ./people { id_of }
 import ./profiles { change_profile, member }
@@ -484,6 +484,63 @@ test "someone with a past partner isn't told that they have none yet" with test_
       tab = client.open_tab("/")
       expect tab.texts(css(".empty h2")) == ["No partners at the moment"]
       expect tab.is_visible("Find a partner") and tab.is_visible("Past partners")
+    }
+  })
+}
+
+fn past_rows(tab: BrowserTab) -> List<Text> { tab.texts(css("#past h3, #past p, #past a")) }
+
+test "a past partner stays on the first screen while they're invited again" with test_tabs {
+  set_time_limit(120s)
+  play_pair((ann, bo, id) => {
+    for agreed in [entry(10, 50, "2027-02-08"), entry(0, 60, "2027-02-15")] {
+      ann.send(Server.meetings.enter(id, agreed))
+      confirm_newest(bo, id)
+    }
+
+    correct_newest(ann, id, entry(30, 30, "2027-02-15"))
+    end_partnership(ann)
+    ann.send(invitation(ann, "bo"))
+
+    behind = "English is 40 minutes behind"
+    note = "Leaves out 1 edited meeting, last agreed as 0 min of English and 60 min of Spanish."
+    her_rows: List<Text> = ["bo", behind, "Your meetings", note]
+    his_rows: List<Text> = ["ann", "{behind} · 1 entry is waiting for you", "Your meetings", note]
+    (hers, his) = (ann.open_tab("/"), bo.open_tab("/"))
+    expect past_rows(hers) == her_rows and past_rows(his) == his_rows
+    expect hers.is_visible("hasn't answered yet") and his.is_visible("Accept ann")
+    expect hers.is_visible("No partners at the moment")
+    his.click("Your meetings with ann")
+    expect his.texts(css(".balance dl div")) == ["English 10 min", "Spanish 50 min"]
+
+    move = each(Move.accept, Move.decline, Move.withdraw)
+    match move {
+      :accept => bo.send(Server.invitations.accept(received(bo)))
+      :decline => bo.send(Server.invitations.decline(received(bo)))
+      else => ann.send(Server.invitations.withdraw(received(bo)))
+    }
+
+    for (tab, rows) in [(hers, her_rows), (his, his_rows)] {
+      tab.visit("/")
+      expect tab.texts(css(".cards h3")) == rows[..Int(move is :accept)]
+      expect past_rows(tab) == if move is :accept { [] } else { rows }
+    }
+  })
+}
+
+test "an invitation doesn't make past partners of two who never were, in those languages"
+    with test_tabs {
+  play_club(() => {
+    (ann, cy) = ann_and_cy()
+    invite_in(cy, "ann", "Spanish", "English")
+    expect cy.open_tab("/").is_visible("No partners yet")
+    for client in [ann, cy] { expect not client.open_tab("/").is_visible("Past partners") }
+
+    ann.send(Server.invitations.accept(received(ann)))
+    end_partnership(ann)
+    invite_in(cy, "ann", "French", "English")
+    for client in [ann, cy] {
+      expect overview(client).past.map(it => it.languages.first.name) == ["Spanish"]
     }
   })
 }
