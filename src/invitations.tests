@@ -3,6 +3,7 @@ import random
 import tasks
 import test_tabs { BrowserTab, css }
 import server/scenarios { TestClient, becomes_true, move_clock, wait }
+import ../share/sides { Side }
 import ./account { signed_in }
 import ./languages { language_id, play_club }
 import ./matches { ann_and_bo, names_found }
@@ -295,6 +296,7 @@ data Model {
   are_partners: Bool = false,
   refusals: List<(Who, Int)> = [],  // who was declined, and on which day
   meetings: List<Taught> = [],
+  begun: List<Taught> = [],
 }
 
 fn Model.has_to_wait(self, who: Who) -> Bool {
@@ -319,6 +321,7 @@ fn Model.make(edit self, who: Who, move: Move) {
 
   open = @open else panic("the other moves need an invitation")
   if move is :decline { @refusals.push((open.sender, @day)) }
+  if move is :accept and not @begun.has(open.taught) { @begun.push(open.taught) }
   if move is :meet { @meetings.push(open.taught) }
   @are_partners = move is :accept | :meet
   if not @are_partners { @open = none }
@@ -379,6 +382,12 @@ fn expect_as_modeled(client: TestClient, model: Model, who: Who) {
   expect shown.sent.size == Int(model.allows(who, :withdraw))
   expect shown.received.size == Int(model.allows(who, :accept))
   expect shown.current.size == Int(model.are_partners)
+  past = model.begun.filter(it => not model.are_partners or it != model.open?.taught)
+  expect shown.past.size == past.size
+  for taught in past {
+    expect shown.past.any(it => Side.all.any(side => it.languages.on(side).name == taught.title))
+  }
+
   open = model.open else return
 
   partner = copy (shown.sent + shown.received + shown.current)[0]

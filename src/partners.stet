@@ -108,6 +108,11 @@ spec fn Overview.everyone(self) -> [Partner] {
   with_minutes_to_confirm + received + sent + declined + current + past
 }
 
+spec fn Overview.lists_once(self, id: Str, row: Partnership) -> Bool {
+  @current.count(it => it.standing.id == id) == Int(row.status is :active)
+    and @past.count(it => it.standing.id == id) == Int(row.has_begun and row.status is not :active)
+}
+
 export query overview(user: User, now: Now, db: State) -> Overview {
   claim if succeeds {
     every partner in result.everyone() {
@@ -124,6 +129,15 @@ export query overview(user: User, now: Now, db: State) -> Overview {
 
   claim if succeeds {
     every partner in result.declined { not partner.has_anything_open(db) }
+  }
+
+  // Every partnership that has ever begun is listed once, as current or past, and no other is past.
+  claim if succeeds {
+    every id: Text {
+      if db.partnerships.row(id) is some(row) and row.side_of(user.id) is not none {
+        result.lists_once(id, row)
+      }
+    }
   }
 
   var lists = Overview {}
