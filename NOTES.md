@@ -20,6 +20,7 @@
 - A decline's wait ends only after 30 days, or by the decliner's own invitation.
 - Minutes are entered or edited, and meetings are proposed or booked, only while the two are partners. Ending a partnership removes its proposal, bookings and old plan.
 - Ending a partnership doesn't wipe its totals. If the two start again in the same languages, they go on from there.
+- Every partnership that has ever begun is on both partners' first screens, once, as current or past.
 
 ### Minutes
 - Minutes count only after the other partner confirms them. Nobody confirms what they entered themselves.
@@ -70,6 +71,7 @@
 - Either partner may replace the pair's proposal with their own, unless it has changed since they saw it. Its sender may withdraw it, and the other may decline or accept it. It lapses, with all of its meetings, when the first one starts. Either may call off any booking that hasn't ended.
 - A member's time is held by their bookings and the open proposals that they sent. Proposing or accepting anything that overlaps their own held time is refused, saying when and with whom. Back to back is fine, and a proposal doesn't clash with the one that it replaces.
 - The first screen says "No partners at the moment", and not "No partners yet", to someone who has only past partners.
+- While an invitation to start again in the same languages is open, each has the other under "Past partners", as well as the invitation. People who have never been partners in those languages get no such listing.
 - The first screen has a member's proposals, and their bookings with all partners, soonest first. A partnership's screen has its own.
 - The split and the timer use the length of the pair's earliest booking that hasn't ended. For that meeting alone, either may choose to split any length up to the booked one, and the whole booked time stays held. With no booking, the length is 60 minutes until either of them chooses another, from 1 to 480. A language that's behind by that much or more gets the whole meeting.
 - A started timer follows that length until its booking ends, and then keeps it until its minutes are sent or it's started over, for up to 14 days. If its booking is removed instead, as by a call-off, it goes on to the next length.

@@ -82,6 +82,13 @@ pub fn partnerships(db: State, caller_id: Str) -> List<OwnPartnership> {
     }
   }
 
+  // None is there twice.
+  claim if succeeds {
+    every i in 0..result.size {
+      every j in 0..i { result[j].id != result[i].id }
+    }
+  }
+
   ids = db.partnerships.all_with_key(it => it.member, caller_id).keys()
   ids.map(id => partnership(db, caller_id, id))
 }

@@ -141,13 +141,20 @@ export query overview(user: User, now: Now, db: State) -> Overview {
   }
 
   var lists = Overview {}
-  for mine in access.partnerships(db, user.id) {
+  all_mine = access.partnerships(db, user.id)
+  for at, mine in all_mine {
+    invariant every done in all_mine[..at] { lists.lists_once(done.id, done.row) }
+    invariant every listed in lists.current + lists.past {
+      all_mine[..at].any(it => it.id == listed.standing.id)
+    }
+
     invariant every listed in lists.everyone() {
       listed.is_right_for(db, user.id, now) and listed.may_be_shown(db, now)
     }
 
     partner = describe(db, mine, now)
     if mine.was_just_declined(db, now) { lists.declined.push(partner) }
+    if mine.row.has_begun and mine.row.status != :active { lists.past.push(partner) }
     match mine.row.status {
       :invited if mine.is_inviter() => lists.sent.push(partner)
       :invited => lists.received.push(partner)
@@ -155,7 +162,7 @@ export query overview(user: User, now: Now, db: State) -> Overview {
         lists.current.push(partner)
         if not partner.to_confirm.is_empty() { lists.with_minutes_to_confirm.push(partner) }
       }
-      :withdrawn | :declined | :ended => if mine.row.has_begun { lists.past.push(partner) }
+      :withdrawn | :declined | :ended => {}
     }
   }
 
