@@ -1,7 +1,7 @@
 # Notes
 
 ## Open questions
-- **May the proposal form skip a week in which only the other partner is busy?** The ticket asks for a day on which "both partners are free", but a skipped week would tell a member of their partner's meeting with someone else, which no screen may do. So the form goes only by the time that's held for whoever opens it. The two partners can get different days, and the one who's busy is told of the clash when they try to accept.
+None.
 
 ## Rules that always hold
 
@@ -39,6 +39,7 @@
 - No mail has a meeting's place or note.
 - A member who gets mail is told whenever their proposal is accepted or declined. A partner's proposals that they leave unanswered mail them at most once in 12 hours.
 - Opening the proposal form saves nothing, holds no time and mails nobody.
+- The proposal form never skips a week in which only the other partner is busy. So the two can get different days, and the one who's busy is told of the clash when they try to accept.
 - A day and time that the form fills in from a booking aren't refused if they're sent at once, as they stand.
 
 ### The next meeting
