@@ -7,6 +7,8 @@ A language exchange for a library's conversation club. Members list the language
 
 "Enter minutes" fills in the day of the pair's latest booking that has begun and has no entry, until 14 days after it ends. The timer fills in a booking's day if a language was last tapped during it. Otherwise they go by the device's date. **The day is a guess, so check it before sending.** It can be wrong after a meeting that was moved, or never booked.
 
+Twelve hours after its last tap, a timer that wasn't sent says which day it's from, and takes no more taps until it's sent or started over.
+
 ## Starting it
 It's written in Stet. Its tests and `stet run --watch` need Node 22.15 or later.
 
@@ -18,7 +20,8 @@ Anyone who confirms an email address may join. To require invitations instead, s
 
     stet prove --thorough
     stet test --thorough --scripts
-    stet accept    # after a change to the saved types
+    stet accept        # after a change to the saved types
+    slow/release.sh    # makes a release of HEAD with joining open, and one by invitation
 
 ## What's proved
 These are proved of what the server sends a member, and what it saves for them:
@@ -35,7 +38,7 @@ These are proved of what the server sends a member, and what it saves for them:
 - **Whose meetings you see.** Each proposal or booking that you're sent with a partner is one that the two of you have, with its saved start, length, place and note.
 - **Matches.** Your matches are only people who fit you both ways, in languages that aren't retired. You're both looking, and they aren't recorded as having left. You can't invite anyone else.
 - **Whom you see among your partners.** You're sent only current and past partnerships, open invitations, and invitations of yours that were declined in the last 30 days. Nobody is listed as having declined while the two of you have an invitation or a partnership open.
-- **The first screen's** list of minutes to confirm has only current partners.
+- **The first screen** is sent every partnership of yours that has ever begun, once: as current while you're partners, and otherwise as past, even while one of you has invited the other again. No other is sent as past. Its list of minutes to confirm has only current partners.
 
 These hold for every request, including any kind that's added later:
 - **Confirming.** Only the partner who didn't last write an entry can confirm it, and only as it stands. An edit cancels the confirmation. An entry that has ever been confirmed can't be deleted, and only a new confirmation replaces the figures that were last agreed.
@@ -47,12 +50,16 @@ These hold for every request, including any kind that's added later:
 - **Language names.** A language that's added or renamed never gets a name that counts as the same as another's, has nothing visible, or has a control character. Which names count as the same, and which characters are invisible or are controls, is only tested.
 - **Who changes what.** Only the two partners change their partnership, minutes, proposal, bookings and old plan. The job that queues reminders acts in one partner's name. Only its owner changes a profile, though a host may set a name, and only a host changes the language list.
 
+These hold on the page:
+- **An old timer.** A tap 12 hours or more after the last one changes nothing, by the device's clock. Any other starts that language. That the screen then says which day the minutes are from is only tested.
+- **Signing out,** which erases the timer, is done only by the account menu. The compiler checks that. That nothing else loses a timer, and that no other member sees it, is only tested.
+
 ### Where the proofs stop
 - They trust Stet's store and its sign-in, and say nothing of a call that panics.
-- They end at the server's reply. That the page draws it, and sends back the figures that the member saw, is only tested. So is the timer, which works out its own split.
+- The first two lists end at the server's reply. That the page draws it, and sends back the figures that the member saw, is only tested. So are the timer's minutes, and the split that it works out for itself.
 - They're about instants, and not the club's calendar. Turning a typed day and time into a meeting's start, and that start into the day and time that are shown, is only tested. So is when a proposal lapses, and stops being open.
 - They don't cover the name that's shown for a partner or a match.
-- They mostly say what can't happen. Apart from confirming, and reading a balance, entries or the usual time, it's only tested that a proper request succeeds. That includes sending the suggested day. It's also only tested that no match, partner, proposal or booking is left off a list.
+- They mostly say what can't happen. Apart from confirming, and reading a balance, entries or the usual time, it's only tested that a proper request succeeds. That includes sending the suggested day. It's also only tested that no match, invitation, proposal or booking is left off a list.
 - The second list is about changes, so it doesn't cover what another release saved.
 - That list says who may make a change, and not how. So it would let a new kind of request take back a partner's confirmation with no edit, or call off a booking with no mail. None does today.
 
@@ -69,7 +76,9 @@ Every write is also checked against the second list, and a pair's row of booking
 - That a club saved by an earlier release opens, with its names, profiles, declines and plans. src/old_club/ and src/club_with_plans/ each have one, whose accounts are only the tests'.
 - Out-of-date screens, two people acting at once, lost replies and a crash.
 - What's in the list of entries, that an edit saves what was typed, the order of matches and the languages offered with each, and the limits on dates and on a profile's languages.
-- Accounts, mail and reminders, and everything on the page, including the timer and that signing out erases it. A mail can arrive twice, if the server is killed just as the relay takes it.
+- Which proposals and answers are mailed, and that the mail about a partner keeps its order while the relay is slow or down. These are compared with a plain model, in src/mail_model.tests.
+- Who keeps a timer through resets, ended sessions, sign-outs and sign-ins. That's compared with a plain model, in src/kept_timer.tests.
+- Accounts, the other mail and reminders, and the rest of the page. A mail can arrive twice, if the server is killed or the relay goes down just as it's taken.
 
 ## Languages that look alike
 Names count as the same if they differ only in capitals, surrounding spaces, invisible characters or compatibility forms, such as full-width letters. Look-alike letters from different alphabets stay different, and so does a doubled space between two words. So a host can still list "English" a second time with a Cyrillic E, and members who pick different ones won't match. Nothing merges two languages, but a host can rename or retire either.
