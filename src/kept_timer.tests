@@ -1,7 +1,7 @@
 // What keeps a timer that hasn't been sent, and what erases it.
 import random
 import test_tabs { BrowserTab, css }
-import server/scenarios { checkpoint, wait }
+import server/scenarios { checkpoint, move_clock, wait }
 import ./account { mailed_code, sign_in_by_form }
 import ./meetings { play_pair }
 
@@ -17,6 +17,12 @@ fn time_english(tab: BrowserTab, id: Str, time: Duration) {
 fn times_shown(tab: BrowserTab, id: Str) -> List<Text> {
   tab.visit("/partners/{id}/timer")
   tab.texts(css(".time"))
+}
+
+// In a month's wait, an open screen would go on following changes, which takes minutes to simulate.
+fn let_session_end() {
+  move_clock(24h * 31)
+  wait(1m)
 }
 
 // Stops short of signing in.
@@ -40,13 +46,28 @@ test "resetting a password keeps the timer, whether or not the session had run o
   play_pair((ann, _, id) => {
     timer = ann.open_tab("/")
     time_english(timer, id, 25m)
-    wait(each(0s, 24h * 31), jumps: 2)
+    if each(false, true) { let_session_end() }
 
     // A mailed link may open in a new tab, with the timer's still there.
     tab = if each(false, true) { test_tabs.open_blank_tab(browser: "ann") } else { timer }
     reset_password(tab, "ann", "another-password")
     sign_in_by_form(tab, "ann", "another-password")
     expect_first_screen(tab, "ann")
+    expect times_shown(tab, id) == ["25:00", "0:00"]
+  })
+}
+
+test "a timer that was put away for a month is still there after a reset" with test_tabs {
+  set_time_limit(120s)
+  play_pair((ann, _, id) => {
+    timer = ann.open_tab("/")
+    time_english(timer, id, 25m)
+    timer.close()
+    wait(24h * 31)
+
+    tab = test_tabs.open_tab("/partners/{id}/timer", browser: "ann")
+    reset_password(tab, "ann", "another-password")
+    sign_in_by_form(tab, "ann", "another-password")
     expect times_shown(tab, id) == ["25:00", "0:00"]
   })
 }
@@ -86,7 +107,7 @@ fn take_step(edit model: Model, step: Step, name: Str, signs_in: Bool, tab: Brow
       tab.click("Change password")
     }
     :let_session_end => {
-      wait(24h * 31, jumps: 2)
+      let_session_end()
       model.is_signed_in = false
     }
     :sign_out if model.is_signed_in => {
