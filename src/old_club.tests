@@ -6,7 +6,7 @@ import server/scenarios
 import ./account { signed_in }
 import ./invitations { invite_in, overview }
 import ./languages { Wording, language_id, listed_as, names_listed, rename }
-import ./main { play }
+import ./main { play_with_files }
 import ./matches { names_found }
 import ./profiles
 import ./rows/language { LanguageName }
@@ -29,7 +29,7 @@ fn play_saved(saved: [(Str, [u8])], scene: fn()) {
   paths = saved.map(((name, _)) => Text("data/{name}"))
   var files = List<(Str, [u8])>()
   for i, path in paths { files.push((path, saved[i].1)) }
-  play(files: files, () => {
+  play_with_files(files, () => {
     // Every scene uses the same idempotency keys, so the replies that were saved have to expire.
     scenarios.wait(48h)
     scene()
