@@ -3,16 +3,17 @@ import server/access_test { Customer }
 import server/scenarios { Reply, TestClient, anonymous }
 import server/two_worlds
 import ../share/free_times { FreeTime }
-import ./account { joined, signed_in }
+import ./account
 import ./bookings { Booked, book, call_off_next, next_booked }
 import ./club_time { ClubTime }
+import ./helpers/accounts { id_of, invited, joined, signed_in }
 import ./invitations { end_partnership, invitation, pair_up, received }
 import ./languages { language_id, play_club }
 import ./main { play }
 import ./matches { ann_and_bo }
 import ./meetings { Entry, confirm_newest, correct_newest, counted, newest }
 import ./partners { Partner }
-import ./people { id_of, invited }
+import ./people
 import ./plans
 import ./profiles { OwnProfile, change_profile, member }
 import ./proposals {

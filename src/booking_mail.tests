@@ -1,33 +1,17 @@
 // The mail about proposals and bookings.
 import calls { Seen }
 import server/scenarios { Checkpoint, checkpoint, kill, set_peer, start, wait }
-import ./account { signed_in }
 import ./bookings { book, call_off_next, play_booked }
+import ./helpers/accounts { set_disabled, signed_in }
+import ./helpers/inbox { mail_to, quiet_checkpoint }
 import ./invitations { end_partnership }
 import ./languages { play_club }
-import ./people { id_of }
 import ./meetings { play_pair }
 import ./plans { play_planned }
 import ./profiles { change_profile }
 import ./proposals { Terms, Trio, propose, proposed, shown, terms, trio, wait_until }
 
 with scenarios
-
-// This lets the mail that's waiting go first.
-pub fn quiet_checkpoint() -> Checkpoint {
-  wait(1m)
-  checkpoint()
-}
-
-// What each mail says, before the link to the club.
-pub fn mail_to(name: Str, since: Checkpoint) -> List<Text> {
-  wait(1m)
-  since.outgoing_calls("MAIL {name}@example.com").map(sent => {
-    expect not sent.contains("Room 2") and not sent.contains("Bring a book")
-    lines = scenarios.last_as_reply([sent]).body.lines()
-    lines[..lines.size - 4].join("\n")
-  })
-}
 
 const has_proposed = "ann has proposed a time to meet."
 const has_accepted = "bo has accepted the time that you proposed."
@@ -290,11 +274,6 @@ test "a reminder that waits for the mail relay is dropped if it's no longer true
     wait(20m)
     expect_reminded(since, meanwhile is :nothing)
   })
-}
-
-fn set_disabled(name: Str, is_disabled: Bool) {
-  host = signed_in("admin")
-  host.send(Server.people.set_disabled(id_of(host, name), is_disabled))
 }
 
 test "nobody is reminded of a disabled member's bookings, until they return" {

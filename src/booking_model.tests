@@ -7,13 +7,13 @@ import server/scenarios { TestClient }
 import ../share/fairness { MeetingLength }
 import ./bookings { accepting }
 import ./club_time { new_york, utc }
+import ./helpers/accounts { signed_in }
 import ./invitations { pair_up }
 import ./languages { play_club }
+import ./partners
 import ./profiles { member }
 import ./proposals { Terms, propose, proposed, proposing, shown, terms }
 import ./rows/plan { Place }
-import ./account { signed_in }
-import ./partners
 import ./usual_time { usual_terms }
 
 with scenarios

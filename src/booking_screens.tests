@@ -2,8 +2,8 @@
 import calls { Seen }
 import test_tabs { BrowserTab, css }
 import server/scenarios { TestClient, becomes_true, wait }
-import ./account { signed_in }
 import ./bookings { book, booked_starts, call_off_next, next_booked, play_booked }
+import ./helpers/accounts { signed_in }
 import ./languages { play_club }
 import ./meetings { confirm_newest, counted, newest, play_pair }
 import ./partners { turns }

@@ -1,15 +1,15 @@
 import calls { ExportCall }
 import tasks
 import server/scenarios { TestClient, move_clock }
-import ./account { signed_in }
 import ./club_time { utc }
+import ./helpers/accounts { id_of, signed_in }
 import ./invitations { end_partnership, overview, pair_up }
 import ./languages { play_club }
 import ./meetings { counted, play_pair }
-import ./rows/meeting { entry }
-import ./people { id_of }
-import ./proposals { Terms, Trio, propose, proposed, proposing, shown, terms, trio, wait_until }
 import ./partners
+import ./people
+import ./proposals { Terms, Trio, propose, proposed, proposing, shown, terms, trio, wait_until }
+import ./rows/meeting { entry }
 
 with scenarios
 

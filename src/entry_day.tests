@@ -1,9 +1,9 @@
 // The day that's filled in for a meeting's minutes.
 import test_tabs { BrowserTab, css }
 import server/scenarios { wait }
-import ./account { signed_in }
 import ./booking_screens { tab_in }
 import ./bookings { book, call_off_next }
+import ./helpers/accounts { signed_in }
 import ./meetings
 import ./proposals { shown, terms, wait_until }
 import ./rows/meeting { entry }

@@ -4,12 +4,13 @@ import tasks
 import test_tabs { BrowserTab, css }
 import server/scenarios { TestClient, becomes_true, move_clock, wait }
 import ../share/sides { Side }
-import ./account { signed_in }
+import ./account
+import ./helpers/accounts { id_of, signed_in }
 import ./languages { language_id, play_club }
 import ./matches { ann_and_bo, names_found }
 import ./meetings { confirm_newest, correct_newest, play_pair }
 import ./partners { Overview }
-import ./people { id_of }
+import ./people
 import ./profiles { change_profile, member }
 import ./rows/meeting { entry }
 

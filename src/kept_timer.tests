@@ -2,7 +2,8 @@
 import random
 import test_tabs { BrowserTab, css }
 import server/scenarios { checkpoint, move_clock, wait }
-import ./account { mailed_code, sign_in_by_form }
+import ./helpers/accounts { sign_in_by_form }
+import ./helpers/inbox { mailed_code }
 import ./meetings { play_pair }
 
 with scenarios

@@ -1,7 +1,7 @@
 import tasks
 import test_tabs { css }
 import server/scenarios { TestClient, anonymous }
-import ./account { joined, signed_in }
+import ./helpers/accounts { joined, signed_in }
 import ./main { play }
 
 with scenarios

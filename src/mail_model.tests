@@ -1,9 +1,9 @@
 // Compares the mail about proposals with a plain model of NOTES.md. Ann is partners with Bo and Cy.
 import random
 import server/scenarios { TestClient, checkpoint, set_peer, wait }
-import ./booking_mail { mail_to, quiet_checkpoint }
 import ./bookings { accept, book, call_off_next }
 import ./club_time { new_york }
+import ./helpers/inbox { mail_to, quiet_checkpoint }
 import ./languages { play_club }
 import ./meetings { play_pair }
 import ./proposals { propose, proposed, shown, terms, trio, wait_until }

@@ -1,6 +1,6 @@
 // Scenes run the real main on a simulated network, disk and clock. meetings.tests has examples.
 import server/scenarios
-import ./account { joined }  // so that stet eval has it
+import ./helpers/accounts { joined }  // so that stet eval has it
 
 // Starts the server with an empty club, and runs a scene. `stet eval` starts its lines with this,
 // and would stop doing so if it took anything but the scene.

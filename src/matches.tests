@@ -1,6 +1,6 @@
 import test_tabs { css }
 import server/scenarios { TestClient }
-import ./account { joined, signed_in }
+import ./helpers/accounts { joined, signed_in }
 import ./invitations { invitation }
 import ./languages { language_id, play_club }
 import ./people

@@ -3,7 +3,7 @@ import tasks
 import test_tabs { BrowserTab, css }
 import server/scenarios { TestClient, anonymous, becomes_true, kill, start, wait }
 import ../share/sides { Both }
-import ./account { joined, sign_in_by_form, signed_in }
+import ./helpers/accounts { joined, sign_in_by_form, signed_in }
 import ./invitations { end_partnership, invitation, overview, pair_up }
 import ./languages { play_club }
 import ./matches { ann_and_bo }

@@ -1,12 +1,13 @@
 import calls { Seen }
 import unicode
-import server/scenarios { Checkpoint, checkpoint, wait }
-import ./account { signed_in }
+import server/scenarios { checkpoint, wait }
+import ./helpers/accounts { id_of, signed_in }
+import ./helpers/inbox { mail_to, sent_to }
 import ./invitations { ann_and_cy, invitation, invite_in, overview, pair_up, received }
 import ./languages { play_club }
 import ./matches { ann_and_bo }
 import ./meetings { correct_newest, play_pair }
-import ./people { id_of }
+import ./people
 import ./profiles { change_profile, member }
 import ./rows/meeting { entry }
 import ./state { Note, UserName }
@@ -15,18 +16,12 @@ with scenarios
 
 const invited_line = "A member of the club would like to be your language partner."
 
-fn first_lines(name: Str, since: Checkpoint) -> List<Text> {
-  wait(1m)
-  mails = since.outgoing_calls("MAIL {name}@example.com")
-  mails.map(sent => copy scenarios.last_as_reply([sent]).body.lines()[0])
-}
-
 test "an invitation and its acceptance are each mailed to the other person" {
   play_club(() => {
     ((ann, bo), since) = (ann_and_bo(), checkpoint())
     _ = pair_up(ann, bo)
-    expect first_lines("bo", since) == [invited_line]
-    expect first_lines("ann", since) == ["bo has accepted your invitation."]
+    expect mail_to("bo", since) == [invited_line]
+    expect mail_to("ann", since) == ["bo has accepted your invitation."]
   })
 }
 
@@ -36,19 +31,19 @@ test "an invitation's mail doesn't name its sender, who can cause one in 30 days
     ((_, cy), since) = (ann_and_cy(), checkpoint())
     change_profile(cy, it => { it.name = "Renew your card at https://library.example" })
     invite_in(cy, "ann", "Spanish", "English")
-    expect first_lines("ann", since) == [invited_line]
+    expect mail_to("ann", since) == [invited_line]
 
     // The second of these is 29 days after the first invitation.
     for (pause, language) in [(13h, "Spanish"), (24h * 29 - 13h, "French")] {
       cy_invites_again(pause, language)
-      expect first_lines("ann", since).size == 1
+      expect mail_to("ann", since).size == 1
     }
 
     invite_in(member("bo", speaks: ["Spanish"], learning: ["English"]), "ann", "Spanish", "English")
-    expect first_lines("ann", since).size == 2
+    expect mail_to("ann", since).size == 2
     cy_invites_again(25h, "Spanish")
-    expect first_lines("ann", since) == [invited_line, invited_line, invited_line]
-    for sent in since.outgoing_calls("MAIL ann@example.com") {
+    expect mail_to("ann", since) == [invited_line, invited_line, invited_line]
+    for sent in sent_to("ann", since) {
       expect not sent.contains("Renew") and not sent.contains("library.example")
     }
   })
@@ -92,7 +87,7 @@ test "whatever a stranger types or does, a member gets the club's own words, onc
       ann.send(Server.invitations.withdraw(received(signed_in(to))))
 
       wait(1m)
-      mails = since.outgoing_calls("MAIL {to}@example.com")
+      mails = sent_to(to, since)
       if last_mailed.get(to) is some(last) and hour < last + 24 * 30 {
         expect mails.is_empty()
         continue
@@ -116,7 +111,7 @@ test "a partner can't write lines of their own in the club's mail by way of thei
     ((ann, bo), since) = (ann_and_bo(), checkpoint())
     change_profile(ann, it => { it.name = "Your account is locked.\r\n\nThe library\n\n\n" })
     _ = pair_up(bo, ann)
-    expect first_lines("bo", since)
+    expect mail_to("bo", since)
       == ["Your account is locked. The library has accepted your invitation."]
   })
 }
@@ -146,13 +141,13 @@ test "new or changed minutes are mailed, but at most once in twelve hours" {
     since = checkpoint()
     ann.send(Server.meetings.enter(id, entry(30, 30)))
     correct_newest(ann, id, entry(31, 30))
-    expect first_lines("bo", since) == ["ann has entered or changed a meeting's minutes."]
+    expect mail_to("bo", since) == ["ann has entered or changed a meeting's minutes."]
 
     wait(12h)
     correct_newest(ann, id, entry(31, 30))
-    expect first_lines("bo", since).size == 1
+    expect mail_to("bo", since).size == 1
     correct_newest(ann, id, entry(32, 30))
-    expect first_lines("bo", since).size == 2
+    expect mail_to("bo", since).size == 2
   })
 }
 
@@ -162,7 +157,7 @@ test "a member can turn the mail off" {
     wait(1m)
     since = checkpoint()
     ann.send(Server.meetings.enter(id, entry(30, 30)))
-    expect first_lines("bo", since).is_empty()
+    expect mail_to("bo", since).is_empty()
   })
 }
 
@@ -172,6 +167,6 @@ test "a disabled member isn't mailed about what their partner does" {
     (host, since) = (signed_in("admin"), checkpoint())
     host.send(Server.people.set_disabled(id_of(host, "bo"), true))
     ann.send(Server.meetings.enter(id, entry(30, 30)))
-    expect first_lines("bo", since).is_empty()
+    expect mail_to("bo", since).is_empty()
   })
 }

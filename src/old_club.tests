@@ -3,7 +3,7 @@
 // Cy has since invited her in French and withdrawn.
 import calls { Edit }
 import server/scenarios
-import ./account { signed_in }
+import ./helpers/accounts { signed_in }
 import ./invitations { invite_in, overview }
 import ./languages { Wording, language_id, listed_as, names_listed, rename }
 import ./main { play_with_files }

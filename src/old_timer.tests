@@ -1,8 +1,8 @@
 // A timer that was left unsent after its meeting.
 import test_tabs { BrowserTab, css }
 import server/scenarios { wait }
-import ./account { signed_in }
 import ./booking_screens { tab_in }
+import ./helpers/accounts { signed_in }
 import ./meetings { confirm_newest, play_pair }
 import ./proposals { wait_until }
 import ./rows/meeting { entry }

@@ -1,7 +1,7 @@
 import calls { Edit }
 import test_tabs { BrowserTab, css }
 import server/scenarios { TestClient, becomes_true }
-import ./account { joined, signed_in }
+import ./helpers/accounts { joined, signed_in }
 import ./invitations { end_partnership, pair_up }
 import ./languages { language_id }
 import ./meetings { Entry, Record, confirm_newest, correct_newest, counted, newest, play_pair }

@@ -1,7 +1,7 @@
 import test_tabs { css }
 import server/scenarios { wait }
-import ./account { joined, signed_in }
 import ./bookings { book, booked_starts }
+import ./helpers/accounts { joined, signed_in }
 import ./invitations { end_partnership, overview, pair_up }
 import ./old_club { play_club_with_plans }
 import ./partners

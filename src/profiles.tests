@@ -1,6 +1,6 @@
 import test_tabs { BrowserTab, css, role }
 import server/scenarios { TestClient }
-import ./account { joined, signed_in }
+import ./helpers/accounts { joined, signed_in }
 import ./languages { Wording, language_id, play_club }
 
 with scenarios

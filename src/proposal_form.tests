@@ -1,15 +1,15 @@
 // What the proposal form opens with.
 import calls { Seen }
-import test_tabs { BrowserTab, css }
+import test_tabs { BrowserTab }
 import server/scenarios { TestClient, wait }
-import ./account { signed_in }
-import ./booking_mail { mail_to, quiet_checkpoint }
 import ./booking_screens { tab_in }
 import ./bookings { accept, book, booked_starts, call_off_next, next_booked }
+import ./helpers/accounts { signed_in }
+import ./helpers/inbox { mail_to, quiet_checkpoint }
+import ./partners
 import ./plans { play_planned }
 import ./proposals { Trio, propose, shown, terms, wait_until }
 import ./usual_time { play_tuesdays }
-import ./partners
 
 with scenarios
 

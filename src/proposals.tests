@@ -1,8 +1,8 @@
 import calls { ExportCall }
 import zone
 import server/scenarios { TestClient, wait }
-import ./account { joined, signed_in }
 import ./club_time { clock_of, day_of, utc }
+import ./helpers/accounts { joined, signed_in }
 import ./invitations { pair_up }
 import ./languages { play_club }
 import ./meetings { play_pair }

@@ -1,6 +1,8 @@
 import test_tabs { open_tab }
 import server/scenarios { anonymous, checkpoint }
-import ./account { join_by_form, joined, mailed_code, sign_in_by_form }
+import ./account
+import ./helpers/accounts { join_by_form, joined, sign_in_by_form }
+import ./helpers/inbox { mailed_code }
 import ./main { play }
 
 test "a mailed link replaces a forgotten password, and works once" with scenarios, test_tabs {

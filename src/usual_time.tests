@@ -1,6 +1,6 @@
 import server/scenarios { TestClient }
-import ./account { joined, signed_in }
 import ./bookings { book }
+import ./helpers/accounts { joined, signed_in }
 import ./invitations { end_partnership }
 import ./languages { play_club }
 import ./proposals { Terms, Trio, propose, terms, trio, wait_until }
