@@ -7,19 +7,21 @@ import ./account
 import ./bookings { Booked, book, call_off_next, next_booked }
 import ./club_time { ClubTime }
 import ./helpers/accounts { id_of, invited, joined, signed_in }
-import ./invitations { end_partnership, invitation, pair_up, received }
-import ./languages { language_id, play_club }
+import ./helpers/club_members { ann_and_bo, change_profile, language_id, member }
+import ./helpers/entries { confirm_newest, correct_newest, counted, entry, newest }
+import ./helpers/pairing { end_partnership, invitation, pair_up, received }
+import ./invitations
+import ./languages { play_club }
 import ./main { play }
-import ./matches { ann_and_bo }
-import ./meetings { Entry, confirm_newest, correct_newest, counted, newest }
+import ./meetings { Entry }
 import ./partners { Partner }
 import ./people
 import ./plans
-import ./profiles { OwnProfile, change_profile, member }
+import ./profiles { OwnProfile }
 import ./proposals {
   MeetingTime, OpenProposal, Terms, Trio, propose, proposed, proposing, terms, trio,
 }
-import ./rows/meeting { Minutes, entry }
+import ./rows/meeting { Minutes }
 import ./rows/plan { Place }
 import ./state { Note }
 import ./usual_time { usual_terms }

@@ -3,13 +3,13 @@ import calls { Seen }
 import server/scenarios { Checkpoint, checkpoint, kill, set_peer, start, wait }
 import ./bookings { book, call_off_next, play_booked }
 import ./helpers/accounts { set_disabled, signed_in }
+import ./helpers/club_members { change_profile }
 import ./helpers/inbox { mail_to, quiet_checkpoint }
-import ./invitations { end_partnership }
+import ./helpers/pairing { end_partnership, shown }
 import ./languages { play_club }
 import ./meetings { play_pair }
 import ./plans { play_planned }
-import ./profiles { change_profile }
-import ./proposals { Terms, Trio, propose, proposed, shown, terms, trio, wait_until }
+import ./proposals { Terms, Trio, propose, proposed, terms, trio, wait_until }
 
 with scenarios
 

@@ -8,11 +8,11 @@ import ../share/fairness { MeetingLength }
 import ./bookings { accepting }
 import ./club_time { new_york, utc }
 import ./helpers/accounts { signed_in }
-import ./invitations { pair_up }
+import ./helpers/club_members { member }
+import ./helpers/pairing { pair_up, shown }
 import ./languages { play_club }
 import ./partners
-import ./profiles { member }
-import ./proposals { Terms, propose, proposed, proposing, shown, terms }
+import ./proposals { Terms, propose, proposed, proposing, terms }
 import ./rows/plan { Place }
 import ./usual_time { usual_terms }
 

@@ -4,12 +4,13 @@ import test_tabs { BrowserTab, css }
 import server/scenarios { TestClient, becomes_true, wait }
 import ./bookings { book, booked_starts, call_off_next, next_booked, play_booked }
 import ./helpers/accounts { signed_in }
+import ./helpers/club_members { change_profile }
+import ./helpers/entries { confirm_newest, counted, entry, newest }
+import ./helpers/pairing { shown }
 import ./languages { play_club }
-import ./meetings { confirm_newest, counted, newest, play_pair }
+import ./meetings { play_pair }
 import ./partners { turns }
-import ./profiles { change_profile }
-import ./proposals { Terms, Trio, propose, shown, terms, trio, wait_until }
-import ./rows/meeting { entry }
+import ./proposals { Terms, Trio, propose, terms, trio, wait_until }
 
 with scenarios
 

@@ -3,13 +3,13 @@ import tasks
 import server/scenarios { TestClient, move_clock }
 import ./club_time { utc }
 import ./helpers/accounts { id_of, signed_in }
-import ./invitations { end_partnership, overview, pair_up }
+import ./helpers/entries { counted, entry }
+import ./helpers/pairing { end_partnership, overview, pair_up, shown }
 import ./languages { play_club }
-import ./meetings { counted, play_pair }
+import ./meetings { play_pair }
 import ./partners
 import ./people
-import ./proposals { Terms, Trio, propose, proposed, proposing, shown, terms, trio, wait_until }
-import ./rows/meeting { entry }
+import ./proposals { Terms, Trio, propose, proposed, proposing, terms, trio, wait_until }
 
 with scenarios
 

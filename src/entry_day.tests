@@ -4,9 +4,10 @@ import server/scenarios { wait }
 import ./booking_screens { tab_in }
 import ./bookings { book, call_off_next }
 import ./helpers/accounts { signed_in }
+import ./helpers/entries { entry }
+import ./helpers/pairing { shown }
 import ./meetings
-import ./proposals { shown, terms, wait_until }
-import ./rows/meeting { entry }
+import ./proposals { terms, wait_until }
 import ./usual_time { play_tuesdays }
 
 with scenarios

@@ -1,59 +1,20 @@
-import calls { ExportCall }
 import random
 import tasks
 import test_tabs { BrowserTab, css }
 import server/scenarios { TestClient, becomes_true, move_clock, wait }
 import ../share/sides { Side }
-import ./account
 import ./helpers/accounts { id_of, signed_in }
-import ./languages { language_id, play_club }
-import ./matches { ann_and_bo, names_found }
-import ./meetings { confirm_newest, correct_newest, play_pair }
+import ./helpers/club_members {
+  ann_and_bo, ann_and_cy, change_profile, language_id, member, names_found,
+}
+import ./helpers/entries { confirm_newest, correct_newest, entry }
+import ./helpers/pairing { end_partnership, invitation, invite_in, overview, pair_up, received }
+import ./languages { play_club }
+import ./meetings { play_pair }
 import ./partners { Overview }
 import ./people
-import ./profiles { change_profile, member }
-import ./rows/meeting { entry }
 
 with scenarios
-
-pub fn overview(client: TestClient) -> Overview { client.send(Server.partners.overview()) }
-
-// The call that invites the match who has this name, in the first languages that fit.
-pub fn invitation(sender: TestClient, name: Str, message: Note = "") -> ExportCall<()> {
-  found = sender.send(Server.matches.list())
-  person = found.first_where(it => it.name == name) else panic("not a match")
-  offer = Offer { you_teach: person.you_teach[0].id, you_learn: person.you_learn[0].id, message }
-  Server.invitations.send(person.id, offer)
-}
-
-// Invites the member who has this name, whether or not they're a match.
-pub fn invite_in(sender: TestClient, name: Str, taught: Str, learned: Str) {
-  (you_teach, you_learn) = (language_id(sender, taught), language_id(sender, learned))
-  offer = Offer { you_teach, you_learn, message: "" }
-  sender.send(Server.invitations.send(id_of(signed_in("admin"), name), offer))
-}
-
-// Two members who fit in more than one pair of languages.
-pub fn ann_and_cy() -> (TestClient, TestClient) {
-  ann = member("ann", speaks: ["English"], learning: ["Spanish", "French"])
-  (ann, member("cy", speaks: ["Spanish", "French"], learning: ["English"]))
-}
-
-pub fn received(client: TestClient) -> Seen<Standing> {
-  Seen.of(overview(client).received[0].standing)
-}
-
-// Makes two members partners, and returns their partnership's id.
-pub fn pair_up(inviter: TestClient, invitee: TestClient) -> Text {
-  inviter.send(invitation(inviter, invitee.send(Server.account.my_name())))
-  seen = received(invitee)
-  invitee.send(Server.invitations.accept(seen))
-  seen.value.id
-}
-
-pub fn end_partnership(client: TestClient) {
-  client.send(Server.partners.end(Seen.of(overview(client).current[0].standing)))
-}
 
 test "only the person who was invited answers, and only the sender withdraws" {
   play_club(() => {

@@ -2,6 +2,7 @@ import tasks
 import test_tabs { css }
 import server/scenarios { TestClient, anonymous }
 import ./helpers/accounts { joined, signed_in }
+import ./helpers/club_members { language_id, names_listed, rename }
 import ./main { play }
 
 with scenarios
@@ -13,13 +14,6 @@ pub fn play_club(scene: fn()) {
     scene()
   })
 }
-
-pub fn listed_as(member: TestClient, name: Str) -> ListedLanguage {
-  listed = member.send(Server.languages.list())
-  listed.first_where(language => language.wording.name == name) else panic("not listed")
-}
-
-pub fn language_id(member: TestClient, name: Str) -> Text { listed_as(member, name).id }
 
 test "a host adds languages, which are listed in order and only once" with test_tabs {
   play(() => {
@@ -74,16 +68,6 @@ test "a member can't change the list, and a visitor can't read it" {
 
 fn add_named(host: TestClient, name: LanguageName) {
   host.send(Server.languages.add(Wording { name, greeting: "" }))
-}
-
-pub fn rename(host: TestClient, was: Str, name: LanguageName) {
-  language = listed_as(host, was)
-  change = Edit.of(language.wording, Wording { ..language.wording, name })
-  _ = host.send(Server.languages.reword(language.id, change))
-}
-
-pub fn names_listed(client: TestClient) -> List<Text> {
-  client.send(Server.languages.list()).map(it => Text(it.wording.name))
 }
 
 const invisible_names: List<LanguageName> = [

@@ -4,9 +4,10 @@ import server/scenarios { TestClient, checkpoint, set_peer, wait }
 import ./bookings { accept, book, call_off_next }
 import ./club_time { new_york }
 import ./helpers/inbox { mail_to, quiet_checkpoint }
+import ./helpers/pairing { shown }
 import ./languages { play_club }
 import ./meetings { play_pair }
-import ./proposals { propose, proposed, shown, terms, trio, wait_until }
+import ./proposals { propose, proposed, terms, trio, wait_until }
 
 with scenarios
 

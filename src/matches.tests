@@ -1,22 +1,12 @@
 import test_tabs { css }
-import server/scenarios { TestClient }
+import server/scenarios
 import ./helpers/accounts { joined, signed_in }
-import ./invitations { invitation }
-import ./languages { language_id, play_club }
+import ./helpers/club_members { ann_and_bo, change_profile, language_id, member, names_found }
+import ./helpers/pairing { invitation }
+import ./languages { play_club }
 import ./people
-import ./profiles { change_profile, member }
 
 with scenarios
-
-// Ann can teach Bo English, and Bo can teach Ann Spanish.
-pub fn ann_and_bo() -> (TestClient, TestClient) {
-  ann = member("ann", speaks: ["English"], learning: ["Spanish"])
-  (ann, member("bo", speaks: ["Spanish"], learning: ["English"]))
-}
-
-pub fn names_found(client: TestClient) -> List<Text> {
-  client.send(Server.matches.list()).map(it => it.name)
-}
 
 test "only those who fit both ways are shown, with the best times first" with test_tabs {
   play_club(() => {

@@ -4,12 +4,11 @@ import test_tabs { BrowserTab, css }
 import server/scenarios { TestClient, anonymous, becomes_true, kill, start, wait }
 import ../share/sides { Both }
 import ./helpers/accounts { joined, sign_in_by_form, signed_in }
-import ./invitations { end_partnership, invitation, overview, pair_up }
+import ./helpers/club_members { ann_and_bo, member }
+import ./helpers/entries { confirm_newest, correct_newest, counted, entry, newest }
+import ./helpers/pairing { end_partnership, invitation, overview, pair_up }
 import ./languages { play_club }
-import ./matches { ann_and_bo }
 import ./partners { totals_shown, turns }
-import ./profiles { member }
-import ./rows/meeting { entry }
 
 with scenarios
 
@@ -22,26 +21,8 @@ pub fn play_pair(scene: fn(TestClient, TestClient, Str)) {
   })
 }
 
-pub fn newest(client: TestClient, id: Str) -> Record {
-  copy client.send(Server.meetings.list(id))[0].record
-}
-
-pub fn confirm_newest(client: TestClient, id: Str) {
-  client.send(Server.meetings.confirm(Seen.of(newest(client, id))))
-}
-
-pub fn correct_newest(client: TestClient, id: Str, corrected: Entry) {
-  record = newest(client, id)
-  _ = client.send(Server.meetings.correct(record.id, Edit.of(record.entry, corrected)))
-}
-
 fn delete_newest(client: TestClient, id: Str) {
   client.send(Server.meetings.delete(Seen.of(newest(client, id))))
-}
-
-pub fn counted(client: TestClient, id: Str) -> (Int, Int) {
-  Both { first, second } = client.send(Server.partners.one(id)).balance.totals
-  (first, second)
 }
 
 test "minutes count once the other partner confirms them, and stop when either edits them" {

@@ -2,14 +2,14 @@ import calls { Seen }
 import unicode
 import server/scenarios { checkpoint, wait }
 import ./helpers/accounts { id_of, signed_in }
+import ./helpers/club_members { ann_and_bo, ann_and_cy, change_profile, member }
+import ./helpers/entries { correct_newest, entry }
 import ./helpers/inbox { mail_to, sent_to }
-import ./invitations { ann_and_cy, invitation, invite_in, overview, pair_up, received }
+import ./helpers/pairing { invitation, invite_in, overview, pair_up, received }
+import ./invitations
 import ./languages { play_club }
-import ./matches { ann_and_bo }
-import ./meetings { correct_newest, play_pair }
+import ./meetings { play_pair }
 import ./people
-import ./profiles { change_profile, member }
-import ./rows/meeting { entry }
 import ./state { Note, UserName }
 
 with scenarios

@@ -4,10 +4,10 @@
 import calls { Edit }
 import server/scenarios
 import ./helpers/accounts { signed_in }
-import ./invitations { invite_in, overview }
-import ./languages { Wording, language_id, listed_as, names_listed, rename }
+import ./helpers/club_members { language_id, listed_as, names_found, names_listed, rename }
+import ./helpers/pairing { invite_in, overview }
+import ./languages { Wording }
 import ./main { play_with_files }
-import ./matches { names_found }
 import ./profiles
 import ./rows/language { LanguageName }
 

@@ -2,11 +2,11 @@ import calls { Edit }
 import test_tabs { BrowserTab, css }
 import server/scenarios { TestClient, becomes_true }
 import ./helpers/accounts { joined, signed_in }
-import ./invitations { end_partnership, pair_up }
-import ./languages { language_id }
-import ./meetings { Entry, Record, confirm_newest, correct_newest, counted, newest, play_pair }
-import ./profiles { change_profile, member }
-import ./rows/meeting { entry }
+import ./helpers/club_members { change_profile, language_id, member }
+import ./helpers/entries { confirm_newest, correct_newest, counted, entry, newest }
+import ./helpers/pairing { end_partnership, pair_up }
+import ./languages
+import ./meetings { Entry, Record, play_pair }
 
 with scenarios
 

@@ -2,10 +2,10 @@ import test_tabs { css }
 import server/scenarios { wait }
 import ./bookings { book, booked_starts }
 import ./helpers/accounts { joined, signed_in }
-import ./invitations { end_partnership, overview, pair_up }
+import ./helpers/pairing { end_partnership, overview, pair_up, shown }
 import ./old_club { play_club_with_plans }
 import ./partners
-import ./proposals { Trio, propose, shown, terms, wait_until }
+import ./proposals { Trio, propose, terms, wait_until }
 
 with scenarios
 

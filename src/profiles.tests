@@ -1,27 +1,10 @@
 import test_tabs { BrowserTab, css, role }
-import server/scenarios { TestClient }
+import server/scenarios
 import ./helpers/accounts { joined, signed_in }
-import ./languages { Wording, language_id, play_club }
+import ./helpers/club_members { change_profile, language_id, member }
+import ./languages { Wording, play_club }
 
 with scenarios
-
-// Returns a new member who has listed these languages.
-pub fn member(name: Str, speaks: [Str] = [], learning: [Str] = []) -> TestClient {
-  client = joined(name)
-  change_profile(client, profile => {
-    profile.speaks = speaks.map(language => language_id(client, language))
-    profile.learning = learning.map(language => language_id(client, language))
-  })
-
-  client
-}
-
-pub fn change_profile(client: TestClient, change: fn(edit OwnProfile)) {
-  saved = client.send(Server.profiles.mine())
-  var changed = copy saved
-  change(edit changed)
-  _ = client.send(Server.profiles.save(Edit.of(saved, changed)))
-}
 
 fn pick(tab: BrowserTab, list: Str, language: Str) {
   tab.type(list, language)

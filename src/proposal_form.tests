@@ -6,9 +6,10 @@ import ./booking_screens { tab_in }
 import ./bookings { accept, book, booked_starts, call_off_next, next_booked }
 import ./helpers/accounts { signed_in }
 import ./helpers/inbox { mail_to, quiet_checkpoint }
+import ./helpers/pairing { shown }
 import ./partners
 import ./plans { play_planned }
-import ./proposals { Trio, propose, shown, terms, wait_until }
+import ./proposals { Trio, propose, terms, wait_until }
 import ./usual_time { play_tuesdays }
 
 with scenarios

@@ -3,11 +3,10 @@ import zone
 import server/scenarios { TestClient, wait }
 import ./club_time { clock_of, day_of, utc }
 import ./helpers/accounts { joined, signed_in }
-import ./invitations { pair_up }
+import ./helpers/club_members { member }
+import ./helpers/pairing { pair_up, shown }
 import ./languages { play_club }
 import ./meetings { play_pair }
-import ./partners { Partner }
-import ./profiles { member }
 
 with scenarios
 
@@ -30,8 +29,6 @@ pub fn terms(
 ) -> Terms {
   Terms { day: day_of(start[..10]), clock: clock_of(start[11..]), length, weeks, place }
 }
-
-pub fn shown(client: TestClient, id: Str) -> Partner { client.send(Server.partners.one(id)) }
 
 pub fn proposing(client: TestClient, id: Str, typed: Terms) -> ExportCall<()> {
   Server.proposals.send(id, Seen.of(shown(client, id).proposal?.id), typed)

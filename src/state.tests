@@ -1,8 +1,8 @@
 // These tests break each rule in `State.rules` on purpose. The mutations never do, so nothing else
 // would notice if a rule were weakened or removed.
 import ../share/sides { Both, Side }
+import ./helpers/entries { entered, entry }
 import ./rows/language { LanguageName }
-import ./rows/meeting { entered, entry }
 import ./rows/partnership { Status }
 import ./rows/plan { Place }
 import ./rows/schedule { Appointment, Booking, Proposal, Slot }

@@ -1,7 +1,7 @@
 import server/scenarios { TestClient }
 import ./bookings { book }
 import ./helpers/accounts { joined, signed_in }
-import ./invitations { end_partnership }
+import ./helpers/pairing { end_partnership }
 import ./languages { play_club }
 import ./proposals { Terms, Trio, propose, terms, trio, wait_until }
 

@@ -1,10 +1,4 @@
-pub fn entry(first: Minutes, second: Minutes, day: Str = "2027-02-22") -> Entry {
-  Entry { day: time.Date.parse(day) else panic("not a date"), minutes: Both { first, second } }
-}
-
-pub fn entered(first: Minutes, second: Minutes) -> Meeting {
-  Meeting { entry: entry(first, second), entered_by: :first }
-}
+import ../helpers/entries { entered, entry }
 
 test "only confirmed minutes are in the totals" {
   changed = entered(7, 9).confirmed().edited(entry(8, 9), :second)
