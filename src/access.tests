@@ -4,12 +4,16 @@ import server/scenarios { Reply, TestClient, anonymous }
 import server/two_worlds
 import ../share/free_times { FreeTime }
 import ./account
-import ./bookings { Booked, book, call_off_next, next_booked }
+import ./bookings { Booked }
 import ./club_time { ClubTime }
 import ./helpers/accounts { id_of, invited, joined, signed_in }
+import ./helpers/calendar { new_york, utc }
 import ./helpers/club_members { ann_and_bo, change_profile, language_id, member }
 import ./helpers/entries { confirm_newest, correct_newest, counted, entry, newest }
 import ./helpers/pairing { end_partnership, invitation, pair_up, received }
+import ./helpers/scheduling {
+  book, call_off_next, next_booked, propose, proposed, proposing, terms, usual_terms,
+}
 import ./invitations
 import ./languages { play_club }
 import ./main { play }
@@ -18,13 +22,11 @@ import ./partners { Partner }
 import ./people
 import ./plans
 import ./profiles { OwnProfile }
-import ./proposals {
-  MeetingTime, OpenProposal, Terms, Trio, propose, proposed, proposing, terms, trio,
-}
+import ./proposals { MeetingTime, OpenProposal, Terms, Trio, trio }
 import ./rows/meeting { Minutes }
 import ./rows/plan { Place }
 import ./state { Note }
-import ./usual_time { usual_terms }
+import ./usual_time
 
 // This fails if a user can see or change what's another's, or use what's only for staff. It finds
 // each export by itself, so only list here what the app is meant to share.
@@ -67,11 +69,7 @@ fn prying_admin() -> TestClient {
 // Nor can it make up these routes' arguments. So a stranger guesses at a meeting on 9 March.
 fn pry_into_schedule(stranger: TestClient, id: Str) {
   typed = terms("2027-03-09 18:00")
-  starts = ClubTime {
-    moment: club_time.utc("2027-03-09T23:00"),
-    day: typed.day,
-    clock: typed.clock,
-  }
+  starts = ClubTime { moment: utc("2027-03-09T23:00"), day: typed.day, clock: typed.clock }
 
   (time, place) = (MeetingTime { starts, length: 60 }, typed.place)
   proposal = Seen.of(OpenProposal { id: "", sender: :first, times: [time], place, note: "" })
@@ -393,7 +391,7 @@ fn set_up_pair(name: Str, leaver: TestClient) -> List<TestClient> {
 }
 
 fn miss_a_meeting(ann: TestClient, cy: TestClient, id: Str) {
-  soon = club_time.new_york().format("%F %R", Clock.now() + 2m)
+  soon = new_york().format("%F %R", Clock.now() + 2m)
   book(ann, cy, id, terms(soon, length: 1))
   booked = next_booked(ann, id)
   scenarios.wait(3m)

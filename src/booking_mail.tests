@@ -1,15 +1,17 @@
 // The mail about proposals and bookings.
 import calls { Seen }
 import server/scenarios { Checkpoint, checkpoint, kill, set_peer, start, wait }
-import ./bookings { book, call_off_next, play_booked }
+import ./bookings { play_booked }
 import ./helpers/accounts { set_disabled, signed_in }
+import ./helpers/calendar { wait_until }
 import ./helpers/club_members { change_profile }
 import ./helpers/inbox { mail_to, quiet_checkpoint }
 import ./helpers/pairing { end_partnership, shown }
+import ./helpers/scheduling { accept, book, call_off_next, propose, proposed, terms }
 import ./languages { play_club }
 import ./meetings { play_pair }
 import ./plans { play_planned }
-import ./proposals { Terms, Trio, propose, proposed, terms, trio, wait_until }
+import ./proposals { Terms, Trio, trio }
 
 with scenarios
 
@@ -112,7 +114,7 @@ test "proposals that go unanswered are mailed once in twelve hours, from the las
       expect mail_to("bo", since) == List.filled(mails, Text(has_proposed))
     }
 
-    bookings.accept(bo, with_bo)
+    accept(bo, with_bo)
     expect mail_to("ann", since) == [has_declined, has_accepted]
 
     // What Ann has sent to Bo, or had from him, holds up no mail between her and Cy.
@@ -230,7 +232,7 @@ test "a booking that's accepted less than 24 hours ahead has no reminder, but it
     propose(club.ann, club.with_bo, terms("2027-03-02 18:00", weeks: 2))
     is_late = each(false, true)
     wait_until(if is_late { "2027-03-01 18:01" } else { "2027-03-01 17:59" })
-    bookings.accept(club.bo, club.with_bo)
+    accept(club.bo, club.with_bo)
     wait_until("2027-03-02 12:00")
     expect mail_to("bo", since).has(reminder("ann", day: "Tuesday 2")) != is_late
     later = checkpoint()

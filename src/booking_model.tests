@@ -5,16 +5,16 @@ import calls { Seen }
 import random
 import server/scenarios { TestClient }
 import ../share/fairness { MeetingLength }
-import ./bookings { accepting }
-import ./club_time { new_york, utc }
+import ./bookings
 import ./helpers/accounts { signed_in }
+import ./helpers/calendar { new_york, utc }
 import ./helpers/club_members { member }
 import ./helpers/pairing { pair_up, shown }
+import ./helpers/scheduling { accepting, propose, proposed, proposing, terms, usual_terms }
 import ./languages { play_club }
 import ./partners
-import ./proposals { Terms, propose, proposed, proposing, terms }
+import ./proposals { Terms }
 import ./rows/plan { Place }
-import ./usual_time { usual_terms }
 
 with scenarios
 

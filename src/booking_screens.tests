@@ -2,15 +2,17 @@
 import calls { Seen }
 import test_tabs { BrowserTab, css }
 import server/scenarios { TestClient, becomes_true, wait }
-import ./bookings { book, booked_starts, call_off_next, next_booked, play_booked }
+import ./bookings { play_booked }
 import ./helpers/accounts { signed_in }
+import ./helpers/calendar { wait_until }
 import ./helpers/club_members { change_profile }
 import ./helpers/entries { confirm_newest, counted, entry, newest }
 import ./helpers/pairing { shown }
+import ./helpers/scheduling { book, booked_starts, call_off_next, next_booked, propose, terms }
 import ./languages { play_club }
 import ./meetings { play_pair }
 import ./partners { turns }
-import ./proposals { Terms, Trio, propose, terms, trio, wait_until }
+import ./proposals { Terms, Trio, trio }
 
 with scenarios
 

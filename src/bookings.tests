@@ -1,28 +1,20 @@
-import calls { ExportCall }
 import tasks
 import server/scenarios { TestClient, move_clock }
-import ./club_time { utc }
 import ./helpers/accounts { id_of, signed_in }
+import ./helpers/calendar { utc, wait_until }
 import ./helpers/entries { counted, entry }
 import ./helpers/pairing { end_partnership, overview, pair_up, shown }
+import ./helpers/scheduling {
+  accept, accepting, book, booked_starts, call_off_next, next_booked, propose, proposed, proposing,
+  terms,
+}
 import ./languages { play_club }
 import ./meetings { play_pair }
 import ./partners
 import ./people
-import ./proposals { Terms, Trio, propose, proposed, proposing, terms, trio, wait_until }
+import ./proposals { Trio, trio }
 
 with scenarios
-
-pub fn accepting(client: TestClient, id: Str) -> ExportCall<()> {
-  Server.proposals.accept(id, proposed(client, id))
-}
-
-pub fn accept(client: TestClient, id: Str) { client.send(accepting(client, id)) }
-
-pub fn book(sender: TestClient, other: TestClient, id: Str, typed: Terms) {
-  propose(sender, id, typed)
-  accept(other, id)
-}
 
 // Ann and Bo have booked 18:00 on 9, 16 and 23 March.
 pub fn play_booked(scene: fn(Trio)) {
@@ -30,22 +22,6 @@ pub fn play_booked(scene: fn(Trio)) {
     club = trio()
     book(club.ann, club.bo, club.with_bo, terms("2027-03-09 18:00", weeks: 3))
     scene(club)
-  })
-}
-
-pub fn next_booked(client: TestClient, id: Str) -> Seen<Booked> {
-  Seen.of(shown(client, id).bookings[0].booked)
-}
-
-pub fn call_off_next(client: TestClient, id: Str) {
-  client.send(Server.bookings.call_off(id, next_booked(client, id)))
-}
-
-// Each is as `terms` takes it.
-pub fn booked_starts(client: TestClient, id: Str) -> List<Text> {
-  shown(client, id).bookings.map(it => {
-    starts = it.booked.time.starts
-    Text("{starts.day} {starts.clock.hour.zero_pad(2)}:{starts.clock.minute.zero_pad(2)}")
   })
 }
 

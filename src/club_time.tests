@@ -1,10 +1,4 @@
-pub fn new_york() -> Zone { tzdata.load("America/New_York") else panic("a zone") }
-
-pub fn day_of(text: Str) -> time.Date { time.Date.parse(text) else panic("not a day") }
-
-pub fn clock_of(text: Str) -> time.TimeOfDay { time.TimeOfDay.parse(text) else panic("not a time") }
-
-pub fn utc(text: Str) -> Moment { time.parse("{text}:00Z") else panic("not a time") }
+import ./helpers/calendar { clock_of, day_of, new_york, utc }
 
 // It's 04:00 on 1 March 2027 in New York.
 fn weekly_from(day: Str, clock: Str, count: Int) -> List<Moment> {

@@ -2,12 +2,12 @@
 import test_tabs { BrowserTab, css }
 import server/scenarios { wait }
 import ./booking_screens { tab_in }
-import ./bookings { book, call_off_next }
 import ./helpers/accounts { signed_in }
+import ./helpers/calendar { wait_until }
 import ./helpers/entries { entry }
 import ./helpers/pairing { shown }
+import ./helpers/scheduling { book, call_off_next, terms }
 import ./meetings
-import ./proposals { terms, wait_until }
 import ./usual_time { play_tuesdays }
 
 with scenarios

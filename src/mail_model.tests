@@ -1,13 +1,13 @@
 // Compares the mail about proposals with a plain model of NOTES.md. Ann is partners with Bo and Cy.
 import random
 import server/scenarios { TestClient, checkpoint, set_peer, wait }
-import ./bookings { accept, book, call_off_next }
-import ./club_time { new_york }
+import ./helpers/calendar { new_york, wait_until }
 import ./helpers/inbox { mail_to, quiet_checkpoint }
 import ./helpers/pairing { shown }
+import ./helpers/scheduling { accept, book, call_off_next, propose, proposed, terms }
 import ./languages { play_club }
 import ./meetings { play_pair }
-import ./proposals { propose, proposed, terms, trio, wait_until }
+import ./proposals { trio }
 
 with scenarios
 

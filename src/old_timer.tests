@@ -3,9 +3,9 @@ import test_tabs { BrowserTab, css }
 import server/scenarios { wait }
 import ./booking_screens { tab_in }
 import ./helpers/accounts { signed_in }
+import ./helpers/calendar { wait_until }
 import ./helpers/entries { confirm_newest, entry }
 import ./meetings { play_pair }
-import ./proposals { wait_until }
 import ./usual_time { play_tuesdays }
 
 with scenarios

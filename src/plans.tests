@@ -1,11 +1,12 @@
 import test_tabs { css }
 import server/scenarios { wait }
-import ./bookings { book, booked_starts }
 import ./helpers/accounts { joined, signed_in }
+import ./helpers/calendar { wait_until }
 import ./helpers/pairing { end_partnership, overview, pair_up, shown }
+import ./helpers/scheduling { book, booked_starts, propose, terms }
 import ./old_club { play_club_with_plans }
 import ./partners
-import ./proposals { Trio, propose, terms, wait_until }
+import ./proposals { Trio }
 
 with scenarios
 

@@ -3,13 +3,17 @@ import calls { Seen }
 import test_tabs { BrowserTab }
 import server/scenarios { TestClient, wait }
 import ./booking_screens { tab_in }
-import ./bookings { accept, book, booked_starts, call_off_next, next_booked }
+import ./bookings
 import ./helpers/accounts { signed_in }
+import ./helpers/calendar { wait_until }
 import ./helpers/inbox { mail_to, quiet_checkpoint }
 import ./helpers/pairing { shown }
+import ./helpers/scheduling {
+  accept, book, booked_starts, call_off_next, next_booked, propose, terms,
+}
 import ./partners
 import ./plans { play_planned }
-import ./proposals { Trio, propose, terms, wait_until }
+import ./proposals { Trio }
 import ./usual_time { play_tuesdays }
 
 with scenarios

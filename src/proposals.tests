@@ -1,10 +1,9 @@
-import calls { ExportCall }
-import zone
-import server/scenarios { TestClient, wait }
-import ./club_time { clock_of, day_of, utc }
+import server/scenarios { TestClient }
 import ./helpers/accounts { joined, signed_in }
+import ./helpers/calendar { utc, wait_until }
 import ./helpers/club_members { member }
 import ./helpers/pairing { pair_up, shown }
+import ./helpers/scheduling { propose, proposed, proposing, terms }
 import ./languages { play_club }
 import ./meetings { play_pair }
 
@@ -18,37 +17,6 @@ pub fn trio() -> Trio {
   bo = member("bo", speaks: ["Spanish"], learning: ["English"])
   cy = member("cy", speaks: ["French"], learning: ["English"])
   Trio { with_bo: pair_up(ann, bo), with_cy: pair_up(ann, cy), ann, bo, cy }
-}
-
-// `start` is in New York, as in "2027-03-09 18:00".
-pub fn terms(
-  start: Str,
-  length: MeetingLength = 60,
-  weeks: WeekCount = 1,
-  place: Place = "Room 2",
-) -> Terms {
-  Terms { day: day_of(start[..10]), clock: clock_of(start[11..]), length, weeks, place }
-}
-
-pub fn proposing(client: TestClient, id: Str, typed: Terms) -> ExportCall<()> {
-  Server.proposals.send(id, Seen.of(shown(client, id).proposal?.id), typed)
-}
-
-pub fn propose(client: TestClient, id: Str, typed: Terms) {
-  client.send(proposing(client, id, typed))
-}
-
-pub fn proposed(client: TestClient, id: Str) -> Seen<OpenProposal> {
-  Seen.of(shown(client, id).proposal else panic("no proposal"))
-}
-
-// Lets time pass until New York's clocks show this.
-pub fn wait_until(start: Str) {
-  typed = terms(start)
-  :unique(moment) = club_time.new_york()
-      .to_moment(zone.LocalTime { date: typed.day, time: typed.clock })
-    else panic("the clocks change then")
-  wait(moment - Clock.now())
 }
 
 test "both partners are sent a proposal, which its sender withdraws or the other declines" {

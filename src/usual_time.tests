@@ -1,9 +1,10 @@
-import server/scenarios { TestClient }
-import ./bookings { book }
+import server/scenarios
 import ./helpers/accounts { joined, signed_in }
+import ./helpers/calendar { wait_until }
 import ./helpers/pairing { end_partnership }
+import ./helpers/scheduling { book, propose, terms, usual_terms }
 import ./languages { play_club }
-import ./proposals { Terms, Trio, propose, terms, trio, wait_until }
+import ./proposals { Terms, Trio, trio }
 
 with scenarios
 
@@ -15,13 +16,6 @@ pub fn play_tuesdays(scene: fn(Trio)) {
     book(club.ann, club.bo, club.with_bo, tuesdays)
     scene(club)
   })
-}
-
-// What the form would send as it stands, if it has a day.
-pub fn usual_terms(client: TestClient, id: Str) -> Terms? {
-  UsualTime { starts, length, place } = try client.send(Server.usual_time.next(id))
-  ClubTime { moment: _, day, clock } = try starts
-  Terms { day, clock, length, weeks: 1, place }
 }
 
 fn tuesday(day: Str) -> Terms { terms("{day} 18:00", length: 45) }
