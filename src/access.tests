@@ -11,18 +11,19 @@ import ./helpers/calendar { new_york, utc }
 import ./helpers/club_members { ann_and_bo, change_profile, language_id, member }
 import ./helpers/entries { confirm_newest, correct_newest, counted, entry, newest }
 import ./helpers/pairing { end_partnership, invitation, pair_up, received }
+import ./helpers/scenes { Trio, play_club, trio }
 import ./helpers/scheduling {
   book, call_off_next, next_booked, propose, proposed, proposing, terms, usual_terms,
 }
 import ./invitations
-import ./languages { play_club }
+import ./languages
 import ./main { play }
 import ./meetings { Entry }
 import ./partners { Partner }
 import ./people
 import ./plans
 import ./profiles { OwnProfile }
-import ./proposals { MeetingTime, OpenProposal, Terms, Trio, trio }
+import ./proposals { MeetingTime, OpenProposal, Terms }
 import ./rows/meeting { Minutes }
 import ./rows/plan { Place }
 import ./state { Note }

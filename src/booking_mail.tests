@@ -1,17 +1,15 @@
 // The mail about proposals and bookings.
 import calls { Seen }
 import server/scenarios { Checkpoint, checkpoint, kill, set_peer, start, wait }
-import ./bookings { play_booked }
 import ./helpers/accounts { set_disabled, signed_in }
 import ./helpers/calendar { wait_until }
 import ./helpers/club_members { change_profile }
 import ./helpers/inbox { mail_to, quiet_checkpoint }
 import ./helpers/pairing { end_partnership, shown }
+import ./helpers/scenes { Trio, play_booked, play_club, play_pair, play_planned, trio }
 import ./helpers/scheduling { accept, book, call_off_next, propose, proposed, terms }
-import ./languages { play_club }
-import ./meetings { play_pair }
-import ./plans { play_planned }
-import ./proposals { Terms, Trio, trio }
+import ./plans
+import ./proposals { Terms }
 
 with scenarios
 

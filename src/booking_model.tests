@@ -10,8 +10,8 @@ import ./helpers/accounts { signed_in }
 import ./helpers/calendar { new_york, utc }
 import ./helpers/club_members { member }
 import ./helpers/pairing { pair_up, shown }
+import ./helpers/scenes { play_club }
 import ./helpers/scheduling { accepting, propose, proposed, proposing, terms, usual_terms }
-import ./languages { play_club }
 import ./partners
 import ./proposals { Terms }
 import ./rows/plan { Place }

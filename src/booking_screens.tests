@@ -2,17 +2,17 @@
 import calls { Seen }
 import test_tabs { BrowserTab, css }
 import server/scenarios { TestClient, becomes_true, wait }
-import ./bookings { play_booked }
+import ./bookings
 import ./helpers/accounts { signed_in }
 import ./helpers/calendar { wait_until }
 import ./helpers/club_members { change_profile }
-import ./helpers/entries { confirm_newest, counted, entry, newest }
+import ./helpers/entries { counted, entry, newest }
 import ./helpers/pairing { shown }
+import ./helpers/scenes { Trio, play_booked, play_club, play_pair, play_uneven, trio }
 import ./helpers/scheduling { book, booked_starts, call_off_next, next_booked, propose, terms }
-import ./languages { play_club }
-import ./meetings { play_pair }
+import ./meetings
 import ./partners { turns }
-import ./proposals { Terms, Trio, trio }
+import ./proposals { Terms }
 
 with scenarios
 
@@ -169,18 +169,6 @@ test "proposals and bookings fit on a phone, with the longest name, place and no
 }
 
 // ## The split
-
-// Ann and Bo have confirmed 50 and 30. They've booked 90 minutes on 2 March, and 45 on 4 March.
-fn play_uneven(scene: fn(Trio)) {
-  play_club(() => {
-    club = trio()
-    club.ann.send(Server.meetings.enter(club.with_bo, entry(50, 30)))
-    confirm_newest(club.bo, club.with_bo)
-    book(club.ann, club.bo, club.with_bo, terms("2027-03-02 18:00", length: 90))
-    book(club.ann, club.bo, club.with_bo, terms("2027-03-04 18:00", length: 45))
-    scene(club)
-  })
-}
 
 test "the split is of the next booking's length, or of a shorter one that either chooses"
     with test_tabs {

@@ -4,26 +4,17 @@ import ./helpers/accounts { id_of, signed_in }
 import ./helpers/calendar { utc, wait_until }
 import ./helpers/entries { counted, entry }
 import ./helpers/pairing { end_partnership, overview, pair_up, shown }
+import ./helpers/scenes { Trio, play_booked, play_club, play_pair, trio }
 import ./helpers/scheduling {
   accept, accepting, book, booked_starts, call_off_next, next_booked, propose, proposed, proposing,
   terms,
 }
-import ./languages { play_club }
-import ./meetings { play_pair }
+import ./meetings
 import ./partners
 import ./people
-import ./proposals { Trio, trio }
+import ./proposals
 
 with scenarios
-
-// Ann and Bo have booked 18:00 on 9, 16 and 23 March.
-pub fn play_booked(scene: fn(Trio)) {
-  play_club(() => {
-    club = trio()
-    book(club.ann, club.bo, club.with_bo, terms("2027-03-09 18:00", weeks: 3))
-    scene(club)
-  })
-}
 
 test "only the other partner accepts a proposal, which books all of its meetings" {
   play_pair((ann, bo, id) => {

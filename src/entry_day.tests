@@ -6,9 +6,9 @@ import ./helpers/accounts { signed_in }
 import ./helpers/calendar { wait_until }
 import ./helpers/entries { entry }
 import ./helpers/pairing { shown }
+import ./helpers/scenes { play_tuesdays }
 import ./helpers/scheduling { book, call_off_next, terms }
 import ./meetings
-import ./usual_time { play_tuesdays }
 
 with scenarios
 

@@ -9,8 +9,9 @@ import ./helpers/club_members {
 }
 import ./helpers/entries { confirm_newest, correct_newest, entry }
 import ./helpers/pairing { end_partnership, invitation, invite_in, overview, pair_up, received }
-import ./languages { play_club }
-import ./meetings { play_pair }
+import ./helpers/scenes { play_club, play_pair }
+import ./languages
+import ./meetings
 import ./partners { Overview }
 import ./people
 

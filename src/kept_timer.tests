@@ -4,7 +4,7 @@ import test_tabs { BrowserTab, css }
 import server/scenarios { checkpoint, move_clock, wait }
 import ./helpers/accounts { sign_in_by_form }
 import ./helpers/inbox { mailed_code }
-import ./meetings { play_pair }
+import ./helpers/scenes { play_pair }
 
 with scenarios
 

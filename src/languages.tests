@@ -3,17 +3,10 @@ import test_tabs { css }
 import server/scenarios { TestClient, anonymous }
 import ./helpers/accounts { joined, signed_in }
 import ./helpers/club_members { language_id, names_listed, rename }
+import ./helpers/scenes { play_club }
 import ./main { play }
 
 with scenarios
-
-// Plays a scene in a club that has the common languages.
-pub fn play_club(scene: fn()) {
-  play(() => {
-    signed_in("admin").send(Server.languages.add_common())
-    scene()
-  })
-}
 
 test "a host adds languages, which are listed in order and only once" with test_tabs {
   play(() => {

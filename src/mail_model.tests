@@ -4,10 +4,9 @@ import server/scenarios { TestClient, checkpoint, set_peer, wait }
 import ./helpers/calendar { new_york, wait_until }
 import ./helpers/inbox { mail_to, quiet_checkpoint }
 import ./helpers/pairing { shown }
+import ./helpers/scenes { play_club, play_pair, trio }
 import ./helpers/scheduling { accept, book, call_off_next, propose, proposed, terms }
-import ./languages { play_club }
-import ./meetings { play_pair }
-import ./proposals { trio }
+import ./proposals
 
 with scenarios
 

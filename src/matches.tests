@@ -3,7 +3,8 @@ import server/scenarios
 import ./helpers/accounts { joined, signed_in }
 import ./helpers/club_members { ann_and_bo, change_profile, language_id, member, names_found }
 import ./helpers/pairing { invitation }
-import ./languages { play_club }
+import ./helpers/scenes { play_club }
+import ./languages
 import ./people
 
 with scenarios

@@ -4,22 +4,13 @@ import test_tabs { BrowserTab, css }
 import server/scenarios { TestClient, anonymous, becomes_true, kill, start, wait }
 import ../share/sides { Both }
 import ./helpers/accounts { joined, sign_in_by_form, signed_in }
-import ./helpers/club_members { ann_and_bo, member }
+import ./helpers/club_members { member }
 import ./helpers/entries { confirm_newest, correct_newest, counted, entry, newest }
 import ./helpers/pairing { end_partnership, invitation, overview, pair_up }
-import ./languages { play_club }
+import ./helpers/scenes { play_pair }
 import ./partners { totals_shown, turns }
 
 with scenarios
-
-// Plays a scene with Ann, Bo and the id of their partnership. English, which Ann teaches, is its
-// first language, and Spanish is its second.
-pub fn play_pair(scene: fn(TestClient, TestClient, Str)) {
-  play_club(() => {
-    (ann, bo) = ann_and_bo()
-    scene(ann, bo, pair_up(ann, bo))
-  })
-}
 
 fn delete_newest(client: TestClient, id: Str) {
   client.send(Server.meetings.delete(Seen.of(newest(client, id))))

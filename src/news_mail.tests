@@ -6,9 +6,9 @@ import ./helpers/club_members { ann_and_bo, ann_and_cy, change_profile, member }
 import ./helpers/entries { correct_newest, entry }
 import ./helpers/inbox { mail_to, sent_to }
 import ./helpers/pairing { invitation, invite_in, overview, pair_up, received }
+import ./helpers/scenes { play_club, play_pair }
 import ./invitations
-import ./languages { play_club }
-import ./meetings { play_pair }
+import ./meetings
 import ./people
 import ./state { Note, UserName }
 

@@ -6,8 +6,8 @@ import server/scenarios
 import ./helpers/accounts { signed_in }
 import ./helpers/club_members { language_id, listed_as, names_found, names_listed, rename }
 import ./helpers/pairing { invite_in, overview }
+import ./helpers/scenes { play_club_with_plans, play_saved }
 import ./languages { Wording }
-import ./main { play_with_files }
 import ./profiles
 import ./rows/language { LanguageName }
 
@@ -18,23 +18,6 @@ const two_lines: LanguageName = "Old\nNorse"
 const saved_files = embed "old_club/"
 
 fn play_old_club(scene: fn()) { play_saved(saved_files, scene) }
-
-// The program saved club_with_plans/ at commit ef5b3b7. Ann has plans with both Bo and Cy, at "The
-// café" on 9 March at 23:00 UTC. It has the common languages, and one whose name is invisible.
-const files_with_plans = embed "club_with_plans/"
-
-pub fn play_club_with_plans(scene: fn()) { play_saved(files_with_plans, scene) }
-
-fn play_saved(saved: [(Str, [u8])], scene: fn()) {
-  paths = saved.map(((name, _)) => Text("data/{name}"))
-  var files = List<(Str, [u8])>()
-  for i, path in paths { files.push((path, saved[i].1)) }
-  play_with_files(files, () => {
-    // Every scene uses the same idempotency keys, so the replies that were saved have to expire.
-    scenarios.wait(48h)
-    scene()
-  })
-}
 
 test "an old club opens with all of its languages, and with every profile as it was" {
   play_old_club(() => {

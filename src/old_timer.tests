@@ -5,8 +5,8 @@ import ./booking_screens { tab_in }
 import ./helpers/accounts { signed_in }
 import ./helpers/calendar { wait_until }
 import ./helpers/entries { confirm_newest, entry }
-import ./meetings { play_pair }
-import ./usual_time { play_tuesdays }
+import ./helpers/scenes { play_pair, play_tuesdays }
+import ./meetings
 
 with scenarios
 

@@ -5,8 +5,9 @@ import ./helpers/accounts { joined, signed_in }
 import ./helpers/club_members { change_profile, language_id, member }
 import ./helpers/entries { confirm_newest, correct_newest, counted, entry, newest }
 import ./helpers/pairing { end_partnership, pair_up }
+import ./helpers/scenes { play_pair }
 import ./languages
-import ./meetings { Entry, Record, play_pair }
+import ./meetings { Entry, Record }
 
 with scenarios
 

@@ -3,26 +3,11 @@ import server/scenarios { wait }
 import ./helpers/accounts { joined, signed_in }
 import ./helpers/calendar { wait_until }
 import ./helpers/pairing { end_partnership, overview, pair_up, shown }
+import ./helpers/scenes { Trio, play_planned }
 import ./helpers/scheduling { book, booked_starts, propose, terms }
-import ./old_club { play_club_with_plans }
 import ./partners
-import ./proposals { Trio }
 
 with scenarios
-
-// Ann has plans with both Bo and Cy, for 9 March at 18:00.
-pub fn play_planned(scene: fn(Trio)) {
-  play_club_with_plans(() => {
-    ids = overview(signed_in("ann")).current.map(it => it.standing.id)
-    scene(Trio {
-      ann: signed_in("ann"),
-      bo: signed_in("bo"),
-      cy: signed_in("cy"),
-      with_bo: ids[0],
-      with_cy: ids[1],
-    })
-  })
-}
 
 const plan_line = "Not agreed Tue, Mar 9, 2027, 6:00 PM · The café"
 

@@ -2,7 +2,8 @@ import test_tabs { BrowserTab, css, role }
 import server/scenarios
 import ./helpers/accounts { joined, signed_in }
 import ./helpers/club_members { change_profile, language_id, member }
-import ./languages { Wording, play_club }
+import ./helpers/scenes { play_club }
+import ./languages { Wording }
 
 with scenarios
 

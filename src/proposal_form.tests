@@ -8,13 +8,11 @@ import ./helpers/accounts { signed_in }
 import ./helpers/calendar { wait_until }
 import ./helpers/inbox { mail_to, quiet_checkpoint }
 import ./helpers/pairing { shown }
+import ./helpers/scenes { Trio, play_planned, play_tuesdays }
 import ./helpers/scheduling {
   accept, book, booked_starts, call_off_next, next_booked, propose, terms,
 }
 import ./partners
-import ./plans { play_planned }
-import ./proposals { Trio }
-import ./usual_time { play_tuesdays }
 
 with scenarios
 

@@ -1,23 +1,11 @@
-import server/scenarios { TestClient }
+import server/scenarios
 import ./helpers/accounts { joined, signed_in }
 import ./helpers/calendar { utc, wait_until }
-import ./helpers/club_members { member }
-import ./helpers/pairing { pair_up, shown }
+import ./helpers/pairing { shown }
+import ./helpers/scenes { Trio, play_club, play_pair, trio }
 import ./helpers/scheduling { propose, proposed, proposing, terms }
-import ./languages { play_club }
-import ./meetings { play_pair }
 
 with scenarios
-
-// Ann teaches English to both Bo and Cy.
-pub data Trio { ann: TestClient, bo: TestClient, cy: TestClient, with_bo: Text, with_cy: Text }
-
-pub fn trio() -> Trio {
-  ann = member("ann", speaks: ["English"], learning: ["Spanish", "French"])
-  bo = member("bo", speaks: ["Spanish"], learning: ["English"])
-  cy = member("cy", speaks: ["French"], learning: ["English"])
-  Trio { with_bo: pair_up(ann, bo), with_cy: pair_up(ann, cy), ann, bo, cy }
-}
 
 test "both partners are sent a proposal, which its sender withdraws or the other declines" {
   play_pair((ann, bo, id) => {

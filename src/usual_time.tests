@@ -2,21 +2,11 @@ import server/scenarios
 import ./helpers/accounts { joined, signed_in }
 import ./helpers/calendar { wait_until }
 import ./helpers/pairing { end_partnership }
+import ./helpers/scenes { Trio, play_club, play_tuesdays, trio }
 import ./helpers/scheduling { book, propose, terms, usual_terms }
-import ./languages { play_club }
-import ./proposals { Terms, Trio, trio }
+import ./proposals { Terms }
 
 with scenarios
-
-// Ann and Bo have booked 45 minutes at 18:00 on 9 and 16 March.
-pub fn play_tuesdays(scene: fn(Trio)) {
-  play_club(() => {
-    club = trio()
-    tuesdays = Terms { ..terms("2027-03-09 18:00", length: 45, weeks: 2), note: "Bring a book" }
-    book(club.ann, club.bo, club.with_bo, tuesdays)
-    scene(club)
-  })
-}
 
 fn tuesday(day: Str) -> Terms { terms("{day} 18:00", length: 45) }
 
