@@ -1,7 +1,7 @@
 // Proposals and bookings, through the page.
 import calls { Seen }
 import test_tabs { BrowserTab, css }
-import server/scenarios { TestClient, becomes_true, wait }
+import server/scenarios { becomes_true, wait }
 import ./bookings
 import ./helpers/accounts { signed_in }
 import ./helpers/calendar { wait_until }
@@ -10,24 +10,14 @@ import ./helpers/entries { counted, entry, newest }
 import ./helpers/pairing { shown }
 import ./helpers/scenes { Trio, play_booked, play_club, play_pair, play_uneven, trio }
 import ./helpers/scheduling { book, booked_starts, call_off_next, next_booked, propose, terms }
+import ./helpers/screens { booked_rows, tab_in, turns, type_minutes }
 import ./meetings
-import ./partners { turns }
+import ./partners
 import ./proposals { Terms }
 
 with scenarios
 
 fn proposal_times(tab: BrowserTab) -> List<Text> { tab.texts(css(".proposal .times li")) }
-
-fn booked_rows(tab: BrowserTab) -> List<Text> { tab.texts(css("#booked li > div")) }
-
-pub fn tab_in(client: TestClient, zone: Str, address: Str) -> BrowserTab {
-  browser = "{client.name} in {zone}"
-  client.open_tab("/", browser: browser).close()  // This signs that browser in.
-  tab = test_tabs.open_blank_tab(browser: browser)
-  tab.set_time_zone(zone)
-  tab.visit(address)
-  tab
-}
 
 test "one partner proposes three weeks, and both see them in the club's zone once they're accepted"
     with test_tabs {
@@ -284,8 +274,7 @@ test "for 14 days both are asked for a booking's minutes, unless they're entered
     hers = club.ann.open_tab("/")
     hers.click("Enter minutes with bo for Tue, Mar 9, 2027")
     expect hers.value("Day you met") == "2027-03-09"
-    hers.type("Minutes in English", "30")
-    hers.type("Minutes in Spanish", "30")
+    type_minutes(hers, "30", "30")
     hers.click("Send minutes")
     expect hers.is_visible("Sent to bo to confirm.") and not hers.is_visible(css("dialog"))
     hers.close()

@@ -1,43 +1,36 @@
 // The day that's filled in for a meeting's minutes.
 import test_tabs { BrowserTab, css }
 import server/scenarios { wait }
-import ./booking_screens { tab_in }
 import ./helpers/accounts { signed_in }
 import ./helpers/calendar { wait_until }
 import ./helpers/entries { entry }
 import ./helpers/pairing { shown }
 import ./helpers/scenes { play_tuesdays }
 import ./helpers/scheduling { book, call_off_next, terms }
+import ./helpers/screens { local_tab, tab_in, type_minutes }
 import ./meetings
 
 with scenarios
 
-fn anns_tab(address: Str) -> BrowserTab { tab_in(signed_in("ann"), "America/New_York", address) }
-
 fn day_at(now: Str, id: Str) -> Text {
   wait_until(now)
-  tab = anns_tab("/partners/{id}")
+  tab = local_tab("ann", "/partners/{id}")
   tab.click("Enter minutes")
   day = tab.value("Day you met")
   tab.close()
   day
 }
 
-fn type_minutes(tab: BrowserTab) {
-  tab.type("Minutes in English", "20")
-  tab.type("Minutes in Spanish", "25")
-}
-
 fn send_for_day_filled_in(tab: BrowserTab) -> Text {
   tab.click("Enter minutes")
   day = tab.value("Day you met")
-  type_minutes(tab)
+  type_minutes(tab, "20", "25")
   tab.click("Send minutes")
   day
 }
 
 fn questions_for(name: Str) -> List<Text> {
-  tab = tab_in(signed_in(name), "America/New_York", "/")
+  tab = local_tab(name, "/")
   asked = tab.texts(css(".question .detail"))
   tab.close()
   asked
@@ -52,7 +45,7 @@ test "Enter minutes has the latest booking that has begun and has no entry, and 
     expect day_at("2027-03-10 09:00", id) == "2027-03-09"
 
     wait_until("2027-03-17 09:00")
-    hers = anns_tab("/partners/{id}")
+    hers = local_tab("ann", "/partners/{id}")
     expect send_for_day_filled_in(hers) == "2027-03-16"
     for name in ["ann", "bo"] {
       expect questions_for(name) == ["How did you spend the time on Tue, Mar 9, 2027?"]
@@ -84,13 +77,13 @@ test "if the partner enters the day while the form is open, it stays, and isn't 
   play_tuesdays(club => {
     id = club.with_bo
     wait_until("2027-03-17 09:00")
-    hers = anns_tab("/partners/{id}")
+    hers = local_tab("ann", "/partners/{id}")
     hers.click("Enter minutes")
     has_begun_typing = each(true, false)
-    if has_begun_typing { type_minutes(hers) }
+    if has_begun_typing { type_minutes(hers, "20", "25") }
     signed_in("bo").send(Server.meetings.enter(id, entry(20, 25, "2027-03-16")))
     wait(5s)
-    if not has_begun_typing { type_minutes(hers) }
+    if not has_begun_typing { type_minutes(hers, "20", "25") }
 
     expect hers.value("Day you met") == "2027-03-16"
     hers.click("Send minutes")
@@ -111,14 +104,14 @@ fn play_late_meeting(scene: fn(Text)) {
 
 fn tap_at(now: Str, id: Str) {
   wait_until(now)
-  timer = anns_tab("/partners/{id}/timer")
+  timer = local_tab("ann", "/partners/{id}/timer")
   timer.click(css(".clock", showing: "English"))
   timer.close()
 }
 
 fn day_finished_at(now: Str, id: Str) -> Text {
   wait_until(now)
-  timer = anns_tab("/partners/{id}/timer")
+  timer = local_tab("ann", "/partners/{id}/timer")
   timer.click("Finish")
   day = timer.value("Day you met")
   timer.close()
@@ -141,7 +134,7 @@ test "otherwise the timer has the day of its last tap" with test_tabs {
   play_late_meeting(id => {
     tap_at("2027-03-01 12:00", id)
     expect day_finished_at("2027-03-03 00:10", id) == "2027-03-01"
-    timer = anns_tab("/partners/{id}/timer")
+    timer = local_tab("ann", "/partners/{id}/timer")
     timer.click("Start over")
     timer.click("Reset")
     timer.close()

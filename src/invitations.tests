@@ -10,6 +10,7 @@ import ./helpers/club_members {
 import ./helpers/entries { confirm_newest, correct_newest, entry }
 import ./helpers/pairing { end_partnership, invitation, invite_in, overview, pair_up, received }
 import ./helpers/scenes { play_club, play_pair }
+import ./helpers/screens { totals_shown }
 import ./languages
 import ./meetings
 import ./partners { Overview }
@@ -483,7 +484,7 @@ test "a past partner stays on the first screen while they're invited again" with
     expect hers.is_visible("hasn't answered yet") and his.is_visible("Accept ann")
     expect hers.is_visible("No partners at the moment")
     his.click("Your meetings with ann")
-    expect his.texts(css(".balance dl div")) == ["English 10 min", "Spanish 50 min"]
+    expect totals_shown(his) == ["English 10 min", "Spanish 50 min"]
 
     move = each(Move.accept, Move.decline, Move.withdraw)
     match move {

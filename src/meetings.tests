@@ -1,6 +1,6 @@
 import json
 import tasks
-import test_tabs { BrowserTab, css }
+import test_tabs { css }
 import server/scenarios { TestClient, anonymous, becomes_true, kill, start, wait }
 import ../share/sides { Both }
 import ./helpers/accounts { joined, sign_in_by_form, signed_in }
@@ -8,7 +8,8 @@ import ./helpers/club_members { member }
 import ./helpers/entries { confirm_newest, correct_newest, counted, entry, newest }
 import ./helpers/pairing { end_partnership, invitation, overview, pair_up }
 import ./helpers/scenes { play_pair }
-import ./partners { totals_shown, turns }
+import ./helpers/screens { entry_rows, totals_shown, turns, type_minutes }
+import ./partners
 
 with scenarios
 
@@ -174,15 +175,6 @@ test "a confirmation outlasts a crash, and can be sent again" {
 
 // ## Through the page
 
-fn type_minutes(tab: BrowserTab, english: Str, spanish: Str) {
-  tab.type("Minutes in English", english)
-  tab.type("Minutes in Spanish", spanish)
-}
-
-fn rows(tab: BrowserTab) -> List<Text> {
-  tab.texts(css("tbody td:nth-child(-n+4)")).chunks(4).map(cells => cells.join(" | "))
-}
-
 test "one partner enters the minutes, the other corrects them, and the first confirms"
     with test_tabs {
   play_pair((ann, bo, id) => {
@@ -190,7 +182,7 @@ test "one partner enters the minutes, the other corrects them, and the first con
     his.click("Enter minutes")
     type_minutes(his, "10", "50")
     his.click("Send minutes")
-    expect rows(his) == ["Mar 1, 2027 | 10 | 50 | Waiting for ann"]
+    expect entry_rows(his) == ["Mar 1, 2027 | 10 | 50 | Waiting for ann"]
     expect his.texts(css("thead th"))[1..3] == ["English", "Spanish"]
     expect totals_shown(his) == ["English 0 min", "Spanish 0 min"]
       and his.count(css(".to-confirm")) == 0
@@ -202,9 +194,9 @@ test "one partner enters the minutes, the other corrects them, and the first con
     hers.click("Save changes")
     expect hers.count(css(".to-confirm")) == 0
 
-    expect becomes_true(10s, () => rows(his) == ["Mar 1, 2027 | 25 | 35 | Waiting for you"])
+    expect becomes_true(10s, () => entry_rows(his) == ["Mar 1, 2027 | 25 | 35 | Waiting for you"])
     his.click("Confirm")
-    expect rows(his) == ["Mar 1, 2027 | 25 | 35 | Counted"]
+    expect entry_rows(his) == ["Mar 1, 2027 | 25 | 35 | Counted"]
     expect turns(his) == ["35 min English", "25 min Spanish"]
   })
 }
@@ -220,7 +212,7 @@ test "editing confirmed minutes warns first, and both partners see what had been
     expect tab.has_text(css("dialog"), "Editing cancels the confirmation.")
     type_minutes(tab, "45", "15")
     tab.click("Save changes")
-    expect rows(tab) == [
+    expect entry_rows(tab) == [
       "Feb 22, 2027 | 45 | 15 | Waiting for bo (was 40 and 20)",
       "Jan 4, 2027 | 1 | 2 | Waiting for bo",
     ]
@@ -229,7 +221,7 @@ test "editing confirmed minutes warns first, and both partners see what had been
 
     tab.click("Delete Jan 4, 2027")
     tab.click(css("dialog button", text: "Delete"))
-    expect rows(tab).size == 1 and not tab.is_visible("Delete Feb 22, 2027")
+    expect entry_rows(tab).size == 1 and not tab.is_visible("Delete Feb 22, 2027")
   })
 }
 
@@ -263,7 +255,7 @@ test "mistakes are explained, and the entry is saved once whatever the network d
     tab.set_network(each(:lost_request(1), :lost_reply(1), :repeat(5s)))
     tab.click("Send minutes")
     wait(45s)
-    expect rows(tab) == ["Feb 28, 2027 | 5 | 20 | Waiting for bo"]
+    expect entry_rows(tab) == ["Feb 28, 2027 | 5 | 20 | Waiting for bo"]
       and not tab.is_visible(css("dialog"))
   })
 }
@@ -292,7 +284,7 @@ test "the timer says when to switch, lasts through a reload, and fills in the en
 
     tab.click("Finish")
     tab.click("Send minutes")
-    expect rows(tab)[0] == "Mar 1, 2027 | 2 | 3 | Waiting for bo"
+    expect entry_rows(tab)[0] == "Mar 1, 2027 | 2 | 3 | Waiting for bo"
     tab.click("Timer")
     expect tab.texts(css(".time")) == ["0:00", "0:00"]
   })

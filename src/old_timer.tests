@@ -1,18 +1,15 @@
 // A timer that was left unsent after its meeting.
 import test_tabs { BrowserTab, css }
 import server/scenarios { wait }
-import ./booking_screens { tab_in }
-import ./helpers/accounts { signed_in }
 import ./helpers/calendar { wait_until }
 import ./helpers/entries { confirm_newest, entry }
 import ./helpers/scenes { play_pair, play_tuesdays }
+import ./helpers/screens { local_tab }
 import ./meetings
 
 with scenarios
 
-fn anns_timer(id: Str) -> BrowserTab {
-  tab_in(signed_in("ann"), "America/New_York", "/partners/{id}/timer")
-}
+fn anns_timer(id: Str) -> BrowserTab { local_tab("ann", "/partners/{id}/timer") }
 
 fn tap(timer: BrowserTab, language: Str) { timer.click(css(".clock", showing: language)) }
 

@@ -6,14 +6,11 @@ import ./helpers/club_members { change_profile, language_id, member }
 import ./helpers/entries { confirm_newest, correct_newest, counted, entry, newest }
 import ./helpers/pairing { end_partnership, pair_up }
 import ./helpers/scenes { play_pair }
+import ./helpers/screens { totals_shown, turns }
 import ./languages
 import ./meetings { Entry, Record }
 
 with scenarios
-
-pub fn turns(tab: BrowserTab) -> List<Text> { tab.texts(css(".turns li")) }
-
-pub fn totals_shown(tab: BrowserTab) -> List<Text> { tab.texts(css(".balance dl div")) }
 
 test "both partners see the same totals and split, from confirmed minutes alone" with test_tabs {
   play_pair((ann, bo, id) => {

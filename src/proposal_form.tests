@@ -2,7 +2,6 @@
 import calls { Seen }
 import test_tabs { BrowserTab }
 import server/scenarios { TestClient, wait }
-import ./booking_screens { tab_in }
 import ./bookings
 import ./helpers/accounts { signed_in }
 import ./helpers/calendar { wait_until }
@@ -12,6 +11,7 @@ import ./helpers/scenes { Trio, play_planned, play_tuesdays }
 import ./helpers/scheduling {
   accept, book, booked_starts, call_off_next, next_booked, propose, terms,
 }
+import ./helpers/screens { tab_in }
 import ./partners
 
 with scenarios
