@@ -2,17 +2,15 @@
 import calls { Seen }
 import test_tabs { BrowserTab, css }
 import server/scenarios { becomes_true, wait }
-import ./bookings
 import ./helpers/accounts { signed_in }
 import ./helpers/calendar { wait_until }
 import ./helpers/club_members { change_profile }
-import ./helpers/entries { counted, entry, newest }
+import ./helpers/entries { counted, newest }
 import ./helpers/pairing { shown }
 import ./helpers/scenes { Trio, play_booked, play_club, play_pair, play_uneven, trio }
-import ./helpers/scheduling { book, booked_starts, call_off_next, next_booked, propose, terms }
+import ./helpers/scheduling { book, booked_starts, propose, terms }
 import ./helpers/screens { booked_rows, tab_in, turns, type_minutes }
 import ./meetings
-import ./partners
 import ./proposals { Terms }
 
 with scenarios
@@ -185,68 +183,6 @@ test "the split is of the next booking's length, or of a shorter one that either
     his.click("Call it off")
     expect turns(his) == ["33 min Spanish", "12 min English"]
     expect his.texts(css(".segmented button")) == ["30", "45"]
-  })
-}
-
-fn shares(tab: BrowserTab) -> List<Text> { tab.texts(css(".clock > span:last-child")) }
-
-test "a started timer keeps its length when the booking ends, until it's started over"
-    with test_tabs {
-  set_time_limit(120s)
-  play_uneven(club => {
-    (ann, id) = (club.ann, club.with_bo)
-    wait_until("2027-03-02 18:10")
-    timer = ann.open_tab("/partners/{id}/timer")
-    timer.click(css(".clock", showing: "Spanish"))
-    timer.click("Pause")
-    wait_until("2027-03-02 19:35")
-    wait(5s)
-    expect shares(timer) == ["of 55 min", "of 35 min"]
-    club.bo.send(Server.meetings.enter(id, entry(35, 55, "2027-03-02")))
-    timer.reload()
-    timer.click(css(".clock", showing: "English"))
-    expect shares(timer) == ["of 55 min", "of 35 min"]
-    expect timer.is_visible("35 minutes left in English")
-
-    home = ann.open_tab("/")
-    expect turns(home)[..2] == ["33 min Spanish", "12 min English"]
-    home.click("Call off Thu, Mar 4, 2027, 6:00 PM")
-    home.click("Call it off")
-    expect turns(home)[..2] == ["40 min Spanish", "20 min English"]
-
-    timer.click("Start over")
-    timer.click("Reset")
-    expect becomes_true(10s, () => shares(timer) == ["of 40 min", "of 20 min"])
-  })
-}
-
-test "a timer keeps the length that was last chosen, even if its device was asleep then"
-    with test_tabs {
-  play_uneven(club => {
-    id = club.with_bo
-    wait_until("2027-03-02 18:10")
-    timer = club.ann.open_tab("/partners/{id}/timer")
-    timer.click(css(".clock", showing: "Spanish"))
-    timer.close()
-    club.bo.send(Server.bookings.set_split_length(id, next_booked(club.bo, id), 30))
-    wait_until("2027-03-02 19:35")
-    expect shares(club.ann.open_tab("/partners/{id}/timer")) == ["of 25 min", "of 5 min"]
-  })
-}
-
-test "until a booking ends, a started timer follows the pair's choices and call-offs"
-    with test_tabs {
-  play_uneven(club => {
-    (bo, id) = (club.bo, club.with_bo)
-    timer = club.ann.open_tab("/partners/{id}/timer")
-    timer.click(css(".clock", showing: "Spanish"))
-    bo.send(Server.bookings.set_split_length(id, next_booked(bo, id), 30))
-    expect becomes_true(10s, () => shares(timer) == ["of 25 min", "of 5 min"])
-    call_off_next(bo, id)
-    expect becomes_true(10s, () => shares(timer) == ["of 33 min", "of 12 min"])
-    call_off_next(bo, id)
-    bo.send(Server.partners.set_length(id, 100))
-    expect becomes_true(10s, () => shares(timer) == ["of 60 min", "of 40 min"])
   })
 }
 

@@ -1,4 +1,4 @@
-// The day that's filled in for a meeting's minutes.
+// The day that "Enter minutes" fills in. timer.tests has the timer's.
 import test_tabs { BrowserTab, css }
 import server/scenarios { wait }
 import ./helpers/accounts { signed_in }
@@ -6,8 +6,8 @@ import ./helpers/calendar { wait_until }
 import ./helpers/entries { entry }
 import ./helpers/pairing { shown }
 import ./helpers/scenes { play_tuesdays }
-import ./helpers/scheduling { book, call_off_next, terms }
-import ./helpers/screens { local_tab, tab_in, type_minutes }
+import ./helpers/scheduling { book, terms }
+import ./helpers/screens { local_tab, type_minutes }
 import ./meetings
 
 with scenarios
@@ -89,82 +89,5 @@ test "if the partner enters the day while the form is open, it stays, and isn't 
     hers.click("Send minutes")
     expect hers.has_text(css("dialog"), "One of you has already entered that day.")
     expect shown(signed_in("bo"), id).to_confirm.is_empty()
-  })
-}
-
-// ## The timer
-
-// Ann and Cy have booked an hour from 23:30 on 2 March. The scene is given their partnership's id.
-fn play_late_meeting(scene: fn(Text)) {
-  play_tuesdays(club => {
-    book(club.ann, club.cy, club.with_cy, terms("2027-03-02 23:30"))
-    scene(club.with_cy)
-  })
-}
-
-fn tap_at(now: Str, id: Str) {
-  wait_until(now)
-  timer = local_tab("ann", "/partners/{id}/timer")
-  timer.click(css(".clock", showing: "English"))
-  timer.close()
-}
-
-fn day_finished_at(now: Str, id: Str) -> Text {
-  wait_until(now)
-  timer = local_tab("ann", "/partners/{id}/timer")
-  timer.click("Finish")
-  day = timer.value("Day you met")
-  timer.close()
-  day
-}
-
-test "the timer has a booking's day if it was last tapped during it, however late it's finished"
-    with test_tabs {
-  set_time_limit(120s)
-  play_late_meeting(id => {
-    tap_at("2027-03-03 00:10", id)
-    for now in ["2027-03-03 00:20", "2027-03-03 09:00", "2027-03-18 09:00"] {
-      expect day_finished_at(now, id) == "2027-03-02"
-    }
-  })
-}
-
-test "otherwise the timer has the day of its last tap" with test_tabs {
-  set_time_limit(120s)
-  play_late_meeting(id => {
-    tap_at("2027-03-01 12:00", id)
-    expect day_finished_at("2027-03-03 00:10", id) == "2027-03-01"
-    timer = local_tab("ann", "/partners/{id}/timer")
-    timer.click("Start over")
-    timer.click("Reset")
-    timer.close()
-
-    tap_at("2027-03-03 00:29", id)
-    tap_at("2027-03-03 00:30", id)
-    for now in ["2027-03-03 09:00", "2027-03-18 09:00"] {
-      expect day_finished_at(now, id) == "2027-03-03"
-    }
-  })
-}
-
-test "the timer doesn't go by a booking that has been called off" with test_tabs {
-  play_late_meeting(id => {
-    tap_at("2027-03-03 00:10", id)
-    call_off_next(signed_in("cy"), id)
-    expect day_finished_at("2027-03-03 00:20", id) == "2027-03-03"
-  })
-}
-
-test "on a device in a far zone, a booking's day is still the club's" with test_tabs {
-  play_tuesdays(club => {
-    wait_until("2027-03-09 18:00")
-    tab = tab_in(signed_in("ann"), "Asia/Tokyo", "/partners/{club.with_bo}")
-    tab.click("Enter minutes")
-    expect tab.value("Day you met") == "2027-03-09"
-    tab.click("Cancel")
-    tab.click("Timer")
-    tab.click(css(".clock", showing: "English"))
-    tab.click("Finish")
-    expect tab.value("Day you met") == "2027-03-09"
   })
 }

@@ -1,4 +1,4 @@
-// Scenes run the real main on a simulated network, disk and clock. meetings.tests has examples.
+// Scenes run the real main on a simulated network, disk and clock. Their helpers are in helpers/.
 import server/scenarios
 import ./helpers/accounts { joined }  // so that stet eval has it
 

@@ -3,10 +3,9 @@ import tasks
 import test_tabs { css }
 import server/scenarios { TestClient, anonymous, becomes_true, kill, start, wait }
 import ../share/sides { Both }
-import ./helpers/accounts { joined, sign_in_by_form, signed_in }
-import ./helpers/club_members { member }
+import ./helpers/accounts { joined, signed_in }
 import ./helpers/entries { confirm_newest, correct_newest, counted, entry, newest }
-import ./helpers/pairing { end_partnership, invitation, overview, pair_up }
+import ./helpers/pairing { end_partnership, invitation, overview }
 import ./helpers/scenes { play_pair }
 import ./helpers/screens { entry_rows, totals_shown, turns, type_minutes }
 import ./partners
@@ -257,86 +256,5 @@ test "mistakes are explained, and the entry is saved once whatever the network d
     wait(45s)
     expect entry_rows(tab) == ["Feb 28, 2027 | 5 | 20 | Waiting for bo"]
       and not tab.is_visible(css("dialog"))
-  })
-}
-
-test "the timer says when to switch, lasts through a reload, and fills in the entry"
-    with test_tabs {
-  play_pair((ann, bo, id) => {
-    ann.send(Server.meetings.enter(id, entry(31, 29)))
-    confirm_newest(bo, id)
-    ann.send(Server.partners.set_length(id, 4))
-    tab = ann.open_tab("/partners/{id}/timer")
-    expect tab.texts(css(".clock")) == ["Spanish 0:00 of 3 min", "English 0:00 of 1 min"]
-    tab.click(css(".clock", showing: "Spanish"))
-    wait(65.5s)
-    expect tab.texts(css(".time")) == ["1:05", "0:00"]
-      and tab.is_visible("2 minutes left in Spanish")
-    expect tab.attribute(css(".learn .track span"), "style")?.contains("width: 36%") == true
-    tab.reload()
-    wait(2m)
-    expect tab.is_visible("Time to switch to English")
-    tab.click(css(".clock", showing: "English"))
-    wait(2m)
-    expect tab.is_visible("Both languages have had their time")
-    tab.click("Pause")
-    wait(2m)
-
-    tab.click("Finish")
-    tab.click("Send minutes")
-    expect entry_rows(tab)[0] == "Mar 1, 2027 | 2 | 3 | Waiting for bo"
-    tab.click("Timer")
-    expect tab.texts(css(".time")) == ["0:00", "0:00"]
-  })
-}
-
-test "a timer that's finished days later enters the day of the meeting, and so not twice"
-    with test_tabs {
-  play_pair((ann, bo, id) => {
-    at_the_meeting = ann.open_tab("/partners/{id}/timer")
-    at_the_meeting.click(css(".clock", showing: "English"))
-    wait(65.5s)
-    if each(true, false) { at_the_meeting.click("Pause") }
-    at_the_meeting.close()
-    bo.send(Server.meetings.enter(id, entry(1, 0, "2027-03-01")))
-    wait(48h)
-
-    tab = ann.open_tab("/partners/{id}/timer")
-    tab.click("Finish")
-    expect tab.value("Day you met") == "2027-03-01"
-    tab.click("Send minutes")
-    expect tab.has_text(css("dialog"), "One of you has already entered that day.")
-  })
-}
-
-test "signing out erases the timer, for its owner and for whoever signs in next" with test_tabs {
-  play_pair((ann, _, id) => {
-    tab = ann.open_tab("/partners/{id}/timer")
-    tab.click(css(".clock", showing: "English"))
-    wait(65.5s)
-    if each(false, true) { tab.click("Pause") }
-    expect tab.texts(css(".time")) == ["1:05", "0:00"]
-
-    tab.click("Account menu")
-    tab.click("Sign out")
-    expect tab.is_visible("Sign in")
-
-    sign_in_by_form(tab, each("ann", "bo"), "a-password")
-    tab.visit("/partners/{id}/timer")
-    expect tab.texts(css(".time")) == ["0:00", "0:00"] and tab.is_visible("Open in English")
-  })
-}
-
-test "each partnership has a timer of its own" with test_tabs {
-  play_pair((ann, _, with_bo) => {
-    with_cy = pair_up(ann, member("cy", speaks: ["Spanish"], learning: ["English"]))
-    tab = ann.open_tab("/partners/{with_bo}/timer")
-    tab.click(css(".clock", showing: "English"))
-    wait(65.5s)
-    tab.click("Pause")
-    tab.visit("/partners/{with_cy}/timer")
-    expect tab.texts(css(".time")) == ["0:00", "0:00"]
-    tab.visit("/partners/{with_bo}/timer")
-    expect tab.texts(css(".time")) == ["1:05", "0:00"]
   })
 }

@@ -8,9 +8,7 @@ import ./helpers/calendar { wait_until }
 import ./helpers/inbox { mail_to, quiet_checkpoint }
 import ./helpers/pairing { shown }
 import ./helpers/scenes { Trio, play_planned, play_tuesdays }
-import ./helpers/scheduling {
-  accept, book, booked_starts, call_off_next, next_booked, propose, terms,
-}
+import ./helpers/scheduling { accept, book, booked_starts, call_off_next, next_booked, propose, terms }
 import ./helpers/screens { tab_in }
 import ./partners
 
