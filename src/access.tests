@@ -12,7 +12,9 @@ import ./helpers/club_members { ann_and_bo, change_profile, language_id, member 
 import ./helpers/entries { confirm_newest, correct_newest, counted, entry, newest }
 import ./helpers/pairing { end_partnership, invitation, pair_up, received }
 import ./helpers/scenes { Trio, play_club, trio }
-import ./helpers/scheduling { book, call_off_next, next_booked, propose, proposed, proposing, terms, usual_terms }
+import ./helpers/scheduling {
+  book, call_off_next, next_booked, propose, proposed, proposing, terms, usual_terms,
+}
 import ./invitations
 import ./languages
 import ./main { play }

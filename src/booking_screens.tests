@@ -2,7 +2,7 @@
 import calls { Seen }
 import test_tabs { BrowserTab, css }
 import server/scenarios { becomes_true, wait }
-import ./helpers/accounts { signed_in }
+import ./helpers/accounts { set_disabled, signed_in }
 import ./helpers/calendar { wait_until }
 import ./helpers/club_members { change_profile }
 import ./helpers/entries { counted, newest }
@@ -131,6 +131,23 @@ test "a proposal goes from both screens when it's withdrawn or declined, or laps
 
     expect becomes_true(10s, () => [hers, his].all(tab => proposal_times(tab).is_empty()))
     expect booked_starts(ann, id).is_empty()
+  })
+}
+
+test "a disabled member is shown as having left, and their proposal can only be declined"
+    with test_tabs {
+  play_pair((ann, bo, id) => {
+    propose(bo, id, terms("2027-03-09 18:00"))
+    set_disabled("bo", true)
+    tab = ann.open_tab("/")
+    expect tab.texts(css(".proposal .badge")) == ["Has left the club"]
+    expect tab.texts(css("article .badge")) == ["Has left the club", "Has left the club"]
+    expect tab.is_disabled("Accept bo's proposal")
+
+    tab.click("Your meetings with bo")
+    expect tab.is_visible("bo has left the club.")
+    tab.click("Decline bo's proposal")
+    expect proposal_times(tab).is_empty() and shown(ann, id).proposal is none
   })
 }
 

@@ -5,7 +5,10 @@ import ./helpers/calendar { utc, wait_until }
 import ./helpers/entries { counted, entry }
 import ./helpers/pairing { end_partnership, overview, pair_up, shown }
 import ./helpers/scenes { Trio, play_booked, play_club, play_pair, trio }
-import ./helpers/scheduling { accept, accepting, book, booked_starts, call_off_next, next_booked, propose, proposed, proposing, terms }
+import ./helpers/scheduling {
+  accept, accepting, book, booked_starts, call_off_next, next_booked, propose, proposed, proposing,
+  terms,
+}
 import ./meetings
 import ./partners
 import ./people

@@ -4,7 +4,9 @@ import test_tabs { BrowserTab, css }
 import server/scenarios { TestClient, becomes_true, move_clock, wait }
 import ../share/sides { Side }
 import ./helpers/accounts { id_of, signed_in }
-import ./helpers/club_members { ann_and_bo, ann_and_cy, change_profile, language_id, member, names_found }
+import ./helpers/club_members {
+  ann_and_bo, ann_and_cy, change_profile, language_id, member, names_found,
+}
 import ./helpers/entries { confirm_newest, correct_newest, entry }
 import ./helpers/pairing { end_partnership, invitation, invite_in, overview, pair_up, received }
 import ./helpers/scenes { play_club, play_pair }

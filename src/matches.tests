@@ -3,7 +3,7 @@ import server/scenarios
 import ./helpers/accounts { joined, signed_in }
 import ./helpers/club_members { ann_and_bo, change_profile, language_id, member, names_found }
 import ./helpers/pairing { invitation }
-import ./helpers/scenes { play_club }
+import ./helpers/scenes { play_club, play_pair }
 import ./languages
 import ./people
 
@@ -39,6 +39,22 @@ test "matches who share as many free times are listed by name" {
 test "a newcomer is told why nobody is shown" with test_tabs {
   play_club(() => {
     expect joined("ann").open_tab("/find").has_text(css(".empty"), "List a language that you speak")
+  })
+}
+
+test "a newcomer is welcomed on their first screen" with test_tabs {
+  play_club(() => {
+    expect joined("di").open_tab("/").is_visible("Welcome to the club")
+  })
+}
+
+test "a member is told that nobody new fits, or that they aren't looking" with test_tabs {
+  play_pair((ann, _, _) => {
+    tab = ann.open_tab("/find")
+    expect tab.has_text(css(".empty"), "Nobody new fits both ways yet.")
+    change_profile(ann, it => { it.is_looking = false })
+    tab.reload()
+    expect tab.is_visible("Your profile says that you aren't looking for new partners.")
   })
 }
 

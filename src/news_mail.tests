@@ -2,7 +2,7 @@ import calls { Seen }
 import unicode
 import server/scenarios { checkpoint, wait }
 import ./helpers/accounts { id_of, signed_in }
-import ./helpers/club_members { ann_and_bo, ann_and_cy, change_profile, member }
+import ./helpers/club_members { ann_and_bo, ann_and_cy, change_profile, language_id, member }
 import ./helpers/entries { correct_newest, entry }
 import ./helpers/inbox { mail_to, sent_to }
 import ./helpers/pairing { invitation, invite_in, overview, pair_up, received }
@@ -55,6 +55,29 @@ fn cy_invites_again(pause: Duration, language: Str) {
   cy.send(Server.invitations.withdraw(Seen.of(overview(cy).sent[0].standing)))
   invite_in(cy, "ann", language, "English")
   expect overview(ann).received.map(it => it.standing).has(overview(cy).sent[0].standing)
+}
+
+test "an invitation starts its 30 days even if the other's mail is turned off" {
+  set_time_limit(120s)
+  play_pair((ann, _, _) => {
+    change_profile(ann, it => it.learning.push(language_id(ann, "French")))
+    cy = member("cy", speaks: ["French"], learning: ["English"])
+    change_profile(cy, it => { it.wants_mail = false })
+    since = checkpoint()
+    invite_in(ann, "cy", "English", "French")
+    wait(1m)
+    ann.send(Server.invitations.withdraw(received(cy)))
+    change_profile(cy, it => { it.wants_mail = true })
+
+    wait(24h * 29)
+    invite_in(signed_in("ann"), "cy", "English", "French")
+    expect mail_to("cy", since).is_empty()
+    signed_in("ann").send(Server.invitations.withdraw(received(signed_in("cy"))))
+
+    wait(25h)
+    invite_in(signed_in("ann"), "cy", "English", "French")
+    expect mail_to("cy", since) == [invited_line]
+  })
 }
 
 // Ann invites one of two others, under a new name, and then withdraws.

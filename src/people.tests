@@ -1,4 +1,4 @@
-import test_tabs
+import test_tabs { BrowserTab, css }
 import server/scenarios { anonymous, checkpoint }
 import ./helpers/accounts { id_of, invited, joined, signed_in }
 import ./helpers/inbox { mailed_code }
@@ -6,16 +6,22 @@ import ./main { play }
 import ./people
 import ./reset
 
+// Returns the code that's mailed to them.
+fn invite_by_form(office: BrowserTab, name: Str, role: Role = :member) -> Text {
+  since = checkpoint()
+  office.type("Their name", name)
+  office.type("Their email", "{name}@example.com")
+  office.type("Their role", role.name)
+  office.click("Invite")
+  mailed_code(name, since)
+}
+
 test "an admin invites someone as a host, demotes them, and disables them"
     with scenarios, test_tabs {
   play(() => {
-    (office, since) = (signed_in("admin").open_tab("/account"), checkpoint())
+    office = signed_in("admin").open_tab("/account")
     office.click("People")
-    office.type("Their name", "ann")
-    office.type("Their email", "ann@example.com")
-    office.type("Their role", "host")
-    office.click("Invite")
-    anonymous().send(Server.reset.set_password(mailed_code("ann", since), "a-password"))
+    anonymous().send(Server.reset.set_password(invite_by_form(office, "ann", :host), "a-password"))
 
     ann = signed_in("ann")
     expect ann.send(Server.people.list()).size == 2
@@ -25,6 +31,34 @@ test "an admin invites someone as a host, demotes them, and disables them"
     office.click("Manage ann@example.com")
     office.click("Disable")
     expect ann.send(Server.people.list()) fails e and e.kind is :signed_out
+  })
+}
+
+test "deleting someone who was invited ends their link, and frees their address"
+    with scenarios, test_tabs {
+  play(() => {
+    office = signed_in("admin").open_tab("/people")
+    first_code = invite_by_form(office, "di")
+    office.click("Manage di@example.com")
+    office.click("Delete")
+    expect office.texts(css("tbody strong")) == ["Admin"]
+    expect anonymous().send(Server.reset.set_password(first_code, "a-password")) fails e
+      and e.message == "This link has been used or has expired."
+
+    anonymous().send(Server.reset.set_password(invite_by_form(office, "di"), "a-password"))
+    expect signed_in("di").send(Server.account.my_name()) == "di"
+  })
+}
+
+test "a member is refused the hosts' screens, and is told of an address that has nothing"
+    with scenarios, test_tabs {
+  play(() => {
+    tab = joined("ann").open_tab("/languages")
+    expect tab.is_visible("Only a host can manage the list.") and not tab.is_visible("Add language")
+    tab.visit("/people")
+    expect tab.is_visible("You don't have permission to do that.")
+    tab.visit("/nowhere")
+    expect tab.is_visible("There's nothing at this address.")
   })
 }
 

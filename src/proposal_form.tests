@@ -7,10 +7,13 @@ import ./helpers/accounts { signed_in }
 import ./helpers/calendar { wait_until }
 import ./helpers/inbox { mail_to, quiet_checkpoint }
 import ./helpers/pairing { shown }
-import ./helpers/scenes { Trio, play_planned, play_tuesdays }
-import ./helpers/scheduling { accept, book, booked_starts, call_off_next, next_booked, propose, terms }
-import ./helpers/screens { tab_in }
+import ./helpers/scenes { Trio, play_pair, play_planned, play_tuesdays }
+import ./helpers/scheduling {
+  accept, book, booked_starts, call_off_next, next_booked, propose, terms,
+}
+import ./helpers/screens { booked_rows, tab_in }
 import ./partners
+import ./proposals { Terms }
 
 with scenarios
 
@@ -144,6 +147,27 @@ test "while there's an open proposal, the form has its terms" with test_tabs {
     hers.click("Decline bo's proposal")
     hers.click("Propose a time")
     expect fields(hers) == as_usual("2027-03-23")
+  })
+}
+
+test "a proposal's note is in its sender's form alone, and is listed with the next of its meetings"
+    with test_tabs {
+  play_pair((ann, bo, id) => {
+    propose(ann, id, Terms { ..terms("2027-03-09 18:00", weeks: 3), note: "Bring a book" })
+    (hers, his) = (ann.open_tab("/"), bo.open_tab("/"))
+    for (tab, partner, note) in [(hers, "bo", "Bring a book"), (his, "ann", "")] {
+      tab.click("Change the proposal with {partner}")
+      expect fields(tab) == ["2027-03-09", "18:00", "60", "3", "Room 2", note]
+      tab.click("Cancel")
+    }
+
+    his.click("Accept ann's proposal")
+    his.click("Call off Tue, Mar 9, 2027, 6:00 PM")
+    his.click("Call it off")
+    expect booked_rows(his) == [
+      "Tue, Mar 16, 2027, 6:00 PM With ann · 60 min · Room 2 Bring a book",
+      "Tue, Mar 23, 2027, 6:00 PM With ann · 60 min · Room 2",
+    ]
   })
 }
 

@@ -8,7 +8,7 @@ import ./helpers/calendar { wait_until }
 import ./helpers/club_members { member }
 import ./helpers/entries { confirm_newest, entry }
 import ./helpers/inbox { mailed_code }
-import ./helpers/pairing { pair_up }
+import ./helpers/pairing { end_partnership, pair_up }
 import ./helpers/scenes { play_pair, play_tuesdays, play_uneven }
 import ./helpers/scheduling { book, call_off_next, next_booked, terms }
 import ./helpers/screens { entry_rows, local_tab, tab_in, turns }
@@ -26,7 +26,7 @@ fn times(timer: BrowserTab) -> List<Text> {
   timer.texts(css(".clock > strong, .clock > .time")).chunks(2).map(parts => parts.join(" "))
 }
 
-fn shares(tab: BrowserTab) -> List<Text> { tab.texts(css(".clock > span:last-child")) }
+fn shares(timer: BrowserTab) -> List<Text> { timer.texts(css(".clock > span:last-child")) }
 
 fn start_over(timer: BrowserTab) {
   timer.click("Start over")
@@ -75,6 +75,19 @@ test "the timer says when to switch, lasts through a reload, and fills in the en
     expect entry_rows(tab)[0] == "Mar 1, 2027 | 2 | 3 | Waiting for bo"
     tab.click("Timer")
     expect times(tab) == ["Spanish 0:00", "English 0:00"]
+  })
+}
+
+test "a language that has no share of the meeting is told to switch as soon as it's tapped"
+    with test_tabs {
+  play_pair((ann, bo, id) => {
+    ann.send(Server.meetings.enter(id, entry(90, 0)))
+    confirm_newest(bo, id)
+    timer = open_timer(id)
+    expect timer.is_visible("Open in Spanish")
+    expect timer.texts(css(".clock")) == ["Spanish 0:00 of 60 min", "English 0:00 of 0 min"]
+    tap(timer, "English")
+    expect timer.is_visible("Time to switch to Spanish")
   })
 }
 
@@ -347,6 +360,22 @@ test "a timer that was left running takes no tap either, but can still be paused
   })
 }
 
+test "a timer that has run for thirteen hours fills in the most that an entry holds, for its day"
+    with test_tabs {
+  set_time_limit(120s)
+  play_pair((ann, _, id) => {
+    left = tab_in(ann, "UTC", "/partners/{id}/timer")
+    tap(left, "English")
+    left.close()
+    wait(13h)
+
+    timer = tab_in(ann, "UTC", "/partners/{id}/timer")
+    expect times(timer) == ["English 780:00", "Spanish 0:00"]
+    expect timer.is_visible("These minutes are from Mon, Mar 1, 2027")
+    expect finish(timer) == ["480", "0", "2027-03-01"]
+  })
+}
+
 test "with no booking, minutes that were refused don't come back after starting over"
     with test_tabs {
   set_time_limit(120s)
@@ -386,6 +415,22 @@ test "signing out erases the timer, for its owner and for whoever signs in next"
     sign_in_by_form(tab, each("ann", "bo"), "a-password")
     tab.visit("/partners/{id}/timer")
     expect times(tab) == ["English 0:00", "Spanish 0:00"] and tab.is_visible("Open in English")
+  })
+}
+
+test "a timer is hidden while the two aren't partners, and is as it was if they start again"
+    with test_tabs {
+  play_pair((ann, bo, id) => {
+    ann.send(Server.partners.set_length(id, 45))
+    timer = ann.open_tab("/")
+    time_english(timer, id, 10m)
+    end_partnership(bo)
+    expect becomes_true(10s, () => timer.is_visible("You aren't partners at the moment."))
+    expect times(timer).is_empty()
+
+    _ = pair_up(bo, ann)
+    expect becomes_true(10s, () => times(timer) == ["English 10:00", "Spanish 0:00"])
+    expect shares(timer) == ["of 23 min", "of 22 min"]
   })
 }
 
