@@ -2,13 +2,17 @@
 // are English, French, Spanish and the two below. Bo and Cy have both declined Ann in Spanish, and
 // Cy has since invited her in French and withdrawn.
 import calls { Edit }
-import server/scenarios
+import server/scenarios { checkpoint }
 import ./helpers/accounts { signed_in }
+import ./helpers/calendar { wait_until }
 import ./helpers/club_members { language_id, listed_as, names_found, names_listed, rename }
+import ./helpers/inbox { mail_to }
 import ./helpers/pairing { invite_in, overview }
 import ./helpers/scenes { play_club_with_plans, play_saved }
+import ./helpers/scheduling { propose, proposed, terms }
 import ./languages { Wording }
 import ./profiles
+import ./proposals
 import ./rows/language { LanguageName }
 
 with scenarios
@@ -76,5 +80,36 @@ test "a language that was saved with an invisible name keeps it, but no other ca
       == greeted
     expect host.send(Server.languages.add(Wording { name: "\u{ad}", greeting: "" })) fails e
       and e.message == "Enter a name."
+  })
+}
+
+// The program saved club_with_mail/ at commit 7021481, at 18:02 on 8 March, with the relay down.
+// Ann and Bo's reminders are waiting, and so are a call-off and then a proposal from Cy to Ann. Ann
+// invited Di on 1 March, and withdrew.
+const files_with_mail = embed "club_with_mail/"
+
+test "a saved club sends its waiting mail in order, and keeps its limits on mail" {
+  play_saved(files_with_mail, idle: 0s, () => {
+    since = checkpoint()
+    wait_until("2027-03-08 19:00")
+    meeting = "is meeting you on:\nTuesday 9 March 2027 at 18:00 EST"
+    expect mail_to("bo", since) == ["ann {meeting}"]
+
+    // Only the mails about one partner have an order.
+    expect mail_to("ann", since).sorted_by(it => it.starts_with("cy")) == [
+      "bo {meeting}",
+      "cy has called off your meeting on:\nThursday 11 March 2027 at 10:00 EST",
+      "cy has proposed a time to meet.",
+    ]
+
+    (ann, cy, later) = (signed_in("ann"), signed_in("cy"), checkpoint())
+    with_cy = copy overview(cy).current[0].standing.id
+    invite_in(ann, "di", "English", "Spanish")
+    propose(cy, with_cy, terms("2027-03-12 11:00"))
+    expect mail_to("di", later).is_empty() and mail_to("ann", later).is_empty()
+
+    ann.send(Server.proposals.decline(with_cy, proposed(ann, with_cy)))
+    propose(cy, with_cy, terms("2027-03-12 12:00"))
+    expect mail_to("ann", later) == ["cy has proposed a time to meet."]
   })
 }

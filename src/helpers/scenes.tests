@@ -70,13 +70,14 @@ pub fn play_uneven(scene: fn(Trio)) {
 
 // ## Clubs that an earlier release saved
 
-pub fn play_saved(saved: [(Str, [u8])], scene: fn()) {
+// Every scene uses the same idempotency keys, so the club first stays `idle` until the replies that
+// it saved have expired.
+pub fn play_saved(saved: [(Str, [u8])], idle: Duration = 48h, scene: fn()) {
   paths = saved.map(((name, _)) => Text("data/{name}"))
   var files = List<(Str, [u8])>()
   for i, path in paths { files.push((path, saved[i].1)) }
   play_with_files(files, () => {
-    // Every scene uses the same idempotency keys, so the replies that were saved have to expire.
-    scenarios.wait(48h)
+    scenarios.wait(idle)
     scene()
   })
 }
