@@ -1,19 +1,14 @@
 // The forms that enter a meeting's minutes, and edit them.
 import editing { Draft }
-import locale
 import time
 import widgets/dialog
 import widgets/toasts
 import ../../src/meetings { Entry, Record }
 import ../../src/partners { Partner }
+import ./entry_day
 import ./layout { Field }
 import ./partner_parts { language_name, tone }
 import ./stopwatch { Reading }
-
-// The day that a new entry's form fills in.
-pub fn day_met(booked_day: time.Date?, met_at: Moment) -> time.Date {
-  booked_day else locale.local_date(met_at) else time.date(met_at)
-}
 
 // `timed` is what the timer has, if it was used, and `booked_day` is the day of the booking that
 // the minutes seem to be for.
@@ -28,7 +23,7 @@ pub view NewEntryDialog(
 
   // If this followed the partner's entry to another day, the meeting could be entered twice.
   var asked_day = booked_day
-  live day = day_met(@asked_day, timed?.spoken_at else @opened_at)
+  live day = entry_day.booked_or_local(@asked_day, timed?.spoken_at else @opened_at)
 
   // Typing that was left unsent is put back by this key, so each day that's asked for has its own.
   live form_key: Text = if @asked_day is some(asked) {

@@ -2,15 +2,14 @@
 import icons { Icon }
 import router
 import storage
-import time
 import widgets/dialog
 import ../../share/fairness { Split }
 import ../../share/sides { Side }
 import ../../src/bookings { ListedBooking }
 import ../../src/partners { Partner }
-import ../../src/proposals { MeetingTime }
 import ./balance { LeftOutNote }
-import ./entry_forms { NewEntryDialog, day_met }
+import ./entry_day
+import ./entry_forms { NewEntryDialog }
 import ./layout { Shell }
 import ./partner_parts { language_name, minutes_in_words, tone }
 import ./stopwatch { Stopwatch, old_after }
@@ -39,7 +38,7 @@ view Timer(partner: Partner) {
   var now = Clock.now()
   var is_finishing = false
   live is_old = @watch.is_old(@now)
-  live booked_day = day_to_enter(partner, @watch, @now)
+  live booked_day = entry_day.booked_at_last_tap(partner, @watch, @now)
 
   task tick {
     run while @watch.was_tapped()
@@ -64,7 +63,7 @@ view Timer(partner: Partner) {
   fn tap(side: Side) {
     pressed_at = Clock.now()
     @now = pressed_at
-    day = booked_day_at(partner, pressed_at)
+    day = entry_day.booked_at(partner, pressed_at)
     @stored.change(it => it.tap(side, pressed_at, day))
   }
 
@@ -76,7 +75,7 @@ view Timer(partner: Partner) {
 
   <p class="advice" role="status">
     if @is_old {
-      "These minutes are from {date_in_words(day_met(@booked_day, @watch.since))}"
+      "These minutes are from {date_in_words(entry_day.booked_or_local(@booked_day, @watch.since))}"
     } else {
       {advice(partner, @split, @watch, @now)}
     }
@@ -155,22 +154,6 @@ fn next_tick(watch: Stopwatch, now: Moment) -> Duration {
 fn booking_to_time(partner: Partner, watch: Stopwatch) -> ListedBooking? {
   partner.ended_bookings.first_where(it => it.booked.time.starts.moment == watch.booked_for)
     else partner.bookings.first()
-}
-
-// The day of the booking that's on at this moment, if any is.
-fn booked_day_at(partner: Partner, moment: Moment) -> time.Date? {
-  for listed in partner.ended_bookings + partner.bookings {
-    MeetingTime { starts, length } = listed.booked.time
-    if starts.moment <= moment < starts.moment + 1m * length { return starts.day }
-  }
-
-  none
-}
-
-// The server lists a booking for only 14 days after it ends, and a timer can wait longer than that.
-fn day_to_enter(partner: Partner, watch: Stopwatch, now: Moment) -> time.Date? {
-  if booked_day_at(partner, watch.since) is some(day) { return day }
-  if now - watch.since > 24h * 14 { watch.booked_day } else { none }
 }
 
 fn split_to_time(partner: Partner, watch: Stopwatch) -> Split {
