@@ -5,12 +5,16 @@ import time
 import ../../share/fairness { longest_meeting }
 import ../../share/sides { Both, Side }
 
+// Browsers have saved these fields, so they keep their names.
 pub type Stopwatch {
   earlier_ms: Both<Int> = Both { first: 0, second: 0 },
   pub readonly speaking: Side? = none,
   pub readonly since: Moment = Moment.epoch(),  // when a language was last tapped
-  pub booked_for: Moment? = none,               // the start of the booking that it's timing
-  // the day of any booking that was on at that last tap
+
+  // The start of the booking whose length it divides, which may not have begun yet.
+  pub readonly booked_for: Moment? = none,
+
+  // The day of any booking that was on at the last tap, for when the server no longer lists it.
   pub readonly booked_day: time.Date? = none,
 }
 
@@ -37,12 +41,13 @@ pub fn Stopwatch.reading(self, now: Moment) -> Reading {
   Reading { minutes, spoken_at: @since }
 }
 
-pub fn Stopwatch.was_tapped(self) -> Bool { @since != Moment.epoch() }
+// Until a language is tapped, nothing changes a stopwatch.
+pub fn Stopwatch.has_started(self) -> Bool { @since != Moment.epoch() }
 
 // This long after the last tap, its minutes are an earlier meeting's.
 pub const old_after = 12h
 
-pub fn Stopwatch.is_old(self, now: Moment) -> Bool { @was_tapped() and now - @since >= old_after }
+pub fn Stopwatch.is_old(self, now: Moment) -> Bool { @has_started() and now - @since >= old_after }
 
 pub fn Stopwatch.tap(edit self, side: Side, now: Moment, booked_day: time.Date?) {
   // Minutes from an earlier meeting are never started again, nor given a later day.
@@ -53,18 +58,20 @@ pub fn Stopwatch.tap(edit self, side: Side, now: Moment, booked_day: time.Date?)
   }
 
   if @is_old(now) { return }
-  @switch_to(side, now)
+  @pause(now)
+  @speaking = side
+  @since = now
   @booked_day = booked_day
 }
 
 pub fn Stopwatch.pause(edit self, now: Moment) {
   claim @speaking is none and @since == old @since and @booked_day == old @booked_day
 
-  @switch_to(none, now)
+  @earlier_ms = Both { first: @ms_in(:first, now), second: @ms_in(:second, now) }
+  @speaking = none
 }
 
-fn Stopwatch.switch_to(edit self, side: Side?, now: Moment) {
-  @earlier_ms = Both { first: @ms_in(:first, now), second: @ms_in(:second, now) }
-  @speaking = side
-  if side is not none { @since = now }
+pub fn Stopwatch.remember_booking(edit self, starts: Moment?) {
+  // Another tab may have just started it over.
+  if @has_started() { @booked_for = starts }
 }

@@ -62,7 +62,9 @@ pub fn Booking.is_reminder_due(self, now: Moment) -> Bool { @remind_at is some(d
 pub fn Booking.has_ended(self, now: Moment) -> Bool { @agreed.slot.ends() <= now }
 
 // Whether it ended too long ago to ask for its minutes.
-pub fn Booking.has_expired(self, now: Moment) -> Bool { @agreed.slot.ends() + listed_after_end <= now }
+pub fn Booking.has_expired(self, now: Moment) -> Bool {
+  @agreed.slot.ends() + listed_after_end <= now
+}
 
 pub data Schedule { proposal: Proposal? = none, bookings: List<Booking> = [] }
   where are_apart(bookings.map(it => it.agreed.slot))
