@@ -5,16 +5,15 @@ import server/backend { User }
 import server/private_rows { Private }
 import ../share/sides { Both, Side }
 import ./balances
-import ./double_booking
 import ./declines
 import ./matches
-import ./matching
 import ./rows/meeting { Meeting }
 import ./rows/partnership { Partnership, Status }
 import ./rows/plan { Plan }
 import ./rows/profile { Profile }
-import ./rows/schedule { Proposal, Schedule }
+import ./rows/schedule { Proposal, Schedule, schedule_at }
 import ./state { State }
+import ./teaching
 
 // ## Profiles
 
@@ -28,7 +27,7 @@ pub fn matching_profile(db: State, user: User, member_id: Str) -> Profile? {
 
   (mine, theirs) = (own_profile(db, user), try db.profiles.get(member_id))
   are_looking = mine.is_looking and theirs.is_looking and not db.departures.has(member_id)
-  if are_looking and matching.fit_both_ways(db, mine, theirs) { theirs } else { none }
+  if are_looking and teaching.fit_both_ways(db, mine, theirs) { theirs } else { none }
 }
 
 // ## Partnerships
@@ -156,7 +155,7 @@ pub fn OwnPartnership.plan(self, db: State) -> Plan? { @open(try db.plans.get(@i
 
 // A pair that has never proposed anything has an empty one.
 pub fn OwnPartnership.schedule(self, db: State) -> Schedule {
-  claim result == double_booking.schedule_at(db, @id)
+  claim result == schedule_at(db, @id)
   claim db.schedules.row(@id) is none or db.schedules.row(@id)?.owner == @id
 
   stored = db.schedules.get(@id) else return Schedule {}
@@ -164,7 +163,7 @@ pub fn OwnPartnership.schedule(self, db: State) -> Schedule {
 }
 
 pub fn OwnPartnership.save_schedule(self, edit db: State, schedule: Schedule) {
-  claim double_booking.schedule_at(db, @id) == schedule and db.schedules.row(@id)?.owner == @id
+  claim schedule_at(db, @id) == schedule and db.schedules.row(@id)?.owner == @id
   claim db.schedules.differs_only_at((old db).schedules, @id)
 
   db.schedules.put(@id, Private(@id, schedule))

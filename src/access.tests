@@ -25,8 +25,7 @@ import ./plans
 import ./profiles { OwnProfile }
 import ./proposals { MeetingTime, OpenProposal, Terms }
 import ./rows/meeting { Minutes }
-import ./rows/plan { Place }
-import ./state { Note }
+import ./state { Note, Place }
 import ./usual_time
 
 // This fails if a user can see or change what's another's, or use what's only for staff. It finds

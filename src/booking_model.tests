@@ -14,7 +14,7 @@ import ./helpers/scenes { play_club }
 import ./helpers/scheduling { accepting, propose, proposed, proposing, terms, usual_terms }
 import ./partners
 import ./proposals { Terms }
-import ./rows/plan { Place }
+import ./state { Place }
 
 with scenarios
 

@@ -6,9 +6,8 @@ import ../share/fairness { MeetingLength }
 import ./access { OwnPartnership }
 import ./news_mail
 import ./proposals { MeetingTime, time_of }
-import ./rows/plan { Place }
 import ./rows/schedule { Booking, Schedule }
-import ./state { Note, State }
+import ./state { Note, Place, State }
 
 // What a decision about a booking depends on.
 pub data Booked { proposal_id: Text, time: MeetingTime, place: Place, note: Note }

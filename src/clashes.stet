@@ -7,8 +7,8 @@ import ../share/sides { Side }
 import ./access { OwnPartnership }
 import ./account
 import ./club_time
-import ./double_booking { is_free_elsewhere, schedule_at }
-import ./rows/schedule { Schedule, Slot }
+import ./double_booking { is_free_elsewhere }
+import ./rows/schedule { Schedule, Slot, schedule_at }
 import ./state { State }
 
 // Fails unless the caller is free to meet this partner at each of these times. The pair's own

@@ -1,15 +1,9 @@
 // Which times a member holds, in terms of the saved rows, and the proof that nobody is ever booked
 // twice. Nothing here is run.
-import server/private_rows
 import ../share/sides { Side }
 import ./access { OwnPartnership }
-import ./rows/schedule { Booking, Schedule, Slot }
+import ./rows/schedule { Booking, Slot, schedule_at }
 import ./state { State }
-
-pub spec fn schedule_at(db: State, id: Str) -> Schedule {
-  stored = db.schedules.row(id) else return Schedule {}
-  stored.read(private_rows.read_as(stored.owner)) else Schedule {}
-}
 
 // Whether the member holds this very time in the partnership `id`.
 pub spec fn holds(db: State, id: Str, member_id: Str, slot: Slot) -> Bool {

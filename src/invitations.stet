@@ -5,11 +5,11 @@ import ../share/sides { Both }
 import ./access
 import ./declines
 import ./matches
-import ./matching
 import ./news_mail
 import ./partners { Standing }
 import ./rows/partnership { Partnership }
 import ./state { Note, State }
+import ./teaching
 
 // `you_teach` and `you_learn` are ids of languages.
 pub data Offer { you_teach: Text, you_learn: Text, message: Note }
@@ -28,7 +28,7 @@ export mutation send(user: User, edit db: State, edit tx: Tx, member_id: Text, o
 
   members = Both { first: Text(tx.user_id), second: member_id }
   languages = Both { first: offer.you_teach, second: offer.you_learn }
-  if not matching.can_exchange(db, members, languages) {
+  if not teaching.can_exchange(db, members, languages) {
     fail calls.invalid("Those two languages don't fit you both any more.")
   }
 

@@ -1,13 +1,13 @@
-// The people whom a member could invite.
+// "Find a partner": the people whom a member could invite. teaching.stet says whose languages fit.
 import extra/text_order
 import server/backend { Now, User }
 import ../share/free_times { FreeTime }
 import ./access
 import ./account
 import ./languages
-import ./matching
 import ./rows/profile { Profile }
 import ./state { State }
+import ./teaching
 
 pub data LanguageChoice { key id: Text, name: Text }
 
@@ -68,6 +68,6 @@ fn speakers_of(db: State, language_ids: [Text]) -> Set<Text> {
 }
 
 fn choices(db: State, teacher: Profile, learner: Profile) -> List<LanguageChoice> {
-  ids = matching.teachable(db, teacher, learner)
+  ids = teaching.teachable(db, teacher, learner)
   ids.map(id => LanguageChoice { id, name: languages.with_id(db, id).name })
 }

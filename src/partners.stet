@@ -8,7 +8,6 @@ import ./access { OwnPartnership, Step }
 import ./account
 import ./balances
 import ./bookings { ListedBooking }
-import ./double_booking
 import ./club_time
 import ./languages { Wording }
 import ./meetings { ListedMeeting }
@@ -16,7 +15,7 @@ import ./plans { Plan }
 import ./proposals { OpenProposal }
 import ./rows/meeting { LeftOut }
 import ./rows/partnership { Partnership }
-import ./rows/schedule { Schedule }
+import ./rows/schedule { Schedule, schedule_at }
 import ./state { State }
 
 pub type Status = partnership.Status
@@ -62,7 +61,7 @@ spec fn Partner.is_right_for(self, db: State, member_id: Str, now: Moment) -> Bo
     and db.languages.row(row.languages.first)?.name == @languages.first.name
     and db.languages.row(row.languages.second)?.name == @languages.second.name
     and balances.is_right(@balance, db, @standing.id, now)
-    and @has_own_schedule(double_booking.schedule_at(db, @standing.id))
+    and @has_own_schedule(schedule_at(db, @standing.id))
 }
 
 // Whether each proposal or booking in it is one of this pair's, as it's saved.

@@ -4,8 +4,7 @@ import server/backend { Tx }
 import ../share/fairness { MeetingLength }
 import ./access { OwnPartnership }
 import ./club_time { ClubTime }
-import ./rows/plan { Place }
-import ./state { State }
+import ./state { Place, State }
 
 pub data Plan { starts: ClubTime, place: Place }
 

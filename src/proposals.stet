@@ -7,11 +7,10 @@ import ../share/sides { Side }
 import ./access { Answer, OwnPartnership }
 import ./clashes
 import ./club_time { ClubTime }
-import ./double_booking { schedule_at }
+import ./double_booking
 import ./news_mail
-import ./rows/plan { Place }
-import ./rows/schedule { Proposal, Schedule, Slot }
-import ./state { Note, State }
+import ./rows/schedule { Proposal, Schedule, Slot, schedule_at }
+import ./state { Note, Place, State }
 
 pub type WeekCount = Int where 1 <= it <= 12, "Choose from 1 to 12 meetings."
 

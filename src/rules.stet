@@ -4,11 +4,11 @@ import server/saved_state { Tx }
 import ../share/sides { Side }
 import ./double_booking
 import ./declines
-import ./matching
 import ./roles
 import ./rows/language { has_control_character, is_invisible, likeness }
 import ./rows/schedule { Schedule, Slot }
 import ./state { State }
+import ./teaching
 
 pub fn names_are_own(before: State, after: State, tx: Tx) -> Bool {
   roles.is_host(tx.role) or after.names.all_changes(before.names, (id, _, _) => id == tx.user_id)
@@ -54,7 +54,7 @@ pub fn invitations_fit(before: State, after: State, tx: Tx) -> Bool {
     now = new_row else return true
     now.status != :invited
       or (now.side_of(tx.user_id) == now.inviter
-        and matching.can_exchange(after, now.members, now.languages))
+        and teaching.can_exchange(after, now.members, now.languages))
   })
 }
 

@@ -20,6 +20,9 @@ pub type UserName = Text
 
 pub type Note = Text where it.char_count() <= 300, "Keep it to 300 characters."
 
+pub type Place = Text
+  where not it.is_blank() and it.char_count() <= 100, "Say where, in up to 100 characters."
+
 pub type State {
   // By user id. Show these to others, and not email addresses.
   pub names: store.Table<Text, UserName> = store.Table(),

@@ -4,7 +4,6 @@ import ../share/sides { Both, Side }
 import ./helpers/entries { entered, entry }
 import ./rows/language { LanguageName }
 import ./rows/partnership { Status }
-import ./rows/plan { Place }
 import ./rows/schedule { Appointment, Booking, Proposal, Slot }
 
 // Returns whether the rules let `user_id` make this edit to `before`.

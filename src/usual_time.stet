@@ -4,10 +4,8 @@ import ../share/fairness { MeetingLength }
 import ./access
 import ./clashes
 import ./club_time { ClubTime }
-import ./double_booking { schedule_at }
-import ./rows/plan { Place }
-import ./rows/schedule { Booking, Schedule, Slot }
-import ./state { State }
+import ./rows/schedule { Booking, Schedule, Slot, schedule_at }
+import ./state { Place, State }
 
 // `starts` is none if there's no day on which the meeting could be proposed.
 pub data UsualTime { starts: ClubTime?, length: MeetingLength, place: Place }

@@ -1,5 +1,4 @@
-// Where a pair meets, and the plans that were saved before there were bookings.
-pub type Place = Text
-  where not it.is_blank() and it.char_count() <= 100, "Say where, in up to 100 characters."
+// A meeting that one partner set alone, before there were bookings. Only an old club has any.
+import ../state { Place }
 
 pub data Plan { starts: Moment, place: Place }

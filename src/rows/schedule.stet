@@ -5,8 +5,7 @@ import server/store
 import /share/ended_bookings { listed_after_end }
 import /share/fairness { MeetingLength }
 import /share/sides { Side }
-import ../state { Note }
-import ./plan { Place }
+import ../state { Note, Place, State }
 
 // The time that one meeting takes.
 pub data Slot { starts: Moment, length: MeetingLength }
@@ -68,6 +67,12 @@ pub fn Booking.has_expired(self, now: Moment) -> Bool {
 
 pub data Schedule { proposal: Proposal? = none, bookings: List<Booking> = [] }
   where are_apart(bookings.map(it => it.agreed.slot))
+
+// For claims: what's saved for the partnership `id`. Code gets it from `OwnPartnership.schedule`.
+pub spec fn schedule_at(db: State, id: Str) -> Schedule {
+  stored = db.schedules.row(id) else return Schedule {}
+  stored.read(private_rows.read_as(stored.owner)) else Schedule {}
+}
 
 pub fn Schedule.open_proposal(self, now: Moment) -> Proposal? {
   proposal = try @proposal
