@@ -3,11 +3,10 @@
 import calls
 import time
 import server/backend { Tx }
-import ../share/sides { Side }
 import ./access { OwnPartnership }
 import ./account
 import ./club_time
-import ./double_booking { is_free_elsewhere }
+import ./held_time { holds_ignoring_lapsed, is_free_elsewhere_counting_lapsed }
 import ./rows/schedule { Schedule, Slot, schedule_at }
 import ./state { State }
 
@@ -16,7 +15,9 @@ import ./state { State }
 pub fn make_room(edit db: State, tx: Tx, mine: OwnPartnership, slots: [Slot]) {
   claim has_only_lost_lapsed(db, old db, tx)
   claim if succeeds {
-    every slot in slots { is_free_elsewhere(db, tx.user_id, mine.id, slot) }
+    every slot in slots {
+      is_free_elsewhere_counting_lapsed(db, tx.user_id, mine.id, slot)
+    }
   }
 
   remove_lapsed_proposals(edit db, tx)
@@ -29,7 +30,7 @@ pub fn held_times(db: State, caller_id: Str, now: Moment) -> List<Slot> {
   claim if succeeds {
     every id: Text {
       every slot: Slot {
-        if still_holds(db, id, caller_id, slot, now) { result.has(slot) }
+        if holds_ignoring_lapsed(db, id, caller_id, slot, now) { result.has(slot) }
       }
     }
   }
@@ -39,20 +40,22 @@ pub fn held_times(db: State, caller_id: Str, now: Moment) -> List<Slot> {
 
 fn held_in(db: State, mine: OwnPartnership, now: Moment) -> List<Slot> {
   claim every slot: Slot {
-    result.has(slot) == holds_now(schedule_at(db, mine.id), mine.side, slot, now)
+    result.has(slot) == schedule_at(db, mine.id).holds_ignoring_lapsed(mine.side, slot, now)
   }
 
   schedule = mine.schedule(db)
   if schedule.open_proposal(now) is none {
     schedule.booked_slots()
   } else {
-    schedule.held_by(mine.side)
+    schedule.held_counting_lapsed(mine.side)
   }
 }
 
 fn check_free(db: State, caller_id: Str, mine: OwnPartnership, slots: [Slot]) {
   claim if succeeds {
-    every slot in slots { is_free_elsewhere(db, caller_id, mine.id, slot) }
+    every slot in slots {
+      is_free_elsewhere_counting_lapsed(db, caller_id, mine.id, slot)
+    }
   }
 
   all_mine = access.partnerships(db, caller_id)
@@ -124,28 +127,9 @@ fn day_of(slot: Slot) -> time.Date { club_time.at(slot.starts).day }
 
 // ## For the claims above
 
-// Whether this very time is booked, or is in an open proposal that this side sent.
-spec fn holds_now(saved: Schedule, side: Side, slot: Slot, now: Moment) -> Bool {
-  saved.bookings.any(it => it.agreed.slot == slot)
-    or (saved.open_proposal(now) is some(sent) and sent.sender == side and sent.slots.has(slot))
-}
-
-spec fn still_holds(db: State, id: Str, member_id: Str, slot: Slot, now: Moment) -> Bool {
-  db.partnerships.row(id)?.side_of(member_id) is some(side)
-    and holds_now(schedule_at(db, id), side, slot, now)
-}
-
-pub spec fn is_free(db: State, member_id: Str, slot: Slot, now: Moment) -> Bool {
-  every id: Text {
-    every held: Slot {
-      if still_holds(db, id, member_id, held, now) { not held.overlaps(slot) }
-    }
-  }
-}
-
 spec fn is_free_in(db: State, mine: OwnPartnership, slots: [Slot]) -> Bool {
   every held: Slot {
-    if schedule_at(db, mine.id).holds(mine.side, held) {
+    if schedule_at(db, mine.id).holds_counting_lapsed(mine.side, held) {
       every slot in slots { not held.overlaps(slot) }
     }
   }

@@ -1,31 +1,17 @@
-// Which times a member holds, in terms of the saved rows, and the proof that nobody is ever booked
-// twice. Nothing here is run.
+// The proof that nobody is ever booked twice, even if the clock is set back. Nothing here is run.
 import ../share/sides { Side }
 import ./access { OwnPartnership }
+import ./held_time { holds_counting_lapsed, is_free_elsewhere_counting_lapsed }
 import ./rows/schedule { Booking, Slot, schedule_at }
 import ./state { State }
-
-// Whether the member holds this very time in the partnership `id`.
-pub spec fn holds(db: State, id: Str, member_id: Str, slot: Slot) -> Bool {
-  db.partnerships.row(id)?.side_of(member_id) is some(side)
-    and schedule_at(db, id).holds(side, slot)
-}
-
-pub spec fn is_free_elsewhere(db: State, member_id: Str, except: Str, slot: Slot) -> Bool {
-  every id: Text {
-    every held: Slot {
-      if id != except and holds(db, id, member_id, held) { not held.overlaps(slot) }
-    }
-  }
-}
 
 // Whether the only times that anyone has come to hold are among `slots`, and are the caller's here.
 pub spec fn has_only_taken(db: State, earlier: State, mine: OwnPartnership, slots: [Slot]) -> Bool {
   every id: Text {
     every side: Side {
       every slot: Slot {
-        if schedule_at(db, id).holds(side, slot) {
-          schedule_at(earlier, id).holds(side, slot)
+        if schedule_at(db, id).holds_counting_lapsed(side, slot) {
+          schedule_at(earlier, id).holds_counting_lapsed(side, slot)
             or (id == mine.id and side == mine.side and slots.has(slot))
         }
       }
@@ -40,7 +26,9 @@ spec fn holds_nothing_twice(db: State) -> Bool {
   every id: Text {
     every member_id: Text {
       every slot: Slot {
-        if holds(db, id, member_id, slot) { is_free_elsewhere(db, member_id, id, slot) }
+        if holds_counting_lapsed(db, id, member_id, slot) {
+          is_free_elsewhere_counting_lapsed(db, member_id, id, slot)
+        }
       }
     }
   }
@@ -65,15 +53,17 @@ pub proof fn taking_free_time(db: State, earlier: State, mine: OwnPartnership, s
   require identical(db.partnerships, earlier.partnerships)
     and db.partnerships.row(mine.id) == mine.row
   require has_only_taken(db, earlier, mine, slots)
-  require every slot in slots { is_free_elsewhere(db, member_id, mine.id, slot) }
+  require every slot in slots {
+    is_free_elsewhere_counting_lapsed(db, member_id, mine.id, slot)
+  }
 
   claim if holds_nothing_twice(earlier) { holds_nothing_twice(db) }
 
   prove every id: Text {
     every holder: Text {
       every slot: Slot {
-        if holds(db, id, holder, slot) {
-          holds(earlier, id, holder, slot)
+        if holds_counting_lapsed(db, id, holder, slot) {
+          holds_counting_lapsed(earlier, id, holder, slot)
             or (id == mine.id and holder == member_id and slots.has(slot))
         }
       }
@@ -102,7 +92,8 @@ pub proof fn nobody_is_booked_twice(
   spec b = other.1.agreed.slot
   claim a.starts + 1m * a.length <= b.starts or b.starts + 1m * b.length <= a.starts
 
-  prove holds(db, one.0, member_id, a) and holds(db, other.0, member_id, b)
+  prove holds_counting_lapsed(db, one.0, member_id, a)
+    and holds_counting_lapsed(db, other.0, member_id, b)
   if one.0 == other.0 {
     spec saved = schedule_at(db, one.0).bookings
     prove every i in 0..saved.size {

@@ -2,8 +2,8 @@
 import server/private_rows { Private }
 import server/saved_state { Tx }
 import ../share/sides { Side }
-import ./double_booking
 import ./declines
+import ./held_time
 import ./roles
 import ./rows/language { has_control_character, is_invisible, likeness }
 import ./rows/schedule { Schedule, Slot }
@@ -238,21 +238,32 @@ fn takes_only_free_time(
   now: Schedule,
 ) -> Bool {
   claim result == every slot: Slot {
-    if now.holds(side, slot) {
-      was.holds(side, slot) or double_booking.is_free_elsewhere(db, member_id, id, slot)
+    if now.holds_counting_lapsed(side, slot) {
+      was.holds_counting_lapsed(side, slot)
+        or held_time.is_free_elsewhere_counting_lapsed(db, member_id, id, slot)
     }
   }
 
-  held_before = was.held_by(side)
-  now.held_by(side).all(slot => held_before.has(slot) or is_free_of_others(db, member_id, id, slot))
+  held_before = was.held_counting_lapsed(side)
+  now.held_counting_lapsed(side).all(
+    slot => held_before.has(slot) or is_free_elsewhere_counting_lapsed(db, member_id, id, slot)
+  )
 }
 
-fn is_free_of_others(db: State, member_id: Str, partnership_id: Str, slot: Slot) -> Bool {
-  claim result == double_booking.is_free_elsewhere(db, member_id, partnership_id, slot)
+// This works out what the spec function of the same name defines.
+fn is_free_elsewhere_counting_lapsed(
+  db: State,
+  member_id: Str,
+  partnership_id: Str,
+  slot: Slot,
+) -> Bool {
+  claim result == held_time.is_free_elsewhere_counting_lapsed(db, member_id, partnership_id, slot)
 
   db.partnerships.all_with_key(it => it.member, member_id).keys().all(id => {
     side = db.partnerships.get(id)?.side_of(member_id) else return true
     id == partnership_id
-      or not schedule_in(db.schedules.get(id)).held_by(side).any(it => it.overlaps(slot))
+      or not schedule_in(db.schedules.get(id))
+        .held_counting_lapsed(side)
+        .any(it => it.overlaps(slot))
   })
 }

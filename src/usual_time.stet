@@ -4,6 +4,7 @@ import ../share/fairness { MeetingLength }
 import ./access
 import ./clashes
 import ./club_time { ClubTime }
+import ./held_time { is_free_ignoring_lapsed }
 import ./rows/schedule { Booking, Schedule, Slot, schedule_at }
 import ./state { Place, State }
 
@@ -25,7 +26,12 @@ export query next(user: User, now: Now, db: State, partnership_id: Text) -> Usua
   // Neither the calendar nor a clash is a reason to refuse it.
   claim if succeeds and result is some(usual) and usual.starts is some(starts) {
     now < starts.moment <= now + 24h * 366
-      and clashes.is_free(db, user.id, Slot { starts: starts.moment, length: usual.length }, now)
+      and is_free_ignoring_lapsed(
+        db,
+        user.id,
+        Slot { starts: starts.moment, length: usual.length },
+        now,
+      )
   }
 
   schedule = access.partnership(db, user.id, partnership_id).schedule(db)

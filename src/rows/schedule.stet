@@ -79,17 +79,22 @@ pub fn Schedule.open_proposal(self, now: Moment) -> Proposal? {
   if proposal.has_lapsed(now) { none } else { proposal }
 }
 
-// The times that this side can't give to anyone else. A proposal that has lapsed is among them
-// until it's removed, since it would be open again if the clock were set back.
-pub fn Schedule.held_by(self, side: Side) -> List<Slot> {
-  claim every slot: Slot { result.has(slot) == @holds(side, slot) }
+// The times that this side has booked or proposed. held_time.stet says when a lapsed proposal
+// counts.
+pub fn Schedule.held_counting_lapsed(self, side: Side) -> List<Slot> {
+  claim every slot: Slot { result.has(slot) == @holds_counting_lapsed(side, slot) }
 
   @booked_slots() + @proposed_by(side)
 }
 
-pub spec fn Schedule.holds(self, side: Side, slot: Slot) -> Bool {
+pub spec fn Schedule.holds_counting_lapsed(self, side: Side, slot: Slot) -> Bool {
   @bookings.any(it => it.agreed.slot == slot)
     or (@proposal is some(proposal) and proposal.sender == side and proposal.slots.has(slot))
+}
+
+pub spec fn Schedule.holds_ignoring_lapsed(self, side: Side, slot: Slot, now: Moment) -> Bool {
+  @bookings.any(it => it.agreed.slot == slot)
+    or (@open_proposal(now) is some(sent) and sent.sender == side and sent.slots.has(slot))
 }
 
 pub spec fn Schedule.has_booked(self, agreed: Appointment) -> Bool {
@@ -102,7 +107,7 @@ spec fn Schedule.adds_nothing_to(self, earlier: Schedule) -> Bool {
     and (every booking in @bookings { earlier.has_booked(booking.agreed) })
     and every side: Side {
       every slot: Slot {
-        if @holds(side, slot) { earlier.holds(side, slot) }
+        if @holds_counting_lapsed(side, slot) { earlier.holds_counting_lapsed(side, slot) }
       }
     }
 }
@@ -181,7 +186,9 @@ pub fn Schedule.accepting(self, proposal: Proposal, now: Moment) -> Schedule {
 
   claim every side: Side {
     every slot: Slot {
-      if result.holds(side, slot) { @holds(side, slot) or proposal.slots.has(slot) }
+      if result.holds_counting_lapsed(side, slot) {
+        @holds_counting_lapsed(side, slot) or proposal.slots.has(slot)
+      }
     }
   }
 
