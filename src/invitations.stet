@@ -69,7 +69,7 @@ fn earlier_partnership(db: State, invitation: Partnership) -> Text? {
 export mutation accept(edit db: State, edit tx: Tx, seen: Seen<Standing>) {
   partners.take_step(edit db, tx, seen, :accept)
   mine = access.partnership(db, tx.user_id, seen.value.id)
-  news_mail.tell(edit db, edit tx, mine.partner_id(), :accepted)
+  news_mail.tell(edit db, edit tx, mine.partner_id(), :accepted_invitation)
 }
 
 export mutation decline(edit db: State, edit tx: Tx, seen: Seen<Standing>) {

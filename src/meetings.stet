@@ -82,7 +82,7 @@ export mutation enter(edit db: State, edit tx: Tx, partnership_id: Text, entry: 
   if entry.length() == 0 { fail calls.invalid("Enter at least one minute.") }
   check_day(db, mine, entry.day, tx.now)
   db.meetings.insert(tx.new_id(), Private(mine.id, Meeting { entry, entered_by: mine.side }))
-  news_mail.tell(edit db, edit tx, mine.partner_id(), :minutes)
+  news_mail.tell(edit db, edit tx, mine.partner_id(), :entered_minutes)
 }
 
 // A correction may have no minutes at all, which is how a pair strikes out a confirmed mistake.
@@ -95,7 +95,7 @@ export mutation correct(edit db: State, edit tx: Tx, id: Text, change: Edit<Entr
   if entry.day != saved.entry.day { check_day(db, mine, entry.day, tx.now) }
   db.meetings.put(id, Private(mine.id, saved.edited(entry, mine.side)))
   if entry != saved.entry {
-    news_mail.tell(edit db, edit tx, mine.partner_id(), :minutes)
+    news_mail.tell(edit db, edit tx, mine.partner_id(), :entered_minutes)
   }
 
   entry

@@ -14,7 +14,9 @@ import ./mail_settings { Mailer }
 import ./reminders
 import ./state { database, State }
 
-// A mail has no minutes, messages, places or notes in it.
+// The kinds of mail. None has minutes, messages, places or notes in it. These names are saved, in
+// waiting letters and in `last_mailed`, so they can't change: `accepted` is about an invitation,
+// while `booked` and `turned_down` are the two answers to a proposal.
 pub table News | subject: Str                    | deed: Str {
   invited      | "You have an invitation"        | "would like to be your language partner."
   accepted     | "You have a new partner"        | "has accepted your invitation."
@@ -28,7 +30,21 @@ pub table News | subject: Str                    | deed: Str {
 
 pub News is Json { is_saved = true }
 
-// `times` are the starts of the meetings that it's about. Only a reminder has a `partnership_id`.
+// What a member can do that's mailed to the other. Once they've answered the other's proposal,
+// they're waiting for the next one, so its mail isn't held back.
+pub table Event       | news: News   | answers_proposal: Bool {
+  invited             | :invited     | false
+  accepted_invitation | :accepted    | false
+  entered_minutes     | :minutes     | false
+  proposed            | :proposed    | false
+  countered_proposal  | :proposed    | true
+  accepted_proposal   | :booked      | true
+  declined_proposal   | :turned_down | true
+  called_off          | :called_off  | false
+}
+
+// `times` are the starts of the meetings that it's about. A reminder also has its `partnership_id`,
+// to look up its booking again as it's sent.
 data Letter {
   from_id: Text,
   to_id: Text,
@@ -54,20 +70,25 @@ table News.least_interval(self) -> Duration? {
   :booked or :turned_down or :called_off or :reminder => none
 }
 
-// Queues a mail about what the caller has just done.
-pub fn tell(edit db: State, edit tx: Tx, to_id: Str, news: News, times: [Moment] = []) {
-  if news.least_interval() is some(interval) {
-    key = (tx.user_id, Text(to_id), Text(news.name))
+// Its row in `last_mailed`. Letters with the same key share a limit.
+fn Letter.limit_key(self) -> (Text, Text, Text) { (@from_id, @to_id, @news.name) }
+
+// Queues a mail about what the caller has just done, unless it's too soon after the last of its
+// kind.
+pub fn tell(edit db: State, edit tx: Tx, to_id: Str, event: Event, times: [Moment] = []) {
+  if event.answers_proposal {
+    their_next = Letter { from_id: to_id, to_id: tx.user_id, news: :proposed }
+    db.last_mailed.remove(their_next.limit_key())
+  }
+
+  letter = Letter { from_id: tx.user_id, to_id, news: event.news, times }
+  if letter.news.least_interval() is some(interval) {
+    key = letter.limit_key()
     if db.last_mailed.get(key) is some(last) and tx.now < last + interval { return }
     db.last_mailed.put(key, tx.now)
   }
 
-  Letters {}.add(edit tx, to_id, Letter { from_id: tx.user_id, to_id, news, times })
-}
-
-// For when the caller has answered this partner's proposal, and so is waiting for the next one.
-pub fn allow_next_proposal(edit db: State, tx: Tx, from_id: Str) {
-  db.last_mailed.remove((Text(from_id), tx.user_id, Text(News.proposed.name)))
+  Letters {}.add(edit tx, to_id, letter)
 }
 
 // Each partner gets a letter of their own, so that one who can't be reached doesn't hold up the
@@ -112,17 +133,18 @@ fn would_overtake(job: jobs.Job<Letter>) -> Bool {
         and not it.is_given_up
     })
   }) catch _ {
+    // After a rollback, one letter that can't be read mustn't stop the rest.
     false
-  }  // After a rollback, one letter that can't be read mustn't stop the rest.
+  }
 }
 
 fn send(mailer: Mailer, site_url: Href, letter: Letter) {
   db = database.state()
   member = database.members().get(letter.to_id) else return
   if member.disabled or db.profiles.get(letter.to_id)?.wants_mail != true { return }
-  if letter.partnership_id is some(id)
-      and not reminders.is_wanted(db, letter.to_id, id, letter.times[0], Clock.now()) {
-    return
+  if letter.news is :reminder {
+    id = letter.partnership_id else panic("`remind` gives every reminder its partnership")
+    if not reminders.is_wanted(db, letter.to_id, id, letter.times[0], Clock.now()) { return }
   }
 
   address =

@@ -86,11 +86,9 @@ export mutation send(
   }
 
   mine.save_schedule(edit db, Schedule { ..saved, proposal })
-  news_mail.tell(edit db, edit tx, mine.partner_id(), :proposed)
-  if replaced?.sender == mine.side.other() {
-    news_mail.allow_next_proposal(edit db, tx, mine.partner_id())
-  }
-
+  is_counter = replaced?.sender == mine.side.other()
+  event: news_mail.Event = if is_counter { :countered_proposal } else { :proposed }
+  news_mail.tell(edit db, edit tx, mine.partner_id(), event)
   proof double_booking.taking_free_time(db, old db, mine, wanted)
 }
 
@@ -114,8 +112,7 @@ export mutation decline(
   mine = access.active_partnership(db, tx.user_id, partnership_id)
   _ = proposal_to(:decline, db, mine, seen, tx.now)
   mine.save_schedule(edit db, Schedule { ..mine.schedule(db), proposal: none })
-  news_mail.tell(edit db, edit tx, mine.partner_id(), :turned_down)
-  news_mail.allow_next_proposal(edit db, tx, mine.partner_id())
+  news_mail.tell(edit db, edit tx, mine.partner_id(), :declined_proposal)
 }
 
 export mutation accept(
@@ -142,8 +139,7 @@ export mutation accept(
   // The sender is free, since the proposal has held these times for them.
   clashes.make_room(edit db, tx, mine, proposal.slots)
   mine.save_schedule(edit db, mine.schedule(db).accepting(proposal, tx.now))
-  news_mail.tell(edit db, edit tx, mine.partner_id(), :booked)
-  news_mail.allow_next_proposal(edit db, tx, mine.partner_id())
+  news_mail.tell(edit db, edit tx, mine.partner_id(), :accepted_proposal)
   proof double_booking.taking_free_time(db, old db, mine, proposal.slots)
 }
 

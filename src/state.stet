@@ -46,7 +46,7 @@ pub type State {
   pub schedules: store.Table<Text, Private<Schedule>, store.InMemory, ScheduleIndexes> =
     store.Table(),
 
-  // By who caused the mail, who it was for, and its kind.
+  // By who caused the mail, who it was for, and its kind, as `Letter.limit_key` puts them.
   pub last_mailed: store.Table<(Text, Text, Text), Moment> = store.Table(),
 }
 
