@@ -9,7 +9,8 @@ import ./proposals { MeetingTime, time_of }
 import ./rows/schedule { Booking, Schedule }
 import ./state { Note, Place, State }
 
-// What a decision about a booking depends on.
+// A booking's `Appointment` as the page is shown it. The page sends it back with a decision about
+// the booking, so it has all that those depend on.
 pub data Booked { proposal_id: Text, time: MeetingTime, place: Place, note: Note }
 
 pub data ListedBooking { booked: Booked, split_length: MeetingLength }

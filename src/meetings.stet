@@ -12,7 +12,8 @@ import ./state { State }
 
 pub type Entry = meeting.Entry
 
-// What a decision to confirm or delete an entry depends on.
+// A saved `Meeting` as the page is shown it. The page sends it back to confirm or delete the entry,
+// so it has all that those decisions depend on.
 pub data Record { id: Text, entry: Entry, entered_by: Side, is_confirmed: Bool }
 
 pub data ListedMeeting {

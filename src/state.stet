@@ -39,6 +39,7 @@ pub type State {
     store.Table(),
 
   // In these three, each row belongs to a partnership, and only its two members can look inside.
+  // `meetings` has minutes, and `schedules` has proposals and bookings.
   pub meetings: store.Table<Text, Private<Meeting>, store.InMemory, MeetingIndexes> = store.Table(),
   pub plans: store.Table<Text, Private<Plan>> = store.Table(),  // by partnership id
 

@@ -1,4 +1,8 @@
-// A meeting that has taken place, and the totals that a pair's meetings add up to.
+// The minutes of a meeting that has taken place, and the totals that a pair's meetings add up to.
+// - An `Entry` is what a partner types: a day, each language's minutes and a note.
+// - A `Meeting` is the saved row: an entry, who wrote it and whether it's confirmed. It's minutes
+//   and not a booking, and it needs no booking. Only a day links the two.
+// - A `Record`, in meetings.stet, is a `Meeting` as the page is shown it, with its id.
 import time
 import server/private_rows { Private }
 import server/store

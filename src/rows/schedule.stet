@@ -1,5 +1,12 @@
 // When a pair will meet. It's all in one row, which stays small since a pair meets at most once a
 // day, and books at most a year ahead.
+// - An `Appointment` is one meeting's terms, just as they were proposed. They never change.
+// - A `Booking` is an appointment that was accepted, with what can change afterwards: the length
+//   to split, and the reminder.
+// - A `Booked`, in bookings.stet, is a booking's appointment as the page is shown it, in the club's
+//   zone.
+//
+// None of these is a `Meeting`, which is the minutes that are entered afterwards.
 import server/private_rows { Private }
 import server/store
 import /share/ended_bookings { listed_after_end }
