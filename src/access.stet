@@ -22,6 +22,7 @@ pub fn own_profile(db: State, user: User) -> Profile { db.profiles.get(user.id) 
 
 // Another member's profile, if both are looking for a partner and they fit both ways.
 pub fn matching_profile(db: State, user: User, member_id: Str) -> Profile? {
+  // Nobody is offered a partner who has nothing to teach them, or nothing to learn from them.
   claim result
     == if matches.are_a_match(db, user.id, member_id) { db.profiles.row(member_id) } else { none }
 

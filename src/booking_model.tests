@@ -1,6 +1,6 @@
-// Compares the server with a plain model of the ticket's rules, for three members who are each
-// partners with the other two. The model counts in minutes, and the clocks don't change in its
-// weeks.
+// Compares the server with a plain model of NOTES.md's rules for bookings, for three members who
+// are each partners with the other two. The model counts in minutes, and the clocks don't change in
+// its weeks.
 import calls { Seen }
 import random
 import server/scenarios { TestClient }

@@ -3,7 +3,6 @@ import server/scenarios { anonymous, checkpoint }
 import ./helpers/accounts { id_of, invited, joined, signed_in }
 import ./helpers/inbox { mailed_code }
 import ./main { play }
-import ./people
 import ./reset
 
 // Returns the code that's mailed to them.

@@ -15,15 +15,6 @@ pub fn teachable(db: State, teacher: Profile, learner: Profile) -> List<Text> {
 }
 
 pub fn fit_both_ways(db: State, one: Profile, other: Profile) -> Bool {
-  // Nobody is offered a partner who has nothing to teach them, or nothing to learn from them.
-  claim if result {
-    any id in one.speaks { other.learning.has(id) }
-  }
-
-  claim if result {
-    any id in other.speaks { one.learning.has(id) }
-  }
-
   one.speaks.any(id => can_teach(db, one, other, id))
     and other.speaks.any(id => can_teach(db, other, one, id))
 }

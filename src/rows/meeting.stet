@@ -43,12 +43,10 @@ pub fn Meeting.confirmed(self) -> Meeting {
 
 // The minutes that count for each language.
 pub fn totals(meetings: [Meeting]) -> Both<Int> {
+  // Nobody comes to owe time on their partner's word alone.
   claim result.first == meetings.sum(it => if it.is_confirmed { it.entry.minutes.first } else { 0 })
   claim result.second
     == meetings.sum(it => if it.is_confirmed { it.entry.minutes.second } else { 0 })
-
-  // Nobody comes to owe time on their partner's word alone.
-  claim if meetings.all(it => not it.is_confirmed) { result.first == 0 and result.second == 0 }
 
   var first = 0, second = 0
   for meeting in meetings {
