@@ -1,24 +1,20 @@
-import test_tabs { BrowserTab, css, role }
+import test_tabs { css }
 import server/scenarios
 import ./helpers/accounts { joined, signed_in }
 import ./helpers/club_members { change_profile, language_id, member }
 import ./helpers/scenes { play_club }
+import ./helpers/screens { pick_language }
 import ./languages { Wording }
 
 with scenarios
-
-fn pick(tab: BrowserTab, list: Str, language: Str) {
-  tab.type(list, language)
-  tab.click(role(:option, language))
-}
 
 test "a member fills in their profile, and is told of a language that's in both lists"
     with test_tabs {
   play_club(() => {
     tab = joined("ann").open_tab("/profile")
-    pick(tab, "Languages you speak well", "English")
-    pick(tab, "Languages you speak well", "French")
-    pick(tab, "Languages you're learning", "French")
+    pick_language(tab, "Languages you speak well", "English")
+    pick_language(tab, "Languages you speak well", "French")
+    pick_language(tab, "Languages you're learning", "French")
     tab.click("Saturdays")
     tab.type("Your name", "Ann Lee")
     tab.click("Save profile")

@@ -5,10 +5,10 @@ import /share/fairness { MeetingLength }
 import ../bookings { Booked }
 import ../club_time { ClubTime }
 import ../proposals { OpenProposal, Terms, WeekCount }
+import ../state { Place }
 import ../usual_time { UsualTime }
 import ./calendar { clock_of, day_of }
 import ./pairing { shown }
-import ../state { Place }
 
 // `start` is in New York, as in "2027-03-09 18:00".
 pub fn terms(

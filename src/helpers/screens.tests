@@ -1,5 +1,5 @@
 // Opening the page, and reading or filling in the parts that several features show.
-import test_tabs { BrowserTab, css }
+import test_tabs { BrowserTab, css, role }
 import server/scenarios { TestClient }
 import ./accounts { signed_in }
 
@@ -30,4 +30,9 @@ pub fn booked_rows(tab: BrowserTab) -> List<Text> { tab.texts(css("#booked li > 
 pub fn type_minutes(tab: BrowserTab, english: Str, spanish: Str) {
   tab.type("Minutes in English", english)
   tab.type("Minutes in Spanish", spanish)
+}
+
+pub fn pick_language(tab: BrowserTab, list: Str, language: Str) {
+  tab.type(list, language)
+  tab.click(role(:option, language))
 }
